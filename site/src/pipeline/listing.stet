@@ -1,0 +1,159 @@
+// The first stage, which reads pasted text into image files.
+import time { Date }
+import ./amounts { Bytes, is_size_unit, read_clock, read_size }
+import ./dates { Calendar, calendar_for }
+
+// When one sequence is on disk in several formats, the earliest of these is the one that's checked.
+pub const image_formats: List<Text> = [
+  "exr", "dpx", "cin", "tif", "tiff", "hdr", "tga", "png", "bmp", "webp", "jpg", "jpeg", "vdb",
+]
+
+// What a listing says about one file. A listing of bare names says neither.
+pub data FileFacts { size: Bytes? = none, written: Moment? = none }
+
+pub data Image { path: Text, facts: FileFacts = FileFacts {} }
+
+pub data Listing {
+  images: List<Image> = [],
+  // The folders that have a heading of their own, as they do from ls -R and dir /s.
+  folders: List<Text> = [],
+  // The numbers of the lines that name an image but can't be read.
+  unreadable_lines: List<Int> = [],
+}
+
+pub fn read_listing(text: Str, today: Date) -> Listing {
+  lines = text.lines()
+  line_words = lines.map(line => words_of(line))
+  calendar = calendar_for(line_words, today)
+  var listing = Listing {}
+  for index, line in lines {
+    if folder_heading(line.trim()) is some(folder) {
+      listing.folders.push(folder)
+      continue
+    }
+
+    images = read_line(line_words[index], calendar) else {
+      listing.unreadable_lines.push(index + 1)
+      continue
+    }
+
+    for image in images {
+      listing.images.push(Image { ..image, path: full_path(listing.folders.last(), image.path) })
+    }
+  }
+
+  listing
+}
+
+fn folder_heading(line: Str) -> Text? {
+  plain_path(line.strip_prefix("Directory of ") else (try line.strip_suffix(":")))
+}
+
+fn full_path(folder: Text?, path: Str) -> Text {
+  plain = plain_path(path)
+  if folder is some(parent) and not plain.has('/') { plain_path("{parent}/{plain}") } else { plain }
+}
+
+fn plain_path(path: Str) -> Text {
+  slashed = path.replace("\\", "/")
+  slashed.split('/').list().filter(part => part != "" and part != ".").join("/")
+}
+
+// Returns the images that a line names, or none if it has one and the rest makes no sense.
+fn read_line(line: [Text], calendar: Calendar) -> List<Image>? {
+  link_arrow = line.find("->")
+  words = line[..link_arrow else line.size]
+  names = words.filter(word => is_image(word))
+
+  // A plain ls puts several names on each line.
+  if names.size != 1 { return names.map(name => Image { path: name }) }
+
+  name_end = 1 + (try words.find(names[0]))
+  image = if words.first_items(3).any(word => is_permissions(word)) {
+    try read_long_line(words[..name_end], calendar)
+  } else {
+    try read_columns(words, name_end, calendar)
+  }
+
+  // A link's size and time are its own, and say nothing about the picture.
+  [if link_arrow is none { image } else { Image { path: image.path } }]
+}
+
+// Reads a line from ls -l or find -ls, where the date has the size before it and the name after.
+fn read_long_line(words: [Text], calendar: Calendar) -> Image? {
+  for at in 1..words.size {
+    size = read_size(words[at - 1]) else continue
+    dated = calendar.read(words[at..]) else continue
+    path = words[at + dated.length..].join(" ")
+    if is_image(path) {
+      return Image { path, facts: FileFacts { size, written: dated.moment } }
+    }
+  }
+
+  none
+}
+
+// Reads a path that has its size and date on either side, in any order.
+fn read_columns(words: [Text], name_end: Size, calendar: Calendar) -> Image? {
+  var facts = FileFacts {}
+  after = words[name_end..]
+  if facts.read(after, calendar) < after.size { return none }
+
+  path = words[facts.read(words[..name_end - 1], calendar)..name_end]
+
+  // A time in the path means that it has a date which wasn't understood.
+  if path.any(word => read_clock(word) is not none) { return none }
+  Image { path: path.join(" "), facts }
+}
+
+// Fills in what's unknown from the start of the words, and returns how many it used.
+fn FileFacts.read(edit self, words: [Text], calendar: Calendar) -> Size {
+  var at: Size = 0
+  while at < words.size {
+    if @written is none and calendar.read(words[at..]) is some(dated) {
+      @written = dated.moment
+      at += dated.length
+    } else if @size is none and leading_size(words[at..]) is some((size, length)) {
+      @size = size
+      at += length
+    } else {
+      break
+    }
+  }
+
+  at
+}
+
+fn leading_size(words: [Text]) -> (Bytes, Size)? {
+  if words is [number, unit, ..] and is_size_unit(unit) {
+    return (try read_size("{number}{unit}"), 2)
+  }
+
+  (try read_size(try words.first()), 1)
+}
+
+// Splits a line at its spaces and tabs, and at any commas or semicolons that aren't in a size.
+fn words_of(line: Str) -> List<Text> {
+  var words = List<Text>()
+  spaced = line.replace("\"", " ").replace("'", " ").replace(";", " ")
+  for word in spaced.words() {
+    if not word.has(',') or read_size(word) is not none {
+      words.push(word)
+    } else {
+      for part in word.split(',') {
+        if not part.is_empty() { words.push(part) }
+      }
+    }
+  }
+
+  words
+}
+
+fn is_image(word: Str) -> Bool {
+  (_, some(extension)) = word.cut_last('.') else return false
+  image_formats.has(extension.lower_ascii())
+}
+
+const permission_bytes = ascii_set("-rwxsStTl")
+
+fn is_permissions(word: Str) -> Bool { word.skip(0, permission_bytes) >= 10 }
