@@ -1,0 +1,135 @@
+// Splits a shot list into its fields, whether it was typed by hand or copied from a spreadsheet.
+import csv
+import ./ranges { Step }
+
+// One shot's fields, as they were written. Those that were left out are empty.
+pub data Row {
+  line: Size,
+  name: Text = "",
+  frames: Text = "",
+  step: Text = "",
+  changed: Text = "",
+  layers: Text = "",
+  description: Text = "",
+}
+
+type Column = name | frames | first | last | step | changed | layers | description | other
+
+table column_named(heading: Str) -> Column {
+  "shot" or "shot name" or "shot code" or "name" or "code" => :name
+  "range" or "frame range" or "frames"   => :frames
+  "first" or "first frame" or "start" or "start frame" or "in" or "cut in" => :first
+  "last" or "last frame" or "end" or "end frame" or "out" or "cut out" => :last
+  "step" or "frame step" or "on" or "by" => :step
+  "changed" or "last changed"            => :changed
+  "layers"                               => :layers
+  "description" or "notes"               => :description
+  else                                   => :other
+}
+
+table step_word(word: Str) -> Step? {
+  "ones" or "1s" or "x1" or "1"   => 1
+  "twos" or "2s" or "x2" or "2"   => 2
+  "threes" or "3s" or "x3" or "3" => 3
+  "fours" or "4s" or "x4" or "4"  => 4
+  else                            => none
+}
+
+pub fn step_named(text: Str) -> Step? {
+  lowered = text.trim().lower_ascii()
+  step_word(lowered.strip_prefix("on ") else lowered)
+}
+
+pub fn read_rows(text: Str) -> List<Row> {
+  var rows = List<Row>(), columns: List<Column>? = none
+  for index, line in text.lines() {
+    cells = cells_of(line)
+    if line.trim().starts_with("#") or cells.all(cell => cell.is_empty()) { continue }
+    if read_headings(cells) is some(headings) {
+      columns = headings
+    } else if columns is some(headings) and cells.size > 1 {
+      rows.push(table_row(index + 1, headings, cells))
+    } else {
+      rows.push(typed_row(index + 1, line))
+    }
+  }
+
+  rows
+}
+
+fn cells_of(line: Str) -> List<Text> {
+  separator: csv.Separator = if line.has('\t') { '\t' } else { csv.guess_separator(line) }
+  rows = csv.rows(line, separator) catch _ { return [line] }
+  rows.flatten().map(cell => Text(cell.trim()))
+}
+
+fn read_headings(cells: [Text]) -> List<Column>? {
+  columns = cells.map(cell => column_named(cell.lower_ascii().replace("_", " ")))
+  if columns.has(:name) and (columns.has(:frames) or columns.has(:first)) { columns } else { none }
+}
+
+fn table_row(line: Size, columns: [Column], cells: [Text]) -> Row {
+  // A sheet that has a first and a last frame may use "Frames" for how many there are.
+  frames = if columns.has(:first) {
+    "{cell_under(:first, columns, cells)}-{cell_under(:last, columns, cells)}"
+  } else {
+    cell_under(:frames, columns, cells).replace("–", "-")
+  }
+
+  Row {
+    line,
+    name: cell_under(:name, columns, cells),
+    frames,
+    step: cell_under(:step, columns, cells),
+    changed: cell_under(:changed, columns, cells),
+    layers: cell_under(:layers, columns, cells),
+    description: cell_under(:description, columns, cells),
+  }
+}
+
+fn cell_under(column: Column, columns: [Column], cells: [Text]) -> Text {
+  cells.get(columns.find(column) else return "") else ""
+}
+
+// Reads a line such as "sh010 1001-1096 on twos changed 2027-01-07 18:30 layers: fx # The leap".
+fn typed_row(line: Size, text: Str) -> Row {
+  (fields, comment) = text.cut_text(" #")
+  (details, layers) = fields.cut_text("layers:")
+  spaced = details.replace("–", "-").replace(" - ", "-").replace(",", " ").replace(";", " ")
+  words = spaced.words().list().map(word => Text(word))
+  var row = Row { line, name: words.first() else "", layers: layers else "" }
+
+  var at = row.read_frames(words), others = List<Text>()
+  while at < words.size {
+    length = row.read_detail(words[at..])
+    if length == 0 { others.push(words[at]) }
+    at += max(length, 1)
+  }
+
+  row.description = "{others.join(" ")} {(comment else "").trim()}".trim()
+  row
+}
+
+// Takes the range that follows the name, and any step right after it. Returns where they end.
+fn Row.read_frames(edit self, words: [Text]) -> Size {
+  length: Size = if (words.get(1) else "").has('-') { 2 } else { 3 }
+  if words.size < length { return words.size }
+  @frames = words[1..length].join("-")
+  if step_named(words.get(length) else "") is none { return length }
+  @step = words[length]
+  length + 1
+}
+
+// Takes an "on twos" or a "changed 2027-01-07" from the front, and returns how many words that was.
+fn Row.read_detail(edit self, words: [Text]) -> Size {
+  [keyword, value, ..] = words else return 0
+  if keyword.equals_no_case_ascii("on") and step_named(value) is not none {
+    @step = value
+    return 2
+  }
+
+  if not (keyword.equals_no_case_ascii("changed") and value[0].is_digit()) { return 0 }
+  length: Size = if (words.get(2) else "").has(':') { 3 } else { 2 }
+  @changed = words[1..length].join(" ")
+  length
+}

@@ -1,0 +1,109 @@
+// The shot list, which says what frames there ought to be.
+import ./amounts { read_stamp }
+import ./ranges { Frame, Step }
+import ./shot_rows { Row, read_rows, step_named }
+
+// That's nearly 14 minutes of film. A longer shot is a typing mistake, and would hang the page.
+const max_shot_frames = 20_000
+
+// What a shot asks of one layer, which is written as "fx", "char:twos" or "comp:v4".
+pub data LayerRequest { name: Text, step: Step? = none, version: Int? = none }
+
+pub data Shot {
+  name: Text,
+  first: Frame,
+  last: Frame,
+  // This is none if the list doesn't say.
+  step: Step? = none,
+  // A frame that was written before this is stale.
+  changed: Moment? = none,
+  layers: List<LayerRequest> = [],
+  description: Text = "",
+} where first <= last
+
+pub data LineProblem { line: Size, message: Text }
+
+pub data ShotList { shots: List<Shot> = [], problems: List<LineProblem> = [] }
+
+data Unreadable { message: Text }
+
+pub fn read_shots(text: Str) -> ShotList {
+  var list = ShotList {}
+  for row in read_rows(text) {
+    _ = list.add(read_shot(row)) catch e {
+      list.problems.push(LineProblem { line: row.line, message: e.message })
+    }
+  }
+
+  list
+}
+
+fn ShotList.add(edit self, take shot: Shot) {
+  if @shots.any(other => other.name.equals_no_case_ascii(shot.name)) {
+    fail Unreadable { message: "{shot.name} is in the list already." }
+  }
+
+  @shots.push(shot)
+}
+
+fn read_shot(row: Row) -> Shot {
+  if row.name.is_empty() { fail Unreadable { message: "This row has no shot name." } }
+  (ends, range_step) = row.frames.cut('x')
+  (first, last) = read_ends(ends)
+    else fail Unreadable { message: "{row.name} needs a frame range, such as 1001-1096." }
+  if last < first {
+    fail Unreadable { message: "{row.name} ends before it starts." }
+  }
+
+  if last - first >= max_shot_frames {
+    fail Unreadable { message: "{row.name} has over {max_shot_frames.with_commas()} frames." }
+  }
+
+  Shot {
+    name: row.name,
+    first,
+    last,
+    step: read_step(range_step else row.step),
+    changed: read_changed(row.changed),
+    layers: row.layers.replace(",", " ").words().list().map(word => read_request(word)),
+    description: row.description,
+  }
+}
+
+fn read_ends(text: Str) -> (Frame, Frame)? {
+  (first, some(last)) = text.cut('-') else return none
+  (try Frame.of(try first.trim().parse_digits(10)), try Frame.of(try last.trim().parse_digits(10)))
+}
+
+fn read_step(text: Str) -> Step? {
+  if text.is_empty() { return none }
+  step_named(text) else fail Unreadable { message: "“{text}” isn't ones, twos, threes or fours." }
+}
+
+fn read_changed(text: Str) -> Moment? {
+  if text.is_empty() { return none }
+  read_stamp(text) else fail Unreadable { message: "“{text}” isn't a date like 2027-01-07 18:30." }
+}
+
+fn read_request(word: Str) -> LayerRequest {
+  lowered = word.lower_ascii()
+  parts = lowered.split(':').list()
+  var request = LayerRequest { name: parts[0] }
+  if request.name.is_empty() {
+    fail Unreadable { message: "“{word}” needs a layer's name." }
+  }
+
+  for part in parts[1..] {
+    if part.strip_prefix("v") is some(digits) and digits.parse_digits(10) is some(version) {
+      request.version = version
+    } else {
+      request.step = read_step(part)
+    }
+  }
+
+  request
+}
+
+pub fn Shot.request_for(self, layer: Str) -> LayerRequest {
+  @layers.first_where(request => request.name == layer) else LayerRequest { name: layer }
+}

@@ -1,0 +1,87 @@
+import time
+
+fn only_shot(text: Str) -> Shot {
+  list = read_shots(text)
+  expect list.problems.is_empty() and list.shots.size == 1
+  list.shots[0]
+}
+
+test "a shot on twos can be written in many ways" {
+  for text in [
+    "sh010 1001-1096 on twos",
+    "sh010 1001–1096x2",
+    "# Reel one\n\nsh010 1001 - 1096 2s",
+    "sh010,1001,1096,2",
+    "sh010\t1001\t1096\tOn Twos",
+    "Shot,Frames,Cut In,Cut Out,Step\nsh010,96,1001,1096,twos\n,,,,",
+    "Artist\tShot\tRange\tOn\nAna\tsh010\t1001-1096\t2s",
+    "Shot,Range\nsh010 1001-1096 on twos",
+  ] {
+    expect only_shot(text) == Shot { name: "sh010", first: 1001, last: 1096, step: 2 }
+  }
+}
+
+test "a shot can give a change, its layers and a description" {
+  expected = Shot {
+    name: "sh020",
+    first: 1,
+    last: 48,
+    changed: time.parse("2027-01-07T18:30:00Z"),
+    layers: [LayerRequest { name: "fx" }, LayerRequest { name: "char", step: 2, version: 4 }],
+    description: "Fox on a bridge",
+  }
+
+  for text in [
+    "sh020 1-48 Fox on a bridge changed 2027-01-07 18:30 layers: FX, char:twos:v4",
+    "sh020 1-48 changed 2027-01-07 18:30 layers: fx char:v004:2s # Fox on a bridge",
+    """
+      shot,in,out,changed,layers,notes
+      sh020,1,48,2027-01-07 18:30,"fx, char:twos:v4",Fox on a bridge
+      """,
+  ] {
+    expect only_shot(text) == expected
+  }
+}
+
+test "each bad line gets its own message, and the good ones are kept" {
+  list = read_shots("""
+    sh010 1001-1096
+    sh020
+    sh030 1096-1001
+    sh040 1001-1096000
+    SH010 1-5
+    sh050 1-5 changed 2027-13-01
+    sh060 1-5 layers: char:tows
+    """)
+  expect list.shots.map(shot => shot.name) == ["sh010"]
+  expect list.problems.map(problem => "{problem.line}: {problem.message}") == [
+    "2: sh020 needs a frame range, such as 1001-1096.",
+    "3: sh030 ends before it starts.",
+    "4: sh040 has over 20,000 frames.",
+    "5: SH010 is in the list already.",
+    "6: “2027-13-01” isn't a date like 2027-01-07 18:30.",
+    "7: “tows” isn't ones, twos, threes or fours.",
+  ]
+}
+
+test "no mixture of a shot list's words makes it panic" (picks: List<u8>, stray: Text) {
+  words: List<Text> = [
+    "sh1",
+    "1-9",
+    "4",
+    "on",
+    "twos",
+    "changed",
+    "2027-01-07",
+    "layers:",
+    ":",
+    "#",
+    ",",
+    "\"",
+    "\t",
+    "\n",
+    "shot,range\n",
+    stray,
+  ]
+  _ = read_shots(picks.map(pick => words[Int(pick) % words.size]).join(" "))
+}
