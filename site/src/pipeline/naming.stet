@@ -1,0 +1,125 @@
+// Works out a sequence's shot, layer and version from the words in its path.
+import ./listing { image_formats }
+
+// These say nothing about which layer a file is.
+const filler_words: List<Text> = [
+  "render", "renders", "frame", "frames", "image", "images", "img", "out", "output", "publish",
+  "layers", "shots",
+]
+
+const version_prefixes: List<Text> = ["v", "ver", "version", "rev", "take"]
+
+// A sequence with no version in its path is version 0.
+pub data Identity { shot: Text, is_listed: Bool, layer: Text, version: Int }
+
+// The shot list's names, under their words, so that "SQ01_010" is found in "sq01/010".
+pub type ShotNames { by_words: Map<List<Text>, Text> }
+
+pub fn ShotNames.new(names: [Text]) -> ShotNames {
+  ShotNames { by_words: Map.of(names, name => (words_in(name), name)) }
+}
+
+// `stem` is the part of a file's name that comes before the frame number.
+pub fn ShotNames.identify(self, folder: Str, stem: Str) -> Identity {
+  (folder_words, stem_words) = (words_in(folder), words_in(stem))
+  listed = @found_in(stem_words).first() else @found_in(folder_words).last()
+  shot = listed else guess_shot(folder_words, stem_words)
+  Identity {
+    shot,
+    is_listed: listed is not none,
+    layer: layer_name(words_in(shot), folder_words, stem_words),
+    // The name outranks the folder, so old frames that were copied into a new folder stay old.
+    version: (folder_words + stem_words).filter_map(word => version_number(word)).last() else 0,
+  }
+}
+
+// The shots that the words name, in order.
+fn ShotNames.found_in(self, words: [Text]) -> List<Text> {
+  var found = List<Text>(), start = 0
+  while start < words.size {
+    shot = @leading_shot(words[start..])
+    if shot is some(name) { found.push(name) }
+    start += shot.map(name => words_in(name).size) else 1
+  }
+
+  found
+}
+
+// Where "sh010" and "sh010_b" both fit, it's the longer.
+fn ShotNames.leading_shot(self, words: [Text]) -> Text? {
+  for length in reverse 1..=words.size {
+    if @by_words.get(words[..length].list()) is some(name) { return name }
+  }
+
+  none
+}
+
+// A shot's name is usually the words that have digits in them, such as "sq01_sh010".
+fn guess_shot(folder_words: [Text], stem_words: [Text]) -> Text {
+  if numbered_runs(stem_words).first() is some(name) { return name }
+  numbered_runs(folder_words).last() else stem_words.first() else folder_words.last() else "shot"
+}
+
+fn numbered_runs(words: [Text]) -> List<Text> {
+  runs = words.split_where(word => not is_telling(word) or not word.bytes.any(c => c.is_digit()))
+  runs.filter(run => not run.is_empty()).map(run => run.join("_"))
+}
+
+// A layer is named by what follows the shot, in the folders and in the file's name. If nothing
+// does, it's named by what comes just before.
+fn layer_name(shot: [Text], folder_words: [Text], stem_words: [Text]) -> Text {
+  (above, below) = around(shot, folder_words) else (folder_words, [])
+  (prefix, suffix) = around(shot, stem_words) else ([], stem_words)
+  if joined(below + suffix, shot) is some(name) { return name }
+  nearest_folder = above.filter(word => is_telling(word)).last_items(1).list()
+  joined(nearest_folder + prefix, shot) else "main"
+}
+
+// Returns the words on each side of the last place where `part` is.
+fn around(part: [Text], words: [Text]) -> ([Text], [Text])? {
+  for start in reverse 0..words.size {
+    if words[start..].starts_with(part) { return (words[..start], words[start + part.size..]) }
+  }
+
+  none
+}
+
+fn joined(words: [Text], shot: [Text]) -> Text? {
+  var kept = List<Text>()
+  for word in words {
+    if is_telling(word) and not shot.has(word) and not kept.has(word) { kept.push(word) }
+  }
+
+  if kept.is_empty() { none } else { kept.join("_") }
+}
+
+fn is_telling(word: Text) -> Bool {
+  version_number(word) is none
+    and not filler_words.has(word)
+    and not image_formats.has(word)
+    and not is_resolution(word)
+}
+
+fn is_resolution(word: Str) -> Bool {
+  (width, some(height)) = word.cut('x') else return false
+  width.parse_digits(10) is not none and height.parse_digits(10) is not none
+}
+
+pub fn version_number(word: Str) -> Int? {
+  lowered = word.lower_ascii()
+  version_prefixes.filter_map(prefix => (try lowered.strip_prefix(prefix)).parse_digits(10)).first()
+}
+
+pub fn version_text(version: Int) -> Text {
+  if version == 0 { "no version" } else { "v{version.zero_pad(3)}" }
+}
+
+// Splits at ASCII punctuation and spaces, so a name in any alphabet stays whole.
+pub fn words_in(text: Str) -> List<Text> {
+  var spaced = ""
+  for char in text.lower_ascii().chars {
+    spaced.push_char(if char is 'a'..='z' | '0'..='9' or Int(char) > 127 { char } else { ' ' })
+  }
+
+  spaced.words().list().map(word => Text(word))
+}

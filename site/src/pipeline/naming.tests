@@ -1,0 +1,34 @@
+fn identified(folder: Str, stem: Str) -> Text {
+  names = ShotNames(["SH010", "sh010_b", "sq02_020", "Forêt"])
+  identity = names.identify(folder, stem)
+  "{identity.shot}{if identity.is_listed { "" } else { "?" }} {identity.layer} {identity.version}"
+}
+
+expect identified("fox/sh010/comp/v003/1920x1080", "fox_sh010_comp_v003.") == "SH010 comp 3"
+expect identified("", "sh010_key_light_V12_") == "SH010 key_light 12"
+expect identified("sh010/beauty/take2/exr", "render.") == "SH010 beauty 2"
+expect identified("renders/comp/sh010", "") == "SH010 comp 0"
+expect identified("renders", "comp_sh010_v2.") == "SH010 comp 2"
+expect identified("sq02/020/fx", "020.") == "sq02_020 fx 0"
+expect identified("forêt", "forêt_décor.") == "Forêt décor 0"
+expect identified("", "sh010.") == "SH010 main 0"
+
+test "a shot isn't mistaken for one whose name begins the same way" {
+  expect identified("sh010_b", "sh010_b_comp.") == "sh010_b comp 0"
+  expect identified("sh0100", "sh0100_comp.") == "sh0100? comp 0"
+}
+
+test "layers that share a folder or a name stay apart" {
+  expect identified("sh010/light/v1", "bg.") == "SH010 light_bg 1"
+  expect identified("sh010/comp/v1/proxy", "sh010_comp_v1.") == "SH010 comp_proxy 1"
+}
+
+test "an old frame that was copied into a new version's folder is still old" {
+  expect identified("sh010/comp/v004", "sh010_comp_v003.") == "SH010 comp 3"
+}
+
+test "a shot that isn't listed gets a likely name" {
+  expect identified("fox", "fox_sq09_sh900_comp_v1.") == "sq09_sh900? comp 1"
+  expect identified("2027/fox/sh900/v2", "comp.") == "sh900? comp 2"
+  expect identified("", "opening_comp.") == "opening? comp 0"
+}

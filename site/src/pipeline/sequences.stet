@@ -1,0 +1,94 @@
+// The second stage, which folds numbered files into sequences.
+import ./listing { FileFacts, Listing }
+import ./naming { Identity, ShotNames, version_number, words_in }
+import ./ranges { Frame }
+
+// What the files of one sequence have in common, which is all of their path but the frame number.
+pub data Pattern { folder: Text, stem: Text, format: Text }
+
+pub data Sequence {
+  pattern: Pattern,
+  identity: Identity,
+  // The fewest digits that a frame number is written with.
+  padding: Size = 4,
+  files: Map<Frame, FileFacts> = Map(),
+}
+
+pub fn find_sequences(listing: Listing, names: ShotNames) -> List<Sequence> {
+  var by_pattern = Map<Pattern, Sequence>()
+  for image in listing.images {
+    (pattern, digits) = split_path(image.path) else continue
+    frame = Frame.of(digits.parse_digits(10) else continue) else continue
+    if not by_pattern.has(pattern) {
+      identity = names.identify(pattern.folder, pattern.stem)
+      by_pattern[pattern] = Sequence { pattern, identity, padding: digits.size }
+    }
+
+    by_pattern[pattern].add(frame, digits.size, image.facts)
+  }
+
+  sequences = by_pattern.values().filter(sequence => not sequence.is_a_still())
+  sequences + listing.folders.flat_map(folder => empty_versions(folder, sequences))
+}
+
+// Returns a path's pattern and the digits of its frame number.
+fn split_path(path: Str) -> (Pattern, Str)? {
+  (folder, name) = if path.cut_last('/') is (parent, some(child)) {
+    (parent, child)
+  } else {
+    ("", path)
+  }
+
+  (base, some(format)) = name.cut_last('.') else return none
+
+  // A Mac leaves a hidden twin beside each file that it copies to a server.
+  if name.starts_with(".") { return none }
+
+  digits_start = (base.bytes.find_last_where(c => not c.is_digit()) else -1) + 1
+  if version_number(words_in(base).last() else "") is not none { return none }
+  (Pattern { folder, stem: base[..digits_start], format }, base[digits_start..])
+}
+
+// If a listing has a frame twice, the file that was written later is the one on disk.
+fn Sequence.add(edit self, frame: Frame, digit_count: Size, facts: FileFacts) {
+  @padding = min(@padding, digit_count)
+  if @files.get(frame)?.written is some(known) and facts.written is some(new) and new < known {
+    return
+  }
+
+  @files[frame] = facts
+}
+
+// A lone "sh010.png" is a thumbnail, and not frame 10 of "sh".
+fn Sequence.is_a_still(self) -> Bool {
+  @files.size == 1 and @pattern.stem.lower_ascii().bytes.last() is some('a'..='z')
+}
+
+// A version whose render failed outright is just a folder with no frames. It gets an empty sequence
+// for each layer of the version before it, so that those old frames aren't taken for the new ones.
+fn empty_versions(folder: Str, sequences: [Sequence]) -> List<Sequence> {
+  (parent, some(name)) = folder.cut_last('/') else return []
+  version = version_number(name) else return []
+  if sequences.any(sequence => sequence.is_under(folder)) { return [] }
+
+  siblings = sequences.filter(sequence => sequence.is_under(parent))
+  newest = siblings.map(sibling => sibling.identity.version).max() else return []
+  siblings
+    .filter(sibling => sibling.identity.version == newest and newest < version)
+    .map(sibling => Sequence {
+      pattern: Pattern { ..sibling.pattern, folder, stem: "" },
+      identity: Identity { ..sibling.identity, version },
+    })
+}
+
+fn Sequence.is_under(self, folder: Str) -> Bool {
+  @pattern.folder.strip_prefix(folder) is some(rest) and (rest.is_empty() or rest[0] == '/')
+}
+
+pub fn Sequence.frames(self) -> List<Frame> { @files.keys().sorted() }
+
+// Writes the path as "sh010/comp/sh010_comp.####.exr".
+pub fn Sequence.path(self) -> Text {
+  name = "{@pattern.stem}{"#".repeat(@padding)}.{@pattern.format}"
+  if @pattern.folder.is_empty() { name } else { "{@pattern.folder}/{name}" }
+}

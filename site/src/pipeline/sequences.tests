@@ -1,0 +1,49 @@
+import time { Date }
+import ./listing { read_listing }
+import ./ranges { compact }
+
+fn sequences_in(text: Str) -> List<Sequence> {
+  find_sequences(read_listing(text, Date { year: 2027, month: 1, day: 8 }), ShotNames(["sh010"]))
+}
+
+fn summaries(text: Str) -> List<Text> {
+  sequences_in(text)
+    .map(found => "{found.path()} v{found.identity.version} {compact(found.frames(), 1)}")
+}
+
+test "files are one sequence only if all but their numbers is the same" {
+  expect summaries("""
+    a/sh010_v1.1002.exr
+    a/sh010_v2.1003.exr
+    a/sh010_v1.1001.exr
+    a/sh010_v1.1003.jpg
+    b/sh010_v1.1003.exr
+    c/9.png
+    c/10.png
+    """)
+    == [
+      "a/sh010_v1.####.exr v1 1001-1002",
+      "a/sh010_v2.####.exr v2 1003",
+      "a/sh010_v1.####.jpg v1 1003",
+      "b/sh010_v1.####.exr v1 1003",
+      "c/#.png v0 9-10",
+    ]
+}
+
+test "stills and hidden files aren't frames" {
+  stills = "poster.png\nposter_v001.png\nposter_v002.png\nsh010/sh010.png\n._sh010.1001.exr"
+  expect summaries(stills).is_empty()
+  expect summaries("sh010/comp0001.png\nsh010/comp0002.png") == ["sh010/comp####.png v0 1-2"]
+}
+
+test "of two lines for one frame, the later file counts, whichever is listed first" {
+  (earlier, later) = ("a.1.exr 5 2027-01-07 10:00", "a.1.exr 900 2027-01-07 11:00")
+  for text in ["{earlier}\n{later}", "{later}\n{earlier}"] {
+    expect sequences_in(text)[0].files[1].size == 900
+  }
+}
+
+test "an empty folder for a newer version is a sequence with no frames" {
+  expect summaries("sh010/comp/v1:\n\nsh010/comp/v2:\ncomp.1.exr\n\nsh010/comp/v3:\n")
+    == ["sh010/comp/v2/comp.#.exr v2 1", "sh010/comp/v3/####.exr v3 "]
+}
