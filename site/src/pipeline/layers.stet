@@ -1,0 +1,171 @@
+// The third stage, which settles what each layer is built from and how long its frames take.
+import json { Json }
+import ./naming { words_in }
+import ./sequences { Sequence }
+import ./shots { Shot }
+
+pub type Seconds = Int where 1 <= it <= 86_400, "Give from 1 to 86,400 seconds."
+
+pub table Need | label: Str {
+  every_shot   | "Every shot"
+  where_found  | "Shots that have it"
+  ignored      | "No shot (ignore it)"
+}
+
+// What the coordinator has said about a layer. Whatever is none gets guessed.
+pub data LayerChoice is Json {
+  inputs: List<Text>? = none,
+  seconds: Seconds? = none,
+  need: Need? = none,
+}
+
+pub data Layer {
+  key name: Text,
+  inputs: List<Text> = [],
+  seconds: Seconds,
+  need: Need,
+  // How many shots have files for it.
+  shot_count: Size = 0,
+  // A layer is in a later wave than all that it's built from.
+  wave: Size = 0,
+}
+
+// The layers in an order that they can be rendered in.
+pub type Recipe { pub readonly layers: List<Layer> }
+
+// The kinds of work in the order that they're usually done, with a typical time for a frame.
+table Kind   | seconds: Seconds {
+  simulation | 90
+  render     | 300
+  denoise    | 20
+  precomp    | 30
+  comp       | 45
+  finish     | 10
+}
+
+table kind_named(word: Str) -> Kind? {
+  "sim" or "simulation" or "cache" => :simulation
+  "denoise" or "denoised"          => :denoise
+  "precomp" or "slapcomp"          => :precomp
+  "comp" or "cmp" or "composite" or "compositing" => :comp
+  "grade" or "graded" or "final" or "master" or "delivery" or "proxy" => :finish
+  else                             => none
+}
+
+fn kind_of(layer: Str) -> Kind {
+  words_in(layer).filter_map(word => kind_named(word)).last() else :render
+}
+
+pub fn Recipe.new(shots: [Shot], sequences: [Sequence], choices: Map<Text, LayerChoice>) -> Recipe {
+  shots_by_layer = shots_with_files(shots, sequences)
+  shot_total = Set.of(shots_by_layer.values().flat_map(names => names.keys())).size
+  var recipe = Recipe { layers: [] }
+  for name, shot_names in shots_by_layer {
+    choice = choices.get(name) else LayerChoice {}
+    recipe.layers.push(Layer {
+      name,
+      seconds: choice.seconds else kind_of(name).seconds,
+      need: choice.need else guess_need(name, shot_names.size, shot_total),
+      shot_count: shot_names.size,
+    })
+  }
+
+  recipe.connect(choices)
+  recipe.sort_into_waves()
+  recipe
+}
+
+// Has each layer that's in the listing or is asked for by the shot list.
+fn shots_with_files(shots: [Shot], sequences: [Sequence]) -> Map<Text, Set<Text>> {
+  var found = Map<Text, Set<Text>>()
+  for sequence in sequences {
+    identity = sequence.identity
+    if identity.is_listed {
+      _ = found.get_or_insert(identity.layer, Set()).add(identity.shot)
+    }
+  }
+
+  for request in shots.flat_map(shot => shot.layers) {
+    _ = found.get_or_insert(request.name, Set())
+  }
+
+  found
+}
+
+// A shot may well have no effects, but one that has no comp is unfinished.
+fn guess_need(name: Str, shot_count: Size, shot_total: Size) -> Need {
+  is_deliverable = kind_of(name) is :comp | :finish and shot_count * 2 >= shot_total
+  if shot_count > 0 and (is_deliverable or shot_count == shot_total) {
+    :every_shot
+  } else {
+    :where_found
+  }
+}
+
+// Choices are connected before guesses, so it's a guess that gives way if the two make a loop.
+fn Recipe.connect(edit self, choices: Map<Text, LayerChoice>) {
+  names = @layers.map(layer => layer.name)
+  chosen = names.map(name => choices.get(name)?.inputs)
+  for at, inputs in chosen { @add_inputs(at, inputs else []) }
+  for at, name in names {
+    if chosen[at] is none { @add_inputs(at, guess_inputs(name, names)) }
+  }
+}
+
+fn Recipe.add_inputs(edit self, at: Size, inputs: [Text]) {
+  allowed = @possible_inputs(@layers[at].name)
+  @layers[at].inputs = allowed.filter(name => inputs.has(name))
+}
+
+// Guesses that a layer is built from those of the nearest kind before its own.
+fn guess_inputs(name: Str, names: [Text]) -> List<Text> {
+  kind = kind_of(name)
+  if kind == :render and not words_in(name).has("fx") { return [] }
+  earlier_kinds = names.map(other => Int(kind_of(other))).filter(other => other < Int(kind))
+  nearest = earlier_kinds.max() else return []
+  names.filter(other => Int(kind_of(other)) == nearest)
+}
+
+// The layers that one could be built from without making a loop.
+pub fn Recipe.possible_inputs(self, name: Text) -> List<Text> {
+  var downstream: List<Text> = [name], at = 0
+  while at < downstream.size {
+    for layer in @layers {
+      if layer.inputs.has(downstream[at]) and not downstream.has(layer.name) {
+        downstream.push(layer.name)
+      }
+    }
+
+    at += 1
+  }
+
+  @layers.map(layer => layer.name).filter(other => not downstream.has(other)).sorted()
+}
+
+fn Recipe.sort_into_waves(edit self) {
+  var waiting = replace(edit @layers, []), wave: Size = 0
+  while not waiting.is_empty() {
+    ready = waiting.filter(layer => layer.inputs.all(input => @find(input) is not none))
+    if ready.is_empty() { panic("the layers make a loop") }
+    for layer in ready.sorted_by(layer => layer.name[..]) { @layers.push(Layer { ..layer, wave }) }
+    waiting.retain(layer => @find(layer.name) is none)
+    wave += 1
+  }
+}
+
+pub fn Recipe.find(self, name: Str) -> read Layer? {
+  @layers.first_where(layer => layer.name == name)
+}
+
+// The layers that one is built from in a shot that only has those in `present`. Where an input is
+// absent, its own inputs take its place, so that damage isn't lost at a step that the shot skips.
+pub fn Recipe.inputs_among(self, layer: Layer, present: [Text]) -> List<Text> {
+  var reached = Set.of(layer.inputs)
+  for other in reverse @layers {
+    if reached.has(other.name) and not present.has(other.name) {
+      for input in other.inputs { _ = reached.add(input) }
+    }
+  }
+
+  present.filter(name => reached.has(name))
+}
