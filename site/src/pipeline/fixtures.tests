@@ -1,0 +1,28 @@
+// Helpers that build small shows for the tests.
+import time { Date }
+import ./layers { Recipe }
+import ./listing { read_listing }
+import ./naming { ShotNames }
+import ./sequences { find_sequences }
+import ./shots { read_shots }
+import ./tracks { Show }
+
+// Lists one layer's files, given a character for each frame from 1. A dot is a gap, a digit is a
+// size in thousands of bytes, and an "o" is a full frame that was written a day before the rest.
+pub fn files(name: Str, frames: Str, clock: Str = "12:00") -> Text {
+  var lines = ""
+  for at, mark in frames.bytes {
+    if mark == '.' { continue }
+    facts = if mark == 'o' { "9000 2027-01-06" } else { "{Char(mark)}000 2027-01-07" }
+    lines.add("{name}.{(at + 1).zero_pad(4)}.exr {facts} {clock}\n")
+  }
+
+  lines
+}
+
+pub fn show_of(shot_list: Str, listing: [Text]) -> Show {
+  shots = read_shots(shot_list).shots
+  images = read_listing(listing.join(""), Date { year: 2027, month: 1, day: 8 })
+  sequences = find_sequences(images, ShotNames(shots.map(shot => shot.name)))
+  Show(shots, sequences, Recipe(shots, sequences, Map()))
+}

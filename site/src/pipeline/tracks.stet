@@ -1,0 +1,116 @@
+// Lays the sequences against the shot list. A track is one layer of one shot, as it's to be
+// delivered.
+import ./cadence { evidence, layer_range }
+import ./layers { Layer, Recipe, Seconds }
+import ./listing { FileFacts }
+import ./naming { version_text }
+import ./ranges { Frame, FrameRange }
+import ./sequences { Sequence }
+import ./shots { Shot }
+import ./versions { Take, choose_take }
+
+pub data Track {
+  shot: Text,
+  layer: Text,
+  chosen: Take,
+  range: FrameRange,
+  // The positions in the show of the tracks that it's built from.
+  inputs: List<Size> = [],
+  wave: Size = 0,
+  seconds: Seconds,
+  changed: Moment? = none,
+}
+
+pub fn Track.name(self) -> Text {
+  if @chosen.version == 0 { return "{@shot} {@layer}" }
+  "{@shot} {@layer} {version_text(@chosen.version)}"
+}
+
+pub fn Track.file_at(self, index: Size) -> FileFacts? { @chosen.files.get(@range.frame_at(index)) }
+
+// The `index`th frame of a track's range.
+pub data FrameId { track: Size, index: Size }
+
+pub type Show { pub readonly tracks: List<Track> = [] }
+  claim every at, track in @tracks { follows_its_inputs(track, @tracks[..at]) }
+
+fn follows_its_inputs(track: Track, earlier: [Track]) -> Bool {
+  track.inputs.all(input => input < earlier.size and earlier[input].wave < track.wave)
+}
+
+pub fn Show.new(shots: [Shot], sequences: [Sequence], recipe: Recipe) -> Show {
+  by_shot =
+    sequences.filter(found => found.identity.is_listed).group_by(found => found.identity.shot)
+  var show = Show {}
+  for shot in shots { show.add_shot(shot, by_shot.get(shot.name) else [], recipe) }
+  show
+}
+
+fn Show.add_shot(edit self, shot: Shot, sequences: [Sequence], recipe: Recipe) {
+  layers = recipe.layers.filter(layer => is_needed(layer, shot, sequences))
+  names = layers.map(layer => layer.name)
+  shot_frames = frames_on_disk(shot, sequences.filter(found => names.has(found.identity.layer)))
+  start = @tracks.size
+  for layer in layers {
+    candidates = sequences.filter(found => found.identity.layer == layer.name)
+    inputs = recipe.inputs_among(layer, names).filter_map(name => names.find(name))
+
+    // allow(slow-guard): The check only looks at the track's own few inputs.
+    @add(Track {
+      shot: shot.name,
+      layer: layer.name,
+      chosen: choose_take(candidates, shot.request_for(layer.name).version),
+      range: layer_range(shot, layer.name, frames_on_disk(shot, candidates), shot_frames),
+      inputs: inputs.map(position => Size(start + position)),
+      wave: layer.wave,
+      seconds: layer.seconds,
+      changed: shot.changed,
+    })
+  }
+}
+
+fn Show.add(edit self, take track: Track) {
+  require follows_its_inputs(track, @tracks)
+
+  @tracks.push(track)
+}
+
+fn is_needed(layer: Layer, shot: Shot, sequences: [Sequence]) -> Bool {
+  match layer.need {
+    :every_shot => true
+    :ignored => false
+    :where_found => sequences.any(found => found.identity.layer == layer.name)
+      or shot.layers.any(request => request.name == layer.name)
+  }
+}
+
+fn frames_on_disk(shot: Shot, sequences: [Sequence]) -> List<Frame> {
+  evidence(shot, sequences.flat_map(found => found.files.keys()))
+}
+
+pub fn Show.has(self, id: FrameId) -> Bool {
+  id.track < @tracks.size and id.index < @tracks[id.track].range.count()
+}
+
+pub fn Show.frame_number(self, id: FrameId) -> Frame { @tracks[id.track].range.frame_at(id.index) }
+
+// A frame is built from the picture that each of its track's inputs has on screen just then.
+pub spec fn Show.is_built_from(self, id: FrameId, source: FrameId) -> Bool {
+  @has(id)
+    and @has(source)
+    and @tracks[id.track].inputs.has(source.track)
+    and source.index == @tracks[source.track].range.index_showing(@frame_number(id))
+}
+
+pub fn Show.sources(self, id: FrameId) -> List<FrameId> {
+  require @has(id)
+  claim every source: FrameId { result.has(source) == @is_built_from(id, source) }
+  claim every source in result { @has(source) and source.track < id.track }
+  claim every source in result { @tracks[source.track].wave < @tracks[id.track].wave }
+
+  frame = @frame_number(id)
+  @tracks[id.track].inputs.map(input => FrameId {
+    track: input,
+    index: @tracks[input].range.index_showing(frame),
+  })
+}

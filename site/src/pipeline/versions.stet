@@ -1,0 +1,34 @@
+// Picks the one sequence that stands for a layer of a shot.
+import ./listing { FileFacts, image_formats }
+import ./ranges { Frame }
+import ./sequences { Pattern, Sequence }
+
+// The version that's to be delivered. It has no pattern if none of it is on disk.
+pub data Take { version: Int, pattern: Pattern? = none, files: Map<Frame, FileFacts> = Map() }
+
+// Takes the newest version, or the one that the shot list pins, however few frames that has.
+pub fn choose_take(candidates: [Sequence], pinned: Int?) -> Take {
+  claim if pinned is some(version) { result.version == version }
+  claim if pinned is none {
+    every other in candidates { other.identity.version <= result.version }
+  }
+
+  // Its files are those of a single sequence of that version, so no other's can fill a hole.
+  claim if any sequence in candidates { sequence.identity.version == result.version } {
+    any sequence in candidates {
+      sequence.identity.version == result.version and identical(sequence.files, result.files)
+    }
+  } else {
+    result.files.is_empty() and (pinned is not none or candidates.is_empty())
+  }
+
+  version = pinned else candidates.map(sequence => sequence.identity.version).max() else 0
+  copies = candidates.filter(sequence => sequence.identity.version == version)
+  best = copies.min_by(copy_of => (format_rank(copy_of), -copy_of.files.size))
+    else return Take { version }
+  Take { version, pattern: best.pattern, files: best.files }
+}
+
+fn format_rank(sequence: Sequence) -> Int {
+  image_formats.find(sequence.pattern.format.lower_ascii()) else image_formats.size
+}
