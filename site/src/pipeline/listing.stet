@@ -1,4 +1,5 @@
 // The first stage, which reads pasted text into image files.
+import json { Json }
 import time { Date }
 import ./amounts { Bytes, is_size_unit, read_clock, read_size }
 import ./dates { Calendar, calendar_for }
@@ -9,7 +10,7 @@ pub const image_formats: List<Text> = [
 ]
 
 // What a listing says about one file. A listing of bare names says neither.
-pub data FileFacts { size: Bytes? = none, written: Moment? = none }
+pub data FileFacts is Json { size: Bytes? = none, written: Moment? = none }
 
 pub data Image { path: Text, facts: FileFacts = FileFacts {} }
 
