@@ -1,0 +1,69 @@
+// The last stage, which packs the frames that need rendering into jobs.
+import ./layers { Seconds }
+import ./ranges { compact }
+import ./shares { Work, cut, fair_share, total_seconds }
+import ./survey { Survey }
+import ./tracks { FrameId, Show }
+
+part packing
+
+// `after` has the positions of the jobs that must finish before this one starts.
+pub data Job { wave: Size, frames: List<FrameId>, seconds: Int, after: List<Size> }
+
+pub type Plan { pub readonly jobs: List<Job> = [], pub readonly job_of: Map<FrameId, Size> = Map() }
+  claim every frame: FrameId { @job_of.has(frame) == (times_planned(@jobs, frame) > 0) }
+  claim every frame, at in @job_of { at < @jobs.size and @jobs[at].frames.has(frame) }
+  // A job only waits for earlier ones, so they can always be run in order.
+  claim every at, job in @jobs {
+    every earlier in job.after { earlier < at }
+  }
+
+pub spec fn times_planned(jobs: [Job], frame: FrameId) -> Int {
+  jobs.sum(job => job.frames.count(it => it == frame))
+}
+
+// If a job has a frame that's built from one that needs rendering, it waits for the job with that.
+pub spec fn waits_for_sources(jobs: [Job], survey: Survey) -> Bool {
+  every job in jobs {
+    every frame in job.frames {
+      every source: FrameId {
+        if survey.show.is_built_from(frame, source) and survey.needs_render(source) {
+          any earlier in job.after { earlier < jobs.size and jobs[earlier].frames.has(source) }
+        }
+      }
+    }
+  }
+}
+
+pub fn Plan.new(survey: Survey, job_seconds: Seconds) -> Plan {
+  // Every frame that needs rendering is in exactly one job, once, and no other frame is in any.
+  claim every frame: FrameId {
+    times_planned(result.jobs, frame) == Int(survey.needs_render(frame))
+  }
+
+  claim waits_for_sources(result.jobs, survey)
+
+  var plan = Plan {}
+  for wave in 0..wave_count(survey.show) {
+    invariant every frame: FrameId {
+      times_planned(plan.jobs, frame) == Int(is_due_before(survey, frame, wave))
+    }
+
+    invariant waits_for_sources(plan.jobs, survey)
+
+    plan.add_wave(survey, wave, job_seconds)
+  }
+
+  plan
+}
+
+// A job's frames from one track, which is what a single render command can take.
+pub data Part { track: Size, frames: Text, count: Size }
+
+pub fn Job.parts(self, show: Show) -> List<Part> {
+  @frames.chunks_by(frame => frame.track).map(frames => {
+    track = frames[0].track
+    numbers = frames.map(frame => show.frame_number(frame))
+    Part { track, frames: compact(numbers, show.tracks[track].range.step), count: frames.size }
+  })
+}
