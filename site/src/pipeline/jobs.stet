@@ -8,7 +8,7 @@ import ./tracks { FrameId, Show }
 part packing
 
 // `after` has the positions of the jobs that must finish before this one starts.
-pub data Job { wave: Size, frames: List<FrameId>, seconds: Int, after: List<Size> }
+pub data Job { wave: Size, frames: List<FrameId>, seconds: Size, after: List<Size> }
 
 pub type Plan { pub readonly jobs: List<Job> = [], pub readonly job_of: Map<FrameId, Size> = Map() }
   claim every frame: FrameId { @job_of.has(frame) == (times_planned(@jobs, frame) > 0) }

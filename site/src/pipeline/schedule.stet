@@ -1,0 +1,57 @@
+// Tries the jobs on a farm, to see when they'd be done.
+import ./jobs { Job, Plan }
+
+pub type Machines = Int where 1 <= it <= 9999, "Give from 1 to 9,999 machines."
+
+// Where and when a job runs, in seconds from the start.
+pub data Slot { machine: Size, start: Int, end: Int }
+
+// Takes the jobs in order, and starts each as early as it can.
+pub fn schedule(plan: Plan, machines: Machines) -> List<Slot> {
+  claim result.size == plan.jobs.size and is_feasible(result, plan.jobs, machines)
+
+  var slots = List<Slot>(), free_at = List.filled(machines, 0)
+  for at, job in plan.jobs {
+    invariant slots.size == at
+      and free_at.size == machines
+      and is_feasible(slots, plan.jobs, machines)
+    invariant every slot in slots { slot.end <= free_at[slot.machine] }
+
+    ready = ready_time(job, slots)
+
+    // Of the machines that could start equally soon, this takes the one that's been idle least.
+    machine =
+      free_at.find_min_by(free => (max(free, ready), -free)) else panic("there's no machine")
+    start = max(free_at[machine], ready)
+    slots.push(Slot { machine, start, end: start + job.seconds })
+    free_at[machine] = start + job.seconds
+  }
+
+  slots
+}
+
+// Each job gets its whole time, after those that it waits for, on a machine that's doing no other.
+spec fn is_feasible(slots: [Slot], jobs: [Job], machines: Int) -> Bool {
+  slots.size <= jobs.size and every at, slot in slots {
+    slot.machine < machines
+      and slot.end == slot.start + jobs[at].seconds
+      and (every earlier in jobs[at].after { earlier < at and slots[earlier].end <= slot.start })
+      and (every earlier in 0..at {
+        slots[earlier].machine != slot.machine or slots[earlier].end <= slot.start
+      })
+  }
+}
+
+fn ready_time(job: Job, slots: [Slot]) -> Int {
+  claim every earlier in job.after { earlier < slots.size and slots[earlier].end <= result }
+
+  var ready = 0
+  for earlier in job.after { ready = max(ready, slots[earlier].end) }
+  ready
+}
+
+pub fn finish_time(slots: [Slot]) -> Int {
+  claim every slot in slots { slot.end <= result }
+
+  slots.map(slot => slot.end).max() else 0
+}
