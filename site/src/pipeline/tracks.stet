@@ -47,7 +47,7 @@ pub fn Show.new(shots: [Shot], sequences: [Sequence], recipe: Recipe) -> Show {
 }
 
 fn Show.add_shot(edit self, shot: Shot, sequences: [Sequence], recipe: Recipe) {
-  layers = recipe.layers.filter(layer => is_needed(layer, shot, sequences))
+  layers = layers_for(shot, sequences, recipe)
   names = layers.map(layer => layer.name)
   shot_frames = frames_on_disk(shot, sequences.filter(found => names.has(found.identity.layer)))
   start = @tracks.size
@@ -75,6 +75,12 @@ fn Show.add(edit self, take track: Track) {
   @tracks.push(track)
 }
 
+// If nothing says which layers a shot has, it needs them all, so that it can't go unnoticed.
+fn layers_for(shot: Shot, sequences: [Sequence], recipe: Recipe) -> List<Layer> {
+  needed = recipe.layers.filter(layer => is_needed(layer, shot, sequences))
+  if needed.is_empty() { recipe.layers.filter(layer => layer.need != :ignored) } else { needed }
+}
+
 fn is_needed(layer: Layer, shot: Shot, sequences: [Sequence]) -> Bool {
   match layer.need {
     :every_shot => true
@@ -84,7 +90,7 @@ fn is_needed(layer: Layer, shot: Shot, sequences: [Sequence]) -> Bool {
   }
 }
 
-fn frames_on_disk(shot: Shot, sequences: [Sequence]) -> List<Frame> {
+pub fn frames_on_disk(shot: Shot, sequences: [Sequence]) -> List<Frame> {
   evidence(shot, sequences.flat_map(found => found.files.keys()))
 }
 

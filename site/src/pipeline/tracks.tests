@@ -56,3 +56,8 @@ test "a frame is built from the pictures on screen, in its own shot" {
   expect show.sources(FrameId { track: 5, index: 3 })
     == [FrameId { track: 3, index: 3 }, FrameId { track: 4, index: 1 }]
 }
+
+test "a shot with no files isn't dropped when the others have no layer in common" {
+  expect outline("a 1-1\nb 1-1\nc 1-1", [files("a_bg", "9"), files("b_fx", "9")])[2..]
+    == ["c bg 1 has ", "c fx 1 has "]
+}
