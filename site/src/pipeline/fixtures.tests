@@ -1,9 +1,9 @@
 // Helpers that build small shows for the tests.
 import time { Date }
 import ./layers { Recipe }
-import ./listing { read_listing }
+import ./listing { Listing, read_listing }
 import ./naming { ShotNames }
-import ./sequences { find_sequences }
+import ./sequences { Sequence, find_sequences }
 import ./shots { read_shots }
 import ./tracks { Show }
 
@@ -20,9 +20,16 @@ pub fn files(name: Str, frames: Str, clock: Str = "12:00") -> Text {
   lines
 }
 
+pub fn listing_of(listing: [Text]) -> Listing {
+  read_listing(listing.join(""), Date { year: 2027, month: 1, day: 8 })
+}
+
+pub fn sequences_of(shot_list: Str, listing: [Text]) -> List<Sequence> {
+  find_sequences(listing_of(listing), ShotNames(read_shots(shot_list).shots.map(shot => shot.name)))
+}
+
 pub fn show_of(shot_list: Str, listing: [Text]) -> Show {
   shots = read_shots(shot_list).shots
-  images = read_listing(listing.join(""), Date { year: 2027, month: 1, day: 8 })
-  sequences = find_sequences(images, ShotNames(shots.map(shot => shot.name)))
+  sequences = sequences_of(shot_list, listing)
   Show(shots, sequences, Recipe(shots, sequences, Map()))
 }

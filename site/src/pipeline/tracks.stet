@@ -90,7 +90,7 @@ fn is_needed(layer: Layer, shot: Shot, sequences: [Sequence]) -> Bool {
   }
 }
 
-pub fn frames_on_disk(shot: Shot, sequences: [Sequence]) -> List<Frame> {
+fn frames_on_disk(shot: Shot, sequences: [Sequence]) -> List<Frame> {
   evidence(shot, sequences.flat_map(found => found.files.keys()))
 }
 

@@ -1,0 +1,137 @@
+// What the coordinator should know about how the listing was understood.
+import ./cadence { common_start, evidence }
+import ./layers { Recipe }
+import ./listing { Listing }
+import ./naming { version_text }
+import ./sequences { Sequence }
+import ./shots { Shot, ShotList }
+import ./tracks { Show, Track }
+
+// Reasons why the jobs may be incomplete, or have more in them than they should.
+pub fn warnings(listing: Listing, shot_list: ShotList) -> List<Text> {
+  var found = List<Text>()
+  if listing.unreadable_lines.first() is some(line) {
+    count = listing.unreadable_lines.size.with_noun("line", "lines")
+    found.push(
+      "{count} of the listing couldn't be read, starting at line {line}. Those files count as missing."
+    )
+  }
+
+  for problem in shot_list.problems.first_items(3) {
+    found.push("Line {problem.line} of the shot list is left out: {problem.message}")
+  }
+
+  if shot_list.problems.size > 3 {
+    found.push("The shot list has {shot_list.problems.size} bad lines in all.")
+  }
+
+  unsized = listing.images.count(image => image.facts.size is none)
+  if unsized > 0 {
+    found.push("{no_fact(unsized, "size")}, so a truncated frame could be missed.")
+  }
+
+  undated = listing.images.count(image => image.facts.written is none)
+  if undated > 0 {
+    found.push("{no_fact(undated, "date")}, so a stale frame could be missed.")
+  }
+
+  found
+}
+
+fn no_fact(count: Int, fact: Str) -> Text {
+  "The listing has no {fact} for {count.with_noun("file", "files")}"
+}
+
+// A shot-list line for each shot that has files and isn't listed, from its first file to its last.
+pub fn unlisted_shots(sequences: [Sequence]) -> List<Text> {
+  unlisted = sequences.filter(found => not found.identity.is_listed and found.files.size > 0)
+  var lines = List<Text>()
+  for shot, group in unlisted.group_by(found => found.identity.shot) {
+    frames = group.flat_map(found => found.frames()).sorted()
+    lines.push("{shot} {frames[0]}-{frames[frames.size - 1]}")
+  }
+
+  lines.sorted()
+}
+
+// `tracks` and `sequences` are the shot's own.
+pub fn shot_notes(shot: Shot, tracks: [Track], sequences: [Sequence]) -> List<Text> {
+  var notes = List<Text>()
+  is_guessed =
+    tracks.any(track => track.range.step == 2 and shot.request_for(track.layer).step is none)
+  if shot.step is none and is_guessed {
+    notes.push(
+      "All its files are on every second frame, so it's taken to be on twos. If it isn't, write “on ones” in the shot list."
+    )
+  }
+
+  for track in tracks {
+    notes.append(
+      track_notes(shot, track, sequences.filter(found => found.identity.layer == track.layer))
+    )
+  }
+
+  notes
+}
+
+fn track_notes(shot: Shot, track: Track, candidates: [Sequence]) -> List<Text> {
+  var notes = List<Text>()
+  frames = track.chosen.files.keys().sorted()
+  if frames.is_empty() and not candidates.is_empty() {
+    version = version_text(track.chosen.version)
+    notes.push(
+      "{track.layer} {version} has no frames at all. To deliver another version, write “layers: {track.layer}:v1” or the like in the shot list."
+    )
+  } else if not frames.is_empty() and frames.all(frame => not (shot.first <= frame <= shot.last)) {
+    notes.push("{track.layer} is numbered from {frames[0]}, and has no frame inside the shot.")
+  }
+
+  is_chosen_step = shot.request_for(track.layer).step is not none
+  if track.range.step == 1
+      and not is_chosen_step
+      and common_start(shot, evidence(shot, frames), 2) is not none {
+    notes.push(
+      "{track.layer} has only every second frame. If that's deliberate, write “layers: {track.layer}:twos” in the shot list."
+    )
+  }
+
+  for other in candidates {
+    if role_in(other, track) == :other_copy {
+      notes.push("{other.path()} is a second copy of {track.layer}, and isn't counted.")
+    }
+  }
+
+  notes
+}
+
+// The layers that a shot is taken not to need, although nearly all the others have them.
+pub fn absent_layers(tracks: [Track], recipe: Recipe, shot_count: Size) -> List<Text> {
+  usual = recipe.layers.filter(
+    layer => layer.need == :where_found and layer.shot_count * 3 >= shot_count * 2
+  )
+  usual.filter(layer => tracks.all(track => track.layer != layer.name)).map(layer => {
+    "It has no {layer.name}, which most shots do. If it should, write “layers: {layer.name}” in the shot list."
+  })
+}
+
+pub table Role | label: Str {
+  checked      | "Checked"
+  older        | "Older version"
+  newer        | "Newer than pinned"
+  other_copy   | "Second copy"
+  ignored      | "Ignored layer"
+  unlisted     | "Not in the shot list"
+}
+
+pub fn role_of(sequence: Sequence, show: Show) -> Role {
+  identity = sequence.identity
+  if not identity.is_listed { return :unlisted }
+  track = show.tracks.first_where(it => it.shot == identity.shot and it.layer == identity.layer)
+  role_in(sequence, track else return :ignored)
+}
+
+fn role_in(sequence: Sequence, track: Track) -> Role {
+  if sequence.identity.version < track.chosen.version { return :older }
+  if sequence.identity.version > track.chosen.version { return :newer }
+  if track.chosen.pattern == sequence.pattern { :checked } else { :other_copy }
+}

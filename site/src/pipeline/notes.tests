@@ -1,0 +1,54 @@
+import ./fixtures { files, listing_of, sequences_of, show_of }
+import ./shots { read_shots }
+
+// Each note's first sentence, for a list of one shot.
+fn notes_on(shot_list: Str, listing: [Text]) -> List<Text> {
+  shot = read_shots(shot_list).shots[0]
+  notes = shot_notes(shot, show_of(shot_list, listing).tracks, sequences_of(shot_list, listing))
+  notes.map(note => Text(note.cut_text(". ").0))
+}
+
+test "a guess about twos is owned up to, and one that wasn't made is offered" {
+  twos = files("a_char", "9.9.9.9.")
+  expect notes_on("a 1-8 on twos", [twos]).is_empty()
+  expect notes_on("a 1-8", [twos])
+    == ["All its files are on every second frame, so it's taken to be on twos"]
+  expect notes_on("a 1-8", [twos, files("a_bg", "99999999")])
+    == ["char has only every second frame"]
+}
+
+test "a layer that's wholly missing gets a likely reason" {
+  expect notes_on("a 101-102", [files("a_bg", "99")])
+    == ["bg is numbered from 1, and has no frame inside the shot."]
+  expect notes_on("a 1-2 layers: bg:v3", [files("a_bg_v2", "99")])
+    == ["bg v003 has no frames at all"]
+  expect notes_on("a 1-2", [files("x/a_bg", "99"), files("y/a_bg", "9")])
+    == ["y/a_bg.####.exr is a second copy of bg, and isn't counted."]
+}
+
+test "a layer is only called absent if most shots have it" {
+  listing = [files("a_bg", "9"), files("b_bg", "9"), files("a_fx", "9"), files("c_comp", "9")]
+  shot_list = "a 1-1\nb 1-1\nc 1-1"
+  recipe = Recipe(read_shots(shot_list).shots, sequences_of(shot_list, listing), Map())
+  tracks = show_of(shot_list, listing).tracks.filter(track => track.shot == "c")
+  expect absent_layers(tracks, recipe, 3).map(note => Text(note.cut(',').0)) == ["It has no bg"]
+}
+
+test "whatever couldn't be read or checked is warned of" {
+  expect warnings(listing_of([files("a_bg", "99")]), read_shots("a 1-2")).is_empty()
+  expect warnings(listing_of(["a.1.exr 5\na.2.exr what\na.3.exr"]), read_shots("a 1-2\nb")) == [
+    "1 line of the listing couldn't be read, starting at line 2. Those files count as missing.",
+    "Line 2 of the shot list is left out: b needs a frame range, such as 1001-1096.",
+    "The listing has no size for 1 file, so a truncated frame could be missed.",
+    "The listing has no date for 2 files, so a stale frame could be missed.",
+  ]
+}
+
+test "each sequence has a role, and an unlisted shot gets a line to add" {
+  shot_list = "a 1-2 layers: bg:v2"
+  listing = ["a_bg_v1", "a_bg_v2", "a_bg_v3", "sh9_bg"].map(name => files(name, ".99"))
+  sequences = sequences_of(shot_list, listing)
+  expect sequences.map(found => role_of(found, show_of(shot_list, listing)))
+    == [:older, :checked, :newer, :unlisted]
+  expect unlisted_shots(sequences) == ["sh9 2-3"]
+}
