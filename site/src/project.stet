@@ -1,0 +1,56 @@
+// The page's state: what the coordinator has entered, and what each stage makes of it.
+import json { Json }
+import storage
+import time
+import ./pipeline/dips { Percent }
+import ./pipeline/jobs { Plan }
+import ./pipeline/layers { LayerChoice, Recipe }
+import ./pipeline/listing { read_listing }
+import ./pipeline/naming { ShotNames }
+import ./pipeline/rulings { Rulings }
+import ./pipeline/schedule { Machines, schedule }
+import ./pipeline/sequences { find_sequences }
+import ./pipeline/shots { read_shots }
+import ./pipeline/survey { Survey }
+import ./pipeline/tracks { Show }
+import ./sample
+
+pub type Minutes = Int where 1 <= it <= 1440, "Give from 1 to 1,440 minutes."
+
+pub data Project is Json {
+  listing: Text = "",
+  shot_list: Text = "",
+  layers: Map<Text, LayerChoice> = Map(),
+  rulings: Rulings = Rulings {},
+  small_percent: Percent = 50,
+  job_minutes: Minutes = 30,
+  machines: Machines = 6,
+}
+
+fn sample_project() -> Project {
+  Project { listing: sample.listing(), shot_list: sample.shot_list }
+}
+
+live saved = storage.slot("retake", sample_project())
+var today = time.date(Clock.now())
+
+// Each field is a live value of its own, so that a change to one doesn't rerun every stage.
+pub live listing_text = @saved.value.listing
+pub live shot_list_text = @saved.value.shot_list
+pub live layer_choices = @saved.value.layers
+pub live rulings = @saved.value.rulings
+pub live small_percent = @saved.value.small_percent
+pub live job_minutes = @saved.value.job_minutes
+pub live machines = @saved.value.machines
+
+pub live listing = read_listing(@listing_text, @today)
+pub live shot_list = read_shots(@shot_list_text)
+live shot_names = @shot_list.shots.map(shot => shot.name)
+pub live sequences = find_sequences(@listing, ShotNames(@shot_names))
+pub live recipe = Recipe(@shot_list.shots, @sequences, @layer_choices)
+pub live show = Show(@shot_list.shots, @sequences, @recipe)
+pub live survey = Survey(@show, @rulings, @small_percent)
+pub live plan = Plan(@survey, @job_minutes * 60)
+pub live slots = schedule(@plan, @machines)
+
+pub fn set_small_percent(percent: Percent) { @saved.change(it => it.small_percent = percent) }
