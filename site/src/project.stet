@@ -27,11 +27,8 @@ pub data Project is Json {
   machines: Machines = 6,
 }
 
-fn sample_project() -> Project {
-  Project { listing: sample.listing(), shot_list: sample.shot_list }
-}
-
-live saved = storage.slot("retake", sample_project())
+live sample_project = Project { listing: sample.listing(), shot_list: sample.shot_list }
+live saved = storage.slot("retake", @sample_project, shows_notice: false)
 var today = time.date(Clock.now())
 
 // Each field is a live value of its own, so that a change to one doesn't rerun every stage.
@@ -52,5 +49,31 @@ pub live show = Show(@shot_list.shots, @sequences, @recipe)
 pub live survey = Survey(@show, @rulings, @small_percent)
 pub live plan = Plan(@survey, @job_minutes * 60)
 pub live slots = schedule(@plan, @machines)
+
+pub live is_sample =
+  @listing_text == @sample_project.listing and @shot_list_text == sample.shot_list
+
+pub live is_blank = @listing_text.is_blank() and @shot_list_text.is_blank()
+pub live is_unsaved = @saved.has_failed
+
+pub fn open_sample() { @saved.set(@sample_project) }
+
+// The farm is the same from one show to the next, so its settings stay.
+pub fn clear() {
+  @saved.set(Project { job_minutes: @job_minutes, machines: @machines })
+}
+
+pub fn set_listing(text: Text) {
+  @today = time.date(Clock.now())
+  @saved.change(it => it.listing = copy text)
+}
+
+pub fn set_shot_list(text: Text) { @saved.change(it => it.shot_list = copy text) }
+
+pub fn add_shots(lines: [Text]) {
+  before = if @shot_list_text.is_blank() { "" } else { "{@shot_list_text.trim_end()}\n" }
+  caution = "# These ranges come from the files, so check them for frames lost at either end."
+  set_shot_list("{before}{caution}\n{lines.join("\n")}\n")
+}
 
 pub fn set_small_percent(percent: Percent) { @saved.change(it => it.small_percent = percent) }

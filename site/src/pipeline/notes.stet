@@ -127,7 +127,8 @@ pub fn role_of(sequence: Sequence, show: Show) -> Role {
   identity = sequence.identity
   if not identity.is_listed { return :unlisted }
   track = show.tracks.first_where(it => it.shot == identity.shot and it.layer == identity.layer)
-  role_in(sequence, track else return :ignored)
+    else return :ignored
+  role_in(sequence, track)
 }
 
 fn role_in(sequence: Sequence, track: Track) -> Role {

@@ -1,9 +1,9 @@
 .shot { margin-bottom: 0.75rem; padding: 0.75rem 1rem 0.9rem; border: 1px solid var(--border); border-radius: var(--radius); background: var(--card) }
-.shot header { display: flex; flex-wrap: wrap; align-items: baseline; gap: 0.25rem 0.75rem; margin-bottom: 0.6rem }
+.shot header { display: flex; flex-wrap: wrap; align-items: center; gap: 0.25rem 0.75rem; margin-bottom: 0.6rem }
+.shot header > * { margin: 0 }
 .shot h3 { font: 600 1rem var(--mono); overflow-wrap: anywhere }
 .description { flex: 1; color: var(--muted-foreground) }
 .span { color: var(--muted-foreground); font: 0.75rem var(--mono) }
-.badge { align-self: center }
 
 .track { display: grid; grid-template-columns: 8.5rem minmax(0, 1fr) 11.5rem; align-items: center; gap: 0.75rem; padding-block: 2px }
 .layer { display: flex; flex-wrap: wrap; align-items: baseline; column-gap: 0.4rem; overflow-wrap: anywhere }
