@@ -34,3 +34,8 @@ pub fn frames_to_render(survey: Survey, track: Size) -> Text {
 
   compact(frames, range.step)
 }
+
+pub fn run_around(survey: Survey, id: FrameId) -> Run {
+  runs_in(survey, id.track).last_where(run => run.start <= id.index)
+    else panic("a track has frames")
+}

@@ -2,3 +2,10 @@
 .legend li { display: grid; margin: 0; padding-inline-start: 0.7rem; border-inline-start: 5px solid var(--verdict); line-height: 1.3 }
 .legend li.none { opacity: 0.55 }
 .legend small { color: var(--muted-foreground) }
+
+.workbench { display: grid; grid-template-columns: minmax(0, 1fr) 21rem; align-items: start; gap: 1rem }
+
+@media (max-width: 62rem) {
+  .workbench { grid-template-columns: minmax(0, 1fr) }
+  .workbench:has(:global(aside.open)) { padding-bottom: 55dvh }
+}

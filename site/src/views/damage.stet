@@ -1,9 +1,11 @@
 // The stage that shows what's wrong, and where.
+import ../navigation
 import ../pipeline/amounts { duration_text }
 import ../pipeline/schedule { finish_time }
 import ../pipeline/survey { Verdict }
 import ../project
 import ./frame_map { FrameMap }
+import ./inspector { Inspector }
 
 table meaning(verdict: Verdict) -> Str {
   :missing  => "not in the version to deliver"
@@ -41,7 +43,24 @@ pub view DamageStage() {
     </div>
   </header>
   <Legend/>
-  <div class="workbench"><FrameMap hides_clean={@hides_clean}/></div>
+  <div class="workbench" on.keydown={press(event)}>
+    <FrameMap hides_clean={@hides_clean}/>
+    <Inspector/>
+  </div>
+}
+
+// The arrow keys step through the frames, and Escape lets go of the selected one.
+fn press(event: KeyEvent) {
+  id = navigation.selected else return
+  if event.in_text_field or event.alt or event.meta { return }
+  match event.key {
+    "ArrowLeft" => navigation.step(id, -1)
+    "ArrowRight" => navigation.step(id, 1)
+    "Escape" => navigation.deselect()
+    else => return
+  }
+
+  event.prevent_default()
 }
 
 view Headline() {

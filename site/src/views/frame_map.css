@@ -18,6 +18,8 @@
 .run:hover { filter: brightness(1.25) }
 .run:focus-visible { z-index: 2; outline: 2px solid var(--foreground); outline-offset: -2px }
 .ticks .run { background-image: linear-gradient(to left, rgb(0 0 0 / 0.5) 1px, transparent 1px) }
+.playhead { position: absolute; inset-block: 0; z-index: 3; min-width: 3px; background: rgb(255 255 255 / 0.3); pointer-events: none }
+.playhead.selected { background: none; box-shadow: 0 0 0 2px #fff, inset 0 0 0 1px #000 }
 
 .note { display: flex; gap: 0.5rem; margin-top: 0.6rem; color: var(--warning); font-size: 0.82rem; overflow-wrap: anywhere }
 .note :global(svg) { flex: none; margin-top: 0.15em }

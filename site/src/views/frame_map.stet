@@ -1,11 +1,14 @@
 // Draws every shot as a stack of film strips, one for each layer.
 import icons { Icon }
+import ../navigation
 import ../pipeline/amounts { stamp_text }
 import ../pipeline/naming { version_text }
 import ../pipeline/notes { absent_layers, shot_notes }
 import ../pipeline/runs { Run, frames_to_render, runs_in }
 import ../pipeline/shots { Shot }
+import ../pipeline/tracks { FrameId }
 import ../project
+import ./size_chart { index_at }
 
 // Past this many pictures in a strip, the lines between them would be a blur.
 const max_ticks = 240
@@ -69,6 +72,7 @@ view Strip(shot: Shot, at: Size) {
     </div>
     <div class="strip" class.ticks={track.range.count() <= max_ticks}>
       for run in runs_in(project.survey, at) { <RunButton shot={shot} run={run}/> }
+      <Playhead shot={shot} at={at}/>
     </div>
     <code class="due" title={due}>{due}</code>
   </div>
@@ -85,7 +89,28 @@ view RunButton(shot: Shot, run: Run) {
     style.left="{share_of(shot, range.first - shot.first)}%"
     style.width="{share_of(shot, run.count * range.step)}%"
     style.background-size="{100.0 / F64(run.count)}% 100%"
+    on.click={navigation.select(FrameId {
+      track: run.track,
+      index: run.start + index_at(event, run.count),
+    })}
   ></button>
+}
+
+// Marks the selected frame, and more faintly what the shot's other layers have on screen just then.
+view Playhead(shot: Shot, at: Size) {
+  id = navigation.selected else return
+
+  if project.show.tracks[id.track].shot != shot.name { return }
+
+  range = project.show.tracks[at].range
+  frame = range.frame_at(range.index_showing(project.show.frame_number(id)))
+
+  <span
+    class="playhead"
+    class.selected={id.track == at}
+    style.left="{share_of(shot, frame - shot.first)}%"
+    style.width="{share_of(shot, range.step)}%"
+  ></span>
 }
 
 // What percentage of a shot's length this many frames are.
