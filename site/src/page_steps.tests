@@ -11,3 +11,6 @@ pub fn open_show(shot_list: Str, listing: [Text]) -> BrowserTab {
   tab.type("Shot list", shot_list)
   tab
 }
+
+// Selects the first frame of a run.
+pub fn inspect(tab: BrowserTab, run: Str) { tab.press_in(run, "enter") }

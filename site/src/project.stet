@@ -7,12 +7,13 @@ import ./pipeline/jobs { Plan }
 import ./pipeline/layers { LayerChoice, Recipe }
 import ./pipeline/listing { read_listing }
 import ./pipeline/naming { ShotNames }
+import ./pipeline/overrules { Overrule, overruled }
 import ./pipeline/rulings { Rulings }
 import ./pipeline/schedule { Machines, schedule }
 import ./pipeline/sequences { find_sequences }
 import ./pipeline/shots { read_shots }
 import ./pipeline/survey { Survey }
-import ./pipeline/tracks { Show }
+import ./pipeline/tracks { FrameId, Show }
 import ./sample
 
 pub type Minutes = Int where 1 <= it <= 1440, "Give from 1 to 1,440 minutes."
@@ -74,6 +75,11 @@ pub fn add_shots(lines: [Text]) {
   before = if @shot_list_text.is_blank() { "" } else { "{@shot_list_text.trim_end()}\n" }
   caution = "# These ranges come from the files, so check them for frames lost at either end."
   set_shot_list("{before}{caution}\n{lines.join("\n")}\n")
+}
+
+pub fn overrule(frames: [FrameId], choice: Overrule) {
+  seen = @show
+  @saved.change(it => it.rulings = overruled(it.rulings, seen, frames, choice))
 }
 
 pub fn set_small_percent(percent: Percent) { @saved.change(it => it.small_percent = percent) }

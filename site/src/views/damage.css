@@ -9,3 +9,7 @@
   .workbench { grid-template-columns: minmax(0, 1fr) }
   .workbench:has(:global(aside.open)) { padding-bottom: 55dvh }
 }
+
+@media (max-width: 44rem) {
+  .legend { display: grid; grid-template-columns: 1fr 1fr; gap: 0.6rem }
+}

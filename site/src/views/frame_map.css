@@ -26,8 +26,7 @@
 
 @media (max-width: 44rem) {
   .shot { padding-inline: 0.75rem }
-  .description { flex-basis: 60% }
-  .span { flex: 1 }
+  .span { order: 1; flex-basis: 100% }
   .track { grid-template-columns: auto minmax(0, 1fr); gap: 0.1rem 0.75rem }
   .due { text-align: end }
   .strip { grid-area: 2 / 1 / 3 / 3; height: 1.5rem }

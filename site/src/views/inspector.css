@@ -21,7 +21,7 @@ header { display: flex; align-items: center; justify-content: space-between; ove
   content: ""; display: inline-block; width: 0.6em; height: 0.6em; margin-inline-end: 0.35em; border-radius: 2px; background: var(--verdict);
 }
 
-.facts { display: grid; grid-template-columns: auto 1fr; gap: 0.25rem 1rem }
+.facts { display: grid; grid-template-columns: auto 1fr; gap: 0.25rem 1rem; align-items: baseline }
 .facts > * { margin: 0 }
 .facts dt { color: var(--muted-foreground); font-weight: 400 }
 .sources { display: flex; flex-wrap: wrap; gap: 0 0.75rem }

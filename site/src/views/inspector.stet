@@ -6,6 +6,7 @@ import ../pipeline/reasons { downstream_count, frame_name, origins, reason }
 import ../pipeline/runs { Run }
 import ../pipeline/tracks { FrameId }
 import ../project
+import ./decisions { Decisions }
 import ./size_chart { SizeChart }
 
 const max_origins = 12
@@ -83,6 +84,7 @@ view FrameDetails(id: FrameId) {
   </p>
   <SizeChart id={id}/>
   <Facts id={id}/>
+  <Decisions id={id}/>
 }
 
 view Facts(id: FrameId) {

@@ -1,11 +1,8 @@
 import test_tabs { BrowserTab, css, open_tab }
-import ../page_steps { open_show, open_stage }
+import ../page_steps { inspect, open_show, open_stage }
 import ../pipeline/fixtures { files }
 
 with test_tabs
-
-// Selects the first frame of a run.
-fn inspect(tab: BrowserTab, run: Str) { tab.press_in(run, "enter") }
 
 fn summary(tab: BrowserTab) -> Text { tab.texts(css(".frame, .verdict, .reason")).join(" | ") }
 
