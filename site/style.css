@@ -15,6 +15,13 @@
 .is-rejected { --verdict: #ff7ad9 }
 .is-carried { --verdict: #8a70d6 }
 
+/* So does each wave of jobs. */
+.wave-0 { --wave: #f2b134 }
+.wave-1 { --wave: #f58b62 }
+.wave-2 { --wave: #5fd0c0 }
+.wave-3 { --wave: #9db8ff }
+.wave-4 { --wave: #c5dd70 }
+
 .page { max-width: 92rem; margin-inline: auto; padding: 1rem clamp(0.75rem, 2.5vw, 2rem) 3rem }
 code { font-family: var(--mono) }
 

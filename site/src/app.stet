@@ -7,6 +7,7 @@ import widgets/tooltips
 import ./navigation { Stage }
 import ./project
 import ./views/damage { DamageStage }
+import ./views/job_list { JobsStage }
 import ./views/paste { PasteStage }
 import ./views/warnings { Warnings }
 
@@ -36,7 +37,8 @@ view Page() {
 fn outcome(stage: Stage) -> Text {
   match stage {
     :paste => project.listing.images.size.with_noun("image", "images")
-    :damage => project.plan.job_of.size.with_noun("frame", "frames")
+    :damage => "{project.plan.job_of.size.with_commas()} to rerender"
+    :jobs => project.plan.jobs.size.with_noun("job", "jobs")
   }
 }
 
@@ -47,6 +49,7 @@ view OpenStage() {
     :paste => <PasteStage/>
     _ if project.show.tracks.is_empty() => <NothingYet/>
     :damage => <DamageStage/>
+    :jobs => <JobsStage/>
   }
   if navigation.stage == :paste { <Warnings/> }
 }

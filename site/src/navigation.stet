@@ -6,6 +6,7 @@ import ./project
 pub table Stage | label: Str {
   paste         | "Paste"
   damage        | "Damage"
+  jobs          | "Jobs"
 }
 
 pub var stage = Stage.damage

@@ -83,3 +83,7 @@ pub fn overrule(frames: [FrameId], choice: Overrule) {
 }
 
 pub fn set_small_percent(percent: Percent) { @saved.change(it => it.small_percent = percent) }
+
+pub fn set_job_minutes(minutes: Minutes) { @saved.change(it => it.job_minutes = minutes) }
+
+pub fn set_machines(count: Machines) { @saved.change(it => it.machines = count) }

@@ -16,7 +16,11 @@ pub view SizeChart(id: FrameId) {
   range = project.show.tracks[id.track].range
 
   <figure>
-    <div on.click={navigation.select(FrameId { ..id, index: index_at(event, range.count()) })}>
+    // The arrow keys and the buttons above do the same for a keyboard.
+    <div
+      role="presentation"
+      on.click={navigation.select(FrameId { ..id, index: index_at(event, range.count()) })}
+    >
       <svg
         viewBox="0 0 {range.count()} 100"
         preserveAspectRatio="none"

@@ -1,0 +1,81 @@
+import test_tabs { BrowserTab, css }
+import ../page_steps { open_show, open_stage }
+import ../pipeline/fixtures { files }
+
+with test_tabs
+
+// Twelve bg frames of five minutes each are missing, and b's last comp frame is too.
+fn open_jobs() -> BrowserTab {
+  tab = open_show("a 1-9\nb 1-11 on twos", [
+    files("a_bg_v2", "9........"), files("a_comp", "999999999"),
+    files("b_bg", "9.........9"), files("b_comp", "9.9.9.9.9.."),
+  ])
+  open_stage(tab, "Jobs")
+  tab
+}
+
+fn set(tab: BrowserTab, field: Str, text: Str) {
+  tab.type(field, text)
+  tab.press("enter")
+}
+
+test "the table has each job's frames, its time and what it comes after" {
+  tab = open_jobs()
+  expect tab.texts(css("h2")) == ["3 jobs, done in 40m"]
+  expect tab.has_text(css("hgroup"), "25 frames and 1h 10m of rendering")
+  expect tab.texts(css(".parts li"))
+    == ["a bg v002 2-7", "a bg v002 8-9", "b bg 3-9x2", "a comp 2-9", "b comp 3-11x2"]
+  expect tab.texts(css("tbody td:nth-child(3)")) == ["6", "6", "13"]
+  expect tab.texts(css("tbody td:nth-child(4)")) == ["30m", "30m", "9m 45s"]
+  expect tab.texts(css("tbody td:nth-child(5)")) == ["", "", "1-2"]
+}
+
+test "the timeline starts a job where those that it waits for end" {
+  tab = open_jobs()
+  (first, second, comp) =
+    (tab.bounding_box("Job 1"), tab.bounding_box("Job 2"), tab.bounding_box("Job 3"))
+  expect first.x == second.x and first.y < second.y
+  expect (comp.x - first.x - first.width).abs() < 1.0
+    and (comp.width / first.width - 585.0 / 1800.0).abs() < 0.01
+  expect tab.texts(css(".axis span")) == ["Start", "5m", "10m", "15m", "20m", "25m", "30m", "35m"]
+}
+
+test "a picked job shows what it waits for, and is let go when the plan changes" {
+  tab = open_jobs()
+  tab.click("Job 2")
+  expect tab.texts(css(".faded")) == ["1", "3"]
+  tab.click("Job 3")
+  expect tab.count(css(".faded")) == 0
+  expect tab.texts(css(".picked"))
+    == ["Job 3 renders a comp 2-9; b comp 3-11x2. It waits for jobs 1-2."]
+  set(tab, "Minutes in a job", "10")
+  expect tab.texts(css("h2")) == ["7 jobs, done in 20m"]
+    and tab.count(css("[aria-pressed=true]")) == 0
+}
+
+test "fewer machines take longer, and none isn't accepted" {
+  tab = open_jobs()
+  set(tab, "Machines", "1")
+  expect tab.texts(css("h2")) == ["3 jobs, done in 1h 10m"]
+  set(tab, "Machines", "0")
+  expect tab.texts(css("h2")) == ["3 jobs, done in 1h 10m"]
+}
+
+test "the jobs can be copied or downloaded" {
+  tab = open_jobs()
+  second = "Job 2 (30m)\n  a bg v002  8-9\n  b bg  3-9x2\n"
+  tab.click("Copy job 2")
+  expect tab.copied() == second
+  tab.click("Copy the job sheet")
+  expect tab.copied()
+    == "Job 1 (30m)\n  a bg v002  2-7\n\n{second}\nJob 3 (9m 45s, after 1-2)\n  a comp  2-9\n  b comp  3-11x2\n"
+  tab.click("Download CSV")
+  [file] = tab.downloads() else panic("expected one download")
+  expect file.name == "rerender-jobs.csv" and file.body.ends_with("3,1 2,b,comp,,3-11x2,5,225\n")
+}
+
+test "a complete show has no jobs" {
+  tab = open_show("a 1-2", [files("a_bg", "99")])
+  open_stage(tab, "Jobs")
+  expect tab.texts(css("h2")) == ["No jobs tonight"]
+}

@@ -1,0 +1,18 @@
+figure { margin: 0; padding: 0.75rem 1rem 1rem 0.5rem; border: 1px solid var(--border); border-radius: var(--radius); background: var(--card) }
+.axis { position: relative; height: 1.5rem; margin-inline-start: 2.25rem }
+.axis span { position: absolute; inset-block: 0; padding-inline-start: 0.35rem; border-inline-start: 1px solid var(--input); color: var(--muted-foreground); font-size: 0.72rem; white-space: nowrap }
+.machines { display: grid; gap: 4px; max-height: 22rem; overflow-y: auto }
+.machine { display: grid; grid-template-columns: 2.25rem minmax(0, 1fr); align-items: center }
+.machine small { padding-inline-end: 0.6rem; color: var(--muted-foreground); text-align: end }
+.lane { position: relative; height: 1.9rem; border-radius: 4px; background: var(--muted) }
+
+.bar {
+  position: absolute; inset-block: 0; min-width: 2px; min-height: 0; padding: 0; overflow: hidden;
+  border-radius: 4px; box-shadow: inset -2px 0 var(--card); background: var(--wave); color: #14110a;
+  font: 600 0.78rem var(--mono); text-align: center; white-space: nowrap; cursor: pointer; transition: opacity 0.15s;
+}
+.bar:hover { background: var(--wave); filter: brightness(1.12) }
+.bar.faded { opacity: 0.22 }
+.bar[aria-pressed=true] { background: var(--wave); color: #14110a; box-shadow: inset 0 0 0 2px #fff }
+
+@media (max-width: 44rem) { .axis span:nth-child(even) { display: none } }
