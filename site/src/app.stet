@@ -8,6 +8,7 @@ import ./navigation { Stage }
 import ./project
 import ./views/damage { DamageStage }
 import ./views/job_list { JobsStage }
+import ./views/layer_setup { LayersStage }
 import ./views/paste { PasteStage }
 import ./views/warnings { Warnings }
 
@@ -37,6 +38,7 @@ view Page() {
 fn outcome(stage: Stage) -> Text {
   match stage {
     :paste => project.listing.images.size.with_noun("image", "images")
+    :layers => project.recipe.layers.size.with_noun("layer", "layers")
     :damage => "{project.plan.job_of.size.with_commas()} to rerender"
     :jobs => project.plan.jobs.size.with_noun("job", "jobs")
   }
@@ -47,6 +49,8 @@ view OpenStage() {
   if navigation.stage != :paste { <Warnings/> }
   match navigation.stage {
     :paste => <PasteStage/>
+    :layers if not project.recipe.layers.is_empty() => <LayersStage/>
+    :layers => <NothingYet/>
     _ if project.show.tracks.is_empty() => <NothingYet/>
     :damage => <DamageStage/>
     :jobs => <JobsStage/>

@@ -5,6 +5,7 @@ import ./project
 
 pub table Stage | label: Str {
   paste         | "Paste"
+  layers        | "Layers"
   damage        | "Damage"
   jobs          | "Jobs"
 }

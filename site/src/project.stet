@@ -4,7 +4,7 @@ import storage
 import time
 import ./pipeline/dips { Percent }
 import ./pipeline/jobs { Plan }
-import ./pipeline/layers { LayerChoice, Recipe }
+import ./pipeline/layers { LayerChoice, Need, Recipe, Seconds }
 import ./pipeline/listing { read_listing }
 import ./pipeline/naming { ShotNames }
 import ./pipeline/overrules { Overrule, overruled }
@@ -87,3 +87,17 @@ pub fn set_small_percent(percent: Percent) { @saved.change(it => it.small_percen
 pub fn set_job_minutes(minutes: Minutes) { @saved.change(it => it.job_minutes = minutes) }
 
 pub fn set_machines(count: Machines) { @saved.change(it => it.machines = count) }
+
+pub fn set_inputs(layer: Text, inputs: List<Text>) {
+  @saved.change(it => it.layers.get_or_insert(layer, LayerChoice {}).inputs = copy inputs)
+}
+
+pub fn set_seconds(layer: Text, seconds: Seconds) {
+  @saved.change(it => it.layers.get_or_insert(layer, LayerChoice {}).seconds = seconds)
+}
+
+pub fn set_need(layer: Text, need: Need) {
+  @saved.change(it => it.layers.get_or_insert(layer, LayerChoice {}).need = need)
+}
+
+pub fn forget_layer_choices() { @saved.change(it => it.layers = Map()) }

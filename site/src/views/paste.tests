@@ -83,3 +83,9 @@ test "two tabs work on the same show" {
   first.click("See the damage")
   expect first.texts(css(".due")) == ["3,5"]
 }
+
+test "the sample makes way without a question" {
+  tab = open_tab("/")
+  tab.click("Paste your own")
+  expect tab.value("Shot list") == "" and tab.value("File listing") == ""
+}
