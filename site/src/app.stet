@@ -10,6 +10,7 @@ import ./views/damage { DamageStage }
 import ./views/job_list { JobsStage }
 import ./views/layer_setup { LayersStage }
 import ./views/paste { PasteStage }
+import ./views/sequence_table { SequencesStage }
 import ./views/warnings { Warnings }
 
 view Page() {
@@ -38,6 +39,7 @@ view Page() {
 fn outcome(stage: Stage) -> Text {
   match stage {
     :paste => project.listing.images.size.with_noun("image", "images")
+    :sequences => project.sequences.size.with_noun("sequence", "sequences")
     :layers => project.recipe.layers.size.with_noun("layer", "layers")
     :damage => "{project.plan.job_of.size.with_commas()} to rerender"
     :jobs => project.plan.jobs.size.with_noun("job", "jobs")
@@ -49,8 +51,9 @@ view OpenStage() {
   if navigation.stage != :paste { <Warnings/> }
   match navigation.stage {
     :paste => <PasteStage/>
+    :sequences if not project.sequences.is_empty() => <SequencesStage/>
     :layers if not project.recipe.layers.is_empty() => <LayersStage/>
-    :layers => <NothingYet/>
+    :sequences | :layers => <NothingYet/>
     _ if project.show.tracks.is_empty() => <NothingYet/>
     :damage => <DamageStage/>
     :jobs => <JobsStage/>

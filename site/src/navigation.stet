@@ -5,6 +5,7 @@ import ./project
 
 pub table Stage | label: Str {
   paste         | "Paste"
+  sequences     | "Sequences"
   layers        | "Layers"
   damage        | "Damage"
   jobs          | "Jobs"

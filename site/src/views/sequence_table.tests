@@ -1,0 +1,18 @@
+import test_tabs { css }
+import ../page_steps { open_show, open_stage }
+import ../pipeline/fixtures { files }
+
+with test_tabs
+
+test "each sequence is listed with its frames, and whether it's the one that's checked" {
+  tab = open_show("a 1-5", [
+    files("old/a_bg_v1", "99999"), files("a_bg_v2", "99.9"), files("sh9_fx", "9.9.9"),
+  ])
+  open_stage(tab, "Sequences")
+  expect tab.texts(css("h2")) == ["11 files in 3 sequences"]
+  expect tab.texts(css("tbody td")).chunks(7).map(cells => cells.join(" | ")) == [
+    "a | bg | v002 | Checked | 3 | 1-2,4 | a_bg_v2.####.exr",
+    "a | bg | v001 | Older version | 5 | 1-5 | old/a_bg_v1.####.exr",
+    "sh9 | fx | no version | Not in the shot list | 3 | 1-5x2 | sh9_fx.####.exr",
+  ]
+}
