@@ -9,21 +9,16 @@ const row_height = 62
 
 data Node { key name: Text, layer: Layer, x: Int, y: Int }
 
-// Each column is centered on the tallest.
+// A layer keeps its row until its last wire has arrived, so that no wire runs behind another box
+// and seems to feed it.
 fn lay_out(layers: [Layer]) -> List<Node> {
-  columns = layers.chunks_by(layer => layer.wave)
-  tallest = columns.map(column => column.size).max() else 0
-  var nodes = List<Node>()
-  for across, column in columns {
-    top = (tallest - column.size) * row_height / 2
-    for down, layer in column {
-      nodes.push(Node {
-        name: layer.name,
-        layer,
-        x: across * column_width,
-        y: top + down * row_height,
-      })
-    }
+  var nodes = List<Node>(), free_from = List<Int>()
+  for layer in layers {
+    row = free_from.find_where(wave => wave <= layer.wave) else free_from.size
+    if row == free_from.size { free_from.push(0) }
+    users = layers.filter(other => other.inputs.has(layer.name))
+    free_from[row] = users.map(user => user.wave).max() else (layer.wave + 1)
+    nodes.push(Node { name: layer.name, layer, x: layer.wave * column_width, y: row * row_height })
   }
 
   nodes
@@ -33,7 +28,6 @@ fn wire(from: Node, to: Node) -> Text {
   (start_x, start_y, end_y) = (from.x + box_width, from.y + box_height / 2, to.y + box_height / 2)
   gap = column_width - box_width
 
-  // A wire runs level until the last gap, so that it doesn't cut across the columns on its way.
   "M{start_x} {start_y}H{to.x - gap}C{to.x - gap / 2} {start_y} {to.x - gap / 2} {end_y} {to.x} {end_y}"
 }
 

@@ -43,6 +43,7 @@ view LayerFields(layer: Layer) {
       <span aria-hidden="true">"Built from"</span>
       <MultiSelect
         aria-label="{layer.name} is built from"
+        placeholder={if layer.inputs.is_empty() { "No other layer" } else { "" }}
         chosen={options_for(layer.inputs)}
         options={options_for(offered)}
         no_options="No other layer can come before it."
