@@ -19,7 +19,7 @@ pub fn ShotNames.new(names: [Text]) -> ShotNames {
   ShotNames { by_words: Map.of(names, name => (words_in(name), name)) }
 }
 
-// `stem` is the part of a file's name that comes before the frame number.
+// `stem` is a file's name, without its frame number or its extension.
 pub fn ShotNames.identify(self, folder: Str, stem: Str) -> Identity {
   (folder_words, stem_words) = (words_in(folder), words_in(stem))
   listed = @found_in(stem_words).first() else @found_in(folder_words).last()

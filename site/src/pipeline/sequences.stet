@@ -4,7 +4,7 @@ import ./naming { Identity, ShotNames, version_number, words_in }
 import ./ranges { Frame }
 
 // What the files of one sequence have in common, which is all of their path but the frame number.
-pub data Pattern { folder: Text, stem: Text, format: Text }
+pub data Pattern { folder: Text, stem: Text, suffix: Text = "", format: Text }
 
 pub data Sequence {
   pattern: Pattern,
@@ -20,7 +20,7 @@ pub fn find_sequences(listing: Listing, names: ShotNames) -> List<Sequence> {
     (pattern, digits) = split_path(image.path) else continue
     frame = Frame.of(digits.parse_digits(10) else continue) else continue
     if not by_pattern.has(pattern) {
-      identity = names.identify(pattern.folder, pattern.stem)
+      identity = names.identify(pattern.folder, "{pattern.stem}.{pattern.suffix}")
       by_pattern[pattern] = Sequence { pattern, identity, padding: digits.size }
     }
 
@@ -44,9 +44,23 @@ fn split_path(path: Str) -> (Pattern, Str)? {
   // A Mac leaves a hidden twin beside each file that it copies to a server.
   if name.starts_with(".") { return none }
 
-  digits_start = (base.bytes.find_last_where(c => not c.is_digit()) else -1) + 1
-  if version_number(words_in(base).last() else "") is not none { return none }
-  (Pattern { folder, stem: base[..digits_start], format }, base[digits_start..])
+  (start, end) = try frame_position(base)
+  (Pattern { folder, stem: base[..start], suffix: base[end..], format }, base[start..end])
+}
+
+// The frame number usually ends the name, as in "comp.1001" or "comp1001", but some renderers put
+// the layer after it, as in "sh010.1001.light2".
+fn frame_position(name: Str) -> (Size, Size)? {
+  last_word = words_in(name).last() else ""
+  if last_word.parse_digits(10) is none and name.cut_last('.') is (before, some(_)) {
+    (_, between_dots) = before.cut_last('.')
+    if between_dots is some(digits) and digits.parse_digits(10) is not none {
+      return (before.size - digits.size, before.size)
+    }
+  }
+
+  if version_number(last_word) is not none { return none }
+  ((name.bytes.find_last_where(c => not c.is_digit()) else -1) + 1, name.size)
 }
 
 // If a listing has a frame twice, the file that was written later is the one on disk.
@@ -76,7 +90,7 @@ fn empty_versions(folder: Str, sequences: [Sequence]) -> List<Sequence> {
   siblings
     .filter(sibling => sibling.identity.version == newest and newest < version)
     .map(sibling => Sequence {
-      pattern: Pattern { ..sibling.pattern, folder, stem: "" },
+      pattern: Pattern { folder, stem: "", format: sibling.pattern.format },
       identity: Identity { ..sibling.identity, version },
     })
 }
@@ -89,6 +103,6 @@ pub fn Sequence.frames(self) -> List<Frame> { @files.keys().sorted() }
 
 // Writes the path as "sh010/comp/sh010_comp.####.exr".
 pub fn Sequence.path(self) -> Text {
-  name = "{@pattern.stem}{"#".repeat(@padding)}.{@pattern.format}"
+  name = "{@pattern.stem}{"#".repeat(@padding)}{@pattern.suffix}.{@pattern.format}"
   if @pattern.folder.is_empty() { name } else { "{@pattern.folder}/{name}" }
 }

@@ -47,3 +47,9 @@ test "an empty folder for a newer version is a sequence with no frames" {
   expect summaries("sh010/comp/v1:\n\nsh010/comp/v2:\ncomp.1.exr\n\nsh010/comp/v3:\n")
     == ["sh010/comp/v2/comp.#.exr v2 1", "sh010/comp/v3/####.exr v3 "]
 }
+
+test "the layer or the version may come after the frame number" {
+  found = sequences_in("sh010.1001.light2.exr\nsh010.1002.light2.exr\nsh010_fx.1001.v3.exr")
+  expect found.map(it => "{it.path()} {it.identity.layer} {it.identity.version} {it.files.size}")
+    == ["sh010.####.light2.exr light2 0 2", "sh010_fx.####.v3.exr fx 3 1"]
+}

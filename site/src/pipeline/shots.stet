@@ -1,5 +1,6 @@
 // The shot list, which says what frames there ought to be.
 import ./amounts { read_stamp }
+import ./naming { words_in }
 import ./ranges { Frame, Step }
 import ./shot_rows { Row, read_rows, step_named }
 
@@ -88,7 +89,7 @@ fn read_changed(text: Str) -> Moment? {
 fn read_request(word: Str) -> LayerRequest {
   lowered = word.lower_ascii()
   parts = lowered.split(':').list()
-  var request = LayerRequest { name: parts[0] }
+  var request = LayerRequest { name: words_in(parts[0]).join("_") }
   if request.name.is_empty() {
     fail Unreadable { message: "“{word}” needs a layer's name." }
   }

@@ -85,3 +85,7 @@ test "no mixture of a shot list's words makes it panic" (picks: List<u8>, stray:
   ]
   _ = read_shots(picks.map(pick => words[Int(pick) % words.size]).join(" "))
 }
+
+test "a layer's name is spelled as it would be from a path" {
+  expect only_shot("a 1-2 layers: Key-Light:twos").request_for("key_light").step == 2
+}
