@@ -1,0 +1,50 @@
+import test_tabs { css, open_tab }
+import ./page_steps { open_show, open_stage }
+import ./pipeline/fixtures { files }
+
+with test_tabs
+
+test "a reel of 48,000 files is checked" {
+  set_time_limit(3m)
+  shots = List.filled_by(100, at => "sh{(at + 1).zero_pad(3)}")
+  (whole, holed) = ("9".repeat(120), "{"9".repeat(50)}...{"9".repeat(67)}")
+  listing = shots.map(shot => {
+    ["bg", "char", "comp", "grade"]
+      .map(
+        layer => files(
+          "./{shot}/{layer}/v001/{shot}_{layer}_v001",
+          if layer == "char" { holed } else { whole },
+        )
+      )
+      .join("")
+  })
+
+  tab = open_show(shots.map(shot => "{shot} 1-120").join("\n"), [])
+  tab.add_file("reel.txt", "text/plain", listing.join("").bytes)
+  tab.drop_files("File listing", ["reel.txt"])
+  open_stage(tab, "Damage")
+  expect tab.texts(css("[role=tab] small"))
+    == ["47,700 images", "400 sequences", "4 layers", "900 to rerender", "60 jobs"]
+}
+
+test "every stage fits a phone" {
+  set_time_limit(2m)
+  tab = open_tab("/")
+  tab.resize(360, 740)
+  for stage in ["Paste", "Sequences", "Layers", "Damage", "Jobs"] {
+    open_stage(tab, stage)
+    expect not tab.overflows_horizontally(css("html"))
+  }
+}
+
+test "random use doesn't break the page" {
+  set_time_limit(3m)
+  tab = open_show("a 1-6\nb 1-6 on twos", [
+    files("a_bg", "9.29o9"), files("a_comp", "999909"), files("b_bg", "9.9"),
+  ])
+  for stage in ["Damage", "Jobs", "Layers"] {
+    open_stage(tab, stage)
+    tab.run_random_steps(30)
+    tab.reload()
+  }
+}
