@@ -35,6 +35,11 @@ pub fn FrameRange.index_showing(self, frame: Frame) -> Size {
   (frame.clamp(@first, @last) - @first) / @step
 }
 
+// Counting through a range leaves out none of its frames.
+pub proof fn reaches_every_frame(range: FrameRange, frame: Frame) {
+  claim if range.has(frame) { range.frame_at(range.index_showing(frame)) == frame }
+}
+
 pub fn FrameRange.text(self) -> Text {
   if @first == @last { return "{@first}" }
   if @step == 1 { "{@first}-{@last}" } else { "{@first}-{@last}x{@step}" }

@@ -37,7 +37,14 @@ spec fn is_sound(show: Show, verdicts: [List<Verdict>], id: FrameId, verdict: Ve
 
   (verdict == :missing) == (file is none)
     and (verdict == :empty) == (file?.size == 0)
+    and (if file is none or file?.size == 0 { verdict.needs_render })
     and (if has_damaged_source { verdict.needs_render } else { verdict != :carried })
+}
+
+spec fn is_rejected(show: Show, rulings: Rulings, id: FrameId) -> Bool {
+  show.tracks[id.track].file_at(id.index) is some(file)
+    and rulings.decision_on(show.tracks[id.track].name(), show.frame_number(id), file)
+      is some(:reject)
 }
 
 fn is_damaged(verdicts: [List<Verdict>], id: FrameId) -> Bool {
@@ -47,9 +54,19 @@ fn is_damaged(verdicts: [List<Verdict>], id: FrameId) -> Bool {
 }
 
 pub fn Survey.new(take show: Show, rulings: Rulings, small_percent: Percent) -> Survey {
+  claim identical(result.show, show)
+  claim every id: FrameId {
+    if show.has(id) and is_rejected(show, rulings, id) { result.needs_render(id) }
+  }
+
   var verdicts = List<List<Verdict>>()
   for at in 0..show.tracks.size {
     invariant verdicts.size == at and are_sound(show, verdicts)
+    invariant every id: FrameId {
+      if show.has(id) and id.track < at and is_rejected(show, rulings, id) {
+        is_damaged(verdicts, id)
+      }
+    }
 
     verdicts.push(judge_track(show, at, verdicts, rulings, small_percent))
   }
@@ -70,6 +87,10 @@ fn judge_track(
     is_sound(show, earlier, FrameId { track: at, index }, verdict)
   }
 
+  claim every index, verdict in result {
+    if is_rejected(show, rulings, FrameId { track: at, index }) { verdict.needs_render }
+  }
+
   dips = find_dips(sizes_of(show.tracks[at]), small_percent)
   List.filled_by(show.tracks[at].range.count(), index => {
     judge(show, FrameId { track: at, index }, earlier, rulings, dips[index] is not none)
@@ -85,6 +106,7 @@ fn judge(
 ) -> Verdict {
   require show.has(id)
   claim is_sound(show, earlier, id, result)
+  claim if is_rejected(show, rulings, id) { result.needs_render }
 
   track = show.tracks[id.track]
   file = track.file_at(id.index) else return :missing
@@ -113,7 +135,11 @@ pub fn sizes_of(track: Track) -> List<Bytes?> {
 
 pub fn Survey.verdict(self, id: FrameId) -> Verdict { @verdicts[id.track][id.index] }
 
-pub fn Survey.needs_render(self, id: FrameId) -> Bool { is_damaged(@verdicts, id) }
+pub fn Survey.needs_render(self, id: FrameId) -> Bool {
+  claim result == (@show.has(id) and @verdict(id).needs_render)
+
+  is_damaged(@verdicts, id)
+}
 
 pub fn Survey.count(self, verdict: Verdict) -> Int {
   @verdicts.sum(row => row.count(it => it == verdict))

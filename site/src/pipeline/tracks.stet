@@ -26,7 +26,12 @@ pub fn Track.name(self) -> Text {
   "{@shot} {@layer} {version_text(@chosen.version)}"
 }
 
-pub fn Track.file_at(self, index: Size) -> FileFacts? { @chosen.files.get(@range.frame_at(index)) }
+pub fn Track.file_at(self, index: Size) -> FileFacts? {
+  require index < @range.count()
+  claim never panics
+
+  @chosen.files.get(@range.frame_at(index))
+}
 
 // The `index`th frame of a track's range.
 pub data FrameId { track: Size, index: Size }
@@ -98,7 +103,12 @@ pub fn Show.has(self, id: FrameId) -> Bool {
   id.track < @tracks.size and id.index < @tracks[id.track].range.count()
 }
 
-pub fn Show.frame_number(self, id: FrameId) -> Frame { @tracks[id.track].range.frame_at(id.index) }
+pub fn Show.frame_number(self, id: FrameId) -> Frame {
+  require @has(id)
+  claim never panics
+
+  @tracks[id.track].range.frame_at(id.index)
+}
 
 // A frame is built from the picture that each of its track's inputs has on screen just then.
 pub spec fn Show.is_built_from(self, id: FrameId, source: FrameId) -> Bool {
