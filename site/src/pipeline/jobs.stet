@@ -49,6 +49,7 @@ pub fn Plan.new(survey: Survey, job_seconds: Seconds) -> Plan {
       times_planned(plan.jobs, frame) == Int(is_due_before(survey, frame, wave))
     }
 
+    // All of a wave's sources are in earlier waves, so their jobs are there to be waited for.
     invariant waits_for_sources(plan.jobs, survey)
 
     plan.add_wave(survey, wave, job_seconds)

@@ -37,7 +37,6 @@ fn Plan.add_wave(edit self, survey: Survey, wave: Size, job_seconds: Seconds) {
   work = work_in(survey, wave)
   pieces = cut(work, fair_share(work, job_seconds))
   for at, piece in pieces {
-    invariant waits_for_sources(@jobs, survey)
     invariant every frame: FrameId {
       times_planned(@jobs, frame)
         == times_planned(old @jobs, frame) + times_in(pieces[..at].flat_map(done => done), frame)
@@ -57,10 +56,6 @@ fn work_in(survey: Survey, wave: Size) -> List<Work> {
 
   var work = List<Work>()
   for at, track in survey.show.tracks {
-    invariant every frame: FrameId {
-      times_in(work, frame) == Int(is_due_in(survey, frame, wave) and frame.track < at)
-    }
-
     if track.wave != wave { continue }
     for index, verdict in survey.verdicts[at] {
       invariant every frame: FrameId {

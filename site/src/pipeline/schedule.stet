@@ -11,10 +11,7 @@ pub fn schedule(plan: Plan, machines: Machines) -> List<Slot> {
   claim result.size == plan.jobs.size and is_feasible(result, plan.jobs, machines)
 
   var slots = List<Slot>(), free_at = List.filled(machines, 0)
-  for at, job in plan.jobs {
-    invariant slots.size == at
-      and free_at.size == machines
-      and is_feasible(slots, plan.jobs, machines)
+  for job in plan.jobs {
     invariant every slot in slots { slot.end <= free_at[slot.machine] }
 
     ready = ready_time(job, slots)

@@ -62,11 +62,6 @@ pub fn Survey.new(take show: Show, rulings: Rulings, small_percent: Percent) -> 
   var verdicts = List<List<Verdict>>()
   for at in 0..show.tracks.size {
     invariant verdicts.size == at and are_sound(show, verdicts)
-    invariant every id: FrameId {
-      if show.has(id) and id.track < at and is_rejected(show, rulings, id) {
-        is_damaged(verdicts, id)
-      }
-    }
 
     verdicts.push(judge_track(show, at, verdicts, rulings, small_percent))
   }
