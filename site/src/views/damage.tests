@@ -28,3 +28,10 @@ test "the limit for a small file can be changed" {
   tab.press("enter")
   expect tab.texts(css(".legend b"))[2] == "0 too small"
 }
+
+test "the totals add up, for the show and for each shot" {
+  tab = open_tab("/")
+  expect tab.has_text(css("hgroup"), "Checked 3,441 frames in 8 shots.")
+  expect tab.texts(css(".shot .badge")).first_items(4)
+    == ["Complete", "45 to render", "9 to render", "54 to render"]
+}

@@ -58,3 +58,16 @@ test "a missing frame can't be kept" {
   tab.click("Previous frame")
   expect tab.count(css("aside .row")) == 1
 }
+
+test "a stale frame can be kept, until its source is rendered yet again" {
+  comp = files("a_comp", "9o")
+  tab = open_show("a 1-2", [files("a_bg", "99"), comp])
+  open_stage(tab, "Damage")
+  inspect(tab, "a comp 2: Stale")
+  tab.click("Keep 2")
+  expect tab.texts(css("h2")) == ["Nothing to rerender"]
+  open_stage(tab, "Paste")
+  tab.type("File listing", files("a_bg", "99") + files("a_bg", ".9", clock: "13:00") + comp)
+  open_stage(tab, "Damage")
+  expect tab.texts(css(".due")) == ["", "2"]
+}

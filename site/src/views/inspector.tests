@@ -70,3 +70,13 @@ test "the selection stays on its frame when the shot list changes, and goes with
     expect tab.texts(css("aside h3, .frame")).join(" ") == heading
   }
 }
+
+test "the playhead marks the selected frame, and the picture that a layer on twos is holding" {
+  tab = open_show("a 1-4 layers: char:twos", [files("a_char", "9.9."), files("a_comp", "999.")])
+  open_stage(tab, "Damage")
+  inspect(tab, "a comp 4: Missing")
+  (gap, marked) =
+    (tab.bounding_box("a comp 4: Missing"), tab.bounding_box(css(".playhead.selected")))
+  held = tab.bounding_box(css(".playhead:not(.selected)"))
+  expect (marked.x - gap.x).abs() < 1.0 and (held.x + gap.width - gap.x).abs() < 1.0
+}

@@ -62,3 +62,11 @@ test "a layer can be brought back after all have been ignored" {
   tab.type("bg is needed in", "Every shot")
   expect diagram(tab) == "bg 1 to rerender"
 }
+
+test "an ignored layer has no say in whether a shot is on twos" {
+  tab = open_show("a 1-8", [files("a_char", "9.9.9.9."), files("a_preview", "99999999")])
+  open_stage(tab, "Layers")
+  expect diagram(tab) == "char 4 to rerender preview complete"
+  tab.type("preview is needed in", "No shot (ignore it)")
+  expect diagram(tab) == "char complete preview ignored"
+}
