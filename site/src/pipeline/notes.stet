@@ -54,12 +54,17 @@ pub fn unlisted_shots(sequences: [Sequence]) -> List<Text> {
   lines.sorted()
 }
 
+// This guess could hide real gaps, so it's shown with the warnings as well as on the shot.
+pub fn is_guessed_twos(shot: Shot, tracks: [Track]) -> Bool {
+  shot.step is none and tracks.any(track => {
+    track.shot == shot.name and track.range.step == 2 and shot.request_for(track.layer).step is none
+  })
+}
+
 // `tracks` and `sequences` are the shot's own.
 pub fn shot_notes(shot: Shot, tracks: [Track], sequences: [Sequence]) -> List<Text> {
   var notes = List<Text>()
-  is_guessed =
-    tracks.any(track => track.range.step == 2 and shot.request_for(track.layer).step is none)
-  if shot.step is none and is_guessed {
+  if is_guessed_twos(shot, tracks) {
     notes.push(
       "All its files are on every second frame, so it's taken to be on twos. If it isn't, write “on ones” in the shot list."
     )

@@ -89,3 +89,11 @@ test "the sample makes way without a question" {
   tab.click("Paste your own")
   expect tab.value("Shot list") == "" and tab.value("File listing") == ""
 }
+
+test "a guess that a shot is on twos is warned of, until the list says" {
+  tab = open_show("a 1-8\nb 1-2", [files("a_bg", "9.9.9.9."), files("b_bg", "99")])
+  expect tab.texts(css(".warnings li"))
+    == ["Taken to be on twos, since the shot list doesn't say: a."]
+  tab.type("Shot list", "a 1-8 on twos\nb 1-2")
+  expect tab.count(css(".warnings")) == 0
+}

@@ -1,10 +1,10 @@
 // Whatever makes the results less than the whole truth, which shows above every stage.
 import icons { Icon }
-import ../pipeline/notes { unlisted_shots, warnings }
+import ../pipeline/notes { is_guessed_twos, unlisted_shots, warnings }
 import ../project
 
 pub view Warnings() {
-  live messages = warnings(project.listing, project.shot_list)
+  live messages = warnings(project.listing, project.shot_list) + guesses()
   live unlisted = unlisted_shots(project.sequences)
 
   if @messages.is_empty() and @unlisted.is_empty() and not project.is_unsaved { return }
@@ -12,7 +12,7 @@ pub view Warnings() {
     for message in @messages { <Warning>{message}</Warning> }
     if not @unlisted.is_empty() {
       <Warning>
-        "On disk but not in the shot list, so not checked: {names_in(@unlisted)}. "
+        "On disk but not in the shot list, so not checked: {some_of(@unlisted.map(line => Text(line.cut(' ').0)))}. "
         <button class="link" on.click={project.add_shots(@unlisted)}>"Add to the shot list"</button>
       </Warning>
     }
@@ -28,7 +28,15 @@ view Warning(children: view()) {
   <li><Icon name={icons.triangle_alert}/><span>children()</span></li>
 }
 
-fn names_in(shot_lines: [Text]) -> Text {
-  names = shot_lines.first_items(5).map(line => line.cut(' ').0).join(", ")
-  if shot_lines.size > 5 { "{names} and {shot_lines.size - 5} more" } else { names }
+fn guesses() -> List<Text> {
+  guessed = project.shot_list.shots.filter(shot => is_guessed_twos(shot, project.show.tracks))
+  if guessed.is_empty() { return [] }
+  [
+    "Taken to be on twos, since the shot list doesn't say: {some_of(guessed.map(shot => shot.name))}.",
+  ]
+}
+
+fn some_of(names: [Text]) -> Text {
+  listed = names.first_items(5).join(", ")
+  if names.size > 5 { "{listed} and {names.size - 5} more" } else { listed }
 }
