@@ -1,5 +1,6 @@
 // The page's frame: its masthead, the row of stages, and the stage that's open.
 import icons { Icon }
+import site
 import widgets/dialog
 import widgets/tabs
 import widgets/toasts
@@ -12,6 +13,9 @@ import ./views/layer_setup { LayersStage }
 import ./views/paste { PasteStage }
 import ./views/sequence_table { SequencesStage }
 import ./views/warnings { Warnings }
+
+// This lets the built site be served from any folder.
+const config = site.Config { base: "./" }
 
 view Page() {
   <div class="page dark">

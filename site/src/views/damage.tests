@@ -1,4 +1,6 @@
 import test_tabs { css, open_tab }
+import ../page_steps { open_show, open_stage }
+import ../pipeline/fixtures { files }
 
 with test_tabs
 
@@ -34,4 +36,11 @@ test "the totals add up, for the show and for each shot" {
   expect tab.has_text(css("hgroup"), "Checked 3,441 frames in 8 shots.")
   expect tab.texts(css(".shot .badge")).first_items(4)
     == ["Complete", "45 to render", "9 to render", "54 to render"]
+}
+
+test "hiding every shot leaves a word of why" {
+  tab = open_show("a 1-2", [files("a_bg", "99")])
+  open_stage(tab, "Damage")
+  tab.click("Hide complete shots")
+  expect tab.count(css(".shot")) == 0 and tab.is_visible("Every shot is complete.")
 }

@@ -24,6 +24,9 @@ pub view FrameMap(hides_clean: Bool) {
         key shot.name row_height 170 {
       <ShotCard shot={shot} tracks={@by_shot.get(shot.name) else []}/>
     }
+    if hides_clean and project.plan.jobs.is_empty() {
+      <p class="empty">"Every shot is complete."</p>
+    }
   </div>
 }
 

@@ -23,7 +23,7 @@ view Origins() {
   <h3>
     if @runs.is_empty() { "All clear" } else { "Where the damage starts" }
   </h3>
-  <p class="muted">"Click any frame to see why it's there, and to keep or reject it."</p>
+  <p class="muted">"Click any frame to see how it was judged, and to keep or reject it."</p>
   <ul class="origins">
     for run in @runs.first_items(max_origins) key (run.track, run.start) { <Origin run={run}/> }
   </ul>

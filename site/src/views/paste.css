@@ -15,3 +15,8 @@ textarea {
 .command code, .examples code { padding: 0; border: 0; background: none; color: var(--foreground); font-size: 0.78rem }
 .examples { display: grid; grid-template-columns: auto 1fr; gap: 0.2rem 1.25rem; align-items: baseline }
 .examples > * { margin: 0 }
+
+@media (max-width: 44rem) {
+  .examples { grid-template-columns: minmax(0, 1fr); gap: 0 }
+  .examples dd { margin-bottom: 0.5rem }
+}
