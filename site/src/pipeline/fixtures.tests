@@ -1,10 +1,13 @@
 // Helpers that build small shows for the tests.
 import time { Date }
+import ./jobs { Plan }
 import ./layers { Recipe }
 import ./listing { Listing, read_listing }
 import ./naming { ShotNames }
+import ./rulings { Rulings }
 import ./sequences { Sequence, find_sequences }
 import ./shots { read_shots }
+import ./survey { Survey }
 import ./tracks { Show }
 
 // Lists one layer's files, given a character for each frame from 1. A dot is a gap, a digit is a
@@ -20,6 +23,19 @@ pub fn files(name: Str, frames: Str, clock: Str = "12:00") -> Text {
   lines
 }
 
+// The frames from 1001 to 1012, but for those that are lost.
+pub fn twelve(lost: [Int] = []) -> List<Int> {
+  List.filled_by(12, at => 1001 + at).filter(frame => not lost.has(frame))
+}
+
+// Lists a folder as ls -lR does. All its files have one size and time.
+pub fn folder(path: Str, name: Str, frames: [Int]) -> Text {
+  lines = frames.map(frame => "-rw-r--r-- 1 ana render 9000 Jan  7 12:00 {name}.{frame}.exr\n")
+  "./{path}:\ntotal {frames.size}\n{lines.join("")}\n"
+}
+
+pub fn empty_folder(path: Str) -> Text { folder(path, "", []) }
+
 pub fn listing_of(listing: [Text]) -> Listing {
   read_listing(listing.join(""), Date { year: 2027, month: 1, day: 8 })
 }
@@ -32,4 +48,12 @@ pub fn show_of(shot_list: Str, listing: [Text]) -> Show {
   shots = read_shots(shot_list).shots
   sequences = sequences_of(shot_list, listing)
   Show(shots, sequences, Recipe(shots, sequences, Map()))
+}
+
+// Each job's frames, with the page's default settings.
+pub fn jobs_of(shot_list: Str, listing: [Text]) -> List<Text> {
+  show = show_of(shot_list, listing)
+  Plan(Survey(show, Rulings {}, 50), 1800).jobs.map(job => {
+    job.parts(show).map(part => "{show.tracks[part.track].name()} {part.frames}").join(" + ")
+  })
 }
