@@ -1,4 +1,5 @@
 import ./fixtures { empty_folder, folder, jobs_of, show_of, twelve }
+import ./tracks { Track }
 
 test "an empty folder that's named like its files is the newest version, unless one is pinned" {
   listing = [
@@ -40,4 +41,89 @@ test "an empty folder gives its shot a layer that only other shots have files fo
   ]
   expect jobs_of("sh010 1001-1012\nsh020 1001-1012", listing)
     == ["sh020 char v001 1001-1006", "sh020 char v001 1007-1012"]
+}
+
+// Ways that a studio might name a render's folder.
+table Layout       | path: Str {
+  version_last     | "SHOT/LAYER/VERSION"
+  layer_last       | "SHOT/VERSION/LAYER"
+  shot_last        | "LAYER/VERSION/SHOT"
+  joined           | "SHOT/LAYER_VERSION"
+  like_its_files   | "SHOT/LAYER/SHOT_LAYER_VERSION"
+  flat             | "SHOT_LAYER_VERSION"
+  with_format      | "fox/renders/SHOT/LAYER/VERSION/1920x1080/exr"
+  under_a_sequence | "LAYER/sq01/SHOT_VERSION"
+}
+
+type ShotName = sh010 | sh020 | sh030
+type LayerName = light | key_light | comp
+type Version = Int where 1 <= it <= 3
+type Outcome = failed | holed | whole
+data Render { shot: ShotName, layer: LayerName, version: Version, outcome: Outcome }
+
+fn Render.frames(self) -> List<Int> {
+  match @outcome {
+    :failed => []
+    :holed => twelve(lost: [1005])
+    :whole => twelve()
+  }
+}
+
+fn Render.listed(self, layout: Layout) -> Text {
+  path = layout.path.replace("SHOT", @shot.name).replace("LAYER", @layer.name)
+  folder(path.replace("VERSION", "v00{@version}"), "{@shot.name}_{@layer.name}", @frames())
+}
+
+fn Render.is_for(self, track: Track) -> Bool {
+  track.shot == @shot.name and track.layer == @layer.name
+}
+
+fn one_of_each(renders: [Render]) -> List<Render> {
+  Map.of(renders, it => ((it.shot, it.layer, it.version), it)).values()
+}
+
+fn tracks_of(renders: [Render], layout: Layout, requests: Str = "") -> List<Track> {
+  shot_list = ShotName.all.map(shot => "{shot.name} 1001-1012 {requests}").join("\n")
+  show_of(shot_list, renders.map(render => render.listed(layout))).tracks
+}
+
+test "however folders are named, a layer has the frames of its newest or pinned one" (
+  drawn: List<Render>,
+  layout: Layout,
+  comp_pin: Version?,
+) {
+  renders = one_of_each(drawn)
+  tracks = tracks_of(renders, layout, requests: comp_pin.map(pin => "layers: comp:v{pin}") else "")
+  for render in renders {
+    pin = if render.layer == :comp { comp_pin } else { none }
+    found = tracks.first_where(track => render.is_for(track))
+    if pin is none
+        and renders.all(other => other.layer != render.layer or other.outcome == :failed) {
+      expect found is none
+      continue
+    }
+
+    track = found else panic("a layer was dropped")
+    versions = renders.filter(other => other.is_for(track))
+    wanted = pin else versions.map(other => other.version).max() else render.version
+    expect track.chosen.version == wanted
+    expect track.chosen.files.keys()
+      == versions.filter(other => other.version == wanted).flat_map(other => other.frames())
+  }
+}
+
+test "an empty folder leaves every other layer of every shot as it was" (
+  drawn: List<Render>,
+  extra: Render,
+  layout: Layout,
+) {
+  failed = Render { ..extra, outcome: :failed }
+  renders = one_of_each(drawn)
+  [before, after] = [renders, renders + [failed]].map(listed => {
+    tracks_of(listed, layout)
+      .filter(track => not failed.is_for(track))
+      .map(track => (track.name(), track.range, track.chosen.files.size))
+  }) else panic("there are two")
+
+  expect before == after
 }
