@@ -11,7 +11,7 @@ import ./pipeline/overrules { Overrule, overruled }
 import ./pipeline/rulings { Rulings }
 import ./pipeline/schedule { Machines, schedule }
 import ./pipeline/sequences { find_sequences }
-import ./pipeline/shots { read_shots }
+import ./pipeline/shots { asked_layers, read_shots }
 import ./pipeline/survey { Survey }
 import ./pipeline/tracks { FrameId, Show }
 import ./sample
@@ -44,7 +44,8 @@ pub live machines = @saved.value.machines
 pub live listing = read_listing(@listing_text, @today)
 pub live shot_list = read_shots(@shot_list_text)
 live shot_names = @shot_list.shots.map(shot => shot.name)
-pub live sequences = find_sequences(@listing, ShotNames(@shot_names))
+live layer_names = asked_layers(@shot_list.shots)
+pub live sequences = find_sequences(@listing, ShotNames(@shot_names), @layer_names)
 pub live recipe = Recipe(@shot_list.shots, @sequences, @layer_choices)
 pub live show = Show(@shot_list.shots, @sequences, @recipe)
 pub live survey = Survey(@show, @rulings, @small_percent)

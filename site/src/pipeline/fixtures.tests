@@ -6,7 +6,7 @@ import ./listing { Listing, read_listing }
 import ./naming { ShotNames }
 import ./rulings { Rulings }
 import ./sequences { Sequence, find_sequences }
-import ./shots { read_shots }
+import ./shots { asked_layers, read_shots }
 import ./survey { Survey }
 import ./tracks { Show }
 
@@ -41,7 +41,8 @@ pub fn listing_of(listing: [Text]) -> Listing {
 }
 
 pub fn sequences_of(shot_list: Str, listing: [Text]) -> List<Sequence> {
-  find_sequences(listing_of(listing), ShotNames(read_shots(shot_list).shots.map(shot => shot.name)))
+  shots = read_shots(shot_list).shots
+  find_sequences(listing_of(listing), ShotNames(shots.map(shot => shot.name)), asked_layers(shots))
 }
 
 pub fn show_of(shot_list: Str, listing: [Text]) -> Show {

@@ -2,7 +2,7 @@
 import json { Json }
 import ./naming { words_in }
 import ./sequences { Sequence }
-import ./shots { Shot }
+import ./shots { Shot, asked_layers }
 
 pub type Seconds = Int where 1 <= it <= 86_400, "Give from 1 to 86,400 seconds."
 
@@ -75,19 +75,18 @@ pub fn Recipe.new(shots: [Shot], sequences: [Sequence], choices: Map<Text, Layer
   recipe
 }
 
-// Has each layer that's in the listing or is asked for by the shot list.
+// Has each layer that has files or is asked for by the shot list. An empty folder isn't counted, or
+// it would change the guesses about other shots and layers.
 fn shots_with_files(shots: [Shot], sequences: [Sequence]) -> Map<Text, Set<Text>> {
   var found = Map<Text, Set<Text>>()
   for sequence in sequences {
     identity = sequence.identity
-    if identity.is_listed {
+    if identity.is_listed and not sequence.files.is_empty() {
       _ = found.get_or_insert(identity.layer, Set()).add(identity.shot)
     }
   }
 
-  for request in shots.flat_map(shot => shot.layers) {
-    _ = found.get_or_insert(request.name, Set())
-  }
+  for name in asked_layers(shots) { _ = found.get_or_insert(name, Set()) }
 
   found
 }

@@ -1,4 +1,6 @@
+import ./listing { FileFacts }
 import ./naming { Identity }
+import ./ranges { Frame }
 import ./sequences { Pattern }
 
 // Each of `found` is a shot and one of its layers, as in "a comp".
@@ -8,6 +10,7 @@ fn recipe_for(found: [Str], choices: Map<Text, LayerChoice> = Map()) -> Recipe {
     Sequence {
       pattern: Pattern { folder: text, stem: "", format: "exr" },
       identity: Identity { shot, is_listed: true, layer: layer else "", version: 1 },
+      files: Map.of([1], frame => (Frame(frame), FileFacts {})),
     }
   })
 

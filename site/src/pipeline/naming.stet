@@ -33,6 +33,15 @@ pub fn ShotNames.identify(self, folder: Str, stem: Str) -> Identity {
   }
 }
 
+// What a folder with no frames was meant for, if its path names a listed shot, a version, and one of
+// `layers`.
+pub fn ShotNames.identify_empty(self, folder: Str, layers: [Text]) -> Identity? {
+  words = words_in(folder)
+  version = try words.filter_map(word => version_number(word)).last()
+  shot = try @found_in(words).last()
+  Identity { shot, is_listed: true, layer: try layer_among(layers, words_in(shot), words), version }
+}
+
 // The shots that the words name, in order.
 fn ShotNames.found_in(self, words: [Text]) -> List<Text> {
   var found = List<Text>(), start = 0
@@ -73,6 +82,21 @@ fn layer_name(shot: [Text], folder_words: [Text], stem_words: [Text]) -> Text {
   if joined(below + suffix, shot) is some(name) { return name }
   nearest_folder = above.filter(word => is_telling(word)).last_items(1).list()
   joined(nearest_folder + prefix, shot) else "main"
+}
+
+// As with a file, what follows the shot is the layer's whole name, so "comp/scripts" isn't comp. If
+// nothing does, there's no file's name to go by, so it's the nearest layer before the shot.
+fn layer_among(layers: [Text], shot: [Text], words: [Text]) -> Text? {
+  (above, below) = try around(shot, words)
+  if joined(below, shot) is none {
+    for end in reverse 1..=above.size {
+      named = layers.filter(layer => above[..end].ends_with(words_in(layer)))
+      if named.max_by(layer => layer.size) is some(longest) { return longest }
+    }
+  }
+
+  name = layer_name(shot, words, [])
+  if layers.has(name) { name } else { none }
 }
 
 // Returns the words on each side of the last place where `part` is.

@@ -14,7 +14,8 @@ pub data Sequence {
   files: Map<Frame, FileFacts> = Map(),
 }
 
-pub fn find_sequences(listing: Listing, names: ShotNames) -> List<Sequence> {
+// `asked_layers` are those that the shot list names.
+pub fn find_sequences(listing: Listing, names: ShotNames, asked_layers: [Text]) -> List<Sequence> {
   var by_pattern = Map<Pattern, Sequence>()
   for image in listing.images {
     (pattern, digits) = split_path(image.path) else continue
@@ -28,7 +29,7 @@ pub fn find_sequences(listing: Listing, names: ShotNames) -> List<Sequence> {
   }
 
   sequences = by_pattern.values().filter(sequence => not sequence.is_a_still())
-  sequences + listing.folders.flat_map(folder => empty_versions(folder, sequences))
+  sequences + empty_versions(listing.folders, sequences, names, asked_layers)
 }
 
 // Returns a path's pattern and the digits of its frame number.
@@ -78,13 +79,38 @@ fn Sequence.is_a_still(self) -> Bool {
   @files.size == 1 and @pattern.stem.lower_ascii().bytes.last() is some('a'..='z')
 }
 
-// A version whose render failed outright is just a folder with no frames. It gets an empty sequence
-// for each layer of the version before it, so that those old frames aren't taken for the new ones.
-fn empty_versions(folder: Str, sequences: [Sequence]) -> List<Sequence> {
+// A version whose render failed outright is just a folder with no frames. It gets an empty
+// sequence, so that old frames aren't taken for the new ones. It needs none if frames as new are
+// elsewhere.
+fn empty_versions(
+  folders: [Text],
+  sequences: [Sequence],
+  names: ShotNames,
+  asked_layers: [Text],
+) -> List<Sequence> {
+  in_use = Set.of(sequences.flat_map(sequence => sequence.enclosing_folders()))
+  empty_folders = folders.filter(folder => not in_use.has(folder))
+  var found = empty_folders.flat_map(folder => successors(folder, sequences))
+
+  listed = sequences.map(sequence => sequence.identity).filter(identity => identity.is_listed)
+  layers = Set.of(listed.map(identity => identity.layer) + asked_layers).keys()
+  rendered = listed.group_by(identity => (identity.shot, identity.layer))
+  var seen = Set.of(found.map(sequence => sequence.identity))
+  for folder in empty_folders {
+    identity = names.identify_empty(folder, layers) else continue
+    others = rendered.get((identity.shot, identity.layer)) else []
+    if others.all(other => other.version < identity.version) and seen.add(identity) {
+      found.push(Sequence { pattern: Pattern { folder, stem: "", format: "*" }, identity })
+    }
+  }
+
+  found
+}
+
+// An empty folder that's called just "v002" stands for each layer of the version before it.
+fn successors(folder: Str, sequences: [Sequence]) -> List<Sequence> {
   (parent, some(name)) = folder.cut_last('/') else return []
   version = version_number(name) else return []
-  if sequences.any(sequence => sequence.is_under(folder)) { return [] }
-
   siblings = sequences.filter(sequence => sequence.is_under(parent))
   newest = siblings.map(sibling => sibling.identity.version).max() else return []
   siblings
@@ -93,6 +119,11 @@ fn empty_versions(folder: Str, sequences: [Sequence]) -> List<Sequence> {
       pattern: Pattern { folder, stem: "", format: sibling.pattern.format },
       identity: Identity { ..sibling.identity, version },
     })
+}
+
+fn Sequence.enclosing_folders(self) -> List<Text> {
+  parts = @pattern.folder.split('/').list()
+  List.filled_by(parts.size, at => parts[..at + 1].join("/"))
 }
 
 fn Sequence.is_under(self, folder: Str) -> Bool {

@@ -3,7 +3,11 @@ import ./listing { read_listing }
 import ./ranges { compact }
 
 fn sequences_in(text: Str) -> List<Sequence> {
-  find_sequences(read_listing(text, Date { year: 2027, month: 1, day: 8 }), ShotNames(["sh010"]))
+  find_sequences(
+    read_listing(text, Date { year: 2027, month: 1, day: 8 }),
+    ShotNames(["sh010"]),
+    [],
+  )
 }
 
 fn summaries(text: Str) -> List<Text> {

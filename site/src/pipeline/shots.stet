@@ -108,3 +108,8 @@ fn read_request(word: Str) -> LayerRequest {
 pub fn Shot.request_for(self, layer: Str) -> LayerRequest {
   @layers.first_where(request => request.name == layer) else LayerRequest { name: layer }
 }
+
+// The layers that any shot asks for by name.
+pub fn asked_layers(shots: [Shot]) -> List<Text> {
+  Set.of(shots.flat_map(shot => shot.layers).map(request => request.name)).keys()
+}

@@ -80,10 +80,15 @@ fn Show.add(edit self, take track: Track) {
   @tracks.push(track)
 }
 
-// If nothing says which layers a shot has, it needs them all, so that it can't go unnoticed.
+// If nothing says which layers a shot has, it needs them all, so that it can't go unnoticed. An
+// empty folder adds its own layer, and says nothing about the rest.
 fn layers_for(shot: Shot, sequences: [Sequence], recipe: Recipe) -> List<Layer> {
-  needed = recipe.layers.filter(layer => is_needed(layer, shot, sequences))
-  if needed.is_empty() { recipe.layers.filter(layer => layer.need != :ignored) } else { needed }
+  rendered = sequences.filter(found => not found.files.is_empty())
+  if recipe.layers.any(layer => is_needed(layer, shot, rendered)) {
+    recipe.layers.filter(layer => is_needed(layer, shot, sequences))
+  } else {
+    recipe.layers.filter(layer => layer.need != :ignored)
+  }
 }
 
 fn is_needed(layer: Layer, shot: Shot, sequences: [Sequence]) -> Bool {

@@ -1,4 +1,4 @@
-import ./fixtures { empty_folder, folder, jobs_of, show_of, twelve }
+import ./fixtures { empty_folder, folder, jobs_of, sequences_of, show_of, twelve }
 import ./tracks { Track }
 
 test "an empty folder that's named like its files is the newest version, unless one is pinned" {
@@ -41,6 +41,53 @@ test "an empty folder gives its shot a layer that only other shots have files fo
   ]
   expect jobs_of("sh010 1001-1012\nsh020 1001-1012", listing)
     == ["sh020 char v001 1001-1006", "sh020 char v001 1007-1012"]
+}
+
+test "a layer that only the shot list names can have an empty version" {
+  listing = [
+    folder("a/bg_v1", "a_bg", [1]),
+    folder("b/bg_v1", "b_bg", [1]),
+    empty_folder("b/fx_v2"),
+  ]
+  expect jobs_of("a 1-1 layers: fx\nb 1-1", listing) == ["a fx 1 + b fx v002 1"]
+}
+
+test "a shot that has only an empty folder still needs the other layers" {
+  shot_list = "a 1-1\nb 1-1\nc 1-1"
+  listing = [
+    folder("a/bg_v1", "a_bg", [1]),
+    folder("b/fx_v1", "b_fx", [1]),
+    empty_folder("c/fx_v2"),
+  ]
+  expect jobs_of(shot_list, listing) == ["c bg 1 + c fx v002 1"]
+  expect jobs_of(shot_list, listing + [folder("b/bg_v1", "b_bg", [1])]) == ["c bg 1 + c fx v002 1"]
+}
+
+test "an empty folder that names no new version of a layer changes nothing" {
+  listing = [folder("a/comp_v2/exr", "a_comp", [1]), folder("sh9/fx_v1", "sh9_fx", [1])]
+  for path in [
+    "a/comp_v2", "a/comp_v2/jpg", "a/comp_v1", "a/comp", "a/comp/scripts_v9", "a/fx_v9", "a_v9",
+    "sh9/comp_v9", "comp_v9",
+  ] {
+    expect sequences_of("a 1-1", listing + [empty_folder(path)]) == sequences_of("a 1-1", listing)
+  }
+}
+
+test "an empty version is one sequence, however many of its folders are listed" {
+  for version in ["a/comp/v2", "a/comp_v2"] {
+    listing = [folder("a/comp/v1", "a", [1]), empty_folder(version), empty_folder("{version}/exr")]
+    expect sequences_of("a 1-1", listing).map(found => found.identity.version) == [1, 2]
+  }
+}
+
+test "a folder that's called just v2 is empty for each layer of v1" {
+  listing = [folder("a/v1", "bg", [1]), folder("a/v1", "fx", [1]), empty_folder("a/v2")]
+  expect jobs_of("a 1-1", listing) == ["a bg v002 1 + a fx v002 1"]
+}
+
+test "a thumbnail doesn't hide that a version has no frames" {
+  listing = [folder("a/comp_v1", "a_comp", [1]), "./a/comp_v2:\nthumbnail.png\n"]
+  expect jobs_of("a 1-1", listing) == ["a comp v002 1"]
 }
 
 // Ways that a studio might name a render's folder.

@@ -1,6 +1,6 @@
 import test_tabs { css }
 import ../page_steps { open_show, open_stage }
-import ../pipeline/fixtures { files }
+import ../pipeline/fixtures { empty_folder, files, folder }
 
 with test_tabs
 
@@ -15,4 +15,15 @@ test "each sequence is listed with its frames, and whether it's the one that's c
     "a | bg | v001 | Older version | 5 | 1-5 | old/a_bg_v1.####.exr",
     "sh9 | fx | no version | Not in the shot list | 3 | 1-5x2 | sh9_fx.####.exr",
   ]
+}
+
+test "an empty version is the one that's checked, and all its frames get a job" {
+  tab = open_show("a 1-2", [folder("a/comp_v1", "a_comp", [1, 2]), empty_folder("a/comp_v2")])
+  open_stage(tab, "Sequences")
+  expect tab.texts(css("tbody td")).chunks(7).map(cells => cells.join(" | ")) == [
+    "a | comp | v002 | Checked | 0 |  | a/comp_v2/####.*",
+    "a | comp | v001 | Older version | 2 | 1-2 | a/comp_v1/a_comp.#.exr",
+  ]
+  open_stage(tab, "Jobs")
+  expect tab.texts(css(".parts li")) == ["a comp v002 1-2"]
 }
