@@ -36,6 +36,11 @@ pub fn folder(path: Str, name: Str, frames: [Int]) -> Text {
 
 pub fn empty_folder(path: Str) -> Text { folder(path, "", []) }
 
+// Lists files as a German dir does.
+pub fn dir_lines(name: Str, frames: [Int], clock: Str) -> Text {
+  frames.map(frame => "07.01.2027  {clock}   1.000.000 {name}.{frame}.exr\r\n").join("")
+}
+
 pub fn listing_of(listing: [Text]) -> Listing {
   read_listing(listing.join(""), Date { year: 2027, month: 1, day: 8 })
 }

@@ -1,4 +1,4 @@
-import ./fixtures { empty_folder, folder, jobs_of, sequences_of, show_of, twelve }
+import ./fixtures { dir_lines, empty_folder, folder, jobs_of, sequences_of, show_of, twelve }
 import ./tracks { Track }
 
 test "an empty folder that's named like its files is the newest version, unless one is pinned" {
@@ -88,6 +88,21 @@ test "a folder that's called just v2 is empty for each layer of v1" {
 test "a thumbnail doesn't hide that a version has no frames" {
   listing = [folder("a/comp_v1", "a_comp", [1]), "./a/comp_v2:\nthumbnail.png\n"]
   expect jobs_of("a 1-1", listing) == ["a comp v002 1"]
+}
+
+test "dir /s keeps versions apart in German and Spanish, on a drive or a share" {
+  for words in ["Verzeichnis von", "Directorio de"] {
+    for root in [`D:\show`, `\\nas\show`] {
+      heading = " {words} {root}\\sh010\\comp"
+      listing = [
+        "{heading}\\v001\r\n",
+        dir_lines("sh010_comp", twelve(), "11:00"),
+        "{heading}\\v002\r\n",
+        dir_lines("sh010_comp", twelve(lost: [1005]), "12:00"),
+      ]
+      expect jobs_of("sh010 1001-1012", listing) == ["sh010 comp v002 1005"]
+    }
+  }
 }
 
 // Ways that a studio might name a render's folder.
