@@ -81,3 +81,76 @@ test "no mixture of a listing's words makes it panic" (picks: List<u8>, stray: T
   ]
   _ = read_listing(picks.map(pick => words[Int(pick) % words.size]).join(" "), today)
 }
+
+table Language | heading: Str {
+  english      | "Directory of "
+  german       | "Verzeichnis von "
+  french       | "Répertoire de "
+  miscoded     | "R?pertoire de "
+  dutch        | "Map van "
+  finnish      | "Kansio "
+  polish       | "Katalog: "
+  swedish      | "Innehåll i katalogen "
+  russian      | "Содержимое папки "
+  unspaced     | "目录："
+}
+
+table Root   | written: Str      | plain: Str {
+  drive      | `D:`              | "D:"
+  lower_case | `z:\show`         | "z:/show"
+  spaced     | `D:\my show (2)`  | "D:/my show (2)"
+  share      | `\\nas\show`      | "nas/show"
+  address    | `\\10.0.0.2\a b$` | "10.0.0.2/a b$"
+}
+
+table Child | written: Str {
+  version   | "v002"
+  spaced    | "Akt 2 von 3"
+  accented  | "forêt"
+  dotted    | "comp.v2"
+}
+
+// The other lines of a session that have a drive or a path in them.
+table Aside   | line: Str {
+  blank       | ""
+  volume      | " Datenträger in Laufwerk D: ist Daten"
+  share       | ` Volume in drive \\nas\show is Data`
+  prompt      | `C:\Users\ana>dir /s D:\show`
+  power_shell | `PS D:\show> dir`
+  bash        | `$ tree D:\show`
+  tree_root   | `D:\SHOW`
+  child       | "07.01.2027  11:00    <DIR>          v003"
+  junction    | `07.01.2027  11:00    <JUNCTION>     latest [D:\show\v002]`
+  other_file  | `07.01.2027  11:00    500 D:\show\notes.txt`
+}
+
+data Section { language: Language, root: Root, child: Child, aside: Aside, has_file: Bool }
+
+test "in any language, each of dir's files is in the folder that heads it" (
+  sections: List<Section>,
+) {
+  var text = "", folders = List<Text>(), paths = List<Text>()
+  for it in sections {
+    text.add(" {it.language.heading}{it.root.written}\\{it.child.written}\r\n{it.aside.line}\r\n")
+    folders.push("{it.root.plain}/{it.child.written}")
+    if it.has_file {
+      text.add("07.01.2027  11:00   1.000.000 a.1.exr\r\n")
+      paths.push("{it.root.plain}/{it.child.written}/a.1.exr")
+    }
+  }
+
+  listing = read_listing(text, today)
+  expect listing.images.map(image => image.path) == paths
+  expect listing.folders == folders and listing.unreadable_lines.is_empty()
+}
+
+test "a line that ends with an image's Windows path isn't a heading" {
+  for line in [
+    `D:\a.1.exr`,
+    `\\nas\x\a.1.exr`,
+    `07.01.2027 11:00 500 D:\a.1.exr`,
+    `new D:\a.1.exr`,
+  ] {
+    expect read_listing(line, today).images.size == 1
+  }
+}
