@@ -47,7 +47,34 @@ pub fn read_listing(text: Str, today: Date) -> Listing {
 }
 
 fn folder_heading(line: Str) -> Text? {
-  plain_path(line.strip_prefix("Directory of ") else (try line.strip_suffix(":")))
+  plain_path(
+    line.strip_prefix("Directory of ") else line.strip_suffix(":") else (try dir_folder(line))
+  )
+}
+
+// Before a path, these mean that the line is a prompt, or has a file's size, date or other columns.
+const column_or_prompt_bytes = ascii_set("0123456789$#%>/\",;\t")
+
+// In other languages, dir's heading is still a few words and then a Windows path.
+fn dir_folder(line: Str) -> Str? {
+  start = try windows_path_start(line)
+  (label, folder) = (line[..start], line[start..])
+  if label.is_empty() or label.bytes.find_in(column_or_prompt_bytes) is not none { return none }
+  if folder.has('>') or words_of(folder).any(word => is_image(word)) { return none }
+
+  // This is a share's volume line, such as "Volume in drive \\nas\show is Data".
+  if folder.strip_prefix(`\\`) is some(share) and share.count(`\`) == 1 and share.has(' ') {
+    return none
+  }
+
+  folder
+}
+
+// Where a line's first "D:\" or "\\" is, if that has its first backslash.
+fn windows_path_start(line: Str) -> Size? {
+  slash = try line.find('\\')
+  if line.bytes[..slash] is [.., 'A'..='Z' | 'a'..='z', ':'] { return slash - 2 }
+  if line[slash..].starts_with(`\\`) { slash } else { none }
 }
 
 fn full_path(folder: Text?, path: Str) -> Text {
