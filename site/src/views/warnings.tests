@@ -1,0 +1,21 @@
+import test_tabs { css }
+import ../page_steps { open_show, open_stage }
+import ../pipeline/fixtures { dir_lines, twelve }
+
+with test_tabs
+
+const mixed_warning = "In sh010 comp, versions may be mixed: a frame's file name is listed more than once, with no folder and no version. Paste a listing with folders, as from ls -lR or find."
+
+test "frames that are listed twice with no folder are warned of on every stage" {
+  newer = dir_lines("sh010_comp", twelve(lost: [1005]), "12:00")
+  tab = open_show("sh010 1001-1012", [dir_lines("sh010_comp", twelve(), "11:00"), newer])
+  for stage in ["Sequences", "Layers", "Damage", "Jobs", "Paste"] {
+    open_stage(tab, stage)
+    expect tab.texts(css(".warnings li")) == [mixed_warning]
+  }
+
+  expect tab.texts(css("[role=tab] small"))[3..] == ["0 to rerender", "0 jobs"]
+  tab.type("File listing", newer)
+  open_stage(tab, "Jobs")
+  expect tab.count(css(".warnings")) == 0 and tab.texts(css(".parts li")) == ["sh010 comp 1005"]
+}
