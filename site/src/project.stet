@@ -10,7 +10,7 @@ import ./pipeline/naming { ShotNames }
 import ./pipeline/overrules { Overrule, overruled }
 import ./pipeline/rulings { Rulings }
 import ./pipeline/schedule { Machines, schedule }
-import ./pipeline/sequences { find_sequences }
+import ./pipeline/sequences { find_sequences, mixed_layers }
 import ./pipeline/shots { asked_layers, read_shots }
 import ./pipeline/survey { Survey }
 import ./pipeline/tracks { FrameId, Show }
@@ -46,6 +46,7 @@ pub live shot_list = read_shots(@shot_list_text)
 live shot_names = @shot_list.shots.map(shot => shot.name)
 live layer_names = asked_layers(@shot_list.shots)
 pub live sequences = find_sequences(@listing, ShotNames(@shot_names), @layer_names)
+pub live mixed = mixed_layers(@listing, ShotNames(@shot_names))
 pub live recipe = Recipe(@shot_list.shots, @sequences, @layer_choices)
 pub live show = Show(@shot_list.shots, @sequences, @recipe)
 pub live survey = Survey(@show, @rulings, @small_percent)

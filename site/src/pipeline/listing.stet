@@ -46,6 +46,20 @@ pub fn read_listing(text: Str, today: Date) -> Listing {
   listing
 }
 
+// The file's name, if the listing gives no folder for it. This leaves off the branches that tree
+// draws, and the details that it may put in brackets after them.
+pub fn Image.bare_name(self) -> Str? {
+  if @path.has('/') { return none }
+  var start: Size = 0
+  for char in @path.chars {
+    if char is not (' ' | '|' | '`' | '+' | '-' | '\u{a0}' | '─'..='╿') { break }
+    start += char.utf8_size()
+  }
+
+  name = @path[start..]
+  if start > 0 and name.starts_with("[") { name.cut_text("] ").1 else name } else { name }
+}
+
 fn folder_heading(line: Str) -> Text? {
   plain_path(
     line.strip_prefix("Directory of ") else line.strip_suffix(":") else (try dir_folder(line))

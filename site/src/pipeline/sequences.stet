@@ -1,5 +1,5 @@
 // The second stage, which folds numbered files into sequences.
-import ./listing { FileFacts, Listing }
+import ./listing { FileFacts, Image, Listing }
 import ./naming { Identity, ShotNames, version_number, words_in }
 import ./ranges { Frame }
 
@@ -16,8 +16,30 @@ pub data Sequence {
 
 // `asked_layers` are those that the shot list names.
 pub fn find_sequences(listing: Listing, names: ShotNames, asked_layers: [Text]) -> List<Sequence> {
+  sequences = fold_images(listing.images, names)
+  sequences + empty_versions(listing.folders, sequences, names, asked_layers)
+}
+
+// The layers, such as "sh010 comp", that have a frame's name listed more than once, with neither a
+// folder nor a version to tell the files apart.
+pub fn mixed_layers(listing: Listing, names: ShotNames) -> List<Text> {
+  bare = listing.images.filter_map(image => Image { path: try image.bare_name() })
+  var seen = Set<Text>(), repeated = Set<Pattern>()
+  for image in bare {
+    if not seen.add(image.path) and split_path(image.path) is some((pattern, _)) {
+      _ = repeated.add(pattern)
+    }
+  }
+
+  if repeated.is_empty() { return [] }
+  mixed =
+    fold_images(bare, names).filter(it => repeated.has(it.pattern) and it.identity.version == 0)
+  Set.of(mixed.map(it => "{it.identity.shot} {it.identity.layer}")).keys().sorted()
+}
+
+fn fold_images(images: [Image], names: ShotNames) -> List<Sequence> {
   var by_pattern = Map<Pattern, Sequence>()
-  for image in listing.images {
+  for image in images {
     (pattern, digits) = split_path(image.path) else continue
     frame = Frame.of(digits.parse_digits(10) else continue) else continue
     if not by_pattern.has(pattern) {
@@ -28,8 +50,7 @@ pub fn find_sequences(listing: Listing, names: ShotNames, asked_layers: [Text]) 
     by_pattern[pattern].add(frame, digits.size, image.facts)
   }
 
-  sequences = by_pattern.values().filter(sequence => not sequence.is_a_still())
-  sequences + empty_versions(listing.folders, sequences, names, asked_layers)
+  by_pattern.values().filter(sequence => not sequence.is_a_still())
 }
 
 // Returns a path's pattern and the digits of its frame number.

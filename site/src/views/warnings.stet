@@ -4,7 +4,7 @@ import ../pipeline/notes { is_guessed_twos, unlisted_shots, warnings }
 import ../project
 
 pub view Warnings() {
-  live messages = warnings(project.listing, project.shot_list) + guesses()
+  live messages = mixed_versions() + warnings(project.listing, project.shot_list) + guesses()
   live unlisted = unlisted_shots(project.sequences)
 
   if @messages.is_empty() and @unlisted.is_empty() and not project.is_unsaved { return }
@@ -26,6 +26,13 @@ pub view Warnings() {
 
 view Warning(children: view()) {
   <li><Icon name={icons.triangle_alert}/><span>children()</span></li>
+}
+
+fn mixed_versions() -> List<Text> {
+  if project.mixed.is_empty() { return [] }
+  [
+    "In {project.mixed.join(", ")}, versions may be mixed: a frame's file name is listed more than once, with no folder and no version. Paste a listing with folders, as from ls -lR or find.",
+  ]
 }
 
 fn guesses() -> List<Text> {
