@@ -1,4 +1,4 @@
-import ./fixtures { folder, jobs_of, twelve }
+import ./fixtures { folder, jobs_of, show_of, twelve }
 
 const odd: List<Int> = [1001, 1003, 1005, 1007, 1009, 1011]
 const even: List<Int> = [1002, 1004, 1006, 1008, 1010, 1012]
@@ -19,4 +19,49 @@ test "an older version on ones or on the other beat makes no false gaps, and hid
 test "a pinned version keeps its own beat" {
   expect jobs_of("sh010 1001-1012 on twos layers: char:v1", [char(1, even), char(2, odd)])
     .is_empty()
+}
+
+type Beat = Int where 0 <= it <= 3
+type Spacing = Int where 1 <= it <= 4
+type ShotFrame = Int where 1001 <= it <= 1024
+
+// A render of frames 1001 to 1024, which may have had the last one added off its step.
+data Render { step: Spacing, beat: Beat, lost: List<ShotFrame>, adds_last: Bool }
+
+fn Render.meant(self) -> List<Int> {
+  List.filled_by(24, at => 1001 + at).filter(frame => (frame - 1001) % @step == @beat % @step)
+}
+
+fn Render.on_disk(self) -> List<Int> {
+  kept = @meant().filter(frame => @lost.all(other => other != frame))
+  if @adds_last and not kept.has(1024) { kept + [1024] } else { kept }
+}
+
+test "a version with four frames lacks just those that it lost, whatever else is listed" (
+  delivered: Render,
+  older: Render,
+  newer: Render?,
+  bg: Render,
+  is_layer_step: Bool,
+) {
+  on_disk = delivered.on_disk()
+  if on_disk.count(frame => frame < 1024) < 4 { return }
+  var listing =
+    [char(1, older.on_disk()), char(2, on_disk), folder("sh010/bg", "bg", bg.on_disk())].list()
+  var shot_list = if is_layer_step {
+    "sh010 1001-1024 layers: char:{delivered.step}"
+  } else {
+    "sh010 1001-1024 on {delivered.step} layers: char"
+  }
+
+  if newer is some(render) {
+    listing.push(char(3, render.on_disk()))
+    shot_list.add(":v2")
+  }
+
+  track =
+    show_of(shot_list, listing).tracks.first_where(it => it.layer == "char") else panic("no char")
+  wanted = List.filled_by(track.range.count(), index => Int(track.range.frame_at(index)))
+  expect wanted == delivered.meant()
+  expect track.chosen.files.keys().map(frame => Int(frame)) == on_disk
 }
