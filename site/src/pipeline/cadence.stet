@@ -31,9 +31,12 @@ pub fn shot_step(shot: Shot, shot_frames: [Frame]) -> Step {
 }
 
 // A layer on twos starts at the shot's first frame, unless all of its files are on the other beat.
+// Those are the files of the version to be delivered. If it has too few to tell, they're those of
+// all the layer's versions, or failing that the whole shot's.
 pub fn layer_range(
   shot: Shot,
   layer: Str,
+  own_frames: [Frame],
   layer_frames: [Frame],
   shot_frames: [Frame],
 ) -> FrameRange {
@@ -41,11 +44,39 @@ pub fn layer_range(
   claim if shot.request_for(layer).step is none and shot.step is some(step) { result.step == step }
   claim 0 <= result.first - shot.first < result.step and result.last == shot.last
 
+  // A version that has four frames in the shot, and keeps to the step, is judged on its own beat.
+  claim if own_frames.size >= 4 and every frame in own_frames {
+    shot.first <= frame <= shot.last and (frame - own_frames[0]) % result.step == 0
+  } {
+    every frame in own_frames { result.has(frame) }
+  }
+
   step = shot.request_for(layer).step else shot_step(shot, shot_frames)
-  known_frames = if layer_frames.size < least_evidence { shot_frames } else { layer_frames }
+  known_frames = if own_frames.size >= least_evidence {
+    own_frames
+  } else if layer_frames.size >= least_evidence {
+    layer_frames
+  } else {
+    shot_frames
+  }
+
   FrameRange {
     first: common_start(shot, known_frames, step) else shot.first,
     last: shot.last,
     step,
   }
+}
+
+// Given the step, a version with four frames has the range that it would have if it were alone.
+pub proof fn other_versions_move_no_frame(
+  shot: Shot,
+  layer: Str,
+  own_frames: [Frame],
+  layer_frames: [Frame],
+  shot_frames: [Frame],
+) {
+  require own_frames.size >= 4
+  require shot.step is not none or shot.request_for(layer).step is not none
+  claim layer_range(shot, layer, own_frames, layer_frames, shot_frames)
+    == layer_range(shot, layer, own_frames, own_frames, own_frames)
 }

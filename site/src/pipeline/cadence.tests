@@ -21,6 +21,18 @@ test "a pinned version keeps its own beat" {
     .is_empty()
 }
 
+test "three frames and the shot's last are too few to settle the beat" {
+  shot_list = "sh010 1001-1012 on twos"
+  expect jobs_of(shot_list, [char(1, odd), char(2, [1002, 1004, 1006, 1012])])
+    == ["sh010 char v002 1001-1011x2"]
+  expect jobs_of(shot_list, [char(1, odd), char(2, even[..4])]) == ["sh010 char v002 1010-1012x2"]
+}
+
+test "twos aren't guessed from the newest version alone" {
+  expect jobs_of("sh010 1001-1012", [char(1, twelve()), char(2, even)])
+    == ["sh010 char v002 1001-1011x2"]
+}
+
 type Beat = Int where 0 <= it <= 3
 type Spacing = Int where 1 <= it <= 4
 type ShotFrame = Int where 1001 <= it <= 1024

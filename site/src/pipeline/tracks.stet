@@ -58,14 +58,22 @@ fn Show.add_shot(edit self, shot: Shot, sequences: [Sequence], recipe: Recipe) {
   start = @tracks.size
   for layer in layers {
     candidates = sequences.filter(found => found.identity.layer == layer.name)
+    chosen = choose_take(candidates, shot.request_for(layer.name).version)
+    own_frames = evidence(shot, chosen.files.keys())
     inputs = recipe.inputs_among(layer, names).filter_map(name => names.find(name))
 
     // allow(slow-guard): The check only looks at the track's own few inputs.
     @add(Track {
       shot: shot.name,
       layer: layer.name,
-      chosen: choose_take(candidates, shot.request_for(layer.name).version),
-      range: layer_range(shot, layer.name, frames_on_disk(shot, candidates), shot_frames),
+      chosen,
+      range: layer_range(
+        shot,
+        layer.name,
+        own_frames,
+        frames_on_disk(shot, candidates),
+        shot_frames,
+      ),
       inputs: inputs.map(position => Size(start + position)),
       wave: layer.wave,
       seconds: layer.seconds,
