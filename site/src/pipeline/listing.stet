@@ -46,18 +46,22 @@ pub fn read_listing(text: Str, today: Date) -> Listing {
   listing
 }
 
-// The file's name, if the listing gives no folder for it. This leaves off the branches that tree
-// draws, and the details that it may put in brackets after them.
+// The file's name, if the listing gives no folder for it.
 pub fn Image.bare_name(self) -> Str? {
-  if @path.has('/') { return none }
+  name = without_branches(@path).trim_prefix("./")
+  if name.has('/') { none } else { name }
+}
+
+// Leaves off the branches that tree draws, and the details that it may put in brackets after them.
+fn without_branches(path: Str) -> Str {
   var start: Size = 0
-  for char in @path.chars {
+  for char in path.chars {
     if char is not (' ' | '|' | '`' | '+' | '-' | '\u{a0}' | '─'..='╿') { break }
     start += char.utf8_size()
   }
 
-  name = @path[start..]
-  if start > 0 and name.starts_with("[") { name.cut_text("] ").1 else name } else { name }
+  rest = path[start..]
+  if start > 0 and rest.starts_with("[") { rest.cut_text("] ").1 else rest } else { rest }
 }
 
 fn folder_heading(line: Str) -> Text? {

@@ -222,6 +222,7 @@ fn forms(version: Str, is_last: Bool) -> List<Form> {
       before: "{bar}├── {size}  ",
       before_last: "{bar}└── {size}  ",
     },
+    Form { heading: ".", before: "├── ./", before_last: "└── ./" },
     Form { heading: "|-- {version}", before: "{pipe}|-- ", before_last: "{pipe}`-- " },
     Form { heading: "D:\\SHOW\n├───{version}", before: "{bar}    " },
     Form { heading: "D:.\n\\---{version}", before: "{pipe}    " },
