@@ -89,6 +89,17 @@ test "a folder that's called just v2 is empty for each layer of v1" {
   expect jobs_of("a 1-1", listing) == ["a bg v002 1 + a fx v002 1"]
 }
 
+test "a longer name before the shot is only a layer's if its files are kept under that" {
+  light = folder("light/a_v1", "a_light", [1])
+  expect jobs_of("a 1-1", [light, empty_folder("key_light/a_v2")]).is_empty()
+  comp = folder("04_comp/a_v1", "a", [1])
+  expect jobs_of("a 1-1", [comp, empty_folder("04_comp/a_v2")]) == ["a comp v002 1"]
+}
+
+test "a show whose paths name no layer can have an empty version" {
+  expect jobs_of("a 1-1", [folder("a_v1", "a", [1]), empty_folder("a_v2")]) == ["a main v002 1"]
+}
+
 test "a thumbnail doesn't hide that a version has no frames" {
   listing = [folder("a/comp_v1", "a_comp", [1]), "./a/comp_v2:\nthumbnail.png\n"]
   expect jobs_of("a 1-1", listing) == ["a comp v002 1"]
