@@ -9,6 +9,8 @@ const filler_words: List<Text> = [
 
 const version_prefixes: List<Text> = ["v", "ver", "version", "rev", "take"]
 
+const unnamed_layer = "main"
+
 // A sequence with no version in its path is version 0.
 pub data Identity { shot: Text, is_listed: Bool, layer: Text, version: Int }
 
@@ -33,13 +35,13 @@ pub fn ShotNames.identify(self, folder: Str, stem: Str) -> Identity {
   }
 }
 
-// What a folder with no frames was meant for, if its path names a listed shot, a version, and one of
-// `layers`.
-pub fn ShotNames.identify_empty(self, folder: Str, layers: [Text]) -> Identity? {
+// What a folder with no frames was meant for, if its path names a listed shot, a version, and one
+// of `layers`.
+pub fn ShotNames.identify_empty(self, folder: Str, layers: LayerNames) -> Identity? {
   words = words_in(folder)
   version = try words.filter_map(word => version_number(word)).last()
   shot = try @found_in(words).last()
-  Identity { shot, is_listed: true, layer: try layer_among(layers, words_in(shot), words), version }
+  Identity { shot, is_listed: true, layer: try layers.found_in(folder, words_in(shot)), version }
 }
 
 // The shots that the words name, in order.
@@ -81,22 +83,38 @@ fn layer_name(shot: [Text], folder_words: [Text], stem_words: [Text]) -> Text {
   (prefix, suffix) = around(shot, stem_words) else ([], stem_words)
   if joined(below + suffix, shot) is some(name) { return name }
   nearest_folder = above.filter(word => is_telling(word)).last_items(1).list()
-  joined(nearest_folder + prefix, shot) else "main"
+  joined(nearest_folder + prefix, shot) else unnamed_layer
+}
+
+// A show's layers, under the names that a folder may have for them.
+pub type LayerNames { by_name: Map<Text, Text> }
+
+pub fn LayerNames.new(layers: [Text]) -> LayerNames {
+  LayerNames { by_name: Map.of(layers, layer => (layer, layer)) }
+}
+
+// A longer name, such as "04_comp", stands for a layer once that layer's files are found under it.
+pub fn LayerNames.learn(edit self, folder: Str, identity: Identity) {
+  for name in folder_names(folder, words_in(identity.shot)) {
+    if not @by_name.has(name) and around(words_in(identity.layer), words_in(name)) is not none {
+      @by_name[name] = identity.layer
+    }
+  }
 }
 
 // As with a file, what follows the shot is the layer's whole name, so "comp/scripts" isn't comp. If
-// nothing does, there's no file's name to go by, so it's the nearest layer before the shot.
-fn layer_among(layers: [Text], shot: [Text], words: [Text]) -> Text? {
-  (above, below) = try around(shot, words)
-  if joined(below, shot) is none {
-    for end in reverse 1..=above.size {
-      named = layers.filter(layer => above[..end].ends_with(words_in(layer)))
-      if named.max_by(layer => layer.size) is some(longest) { return longest }
-    }
-  }
+// nothing does, it's the nearest folder that's named for a layer.
+fn LayerNames.found_in(self, folder: Str, shot: [Text]) -> Text? {
+  words = words_in(folder)
+  (_, below) = try around(shot, words)
+  if joined(below, shot) is some(name) { return @by_name.get(name) }
+  names = folder_names(folder, shot)
+  if names.is_empty() { return @by_name.get(unnamed_layer) }
+  names.filter_map(name => @by_name.get(name)).last()
+}
 
-  name = layer_name(shot, words, [])
-  if layers.has(name) { name } else { none }
+fn folder_names(path: Str, shot: [Text]) -> List<Text> {
+  path.split('/').list().filter_map(part => joined(words_in(part), shot))
 }
 
 // Returns the words on each side of the last place where `part` is.

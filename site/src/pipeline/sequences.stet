@@ -1,6 +1,6 @@
 // The second stage, which folds numbered files into sequences.
 import ./listing { FileFacts, Image, Listing }
-import ./naming { Identity, ShotNames, version_number, words_in }
+import ./naming { Identity, LayerNames, ShotNames, version_number, words_in }
 import ./ranges { Frame }
 
 // What the files of one sequence have in common, which is all of their path but the frame number.
@@ -113,9 +113,11 @@ fn empty_versions(
   empty_folders = folders.filter(folder => not in_use.has(folder))
   var found = empty_folders.flat_map(folder => successors(folder, sequences))
 
-  listed = sequences.map(sequence => sequence.identity).filter(identity => identity.is_listed)
-  layers = Set.of(listed.map(identity => identity.layer) + asked_layers).keys()
-  rendered = listed.group_by(identity => (identity.shot, identity.layer))
+  listed = sequences.filter(sequence => sequence.identity.is_listed)
+  var layers = LayerNames(listed.map(sequence => sequence.identity.layer) + asked_layers)
+  for sequence in listed { layers.learn(sequence.pattern.folder, sequence.identity) }
+
+  rendered = listed.map(sequence => sequence.identity).group_by(it => (it.shot, it.layer))
   var seen = Set.of(found.map(sequence => sequence.identity))
   for folder in empty_folders {
     identity = names.identify_empty(folder, layers) else continue
