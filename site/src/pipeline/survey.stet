@@ -1,6 +1,6 @@
 // The fourth stage, which gives every frame a verdict and carries damage forward.
 import ./amounts { Bytes }
-import ./dips { Percent, find_dips }
+import ./dips { Percent, find_dips, is_dip }
 import ./rulings { Decision, Rulings }
 import ./tracks { FrameId, Show, Track }
 
@@ -14,6 +14,8 @@ pub table Verdict | needs_render: Bool | label: Str {
   rejected        | true               | "Rejected"
   carried         | true               | "Carried forward"
 }
+
+claim every verdict: Verdict { verdict.needs_render == (verdict is not (:good | :kept)) }
 
 pub type Survey { pub readonly show: Show, pub readonly verdicts: List<List<Verdict>> }
   claim @verdicts.size == @show.tracks.size and are_sound(@show, @verdicts)
@@ -47,6 +49,74 @@ spec fn is_rejected(show: Show, rulings: Rulings, id: FrameId) -> Bool {
       is some(:reject)
 }
 
+spec fn size_at(track: Track, index: Int) -> Bytes? {
+  if 0 <= index < track.range.count() { track.file_at(index)?.size } else { none }
+}
+
+spec fn is_undersized(track: Track, index: Size, percent: Percent) -> Bool {
+  is_dip(range_list(0, track.range.count()).map(at => size_at(track, at)), index, percent)
+}
+
+// The file is older than its shot's change, or than a frame that it's built from.
+spec fn is_outdated(show: Show, id: FrameId) -> Bool {
+  show.tracks[id.track].file_at(id.index)?.written is some(written)
+    and any moment: Moment { is_source_time(show, id, moment) and written < moment }
+}
+
+spec fn is_source_time(show: Show, id: FrameId, moment: Moment) -> Bool {
+  show.tracks[id.track].changed == moment or any source: FrameId {
+    show.is_built_from(id, source)
+      and show.tracks[source.track].file_at(source.index)?.written == moment
+  }
+}
+
+spec fn is_kept(show: Show, rulings: Rulings, id: FrameId) -> Bool {
+  show.tracks[id.track].file_at(id.index) is some(file)
+    and rulings.decision_on(show.tracks[id.track].name(), show.frame_number(id), file)
+      == Decision.keep(sources_written(show, id))
+}
+
+// `is_sound` says when a frame is missing, empty or carried, and this says when it's anything else.
+spec fn has_cause(
+  show: Show,
+  rulings: Rulings,
+  id: FrameId,
+  is_small: Bool,
+  verdict: Verdict,
+) -> Bool {
+  spec is_suspect = is_small or is_outdated(show, id)
+
+  match verdict {
+    :missing | :empty => true
+    :rejected => is_rejected(show, rulings, id)
+    :carried => not is_rejected(show, rulings, id)
+    :good => not is_rejected(show, rulings, id) and not is_suspect
+    :kept => is_kept(show, rulings, id) and is_suspect
+    :small => is_small and not is_kept(show, rulings, id)
+    :stale => is_outdated(show, id) and not is_kept(show, rulings, id)
+  }
+}
+
+// Nothing in the listing counts against this file. It's said without the rules for small and stale
+// files, so that a mistake in those can't hide here too.
+spec fn looks_fine(show: Show, id: FrameId, percent: Percent) -> Bool {
+  spec track = show.tracks[id.track]
+
+  track.file_at(id.index) is some(file)
+    and (if file.size is some(size) {
+      size > 0
+        and every _, other in track.chosen.files { size * 100 >= (other.size else 0) * percent }
+    })
+    and if file.written is some(written) {
+      (if track.changed is some(changed) { changed <= written }) and every source: FrameId {
+        if show.is_built_from(id, source)
+            and show.tracks[source.track].file_at(source.index)?.written is some(moment) {
+          moment <= written
+        }
+      }
+    }
+}
+
 fn is_damaged(verdicts: [List<Verdict>], id: FrameId) -> Bool {
   verdicts.get(id.track) is some(row)
     and row.get(id.index) is some(verdict)
@@ -57,6 +127,30 @@ pub fn Survey.new(take show: Show, rulings: Rulings, small_percent: Percent) -> 
   claim identical(result.show, show)
   claim every id: FrameId {
     if show.has(id) and is_rejected(show, rulings, id) { result.needs_render(id) }
+  }
+
+  claim every id: FrameId {
+    if show.has(id) {
+      has_cause(
+        show,
+        rulings,
+        id,
+        is_undersized(show.tracks[id.track], id.index, small_percent),
+        result.verdict(id),
+      )
+    }
+  }
+
+  // A sound frame is left alone, unless it's rejected or a frame that it's built from is due.
+  claim every id: FrameId {
+    if show.has(id)
+        and looks_fine(show, id, small_percent)
+        and not is_rejected(show, rulings, id)
+        and (every source: FrameId {
+          if show.is_built_from(id, source) { not result.needs_render(source) }
+        }) {
+      result.verdict(id) == :good
+    }
   }
 
   var verdicts = List<List<Verdict>>()
@@ -86,6 +180,16 @@ fn judge_track(
     if is_rejected(show, rulings, FrameId { track: at, index }) { verdict.needs_render }
   }
 
+  claim every index, verdict in result {
+    has_cause(
+      show,
+      rulings,
+      FrameId { track: at, index },
+      is_undersized(show.tracks[at], index, small_percent),
+      verdict,
+    )
+  }
+
   dips = find_dips(sizes_of(show.tracks[at]), small_percent)
   List.filled_by(show.tracks[at].range.count(), index => {
     judge(show, FrameId { track: at, index }, earlier, rulings, dips[index] is not none)
@@ -102,6 +206,7 @@ fn judge(
   require show.has(id)
   claim is_sound(show, earlier, id, result)
   claim if is_rejected(show, rulings, id) { result.needs_render }
+  claim has_cause(show, rulings, id, is_small, result)
 
   track = show.tracks[id.track]
   file = track.file_at(id.index) else return :missing
@@ -118,6 +223,11 @@ fn judge(
 
 // When the last of a frame's sources was written, or its shot was changed if that's later.
 pub fn sources_written(show: Show, id: FrameId) -> Moment? {
+  claim if result is some(last) { is_source_time(show, id, last) }
+  claim every moment: Moment {
+    if is_source_time(show, id, moment) { result is some(last) and moment <= last }
+  }
+
   var moments =
     show.sources(id).filter_map(source => show.tracks[source.track].file_at(source.index)?.written)
   if show.tracks[id.track].changed is some(changed) { moments.push(changed) }
@@ -125,6 +235,8 @@ pub fn sources_written(show: Show, id: FrameId) -> Moment? {
 }
 
 pub fn sizes_of(track: Track) -> List<Bytes?> {
+  claim result == range_list(0, track.range.count()).map(at => size_at(track, at))
+
   List.filled_by(track.range.count(), index => track.file_at(index)?.size)
 }
 

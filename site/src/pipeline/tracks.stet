@@ -29,6 +29,7 @@ pub fn Track.name(self) -> Text {
 pub fn Track.file_at(self, index: Size) -> FileFacts? {
   require index < @range.count()
   claim never panics
+  claim result == @chosen.files.get(@range.first + index * @range.step)
 
   @chosen.files.get(@range.frame_at(index))
 }
@@ -119,6 +120,7 @@ pub fn Show.has(self, id: FrameId) -> Bool {
 pub fn Show.frame_number(self, id: FrameId) -> Frame {
   require @has(id)
   claim never panics
+  claim result == @tracks[id.track].range.first + id.index * @tracks[id.track].range.step
 
   @tracks[id.track].range.frame_at(id.index)
 }
