@@ -106,6 +106,13 @@ fn read_request(word: Str) -> LayerRequest {
 }
 
 pub fn Shot.request_for(self, layer: Str) -> LayerRequest {
+  claim result.name == layer
+  claim if any request in @layers { request.name == layer } {
+    @layers.has(result)
+  } else {
+    result.step is none and result.version is none
+  }
+
   @layers.first_where(request => request.name == layer) else LayerRequest { name: layer }
 }
 

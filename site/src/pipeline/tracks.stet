@@ -9,6 +9,8 @@ import ./sequences { Sequence }
 import ./shots { Shot }
 import ./versions { Take, choose_take }
 
+part delivery
+
 pub data Track {
   shot: Text,
   layer: Text,
@@ -45,14 +47,37 @@ fn follows_its_inputs(track: Track, earlier: [Track]) -> Bool {
 }
 
 pub fn Show.new(shots: [Shot], sequences: [Sequence], recipe: Recipe) -> Show {
+  claim every track in result.tracks {
+    any shot in shots { is_track_of(track, shot, sequences_for(shot, sequences)) }
+  }
+
+  // An older version never fills a hole, and is only delivered if it's pinned.
+  claim every track in result.tracks {
+    has_no_borrowed_file(track, sequences) and hides_no_newer_version(track, shots, sequences)
+  } by {
+    mixes_no_versions(track, shots, sequences)
+  }
+
   by_shot =
     sequences.filter(found => found.identity.is_listed).group_by(found => found.identity.shot)
   var show = Show {}
-  for shot in shots { show.add_shot(shot, by_shot.get(shot.name) else [], recipe) }
+  for shot in shots {
+    invariant every track in show.tracks {
+      any listed in shots { is_track_of(track, listed, sequences_for(listed, sequences)) }
+    }
+
+    own = by_shot.get(shot.name) else []
+    prove identical(own, sequences_for(shot, sequences))
+    show.add_shot(shot, own, recipe)
+  }
+
   show
 }
 
 fn Show.add_shot(edit self, shot: Shot, sequences: [Sequence], recipe: Recipe) {
+  claim (old @tracks).size <= @tracks.size and identical(@tracks[..(old @tracks).size], old @tracks)
+  claim every at in (old @tracks).size..@tracks.size { is_track_of(@tracks[at], shot, sequences) }
+
   layers = layers_for(shot, sequences, recipe)
   names = layers.map(layer => layer.name)
   shot_frames = frames_on_disk(shot, sequences.filter(found => names.has(found.identity.layer)))

@@ -13,6 +13,8 @@ pub fn choose_take(candidates: [Sequence], pinned: Int?) -> Take {
     every other in candidates { other.identity.version <= result.version }
   }
 
+  claim if pinned is none and candidates.is_empty() { result.version == 0 }
+
   // Its files are those of a single sequence of that version, so no other's can fill a hole.
   claim if any sequence in candidates { sequence.identity.version == result.version } {
     any sequence in candidates {
