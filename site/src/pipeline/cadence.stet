@@ -2,19 +2,102 @@
 import ./ranges { Frame, FrameRange, Step }
 import ./shots { Shot }
 
+part proofs/cadence
+
 // Fewer files than this could be on every second frame by chance.
 const least_evidence = 4
+
+// The rule, in terms of the frame numbers of a version's files, of its layer's and of its shot's.
+// A number may be there twice, or be outside the shot.
+pub spec fn is_range_for(
+  range: FrameRange,
+  shot: Shot,
+  layer: Str,
+  own: [Frame],
+  in_layer: [Frame],
+  in_shot: [Frame],
+) -> Bool {
+  spec step = shot.request_for(layer).step
+    else shot.step
+    else if is_on_one_beat(shot, in_shot, 2) { 2 } else { 1 }
+  spec deciding = if count_in(shot, own) >= 4 {
+    own
+  } else if count_in(shot, in_layer) >= 4 {
+    in_layer
+  } else {
+    in_shot
+  }
+
+  range.step == step
+    and range.last == shot.last
+    and 0 <= range.first - shot.first < step
+    and if is_on_one_beat(shot, deciding, step) {
+      every frame in deciding {
+        if is_counted(shot, frame) { range.has(frame) }
+      }
+    } else {
+      range.first == shot.first
+    }
+}
+
+// A shot's last frame says nothing about its step.
+spec fn is_counted(shot: Shot, frame: Int) -> Bool { shot.first <= frame < shot.last }
+
+spec fn count_in(shot: Shot, frames: [Frame]) -> Int {
+  range_list(shot.first, shot.last).count(number => has_number(frames, number))
+}
+
+spec fn has_number(frames: [Frame], number: Int) -> Bool {
+  Frame.of(number) is some(frame) and frames.has(frame)
+}
+
+spec fn is_on_one_beat(shot: Shot, frames: [Frame], step: Step) -> Bool {
+  count_in(shot, frames) >= 4 and share_a_beat(shot, frames, step)
+}
+
+spec fn share_a_beat(shot: Shot, frames: [Frame], step: Step) -> Bool {
+  every one in frames {
+    every other in frames {
+      if is_counted(shot, one) and is_counted(shot, other) {
+        (one - shot.first) % step == (other - shot.first) % step
+      }
+    }
+  }
+}
+
+// `seen` has each of the frames that count, once.
+pub spec fn is_evidence(seen: [Frame], shot: Shot, frames: [Frame]) -> Bool {
+  seen.size == count_in(shot, frames)
+    and (every frame in seen { frames.has(frame) and is_counted(shot, frame) })
+    and every frame in frames {
+      if is_counted(shot, frame) { seen.has(frame) }
+    }
+}
 
 // The frames of the shot that are on disk. The last is left out, since it's often rendered as well
 // when it isn't on the step.
 pub fn evidence(shot: Shot, frames: [Frame]) -> List<Frame> {
-  Set.of(frames.filter(frame => shot.first <= frame < shot.last)).keys()
+  claim is_evidence(result, shot, frames)
+
+  seen = Set.of(frames.filter(frame => shot.first <= frame < shot.last)).keys()
+  proof counts_each_once(seen, shot, frames)
+  seen
 }
 
 // If all of the frames are a whole number of steps apart, returns the first such frame of the shot.
 pub fn common_start(shot: Shot, frames: [Frame], step: Step) -> Frame? {
   claim if result is some(start) {
     shot.first <= start <= shot.last and start - shot.first < step
+  }
+
+  claim if result is some(start) {
+    every frame in frames {
+      if is_counted(shot, frame) { start <= frame and (frame - start) % step == 0 }
+    }
+  }
+
+  claim if every frame in frames { is_counted(shot, frame) } {
+    (result is not none) == (frames.size >= 4 and share_a_beat(shot, frames, step))
   }
 
   if frames.size < least_evidence { return none }

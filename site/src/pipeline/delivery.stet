@@ -9,20 +9,26 @@ spec fn sequences_for(shot: Shot, sequences: [Sequence]) -> [Sequence] {
 }
 
 // Here and below, `sequences` are the shot's own.
-spec fn is_track_of(track: Track, shot: Shot, sequences: [Sequence]) -> Bool {
+spec fn is_track_of(track: Track, shot: Shot, sequences: [Sequence], recipe: Recipe) -> Bool {
   track.shot == shot.name
+    and is_checked(track.layer, recipe)
     and track.changed == shot.changed
     and has_its_version(track, shot, sequences)
     and has_one_versions_files(track, sequences)
+    and has_its_range(track, shot, sequences, recipe)
 }
 
 // That's the version that the shot list pins, or else the newest that the layer has.
 spec fn has_its_version(track: Track, shot: Shot, sequences: [Sequence]) -> Bool {
   if shot.request_for(track.layer).version is some(pinned) { return track.chosen.version == pinned }
-  versions = sequences
-    .filter(found => found.identity.layer == track.layer)
-    .map(found => found.identity.version)
-  track.chosen.version == (versions.max() else 0)
+  (every found in sequences {
+    if found.identity.layer == track.layer { found.identity.version <= track.chosen.version }
+  })
+    and if any found in sequences { found.identity.layer == track.layer } {
+      any found in sequences { is_version_of(found, track) }
+    } else {
+      track.chosen.version == 0
+    }
 }
 
 // Its files are all those of one sequence of that layer and version, if there is one.
@@ -38,6 +44,26 @@ spec fn has_one_versions_files(track: Track, sequences: [Sequence]) -> Bool {
 
 spec fn is_version_of(found: Sequence, track: Track) -> Bool {
   found.identity.layer == track.layer and found.identity.version == track.chosen.version
+}
+
+// An ignored layer has no say in whether its shot is on twos.
+spec fn has_its_range(track: Track, shot: Shot, sequences: [Sequence], recipe: Recipe) -> Bool {
+  is_range_for(
+    track.range,
+    shot,
+    track.layer,
+    track.chosen.files.keys(),
+    numbers_in(sequences.filter(found => found.identity.layer == track.layer)),
+    numbers_in(sequences.filter(found => is_checked(found.identity.layer, recipe))),
+  )
+}
+
+spec fn numbers_in(sequences: [Sequence]) -> [Frame] {
+  sequences.flat_map(found => found.files.keys())
+}
+
+spec fn is_checked(name: Str, recipe: Recipe) -> Bool {
+  any layer in recipe.layers { layer.name == name and layer.need != :ignored }
 }
 
 // These are the harms, said of the whole show's sequences and without the rules above.
@@ -71,8 +97,28 @@ spec fn is_pinned(track: Track, shots: [Shot]) -> Bool {
   }
 }
 
-proof fn mixes_no_versions(track: Track, shots: [Shot], sequences: [Sequence]) {
-  require any shot in shots { is_track_of(track, shot, sequences_for(shot, sequences)) }
-  claim has_no_borrowed_file(track, sequences)
-  claim hides_no_newer_version(track, shots, sequences)
+// A render that has each frame that the list asks for is whole, however short it is.
+spec fn has_no_false_gap(track: Track, shot: Shot) -> Bool {
+  given = shot.request_for(track.layer).step else shot.step
+  step = given else return true
+  spec asked = FrameRange { first: shot.first, last: shot.last, step }
+
+  if every frame: Frame {
+    if asked.has(frame) { track.chosen.files.has(frame) }
+  } {
+    every frame: Frame {
+      if track.range.has(frame) { track.chosen.files.has(frame) }
+    }
+  }
+}
+
+// Unless the list says so, no frame is skipped in a render that has two in a row.
+spec fn hides_no_gap(track: Track, shot: Shot) -> Bool {
+  if shot.request_for(track.layer).step is none
+      and shot.step is none
+      and any frame, _ in track.chosen.files {
+        shot.first <= frame < shot.last - 1 and track.chosen.files.has(frame + 1)
+      } {
+    every frame in shot.first..=shot.last { track.range.has(frame) }
+  }
 }

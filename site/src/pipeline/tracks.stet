@@ -1,6 +1,6 @@
 // Lays the sequences against the shot list. A track is one layer of one shot, as it's to be
 // delivered.
-import ./cadence { evidence, layer_range }
+import ./cadence { evidence, is_evidence, is_range_for, layer_range }
 import ./layers { Layer, Recipe, Seconds }
 import ./listing { FileFacts }
 import ./naming { version_text }
@@ -10,6 +10,7 @@ import ./shots { Shot }
 import ./versions { Take, choose_take }
 
 part delivery
+part proofs/tracks
 
 pub data Track {
   shot: Text,
@@ -48,14 +49,25 @@ fn follows_its_inputs(track: Track, earlier: [Track]) -> Bool {
 
 pub fn Show.new(shots: [Shot], sequences: [Sequence], recipe: Recipe) -> Show {
   claim every track in result.tracks {
-    any shot in shots { is_track_of(track, shot, sequences_for(shot, sequences)) }
+    any shot in shots {
+      is_track_of(track, shot, sequences_for(shot, sequences), recipe)
+    }
   }
 
   // An older version never fills a hole, and is only delivered if it's pinned.
   claim every track in result.tracks {
     has_no_borrowed_file(track, sequences) and hides_no_newer_version(track, shots, sequences)
   } by {
-    mixes_no_versions(track, shots, sequences)
+    does_no_harm(track, shots, sequences, recipe)
+  }
+
+  // Twos show no false gaps, and hide no real ones.
+  claim every track in result.tracks {
+    any shot in shots {
+      shot.name == track.shot and has_no_false_gap(track, shot) and hides_no_gap(track, shot)
+    }
+  } by {
+    does_no_harm(track, shots, sequences, recipe)
   }
 
   by_shot =
@@ -63,7 +75,9 @@ pub fn Show.new(shots: [Shot], sequences: [Sequence], recipe: Recipe) -> Show {
   var show = Show {}
   for shot in shots {
     invariant every track in show.tracks {
-      any listed in shots { is_track_of(track, listed, sequences_for(listed, sequences)) }
+      any listed in shots {
+        is_track_of(track, listed, sequences_for(listed, sequences), recipe)
+      }
     }
 
     own = by_shot.get(shot.name) else []
@@ -76,11 +90,19 @@ pub fn Show.new(shots: [Shot], sequences: [Sequence], recipe: Recipe) -> Show {
 
 fn Show.add_shot(edit self, shot: Shot, sequences: [Sequence], recipe: Recipe) {
   claim (old @tracks).size <= @tracks.size and identical(@tracks[..(old @tracks).size], old @tracks)
-  claim every at in (old @tracks).size..@tracks.size { is_track_of(@tracks[at], shot, sequences) }
+  claim every at in (old @tracks).size..@tracks.size {
+    is_track_of(@tracks[at], shot, sequences, recipe)
+  }
 
   layers = layers_for(shot, sequences, recipe)
   names = layers.map(layer => layer.name)
-  shot_frames = frames_on_disk(shot, sequences.filter(found => names.has(found.identity.layer)))
+  checked = sequences.filter(found => names.has(found.identity.layer))
+  prove every found in sequences {
+    names.has(found.identity.layer) == is_checked(found.identity.layer, recipe)
+  }
+
+  prove identical(checked, sequences.filter(found => is_checked(found.identity.layer, recipe)))
+  shot_frames = frames_on_disk(shot, checked)
   start = @tracks.size
   for layer in layers {
     candidates = sequences.filter(found => found.identity.layer == layer.name)
@@ -135,6 +157,8 @@ fn is_needed(layer: Layer, shot: Shot, sequences: [Sequence]) -> Bool {
 }
 
 fn frames_on_disk(shot: Shot, sequences: [Sequence]) -> List<Frame> {
+  claim is_evidence(result, shot, numbers_in(sequences))
+
   evidence(shot, sequences.flat_map(found => found.files.keys()))
 }
 
