@@ -66,6 +66,72 @@ spec fn is_checked(name: Str, recipe: Recipe) -> Bool {
   any layer in recipe.layers { layer.name == name and layer.need != :ignored }
 }
 
+// The layers that a shot has to deliver. If nothing names any, it's all that aren't ignored.
+spec fn needed_layers(shot: Shot, sequences: [Sequence], recipe: Recipe) -> [Layer] {
+  spec rendered = sequences.filter(found => not found.files.is_empty())
+  spec is_unknown = every layer in recipe.layers { not is_called_for(layer, shot, rendered) }
+
+  recipe.layers.filter(
+    layer => is_called_for(layer, shot, sequences) or (is_unknown and layer.need != :ignored)
+  )
+}
+
+spec fn is_called_for(layer: Layer, shot: Shot, sequences: [Sequence]) -> Bool {
+  layer.need != :ignored
+    and (layer.need == :every_shot
+      or (any found in sequences { found.identity.layer == layer.name })
+      or (any request in shot.layers { request.name == layer.name }))
+}
+
+// A track has its layer's time, and is built from just those of its own shot that feed that layer.
+spec fn follows_the_recipe(
+  track: Track,
+  earlier: [Track],
+  needed: [Layer],
+  recipe: Recipe,
+) -> Bool {
+  any layer in needed {
+    follows_layer(track, earlier, layer, needed.map(it => it.name), recipe)
+  }
+}
+
+spec fn follows_layer(
+  track: Track,
+  earlier: [Track],
+  layer: Layer,
+  present: [Text],
+  recipe: Recipe,
+) -> Bool {
+  track.layer == layer.name
+    and track.seconds == layer.seconds
+    and track.wave == layer.wave
+    and (every input in track.inputs {
+      input < earlier.size
+        and earlier[input].shot == track.shot
+        and recipe.feeds(earlier[input].layer, layer, present, 0)
+    })
+    and every name in present {
+      if recipe.feeds(name, layer, present, 0) {
+        any input in track.inputs { input < earlier.size and earlier[input].layer == name }
+      }
+    }
+}
+
+spec fn is_in_place(
+  track: Track,
+  earlier: [Track],
+  shot: Shot,
+  sequences: [Sequence],
+  recipe: Recipe,
+) -> Bool {
+  track.shot == shot.name
+    and follows_the_recipe(track, earlier, needed_layers(shot, sequences, recipe), recipe)
+}
+
+spec fn names_for(shot: Shot, sequences: [Sequence], recipe: Recipe) -> [(Text, Text)] {
+  needed_layers(shot, sequences, recipe).map(layer => (shot.name, layer.name))
+}
+
 // These are the harms, said of the whole show's sequences and without the rules above.
 spec fn has_no_borrowed_file(track: Track, sequences: [Sequence]) -> Bool {
   every frame, file in track.chosen.files {

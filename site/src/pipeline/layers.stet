@@ -159,12 +159,30 @@ pub fn Recipe.find(self, name: Str) -> read Layer? {
 // The layers that one is built from in a shot that only has those in `present`. Where an input is
 // absent, its own inputs take its place, so that damage isn't lost at a step that the shot skips.
 pub fn Recipe.inputs_among(self, layer: Layer, present: [Text]) -> List<Text> {
+  claim every name: Text {
+    result.has(name) == (present.has(name) and @feeds(name, layer, present, 0))
+  }
+
   var reached = Set.of(layer.inputs)
-  for other in reverse @layers {
+  for at, other in reverse @layers {
+    invariant every name: Text { reached.has(name) == @feeds(name, layer, present, at) }
+
     if reached.has(other.name) and not present.has(other.name) {
       for input in other.inputs { _ = reached.add(input) }
     }
   }
 
   present.filter(name => reached.has(name))
+}
+
+// `name` is an input of the layer, or of an absent layer that feeds it in turn. Only the layers
+// from position `from` on are looked at, since each comes after its inputs.
+pub spec fn Recipe.feeds(self, name: Text, layer: Layer, present: [Text], from: Size) -> Bool {
+  decreases @layers.size - from
+
+  layer.inputs.has(name) or any at in from..@layers.size {
+    @layers[at].inputs.has(name)
+      and not present.has(@layers[at].name)
+      and @feeds(@layers[at].name, layer, present, at + 1)
+  }
 }

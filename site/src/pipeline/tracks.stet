@@ -54,6 +54,15 @@ pub fn Show.new(shots: [Shot], sequences: [Sequence], recipe: Recipe) -> Show {
     }
   }
 
+  // There's a track for each layer that each shot needs, and no other.
+  claim result.tracks.map(track => (track.shot, track.layer))
+    == shots.flat_map(shot => names_for(shot, sequences_for(shot, sequences), recipe))
+  claim every at, track in result.tracks {
+    any shot in shots {
+      is_in_place(track, result.tracks[..at], shot, sequences_for(shot, sequences), recipe)
+    }
+  }
+
   // An older version never fills a hole, and is only delivered if it's pinned.
   claim every track in result.tracks {
     has_no_borrowed_file(track, sequences) and hides_no_newer_version(track, shots, sequences)
@@ -73,7 +82,16 @@ pub fn Show.new(shots: [Shot], sequences: [Sequence], recipe: Recipe) -> Show {
   by_shot =
     sequences.filter(found => found.identity.is_listed).group_by(found => found.identity.shot)
   var show = Show {}
-  for shot in shots {
+  for done, shot in shots {
+    invariant show.tracks.map(track => (track.shot, track.layer)) == shots[..done].flat_map(
+      listed => names_for(listed, sequences_for(listed, sequences), recipe)
+    )
+    invariant every at, track in show.tracks {
+      any listed in shots {
+        is_in_place(track, show.tracks[..at], listed, sequences_for(listed, sequences), recipe)
+      }
+    }
+
     invariant every track in show.tracks {
       any listed in shots {
         is_track_of(track, listed, sequences_for(listed, sequences), recipe)
@@ -94,6 +112,12 @@ fn Show.add_shot(edit self, shot: Shot, sequences: [Sequence], recipe: Recipe) {
     is_track_of(@tracks[at], shot, sequences, recipe)
   }
 
+  claim @tracks.map(track => (track.shot, track.layer))
+    == (old @tracks).map(track => (track.shot, track.layer)) + names_for(shot, sequences, recipe)
+  claim every at in (old @tracks).size..@tracks.size {
+    is_in_place(@tracks[at], @tracks[..at], shot, sequences, recipe)
+  }
+
   layers = layers_for(shot, sequences, recipe)
   names = layers.map(layer => layer.name)
   checked = sequences.filter(found => names.has(found.identity.layer))
@@ -104,11 +128,21 @@ fn Show.add_shot(edit self, shot: Shot, sequences: [Sequence], recipe: Recipe) {
   prove identical(checked, sequences.filter(found => is_checked(found.identity.layer, recipe)))
   shot_frames = frames_on_disk(shot, checked)
   start = @tracks.size
-  for layer in layers {
+  for done, layer in layers {
+    invariant @tracks.size == start + done and identical(@tracks[..start], old @tracks)
+    invariant every at in start..@tracks.size {
+      @tracks[at].shot == shot.name and @tracks[at].layer == names[at - start]
+    }
+
+    invariant every at in start..@tracks.size {
+      follows_layer(@tracks[at], @tracks[..at], layers[at - start], names, recipe)
+    }
+
+    invariant every at in start..@tracks.size { is_track_of(@tracks[at], shot, sequences, recipe) }
+
     candidates = sequences.filter(found => found.identity.layer == layer.name)
     chosen = choose_take(candidates, shot.request_for(layer.name).version)
     own_frames = evidence(shot, chosen.files.keys())
-    inputs = recipe.inputs_among(layer, names).filter_map(name => names.find(name))
 
     // allow(slow-guard): The check only looks at the track's own few inputs.
     @add(Track {
@@ -122,12 +156,33 @@ fn Show.add_shot(edit self, shot: Shot, sequences: [Sequence], recipe: Recipe) {
         frames_on_disk(shot, candidates),
         shot_frames,
       ),
-      inputs: inputs.map(position => Size(start + position)),
+      inputs: input_positions(layer, names, recipe, start),
       wave: layer.wave,
       seconds: layer.seconds,
       changed: shot.changed,
     })
   }
+}
+
+// Where a layer's inputs are in the show, if its shot's layers are `names` and begin at `start`.
+fn input_positions(layer: Layer, names: [Text], recipe: Recipe, start: Size) -> List<Size> {
+  claim every input in result {
+    0 <= input - start < names.size and recipe.feeds(names[input - start], layer, names, 0)
+  }
+
+  claim every name in names {
+    if recipe.feeds(name, layer, names, 0) {
+      any input in result { names.get(input - start) == name }
+    }
+  }
+
+  inputs = recipe.inputs_among(layer, names)
+  positions = inputs.filter_map(name => names.find(name))
+  prove every name in inputs {
+    names.find(name) is some(position) and positions.has(position)
+  }
+
+  positions.map(position => Size(start + position))
 }
 
 fn Show.add(edit self, take track: Track) {
@@ -139,6 +194,8 @@ fn Show.add(edit self, take track: Track) {
 // If nothing says which layers a shot has, it needs them all, so that it can't go unnoticed. An
 // empty folder adds its own layer, and says nothing about the rest.
 fn layers_for(shot: Shot, sequences: [Sequence], recipe: Recipe) -> List<Layer> {
+  claim result == needed_layers(shot, sequences, recipe)
+
   rendered = sequences.filter(found => not found.files.is_empty())
   if recipe.layers.any(layer => is_needed(layer, shot, rendered)) {
     recipe.layers.filter(layer => is_needed(layer, shot, sequences))
