@@ -56,7 +56,53 @@ fn kind_of(layer: Str) -> Kind {
   words_in(layer).filter_map(word => kind_named(word)).last() else :render
 }
 
+spec fn has_layer(layers: [Layer], name: Text) -> Bool {
+  any layer in layers { layer.name == name }
+}
+
+// Each layer comes after all that it's built from, and in a later wave.
+spec fn is_in_order(layers: [Layer]) -> Bool {
+  every at, layer in layers {
+    every name in layer.inputs {
+      any earlier in 0..at {
+        layers[earlier].name == name and layers[earlier].wave < layer.wave
+      }
+    }
+  }
+}
+
+spec fn follows_choice(layer: Layer, choice: LayerChoice?) -> Bool {
+  (if choice?.seconds is some(seconds) { layer.seconds == seconds })
+    and if choice?.need is some(need) { layer.need == need } else { layer.need != :ignored }
+}
+
+// The two have the same layers, whatever their order, their inputs and their waves.
+spec fn are_same_layers(these: [Layer], those: [Layer]) -> Bool {
+  (every one in these {
+    any other in those { is_same_layer(one, other) }
+  })
+    and every other in those {
+      any one in these { is_same_layer(one, other) }
+    }
+}
+
+spec fn is_same_layer(one: Layer, other: Layer) -> Bool {
+  one.name == other.name and one.seconds == other.seconds and one.need == other.need
+}
+
 pub fn Recipe.new(shots: [Shot], sequences: [Sequence], choices: Map<Text, LayerChoice>) -> Recipe {
+  claim result.layers.all_distinct(layer => layer.name) and is_in_order(result.layers)
+
+  // A layer that has files can only go unchecked if the coordinator says so.
+  claim every found in sequences {
+    if found.identity.is_listed and not found.files.is_empty() {
+      has_layer(result.layers, found.identity.layer)
+    }
+  }
+
+  claim every name in asked_layers(shots) { has_layer(result.layers, name) }
+  claim every layer in result.layers { follows_choice(layer, choices.get(layer.name)) }
+
   shots_by_layer = shots_with_files(shots, sequences)
   shot_total = Set.of(shots_by_layer.values().flat_map(names => names.keys())).size
   var recipe = Recipe { layers: [] }
@@ -78,6 +124,14 @@ pub fn Recipe.new(shots: [Shot], sequences: [Sequence], choices: Map<Text, Layer
 // Has each layer that has files or is asked for by the shot list. An empty folder isn't counted, or
 // it would change the guesses about other shots and layers.
 fn shots_with_files(shots: [Shot], sequences: [Sequence]) -> Map<Text, Set<Text>> {
+  claim every sequence in sequences {
+    if sequence.identity.is_listed and not sequence.files.is_empty() {
+      result.has(sequence.identity.layer)
+    }
+  }
+
+  claim every name in asked_layers(shots) { result.has(name) }
+
   var found = Map<Text, Set<Text>>()
   for sequence in sequences {
     identity = sequence.identity
@@ -103,6 +157,9 @@ fn guess_need(name: Str, shot_count: Size, shot_total: Size) -> Need {
 
 // Choices are connected before guesses, so it's a guess that gives way if the two make a loop.
 fn Recipe.connect(edit self, choices: Map<Text, LayerChoice>) {
+  claim @layers.size == (old @layers).size
+    and every at, layer in @layers { is_same_layer(layer, (old @layers)[at]) }
+
   names = @layers.map(layer => layer.name)
   chosen = names.map(name => choices.get(name)?.inputs)
   for at, inputs in chosen { @add_inputs(at, inputs else []) }
@@ -112,6 +169,9 @@ fn Recipe.connect(edit self, choices: Map<Text, LayerChoice>) {
 }
 
 fn Recipe.add_inputs(edit self, at: Size, inputs: [Text]) {
+  claim @layers.size == (old @layers).size
+    and every other, layer in @layers { is_same_layer(layer, (old @layers)[other]) }
+
   allowed = @possible_inputs(@layers[at].name)
   @layers[at].inputs = allowed.filter(name => inputs.has(name))
 }
@@ -142,11 +202,44 @@ pub fn Recipe.possible_inputs(self, name: Text) -> List<Text> {
 }
 
 fn Recipe.sort_into_waves(edit self) {
+  proved require @layers.all_distinct(layer => layer.name)
+  claim @layers.all_distinct(layer => layer.name) and is_in_order(@layers)
+  claim are_same_layers(@layers, old @layers)
+
   var waiting = replace(edit @layers, []), wave: Size = 0
   while not waiting.is_empty() {
+    invariant @layers.all_distinct(layer => layer.name)
+      and waiting.all_distinct(layer => layer.name)
+    invariant every layer in waiting {
+      (old @layers).has(layer) and not has_layer(@layers, layer.name)
+    }
+
+    invariant every layer in @layers {
+      layer.wave < wave and any other in old @layers { is_same_layer(layer, other) }
+    }
+
+    invariant every other in old @layers { waiting.has(other) or has_layer(@layers, other.name) }
+    invariant is_in_order(@layers)
+
     ready = waiting.filter(layer => layer.inputs.all(input => @find(input) is not none))
     if ready.is_empty() { panic("the layers make a loop") }
-    for layer in ready.sorted_by(layer => layer.name[..]) { @layers.push(Layer { ..layer, wave }) }
+    spec before = @layers
+    spec unsorted = ready
+    prove ready.all_distinct(layer => layer.name)
+    sorted = ready.sorted_by(layer => layer.name[..])
+    prove sorted.all_distinct(layer => layer.name)
+    prove every layer in sorted { waiting.has(layer) and unsorted.has(layer) }
+    prove every layer in sorted {
+      every name in layer.inputs { has_layer(before, name) }
+    }
+
+    for done, layer in sorted {
+      invariant is_in_order(@layers)
+      invariant @layers == before + sorted[..done].map(it => Layer { ..it, wave })
+
+      @layers.push(Layer { ..layer, wave })
+    }
+
     waiting.retain(layer => @find(layer.name) is none)
     wave += 1
   }

@@ -29,6 +29,8 @@ pub data ShotList { shots: List<Shot> = [], problems: List<LineProblem> = [] }
 data Unreadable { message: Text }
 
 pub fn read_shots(text: Str) -> ShotList {
+  claim result.shots.all_distinct(shot => shot.name)
+
   var list = ShotList {}
   for row in read_rows(text) {
     _ = list.add(read_shot(row)) catch e {
@@ -118,5 +120,9 @@ pub fn Shot.request_for(self, layer: Str) -> LayerRequest {
 
 // The layers that any shot asks for by name.
 pub fn asked_layers(shots: [Shot]) -> List<Text> {
+  claim every shot in shots {
+    every request in shot.layers { result.has(request.name) }
+  }
+
   Set.of(shots.flat_map(shot => shot.layers).map(request => request.name)).keys()
 }

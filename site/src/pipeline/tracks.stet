@@ -57,6 +57,11 @@ pub fn Show.new(shots: [Shot], sequences: [Sequence], recipe: Recipe) -> Show {
   // There's a track for each layer that each shot needs, and no other.
   claim result.tracks.map(track => (track.shot, track.layer))
     == shots.flat_map(shot => names_for(shot, sequences_for(shot, sequences), recipe))
+  claim if shots.all_distinct(shot => shot.name)
+      and recipe.layers.all_distinct(layer => layer.name) {
+    result.tracks.all_distinct(track => (track.shot, track.layer))
+  }
+
   claim every at, track in result.tracks {
     any shot in shots {
       is_in_place(track, result.tracks[..at], shot, sequences_for(shot, sequences), recipe)
@@ -98,6 +103,15 @@ pub fn Show.new(shots: [Shot], sequences: [Sequence], recipe: Recipe) -> Show {
       }
     }
 
+    invariant every track in show.tracks {
+      any listed in shots[..done] { listed.name == track.shot }
+    }
+
+    invariant if shots.all_distinct(it => it.name)
+        and recipe.layers.all_distinct(layer => layer.name) {
+      show.tracks.all_distinct(track => (track.shot, track.layer))
+    }
+
     own = by_shot.get(shot.name) else []
     prove identical(own, sequences_for(shot, sequences))
     show.add_shot(shot, own, recipe)
@@ -118,7 +132,17 @@ fn Show.add_shot(edit self, shot: Shot, sequences: [Sequence], recipe: Recipe) {
     is_in_place(@tracks[at], @tracks[..at], shot, sequences, recipe)
   }
 
+  claim if recipe.layers.all_distinct(layer => layer.name) {
+    every at in (old @tracks).size..@tracks.size {
+      every other in (old @tracks).size..at { @tracks[at].layer != @tracks[other].layer }
+    }
+  }
+
   layers = layers_for(shot, sequences, recipe)
+  prove if recipe.layers.all_distinct(layer => layer.name) {
+    layers.all_distinct(layer => layer.name)
+  }
+
   names = layers.map(layer => layer.name)
   checked = sequences.filter(found => names.has(found.identity.layer))
   prove every found in sequences {
