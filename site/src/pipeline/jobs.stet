@@ -35,6 +35,21 @@ pub spec fn waits_for_sources(jobs: [Job], survey: Survey) -> Bool {
   }
 }
 
+// A job waits for no other, unless that has a frame which one of its own is built from.
+pub spec fn waits_for_nothing_else(jobs: [Job], show: Show) -> Bool {
+  every job in jobs {
+    every earlier in job.after {
+      earlier < jobs.size and has_a_source(jobs[earlier], job.frames, show)
+    }
+  }
+}
+
+spec fn has_a_source(job: Job, frames: [FrameId], show: Show) -> Bool {
+  any frame in frames {
+    any source in job.frames { show.is_built_from(frame, source) }
+  }
+}
+
 pub fn Plan.new(survey: Survey, job_seconds: Seconds) -> Plan {
   // Every frame that needs rendering is in exactly one job, once, and no other frame is in any.
   claim every frame: FrameId {
@@ -42,6 +57,7 @@ pub fn Plan.new(survey: Survey, job_seconds: Seconds) -> Plan {
   }
 
   claim waits_for_sources(result.jobs, survey)
+  claim waits_for_nothing_else(result.jobs, survey.show)
 
   var plan = Plan {}
   for wave in 0..wave_count(survey.show) {
@@ -51,6 +67,7 @@ pub fn Plan.new(survey: Survey, job_seconds: Seconds) -> Plan {
 
     // All of a wave's sources are in earlier waves, so their jobs are there to be waited for.
     invariant waits_for_sources(plan.jobs, survey)
+    invariant waits_for_nothing_else(plan.jobs, survey.show)
 
     plan.add_wave(survey, wave, job_seconds)
   }

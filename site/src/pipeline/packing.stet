@@ -27,8 +27,8 @@ fn Plan.add_wave(edit self, survey: Survey, wave: Size, job_seconds: Seconds) {
     if is_due_before(survey, frame, wave) { @job_of.has(frame) }
   }
 
-  proved require waits_for_sources(@jobs, survey)
-  claim waits_for_sources(@jobs, survey)
+  proved require waits_for_sources(@jobs, survey) and waits_for_nothing_else(@jobs, survey.show)
+  claim waits_for_sources(@jobs, survey) and waits_for_nothing_else(@jobs, survey.show)
   claim every frame: FrameId {
     times_planned(@jobs, frame)
       == times_planned(old @jobs, frame) + Int(is_due_in(survey, frame, wave))
@@ -78,8 +78,8 @@ fn Plan.add(edit self, survey: Survey, wave: Size, piece: [Work]) {
   }
 
   proved require every item in piece { is_due_in(survey, item.frame, wave) }
-  proved require waits_for_sources(@jobs, survey)
-  claim waits_for_sources(@jobs, survey)
+  proved require waits_for_sources(@jobs, survey) and waits_for_nothing_else(@jobs, survey.show)
+  claim waits_for_sources(@jobs, survey) and waits_for_nothing_else(@jobs, survey.show)
   claim every frame: FrameId {
     times_planned(@jobs, frame) == times_planned(old @jobs, frame) + times_in(piece, frame)
   }
@@ -91,7 +91,7 @@ fn Plan.add(edit self, survey: Survey, wave: Size, piece: [Work]) {
 }
 
 fn Plan.jobs_with_sources(self, show: Show, frames: [FrameId]) -> List<Size> {
-  claim every at in result { at < @jobs.size }
+  claim every at in result { at < @jobs.size and has_a_source(@jobs[at], frames, show) }
   claim every frame in frames {
     every source: FrameId {
       if show.is_built_from(frame, source) and @job_of.get(source) is some(at) { result.has(at) }
@@ -110,7 +110,18 @@ fn Plan.jobs_with_sources(self, show: Show, frames: [FrameId]) -> List<Size> {
     if @job_of.get(source) is some(at) { jobs.has(at) }
   }
 
-  Set.of(jobs).keys().sorted()
+  prove every source in sources {
+    any frame in frames { show.is_built_from(frame, source) }
+  }
+
+  prove every at in jobs {
+    any source in sources { @job_of.get(source) == at }
+  }
+
+  prove every at in jobs { has_a_source(@jobs[at], frames, show) }
+  after = Set.of(jobs).keys().sorted()
+  prove every at: Size { after.has(at) == jobs.has(at) }
+  after
 }
 
 fn record(edit job_of: Map<FrameId, Size>, frames: [FrameId], job: Size) {

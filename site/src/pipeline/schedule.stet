@@ -9,10 +9,16 @@ pub data Slot { machine: Size, start: Int, end: Int }
 // Takes the jobs in order, and starts each as early as it can.
 pub fn schedule(plan: Plan, machines: Machines) -> List<Slot> {
   claim result.size == plan.jobs.size and is_feasible(result, plan.jobs, machines)
+  claim every at in 0..result.size { starts_promptly(result, plan.jobs, at, machines) }
 
   var slots = List<Slot>(), free_at = List.filled(machines, 0)
   for job in plan.jobs {
     invariant every slot in slots { slot.end <= free_at[slot.machine] }
+    invariant every machine, free in free_at {
+      free == 0 or any slot in slots { slot.machine == machine and slot.end == free }
+    }
+
+    invariant every at in 0..slots.size { starts_promptly(slots, plan.jobs, at, machines) }
 
     ready = ready_time(job, slots)
 
@@ -39,8 +45,26 @@ spec fn is_feasible(slots: [Slot], jobs: [Job], machines: Int) -> Bool {
   }
 }
 
+// A job starts at once, or as one that it waits for ends, or else the earlier jobs had every
+// machine.
+spec fn starts_promptly(slots: [Slot], jobs: [Job], at: Int, machines: Int) -> Bool {
+  if not (0 <= at < min(slots.size, jobs.size)) { return false }
+  spec start = slots[at].start
+
+  start >= 0
+    and (start == 0
+      or (any earlier in jobs[at].after { earlier < at and slots[earlier].end == start })
+      or every machine in 0..machines {
+        any earlier in 0..at {
+          slots[earlier].machine == machine and slots[earlier].end >= start
+        }
+      })
+}
+
 fn ready_time(job: Job, slots: [Slot]) -> Int {
   claim every earlier in job.after { earlier < slots.size and slots[earlier].end <= result }
+  claim result >= 0
+    and (result == 0 or any earlier in job.after { slots.get(earlier)?.end == result })
 
   var ready = 0
   for earlier in job.after { ready = max(ready, slots[earlier].end) }
@@ -49,6 +73,11 @@ fn ready_time(job: Job, slots: [Slot]) -> Int {
 
 pub fn finish_time(slots: [Slot]) -> Int {
   claim every slot in slots { slot.end <= result }
+  claim if slots.is_empty() {
+    result == 0
+  } else {
+    any slot in slots { slot.end == result }
+  }
 
   slots.map(slot => slot.end).max() else 0
 }
