@@ -1,7 +1,7 @@
 // The last stage, which packs the frames that need rendering into jobs.
 import ./layers { Seconds }
 import ./ranges { compact }
-import ./shares { Work, cut, fair_share, total_seconds }
+import ./shares { Work, cut, fair_share, slowest, time_of, total_seconds }
 import ./survey { Survey }
 import ./tracks { FrameId, Show }
 
@@ -50,6 +50,37 @@ spec fn has_a_source(job: Job, frames: [FrameId], show: Show) -> Bool {
   }
 }
 
+// A job has some frames of one wave, and takes as long as their layers' times add up to.
+spec fn is_timed_right(job: Job, show: Show) -> Bool {
+  job.frames.size > 0
+    and (every frame in job.frames {
+      show.has(frame) and show.tracks[frame.track].wave == job.wave
+    })
+    and job.seconds == job.frames.sum(frame => seconds_for(frame, show))
+}
+
+spec fn seconds_for(frame: FrameId, show: Show) -> Int {
+  show.tracks.get(frame.track)?.seconds else 0
+}
+
+// A job is within one frame's time of its wave's share, except that the wave's last may be shorter.
+spec fn are_about_equal(jobs: [Job], survey: Survey, job_seconds: Seconds) -> Bool {
+  every at, job in jobs {
+    job.seconds <= share_in(survey, job.wave, job_seconds) + slowest_in(survey, job.wave)
+      and every later in at + 1..jobs.size {
+        if jobs[later].wave == job.wave {
+          job.seconds >= share_in(survey, job.wave, job_seconds) - slowest_in(survey, job.wave)
+        }
+      }
+  }
+}
+
+spec fn share_in(survey: Survey, wave: Size, job_seconds: Seconds) -> Int {
+  fair_share(work_in(survey, wave), job_seconds)
+}
+
+spec fn slowest_in(survey: Survey, wave: Size) -> Int { slowest(work_in(survey, wave)) }
+
 pub fn Plan.new(survey: Survey, job_seconds: Seconds) -> Plan {
   // Every frame that needs rendering is in exactly one job, once, and no other frame is in any.
   claim every frame: FrameId {
@@ -58,6 +89,8 @@ pub fn Plan.new(survey: Survey, job_seconds: Seconds) -> Plan {
 
   claim waits_for_sources(result.jobs, survey)
   claim waits_for_nothing_else(result.jobs, survey.show)
+  claim every job in result.jobs { is_timed_right(job, survey.show) }
+  claim are_about_equal(result.jobs, survey, job_seconds)
 
   var plan = Plan {}
   for wave in 0..wave_count(survey.show) {
@@ -68,6 +101,8 @@ pub fn Plan.new(survey: Survey, job_seconds: Seconds) -> Plan {
     // All of a wave's sources are in earlier waves, so their jobs are there to be waited for.
     invariant waits_for_sources(plan.jobs, survey)
     invariant waits_for_nothing_else(plan.jobs, survey.show)
+    invariant every job in plan.jobs { job.wave < wave and is_timed_right(job, survey.show) }
+    invariant are_about_equal(plan.jobs, survey, job_seconds)
 
     plan.add_wave(survey, wave, job_seconds)
   }

@@ -34,12 +34,33 @@ fn Plan.add_wave(edit self, survey: Survey, wave: Size, job_seconds: Seconds) {
       == times_planned(old @jobs, frame) + Int(is_due_in(survey, frame, wave))
   }
 
+  spec start = (old @jobs).size
+  claim start <= @jobs.size and @jobs[..start] == old @jobs
+  claim every at in start..@jobs.size {
+    @jobs[at].wave == wave and is_timed_right(@jobs[at], survey.show)
+  }
+
+  claim every at in start..@jobs.size {
+    @jobs[at].seconds <= share_in(survey, wave, job_seconds) + slowest_in(survey, wave)
+  }
+
+  claim every at in start..@jobs.size - 1 {
+    @jobs[at].seconds >= share_in(survey, wave, job_seconds) - slowest_in(survey, wave)
+  }
+
   work = work_in(survey, wave)
   pieces = cut(work, fair_share(work, job_seconds))
   for at, piece in pieces {
     invariant every frame: FrameId {
       times_planned(@jobs, frame)
         == times_planned(old @jobs, frame) + times_in(pieces[..at].flat_map(done => done), frame)
+    }
+
+    invariant @jobs.size == start + at and @jobs[..start] == old @jobs
+    invariant every added in start..@jobs.size {
+      @jobs[added].wave == wave
+        and is_timed_right(@jobs[added], survey.show)
+        and @jobs[added].seconds == time_of(pieces[added - start])
     }
 
     prove every item in piece { work.has(item) }
@@ -53,6 +74,7 @@ fn work_in(survey: Survey, wave: Size) -> List<Work> {
   }
 
   claim every item in result { is_due_in(survey, item.frame, wave) }
+  claim every item in result { item.seconds == seconds_for(item.frame, survey.show) }
 
   var work = List<Work>()
   for at, track in survey.show.tracks {
@@ -83,6 +105,12 @@ fn Plan.add(edit self, survey: Survey, wave: Size, piece: [Work]) {
   claim every frame: FrameId {
     times_planned(@jobs, frame) == times_planned(old @jobs, frame) + times_in(piece, frame)
   }
+
+  claim @jobs.size == (old @jobs).size + 1 and @jobs[..(old @jobs).size] == old @jobs
+  claim @jobs.last() is some(job)
+    and job.wave == wave
+    and job.frames == piece.map(item => item.frame)
+    and job.seconds == time_of(piece)
 
   frames = piece.map(item => item.frame)
   after = @jobs_with_sources(survey.show, frames)
