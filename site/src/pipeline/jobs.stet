@@ -1,6 +1,6 @@
 // The last stage, which packs the frames that need rendering into jobs.
 import ./layers { Seconds }
-import ./ranges { compact }
+import ./ranges { compact, frames_in }
 import ./shares { Work, cut, fair_share, slowest, time_of, total_seconds }
 import ./survey { Survey }
 import ./tracks { FrameId, Show }
@@ -113,10 +113,38 @@ pub fn Plan.new(survey: Survey, job_seconds: Seconds) -> Plan {
 // A job's frames from one track, which is what a single render command can take.
 pub data Part { track: Size, frames: Text, count: Size }
 
+// Each frame that a part's text stands for, as its track and its number.
+spec fn frames_written(part: Part) -> [(Int, Int)] {
+  frames_in(part.frames).map(number => (Int(part.track), number))
+}
+
+spec fn numbered(frame: FrameId, show: Show) -> (Int, Int) {
+  (Int(frame.track), if show.has(frame) { show.frame_number(frame) } else { -1 })
+}
+
 pub fn Job.parts(self, show: Show) -> List<Part> {
-  @frames.chunks_by(frame => frame.track).map(frames => {
-    track = frames[0].track
-    numbers = frames.map(frame => show.frame_number(frame))
-    Part { track, frames: compact(numbers, show.tracks[track].range.step), count: frames.size }
-  })
+  // The ranges that are copied stand for the frames that were planned, each once, and no others.
+  claim result.flat_map(frames_written) == @frames.map(frame => numbered(frame, show))
+  claim every part in result { part.count == frames_written(part).size }
+
+  runs = @frames.chunks_by(frame => frame.track)
+  var parts = List<Part>()
+  for at, run in runs {
+    invariant parts.flat_map(frames_written)
+      == runs[..at].flat_map(done => done).map(frame => numbered(frame, show))
+
+    parts.push(part_for(run, show))
+  }
+
+  parts
+}
+
+fn part_for(frames: [FrameId], show: Show) -> Part {
+  proved require frames.size > 0 and every frame in frames { frame.track == frames[0].track }
+  claim frames_written(result) == frames.map(frame => numbered(frame, show))
+  claim result.count == frames.size
+
+  track = frames[0].track
+  numbers = frames.map(frame => show.frame_number(frame))
+  Part { track, frames: compact(numbers, show.tracks[track].range.step), count: frames.size }
 }

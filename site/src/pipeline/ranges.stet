@@ -41,6 +41,9 @@ pub proof fn reaches_every_frame(range: FrameRange, frame: Frame) {
 }
 
 pub fn FrameRange.text(self) -> Text {
+  claim range_in(result) == spelled_out(self)
+  claim not result.has(',')
+
   if @first == @last { return "{@first}" }
   if @step == 1 { "{@first}-{@last}" } else { "{@first}-{@last}x{@step}" }
 }
@@ -48,6 +51,19 @@ pub fn FrameRange.text(self) -> Text {
 // The frames that a render farm would take a range to mean.
 pub spec fn spelled_out(range: FrameRange) -> [Int] {
   range_list(0, range.count()).map(index => range.first + index * range.step)
+}
+
+// How a render farm reads "1001-1004,1010,1021-1031x2". What it can't read has no frames.
+pub spec fn frames_in(text: [u8]) -> [Int] { text.parts(',').flat_map(part => range_in(part)) }
+
+spec fn range_in(text: [u8]) -> [Int] {
+  (ends, step_text) = text.cut('x')
+  (first_text, last_text) = ends.cut('-')
+  first = parsed_int(first_text) else return []
+  last = parsed_int(last_text else first_text) else return []
+  step = parsed_int(step_text else "1") else return []
+  if step < 1 or last < first { return [] }
+  range_list(0, (last - first) / step + 1).map(index => first + index * step)
 }
 
 // Folds frames into ranges. `step` is the one that they were rendered on.
@@ -83,5 +99,25 @@ fn leading_range(frames: [Frame], usual_step: Step) -> FrameRange {
 
 // Writes frames as render farms take them, as in "1001-1004,1010,1021-1031x2".
 pub fn compact(frames: [Frame], step: Step) -> Text {
-  fold(frames, step).map(range => range.text()).join(",")
+  claim frames_in(result) == frames.map(frame => Int(frame))
+
+  ranges = fold(frames, step)
+  texts = ranges.map(range => range.text())
+  proof reads_each_range(texts, ranges)
+  texts.join(",")
+}
+
+proof fn reads_each_range(texts: [Text], ranges: [FrameRange]) {
+  require texts.size == ranges.size
+  require every at, text in texts {
+    not text.has(',') and range_in(text) == spelled_out(ranges[at])
+  }
+
+  claim frames_in(texts.join(",")) == ranges.flat_map(spelled_out)
+
+  if texts.size > 1 {
+    spec last = texts.size - 1
+    reads_each_range(texts[..last], ranges[..last])
+    parts_join(texts[..last].join(","), ',', texts[last])
+  }
 }

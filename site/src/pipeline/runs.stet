@@ -1,5 +1,5 @@
 // Groups a track's frames into runs that have the same verdict, which is how the page draws them.
-import ./ranges { Frame, FrameRange, compact }
+import ./ranges { Frame, FrameRange, compact, frames_in }
 import ./survey { Survey, Verdict }
 import ./tracks { FrameId }
 
@@ -26,6 +26,14 @@ pub fn Run.range(self, survey: Survey) -> FrameRange {
 
 // All of a track's frames that need rendering, as compact ranges.
 pub fn frames_to_render(survey: Survey, track: Size) -> Text {
+  claim frames_in(result)
+    == range_list(0, survey.verdicts[track].size)
+      .filter(index => survey.verdicts[track][index].needs_render)
+      .map(
+        index => survey.show.tracks[track].range.first
+          + index * survey.show.tracks[track].range.step
+      )
+
   range = survey.show.tracks[track].range
   var frames = List<Frame>()
   for index, verdict in survey.verdicts[track] {

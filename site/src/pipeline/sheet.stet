@@ -3,11 +3,15 @@ import csv
 import ./amounts { duration_text }
 import ./jobs { Job, Plan }
 import ./naming { version_text }
-import ./ranges { Frame, compact }
+import ./ranges { Frame, compact, frames_in }
 import ./tracks { Show }
 
 // People count jobs from 1.
-pub fn job_numbers(positions: [Size]) -> Text { compact(positions.map(at => Frame(at + 1)), 1) }
+pub fn job_numbers(positions: [Size]) -> Text {
+  claim frames_in(result) == positions.map(at => at + 1)
+
+  compact(positions.map(at => Frame(at + 1)), 1)
+}
 
 pub fn job_text(at: Size, job: Job, show: Show) -> Text {
   waits = if job.after.is_empty() { "" } else { ", after {job_numbers(job.after)}" }
