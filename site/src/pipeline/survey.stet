@@ -43,7 +43,7 @@ spec fn is_sound(show: Show, verdicts: [List<Verdict>], id: FrameId, verdict: Ve
     and (if has_damaged_source { verdict.needs_render } else { verdict != :carried })
 }
 
-spec fn is_rejected(show: Show, rulings: Rulings, id: FrameId) -> Bool {
+pub spec fn is_rejected(show: Show, rulings: Rulings, id: FrameId) -> Bool {
   show.tracks[id.track].file_at(id.index) is some(file)
     and rulings.decision_on(show.tracks[id.track].name(), show.frame_number(id), file)
       is some(:reject)
@@ -70,7 +70,7 @@ spec fn is_source_time(show: Show, id: FrameId, moment: Moment) -> Bool {
   }
 }
 
-spec fn is_kept(show: Show, rulings: Rulings, id: FrameId) -> Bool {
+pub spec fn is_kept(show: Show, rulings: Rulings, id: FrameId) -> Bool {
   show.tracks[id.track].file_at(id.index) is some(file)
     and rulings.decision_on(show.tracks[id.track].name(), show.frame_number(id), file)
       == Decision.keep(sources_written(show, id))
