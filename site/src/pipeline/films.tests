@@ -38,6 +38,8 @@ pub data Scene {
   renders: List<Render>,
 }
 
+pub fn Scene.frames(self) -> List<Int> { List.filled_by(@last - @first + 1, at => @first + at) }
+
 pub table Tool | has_headings: Bool | has_facts: Bool {
   ls_long      | true               | true
   ls_human     | true               | true
