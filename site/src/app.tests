@@ -1,6 +1,10 @@
+import random
 import test_tabs { css, open_tab }
 import ./page_steps { open_show, open_stage }
+import ./pipeline/films { draw_film }
 import ./pipeline/fixtures { files }
+import ./pipeline/model { Settings, due_in }
+import ./pipeline/whole_films { expect_sheets }
 
 with test_tabs
 
@@ -25,6 +29,22 @@ test "a reel of 48,000 files is checked" {
   open_stage(tab, "Damage")
   expect tab.texts(css("[role=tab] small"))
     == ["47,700 images", "400 sequences", "4 layers", "900 to rerender", "60 jobs"]
+}
+
+// project.stet chains the stages, and no claim covers that.
+test "a film that's pasted into the page gives the sheets that the model expects" {
+  set_time_limit(2m)
+  var rng = random.new(each(0..8))
+  var film = draw_film(edit rng)
+  while film.scenes.size < 2 or due_in(film, Settings {}).is_empty() { film = draw_film(edit rng) }
+
+  tab = open_show(film.shot_list(), [])
+  tab.paste("File listing", film.listing())
+  open_stage(tab, "Jobs")
+  tab.click("Download CSV")
+  tab.click("Copy the job sheet")
+  [file] = tab.downloads() else panic("expected one download")
+  expect_sheets(file.body.utf8_lossy(), tab.copied() else "", due_in(film, Settings {}))
 }
 
 test "every stage fits a phone" {
