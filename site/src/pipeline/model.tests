@@ -33,7 +33,8 @@ pub fn due_in(film: Film, settings: Settings) -> Map<Picture, Due> {
         sources = inputs
           .map(input => Picture { ..picture, layer: input.layer, frame: input.showing(frame) })
           .filter(source => due.has(source))
-        hours = inputs.filter_map(input => input.file(input.showing(frame))?.hour) + [scene.changed_hour else 0]
+        hours = inputs.filter_map(input => input.file(input.showing(frame))?.hour)
+          + [scene.changed_hour else 0]
         if sources.size > 0 or strip.is_bad(picture, hours, film, settings) {
           seconds = settings.seconds.get(strip.layer) else strip.layer.seconds
           due[picture] = Due { version: strip.version, seconds, sources }
@@ -71,7 +72,9 @@ fn Scene.has_files(self, layer: LayerName) -> Bool {
   @renders.any(render => render.layer == layer and render.files.size > 0)
 }
 
-fn Scene.request(self, layer: LayerName) -> Request? { @requests.first_where(it => it.layer == layer) }
+fn Scene.request(self, layer: LayerName) -> Request? {
+  @requests.first_where(it => it.layer == layer)
+}
 
 // A failed render only shows as a heading with nothing under it.
 fn visible_renders(scene: Scene, layer: LayerName, film: Film) -> List<Render> {
@@ -79,7 +82,9 @@ fn visible_renders(scene: Scene, layer: LayerName, film: Film) -> List<Render> {
 }
 
 pub fn layers_of(film: Film) -> List<LayerName> {
-  LayerName.all.filter(layer => film.scenes.any(it => it.has_files(layer) or it.request(layer) is not none))
+  LayerName.all.filter(
+    layer => film.scenes.any(it => it.has_files(layer) or it.request(layer) is not none)
+  )
 }
 
 fn is_in_every_shot(layer: LayerName, film: Film) -> Bool {
@@ -99,8 +104,14 @@ fn layers_in(scene: Scene, film: Film, settings: Settings) -> List<LayerName> {
 }
 
 // Where a shot skips an input, that input's own inputs take its place.
-fn feeders(layer: LayerName, present: [LayerName], film: Film, settings: Settings) -> List<LayerName> {
-  earlier = layers_of(film).filter(other => other.stage < layer.stage and layer is not (:bg | :char))
+fn feeders(
+  layer: LayerName,
+  present: [LayerName],
+  film: Film,
+  settings: Settings,
+) -> List<LayerName> {
+  earlier =
+    layers_of(film).filter(other => other.stage < layer.stage and layer is not (:bg | :char))
   guessed = earlier.filter(other => earlier.all(it => it.stage <= other.stage))
   (settings.inputs.get(layer) else guessed).flat_map(input => {
     if present.has(input) { [input].list() } else { feeders(input, present, film, settings) }
@@ -113,8 +124,11 @@ fn strip_of(layer: LayerName, scene: Scene, film: Film, settings: Settings) -> S
   delivered = renders.filter(it => it.version == version)
 
   in_shot = counted(scene, scene.renders.filter(it => settings.ignored != it.layer))
-  step = scene.request(layer)?.step else scene.step else if beat_of(in_shot, 2) is none { 1 } else { 2 }
-  deciding = [counted(scene, delivered), counted(scene, renders)].first_where(it => it.size >= 4) else in_shot
+  step = scene.request(layer)?.step
+    else scene.step
+    else if beat_of(in_shot, 2) is none { 1 } else { 2 }
+  deciding = [counted(scene, delivered), counted(scene, renders)].first_where(it => it.size >= 4)
+    else in_shot
   beat = beat_of(deciding, step) else scene.first
   frames = scene.frames().filter(frame => (frame - beat) % step == 0)
   Strip { layer, version, frames, files: delivered.flat_map(it => it.files) }

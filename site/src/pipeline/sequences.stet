@@ -50,7 +50,21 @@ fn fold_images(images: [Image], names: ShotNames) -> List<Sequence> {
     by_pattern[pattern].add(frame, digits.size, image.facts)
   }
 
-  by_pattern.values().filter(sequence => not sequence.is_a_still())
+  without_stills(by_pattern.values())
+}
+
+// A render that stopped after one frame looks like a still. It's told from one by its layer having
+// frames of that format in another version or shot.
+fn without_stills(take sequences: List<Sequence>) -> List<Sequence> {
+  kinds = Set.of(sequences.filter_map(it => if it.looks_like_a_still() { none } else { it.kind() }))
+  sequences.retain(
+    it => not it.looks_like_a_still() or (it.kind() is some(kind) and kinds.has(kind))
+  )
+  sequences
+}
+
+fn Sequence.kind(self) -> (Text, Text)? {
+  if @identity.is_listed { (@identity.layer, @pattern.format) } else { none }
 }
 
 // Returns a path's pattern and the digits of its frame number.
@@ -96,7 +110,7 @@ fn Sequence.add(edit self, frame: Frame, digit_count: Size, facts: FileFacts) {
 }
 
 // A lone "sh010.png" is a thumbnail, and not frame 10 of "sh".
-fn Sequence.is_a_still(self) -> Bool {
+fn Sequence.looks_like_a_still(self) -> Bool {
   @files.size == 1 and @pattern.stem.lower_ascii().bytes.last() is some('a'..='z')
 }
 

@@ -105,6 +105,36 @@ test "a thumbnail doesn't hide that a version has no frames" {
   expect jobs_of("a 1-1", listing) == ["a comp v002 1"]
 }
 
+// Lists frames as find does, with no dot before their numbers.
+fn undotted(path: Str, frames: [Int]) -> Text {
+  frames.map(frame => "./{path}{frame}.exr\n").join("")
+}
+
+test "a version that stopped after one frame isn't taken for a thumbnail" {
+  for path in ["sh010/comp/VERSION/comp", "sh010/VERSION/sh010_comp", "sh010_VERSION_comp"] {
+    older = undotted(path.replace("VERSION", "v001"), twelve())
+    newer = undotted(path.replace("VERSION", "v002"), [1001])
+    expect jobs_of("sh010 1001-1012", [older, newer]) == ["sh010 comp v002 1002-1012"]
+  }
+}
+
+test "a layer that stopped after one frame is found if another shot has it" {
+  listing = [
+    undotted("a/bg", [1, 2]),
+    undotted("a/fx", [1, 2]),
+    undotted("b/bg", [1, 2]),
+    undotted("b/fx", [1]),
+  ]
+  expect jobs_of("a 1-2\nb 1-2", listing) == ["b fx 2"]
+}
+
+test "a lone image is still a thumbnail if no layer has frames like it" {
+  listing = [undotted("a/comp/v1/comp", [1, 2])]
+  for still in ["a/comp/v2/comp1.jpg", "a/comp/v2/poster1.exr", "sh9/comp/v2/comp1.exr"] {
+    expect sequences_of("a 1-2", listing + [still]) == sequences_of("a 1-2", listing)
+  }
+}
+
 test "dir /s keeps versions apart in German and Spanish, on a drive or a share" {
   for words in ["Verzeichnis von", "Directorio de"] {
     for root in [`D:\show`, `\\nas\show`] {
