@@ -21,6 +21,13 @@ test "a pinned version keeps its own beat" {
     .is_empty()
 }
 
+test "a layer that the shot list names twice gets both its step and its pin" {
+  listing = [folder("sh010/bg", "bg", twelve()), char(1, odd), char(2, [1001])]
+  for requests in ["char:v1 char:twos", "char:twos bg char:v1", "char char:twos:v1 char:ones:v2"] {
+    expect jobs_of("sh010 1001-1012 layers: {requests}", listing).is_empty()
+  }
+}
+
 test "three frames and the shot's last are too few to settle the beat" {
   shot_list = "sh010 1001-1012 on twos"
   expect jobs_of(shot_list, [char(1, odd), char(2, [1002, 1004, 1006, 1012])])

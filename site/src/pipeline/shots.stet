@@ -107,15 +107,22 @@ fn read_request(word: Str) -> LayerRequest {
   request
 }
 
+// A layer may be named more than once, as in "char:twos char:v4". The first step and pin count.
 pub fn Shot.request_for(self, layer: Str) -> LayerRequest {
   claim result.name == layer
-  claim if any request in @layers { request.name == layer } {
-    @layers.has(result)
-  } else {
-    result.step is none and result.version is none
-  }
 
-  @layers.first_where(request => request.name == layer) else LayerRequest { name: layer }
+  // It has a step or a pin just if the list gives that layer one.
+  claim (result.step is none) == every it in @layers { it.name != layer or it.step is none }
+  claim (result.version is none) == every it in @layers { it.name != layer or it.version is none }
+  claim result.step is none or any it in @layers { it.name == layer and it.step == result.step }
+  claim result.version is none
+    or any it in @layers { it.name == layer and it.version == result.version }
+
+  LayerRequest {
+    name: layer,
+    step: @layers.first_where(it => it.name == layer and it.step is not none)?.step,
+    version: @layers.first_where(it => it.name == layer and it.version is not none)?.version,
+  }
 }
 
 // The layers that any shot asks for by name.
