@@ -31,12 +31,18 @@ spec fn has_its_version(track: Track, shot: Shot, sequences: [Sequence]) -> Bool
     }
 }
 
-// Its files are all those of one sequence of that layer and version, if there is one.
+// Its files are all those of one sequence of that layer and version, if there is one, and no other
+// is a later take.
 spec fn has_one_versions_files(track: Track, sequences: [Sequence]) -> Bool {
   if any found in sequences { is_version_of(found, track) } {
-    any found in sequences {
-      is_version_of(found, track) and identical(found.files, track.chosen.files)
-    }
+    (any found in sequences {
+      is_version_of(found, track)
+        and found.identity.revision == track.chosen.revision
+        and identical(found.files, track.chosen.files)
+    })
+      and every found in sequences {
+        if is_version_of(found, track) { found.identity.revision <= track.chosen.revision }
+      }
   } else {
     track.chosen.files.is_empty()
   }

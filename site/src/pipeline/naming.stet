@@ -7,12 +7,16 @@ const filler_words: List<Text> = [
   "layers", "shots",
 ]
 
-const version_prefixes: List<Text> = ["v", "ver", "version", "rev", "take"]
+const version_prefixes: List<Text> = ["v", "ver", "version"]
+const revision_prefixes: List<Text> = ["rev", "take"]
 
 const unnamed_layer = "main"
 
-// A sequence with no version in its path is version 0.
-pub data Identity { shot: Text, is_listed: Bool, layer: Text, version: Int }
+// A sequence with no version in its path is version 0. `revision` is the 3 of "v002_take3".
+pub data Identity { shot: Text, is_listed: Bool, layer: Text, version: Int, revision: Int = 0 }
+
+// This is larger for a newer render.
+pub fn Identity.recency(self) -> (Int, Int) { (@version, @revision) }
 
 // The shot list's names, under their words, so that "SQ01_010" is found in "sq01/010".
 pub type ShotNames { by_words: Map<List<Text>, Text> }
@@ -26,22 +30,31 @@ pub fn ShotNames.identify(self, folder: Str, stem: Str) -> Identity {
   (folder_words, stem_words) = (words_in(folder), words_in(stem))
   listed = @found_in(stem_words).first() else @found_in(folder_words).last()
   shot = listed else guess_shot(folder_words, stem_words)
-  Identity {
-    shot,
-    is_listed: listed is not none,
-    layer: layer_name(words_in(shot), folder_words, stem_words),
-    // The name outranks the folder, so old frames that were copied into a new folder stay old.
-    version: (folder_words + stem_words).filter_map(word => version_number(word)).last() else 0,
+  (version, revision) = recency_in(words_in(shot), folder_words, stem_words) else (0, 0)
+  layer = layer_name(words_in(shot), folder_words, stem_words)
+  Identity { shot, is_listed: listed is not none, layer, version, revision }
+}
+
+// A take counts within a version if the shot is followed by both, and is otherwise a version
+// itself. The name outranks the folder, so old frames that were copied into a new folder stay old.
+pub fn recency_in(shot: [Text], folder_words: [Text], stem_words: [Text]) -> (Int, Int)? {
+  own = (around(shot, folder_words)?.1 else []) + stem_words
+  if own.filter_map(word => number_after(version_prefixes, word)).last() is some(version)
+      and own.filter_map(word => number_after(revision_prefixes, word)).last() is some(revision) {
+    return (version, revision)
   }
+
+  (try (folder_words + stem_words).filter_map(word => version_number(word)).last(), 0)
 }
 
 // What a folder with no frames was meant for, if its path names a listed shot, a version, and one
 // of `layers`.
 pub fn ShotNames.identify_empty(self, folder: Str, layers: LayerNames) -> Identity? {
   words = words_in(folder)
-  version = try words.filter_map(word => version_number(word)).last()
   shot = try @found_in(words).last()
-  Identity { shot, is_listed: true, layer: try layers.found_in(folder, words_in(shot)), version }
+  (version, revision) = try recency_in(words_in(shot), words, [])
+  layer = try layers.found_in(folder, words_in(shot))
+  Identity { shot, is_listed: true, layer, version, revision }
 }
 
 // The shots that the words name, in order.
@@ -148,8 +161,12 @@ fn is_resolution(word: Str) -> Bool {
 }
 
 pub fn version_number(word: Str) -> Int? {
+  number_after(version_prefixes, word) else number_after(revision_prefixes, word)
+}
+
+fn number_after(prefixes: [Text], word: Str) -> Int? {
   lowered = word.lower_ascii()
-  version_prefixes.filter_map(prefix => (try lowered.strip_prefix(prefix)).parse_digits(10)).first()
+  prefixes.filter_map(prefix => (try lowered.strip_prefix(prefix)).parse_digits(10)).first()
 }
 
 pub fn version_text(version: Int) -> Text {

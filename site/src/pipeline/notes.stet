@@ -137,7 +137,7 @@ pub fn role_of(sequence: Sequence, show: Show) -> Role {
 }
 
 fn role_in(sequence: Sequence, track: Track) -> Role {
-  if sequence.identity.version < track.chosen.version { return :older }
+  if sequence.identity.recency() < (track.chosen.version, track.chosen.revision) { return :older }
   if sequence.identity.version > track.chosen.version { return :newer }
   if track.chosen.pattern == sequence.pattern { :checked } else { :other_copy }
 }

@@ -52,3 +52,9 @@ test "each sequence has a role, and an unlisted shot gets a line to add" {
     == [:older, :checked, :newer, :unlisted]
   expect unlisted_shots(sequences) == ["sh9 2-3"]
 }
+
+test "an earlier take of the version to deliver is older, and isn't a second copy" {
+  listing = ["a_bg_v2_take1", "a_bg_v2_take2"].map(name => files(name, "99"))
+  expect sequences_of("a 1-2", listing).map(found => role_of(found, show_of("a 1-2", listing)))
+    == [:older, :checked]
+}

@@ -1,6 +1,6 @@
 // The second stage, which folds numbered files into sequences.
 import ./listing { FileFacts, Image, Listing }
-import ./naming { Identity, LayerNames, ShotNames, version_number, words_in }
+import ./naming { Identity, LayerNames, ShotNames, recency_in, version_number, words_in }
 import ./ranges { Frame }
 
 // What the files of one sequence have in common, which is all of their path but the frame number.
@@ -136,7 +136,7 @@ fn empty_versions(
   for folder in empty_folders {
     identity = names.identify_empty(folder, layers) else continue
     others = rendered.get((identity.shot, identity.layer)) else []
-    if others.all(other => other.version < identity.version) and seen.add(identity) {
+    if others.all(other => other.recency() < identity.recency()) and seen.add(identity) {
       found.push(Sequence { pattern: Pattern { folder, stem: "", format: "*" }, identity })
     }
   }
@@ -147,15 +147,17 @@ fn empty_versions(
 // An empty folder that's called just "v002" stands for each layer of the version before it.
 fn successors(folder: Str, sequences: [Sequence]) -> List<Sequence> {
   (parent, some(name)) = folder.cut_last('/') else return []
-  version = version_number(name) else return []
+  if version_number(name) is none { return [] }
   siblings = sequences.filter(sequence => sequence.is_under(parent))
-  newest = siblings.map(sibling => sibling.identity.version).max() else return []
-  siblings
-    .filter(sibling => sibling.identity.version == newest and newest < version)
-    .map(sibling => Sequence {
+  newest = siblings.map(sibling => sibling.identity.recency()).max() else return []
+  siblings.filter(sibling => sibling.identity.version == newest.0).filter_map(sibling => {
+    (version, revision) = try recency_in(words_in(sibling.identity.shot), words_in(folder), [])
+    if (version, revision) <= newest { return none }
+    Sequence {
       pattern: Pattern { folder, stem: "", format: sibling.pattern.format },
-      identity: Identity { ..sibling.identity, version },
-    })
+      identity: Identity { ..sibling.identity, version, revision },
+    }
+  })
 }
 
 fn Sequence.enclosing_folders(self) -> List<Text> {

@@ -4,7 +4,12 @@ import ./ranges { Frame }
 import ./sequences { Pattern, Sequence }
 
 // The version that's to be delivered. It has no pattern if none of it is on disk.
-pub data Take { version: Int, pattern: Pattern? = none, files: Map<Frame, FileFacts> = Map() }
+pub data Take {
+  version: Int,
+  revision: Int = 0,
+  pattern: Pattern? = none,
+  files: Map<Frame, FileFacts> = Map(),
+}
 
 // Takes the newest version, or the one that the shot list pins, however few frames that has.
 pub fn choose_take(candidates: [Sequence], pinned: Int?) -> Take {
@@ -14,11 +19,16 @@ pub fn choose_take(candidates: [Sequence], pinned: Int?) -> Take {
   }
 
   claim if pinned is none and candidates.is_empty() { result.version == 0 }
+  claim every other in candidates {
+    if other.identity.version == result.version { other.identity.revision <= result.revision }
+  }
 
   // Its files are those of a single sequence of that version, so no other's can fill a hole.
   claim if any sequence in candidates { sequence.identity.version == result.version } {
     any sequence in candidates {
-      sequence.identity.version == result.version and identical(sequence.files, result.files)
+      sequence.identity.version == result.version
+        and sequence.identity.revision == result.revision
+        and identical(sequence.files, result.files)
     }
   } else {
     result.files.is_empty() and (pinned is not none or candidates.is_empty())
@@ -26,9 +36,9 @@ pub fn choose_take(candidates: [Sequence], pinned: Int?) -> Take {
 
   version = pinned else candidates.map(sequence => sequence.identity.version).max() else 0
   copies = candidates.filter(sequence => sequence.identity.version == version)
-  best = copies.min_by(copy_of => (format_rank(copy_of), -copy_of.files.size))
+  best = copies.min_by(it => (-it.identity.revision, format_rank(it), -it.files.size))
     else return Take { version }
-  Take { version, pattern: best.pattern, files: best.files }
+  Take { version, revision: best.identity.revision, pattern: best.pattern, files: best.files }
 }
 
 fn format_rank(sequence: Sequence) -> Int {

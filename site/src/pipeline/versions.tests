@@ -135,6 +135,51 @@ test "a lone image is still a thumbnail if no layer has frames like it" {
   }
 }
 
+// These are in order, from the oldest to the newest.
+const takes: List<(Int, Int)> = [(1, 1), (1, 3), (2, 1), (2, 2), (4, 1)]
+
+fn take_folder(path: Str, at: Size, frames: [Int]) -> Text {
+  (version, revision) = takes[at]
+  filled = path.replace("VERSION", "v00{version}").replace("N", "{revision}")
+  (parent, name) = filled.cut(' ')
+  folder(parent, name else "sh010_comp", frames)
+}
+
+test "a take or a rev counts within its version, so an older version's later take stays old" {
+  path = each(
+    "sh010/comp/VERSION/takeN",
+    "sh010/comp_VERSION_revN",
+    "sh010/takeN/comp/VERSION",
+    "sh010/comp/VERSION sh010_comp_takeN",
+  )
+  newer = each(1..takes.size)
+  for older in 0..newer {
+    listing = [take_folder(path, older, twelve()), take_folder(path, newer, twelve(lost: [1005]))]
+    for order in [listing.list(), listing.reversed()] {
+      expect jobs_of("sh010 1001-1012", order) == ["sh010 comp v00{takes[newer].0} 1005"]
+    }
+  }
+}
+
+test "an empty take is delivered just if it's the newest" {
+  path = each("sh010/comp/VERSION/takeN", "sh010/comp_VERSION_revN")
+  (full, empty) = (each(0..takes.size), each(0..takes.size))
+  listing = [take_folder(path, full, twelve()), take_folder(path, empty, [])]
+  expect jobs_of("sh010 1001-1012", listing).join("")
+    == if empty > full { "sh010 comp v00{takes[empty].0} 1001-1012" } else { "" }
+}
+
+test "a folder that's called just v2 is empty for each layer of v1, whatever their takes" {
+  listing = [folder("a/v1", "bg_take1", [1]), folder("a/v1", "fx_take3", [1]), empty_folder("a/v2")]
+  expect jobs_of("a 1-1", listing) == ["a bg v002 1 + a fx v002 1"]
+}
+
+test "a take is the version itself if the path's only other is above the shot" {
+  listing = [folder("fox_v7/a/comp/take1", "a", [1]), empty_folder("fox_v7/a/comp/take2")]
+  expect jobs_of("a 1-1", listing) == ["a comp v002 1"]
+  expect jobs_of("a 1-1 layers: comp:v1", listing).is_empty()
+}
+
 test "dir /s keeps versions apart in German and Spanish, on a drive or a share" {
   for words in ["Verzeichnis von", "Directorio de"] {
     for root in [`D:\show`, `\\nas\show`] {
