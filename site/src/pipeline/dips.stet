@@ -46,11 +46,7 @@ fn drops(sizes: [Bytes?], percent: Percent, ceiling: Bytes) -> List<Bytes?> {
   var found = List<Bytes?>(), neighbor: Bytes = 0
   spec var after_neighbor = 0
   for at, known in sizes {
-    invariant found.size == at and 0 <= after_neighbor <= at and neighbor <= ceiling
-    invariant every done, drop in found {
-      (drop is not none) == is_drop(sizes, done, percent, ceiling)
-    }
-
+    // The neighbor is the last file that didn't drop, and no earlier one sets a higher bar.
     invariant if after_neighbor == 0 {
       neighbor == 0
     } else {

@@ -100,9 +100,7 @@ pub fn Plan.new(survey: Survey, job_seconds: Seconds) -> Plan {
 
     // All of a wave's sources are in earlier waves, so their jobs are there to be waited for.
     invariant waits_for_sources(plan.jobs, survey)
-    invariant waits_for_nothing_else(plan.jobs, survey.show)
     invariant every job in plan.jobs { job.wave < wave and is_timed_right(job, survey.show) }
-    invariant are_about_equal(plan.jobs, survey, job_seconds)
 
     plan.add_wave(survey, wave, job_seconds)
   }

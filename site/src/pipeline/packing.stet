@@ -135,15 +135,7 @@ fn Plan.jobs_with_sources(self, show: Show, frames: [FrameId]) -> List<Size> {
 
   jobs = sources.filter_map(source => @job_of.get(source))
   prove every source in sources {
-    if @job_of.get(source) is some(at) { jobs.has(at) }
-  }
-
-  prove every source in sources {
     any frame in frames { show.is_built_from(frame, source) }
-  }
-
-  prove every at in jobs {
-    any source in sources { @job_of.get(source) == at }
   }
 
   prove every at in jobs { has_a_source(@jobs[at], frames, show) }

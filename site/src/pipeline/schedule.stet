@@ -18,8 +18,6 @@ pub fn schedule(plan: Plan, machines: Machines) -> List<Slot> {
       free == 0 or any slot in slots { slot.machine == machine and slot.end == free }
     }
 
-    invariant every at in 0..slots.size { starts_promptly(slots, plan.jobs, at, machines) }
-
     ready = ready_time(job, slots)
 
     // Of the machines that could start equally soon, this takes the one that's been idle least.

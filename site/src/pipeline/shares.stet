@@ -63,7 +63,6 @@ pub fn cut(work: [Work], share: Int) -> List<List<Work>> {
       done.size > 0 and (time_of(done) - share).abs() <= slowest(work)
     }
 
-    prove time_of(work[..at]) + item.seconds <= time_of(work)
     if item.seconds > 2 * room {
       pieces.push(replace(edit piece, []))
       room += share

@@ -202,10 +202,6 @@ fn input_positions(layer: Layer, names: [Text], recipe: Recipe, start: Size) -> 
 
   inputs = recipe.inputs_among(layer, names)
   positions = inputs.filter_map(name => names.find(name))
-  prove every name in inputs {
-    names.find(name) is some(position) and positions.has(position)
-  }
-
   positions.map(position => Size(start + position))
 }
 

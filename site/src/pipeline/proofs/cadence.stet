@@ -1,6 +1,7 @@
 // The lemmas that lead from a layer's files to its range.
 part of cadence
 
+// The prover uses this wherever it meets is_range_for, so nothing has to call it.
 pub proof fn follows_the_files(
   range: FrameRange,
   shot: Shot,
@@ -40,6 +41,7 @@ proof fn shows_the_beat(shot: Shot, frames: [Frame], seen: [Frame], step: Step) 
   }
 }
 
+// Neither list has repeats, and each has all of the other's numbers, so they're the same size.
 proof fn counts_each_once(seen: [Frame], shot: Shot, frames: [Frame]) {
   require seen.all_distinct(frame => frame)
   require every frame: Frame {
@@ -49,14 +51,10 @@ proof fn counts_each_once(seen: [Frame], shot: Shot, frames: [Frame]) {
   claim seen.size == count_in(shot, frames)
 
   spec numbers = range_list(shot.first, shot.last).filter(number => has_number(frames, number))
-  prove seen.all_distinct(frame => Int(frame))
   prove every frame in seen { numbers.has(Int(frame)) } by {
     prove range_list(shot.first, shot.last)[frame - shot.first] == frame
-    prove has_number(frames, frame)
   }
 
-  prove numbers.all_distinct(number => number)
-  prove every number in numbers { seen.has(Frame(number)) }
   pigeonhole(seen, frame => Int(frame), numbers)
   pigeonhole(numbers, number => number, seen.map(frame => Int(frame)))
 }

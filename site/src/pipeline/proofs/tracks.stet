@@ -41,10 +41,8 @@ proof fn judges_the_right_frames(track: Track, shot: Shot, sequences: [Sequence]
   claim has_no_false_gap(track, shot)
   claim hides_no_gap(track, shot)
 
-  spec own = track.chosen.files.keys()
   spec in_layer = numbers_in(sequences.filter(found => found.identity.layer == track.layer))
   spec in_shot = numbers_in(sequences.filter(found => is_checked(found.identity.layer, recipe)))
-  prove every frame, _ in track.chosen.files { own.has(frame) }
   prove every frame, _ in track.chosen.files { in_layer.has(frame) }
   prove every frame, _ in track.chosen.files { in_shot.has(frame) }
 }
