@@ -30,30 +30,33 @@ pub fn ShotNames.identify(self, folder: Str, stem: Str) -> Identity {
   (folder_words, stem_words) = (words_in(folder), words_in(stem))
   listed = @found_in(stem_words).first() else @found_in(folder_words).last()
   shot = listed else guess_shot(folder_words, stem_words)
-  (version, revision) = recency_in(words_in(shot), folder_words, stem_words) else (0, 0)
   layer = layer_name(words_in(shot), folder_words, stem_words)
+  (version, revision) = recency_in(folder, stem, shot, layer) else (0, 0)
   Identity { shot, is_listed: listed is not none, layer, version, revision }
 }
 
-// A take counts within a version if the shot is followed by both, and is otherwise a version
-// itself. The name outranks the folder, so old frames that were copied into a new folder stay old.
-pub fn recency_in(shot: [Text], folder_words: [Text], stem_words: [Text]) -> (Int, Int)? {
-  own = (around(shot, folder_words)?.1 else []) + stem_words
+// A take counts within a version if the path has both, and is otherwise a version itself. The name
+// outranks the folder, so old frames that were copied into a new folder stay old.
+pub fn recency_in(folder: Str, stem: Str, shot: Str, layer: Str) -> (Int, Int)? {
+  // A folder that's named for something else, such as "fox_v7", has no say in that.
+  names = words_in("{shot} {layer}")
+  folders = folder.split('/').list().map(part => words_in(part))
+  own_folders = folders.filter(words => words.any(it => names.has(it)) or not words.any(is_telling))
+  own = own_folders.flatten() + words_in(stem)
   if own.filter_map(word => number_after(version_prefixes, word)).last() is some(version)
       and own.filter_map(word => number_after(revision_prefixes, word)).last() is some(revision) {
     return (version, revision)
   }
 
-  (try (folder_words + stem_words).filter_map(word => version_number(word)).last(), 0)
+  (try words_in("{folder} {stem}").filter_map(word => version_number(word)).last(), 0)
 }
 
 // What a folder with no frames was meant for, if its path names a listed shot, a version, and one
 // of `layers`.
 pub fn ShotNames.identify_empty(self, folder: Str, layers: LayerNames) -> Identity? {
-  words = words_in(folder)
-  shot = try @found_in(words).last()
-  (version, revision) = try recency_in(words_in(shot), words, [])
+  shot = try @found_in(words_in(folder)).last()
   layer = try layers.found_in(folder, words_in(shot))
+  (version, revision) = try recency_in(folder, "", shot, layer)
   Identity { shot, is_listed: true, layer, version, revision }
 }
 

@@ -151,7 +151,7 @@ fn successors(folder: Str, sequences: [Sequence]) -> List<Sequence> {
   siblings = sequences.filter(sequence => sequence.is_under(parent))
   newest = siblings.map(sibling => sibling.identity.recency()).max() else return []
   siblings.filter(sibling => sibling.identity.version == newest.0).filter_map(sibling => {
-    (version, revision) = try recency_in(words_in(sibling.identity.shot), words_in(folder), [])
+    (version, revision) = try recency_in(folder, "", sibling.identity.shot, sibling.identity.layer)
     if (version, revision) <= newest { return none }
     Sequence {
       pattern: Pattern { folder, stem: "", format: sibling.pattern.format },

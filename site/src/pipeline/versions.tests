@@ -150,6 +150,8 @@ test "a take or a rev counts within its version, so an older version's later tak
     "sh010/comp/VERSION/takeN",
     "sh010/comp_VERSION_revN",
     "sh010/takeN/comp/VERSION",
+    "comp/VERSION/sh010/takeN",
+    "comp_VERSION sh010_comp_takeN",
     "sh010/comp/VERSION sh010_comp_takeN",
   )
   newer = each(1..takes.size)
@@ -174,7 +176,7 @@ test "a folder that's called just v2 is empty for each layer of v1, whatever the
   expect jobs_of("a 1-1", listing) == ["a bg v002 1 + a fx v002 1"]
 }
 
-test "a take is the version itself if the path's only other is above the shot" {
+test "a take is the version itself if the path's only other is the show's" {
   listing = [folder("fox_v7/a/comp/take1", "a", [1]), empty_folder("fox_v7/a/comp/take2")]
   expect jobs_of("a 1-1", listing) == ["a comp v002 1"]
   expect jobs_of("a 1-1 layers: comp:v1", listing).is_empty()
