@@ -150,7 +150,7 @@ fn successors(folder: Str, sequences: [Sequence]) -> List<Sequence> {
   if version_number(name) is none { return [] }
   siblings = sequences.filter(sequence => sequence.is_under(parent))
   newest = siblings.map(sibling => sibling.identity.recency()).max() else return []
-  siblings.filter(sibling => sibling.identity.version == newest.0).filter_map(sibling => {
+  found = siblings.filter(sibling => sibling.identity.version == newest.0).filter_map(sibling => {
     (version, revision) = try recency_in(folder, "", sibling.identity.shot, sibling.identity.layer)
     if (version, revision) <= newest { return none }
     Sequence {
@@ -158,6 +158,9 @@ fn successors(folder: Str, sequences: [Sequence]) -> List<Sequence> {
       identity: Identity { ..sibling.identity, version, revision },
     }
   })
+
+  // A layer's takes all lead to the same sequence.
+  Map.of(found, it => ((it.identity, it.pattern), it)).values()
 }
 
 fn Sequence.enclosing_folders(self) -> List<Text> {

@@ -46,7 +46,7 @@ pub view SequencesStage() {
   live rows = project.sequences.map(sequence => row_for(sequence))
   live table = data_table.table(
     @rows,
-    row => "{row.layer} {row.path}",
+    row => "{row.shot} {row.layer} {row.path}",
     @columns,
     default_sort: "shot,layer,-version",
   )

@@ -27,3 +27,15 @@ test "an empty version is the one that's checked, and all its frames get a job" 
   open_stage(tab, "Jobs")
   expect tab.texts(css(".parts li")) == ["a comp v002 1-2"]
 }
+
+test "an empty folder has one row for each layer of each shot that it stands for" {
+  tab = open_show("a 1-1\nb 1-1", [
+    folder("fox/v1", "a_bg_take1", [1]),
+    folder("fox/v1", "a_bg_take2", [1]),
+    folder("fox/v1", "b_bg", [1]),
+    empty_folder("fox/v2"),
+  ])
+  open_stage(tab, "Sequences")
+  expect tab.texts(css("tbody td:nth-child(1)")) == ["a", "a", "a", "b", "b"]
+  expect tab.texts(css("tbody td:nth-child(3)")) == ["v002", "v001", "v001", "v002", "v001"]
+}
