@@ -31,6 +31,7 @@ pub fn FrameRange.has(self, frame: Int) -> Bool {
 pub fn FrameRange.index_showing(self, frame: Frame) -> Size {
   claim result < @count()
   claim if @first <= frame <= @last { 0 <= frame - (@first + result * @step) < @step }
+  claim (if frame < @first { result == 0 }) and (if frame > @last { result == @count() - 1 })
 
   (frame.clamp(@first, @last) - @first) / @step
 }

@@ -47,6 +47,12 @@ test "of two lines for one frame, the later file counts, whichever is listed fir
   }
 }
 
+test "of two lines for one frame that have the same time or none, the one that's pasted later counts" {
+  for time in ["2027-01-07 10:00", ""] {
+    expect sequences_in("a.1.exr 5 {time}\na.1.exr 900 {time}")[0].files[1].size == 900
+  }
+}
+
 test "an empty folder for a newer version is a sequence with no frames" {
   expect summaries("sh010/comp/v1:\n\nsh010/comp/v2:\ncomp.1.exr\n\nsh010/comp/v3:\n")
     == ["sh010/comp/v2/comp.#.exr v2 1", "sh010/comp/v3/####.exr v3 "]

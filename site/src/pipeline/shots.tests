@@ -89,3 +89,9 @@ test "no mixture of a shot list's words makes it panic" (picks: List<u8>, stray:
 test "a layer's name is spelled as it would be from a path" {
   expect only_shot("a 1-2 layers: Key-Light:twos").request_for("key_light").step == 2
 }
+
+test "a shot may have 20,000 frames, and no more" {
+  expect only_shot("a 1-20000").last == 20_000
+  expect read_shots("a 1-20001").problems.map(problem => problem.message)
+    == ["a has over 20,000 frames."]
+}
