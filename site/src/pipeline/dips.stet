@@ -78,7 +78,11 @@ fn drops(sizes: [Bytes?], percent: Percent, ceiling: Bytes) -> List<Bytes?> {
 // Of the files that have any bytes, a quarter or more are this large, and fewer are larger.
 fn upper_quartile(sizes: [Bytes?]) -> Bytes {
   claim 4 * count_over(sizes, result - 1) >= count_over(sizes, 0)
-  claim result == 0 or 4 * count_over(sizes, result) < count_over(sizes, 0)
+  claim if count_over(sizes, 0) == 0 {
+    result == 0
+  } else {
+    4 * count_over(sizes, result) < count_over(sizes, 0)
+  }
 
   known = sizes.filter_map(size => size).filter(size => size > 0).sorted()
   if known.is_empty() { return 0 }

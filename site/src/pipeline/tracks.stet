@@ -48,6 +48,7 @@ fn follows_its_inputs(track: Track, earlier: [Track]) -> Bool {
 }
 
 pub fn Show.new(shots: [Shot], sequences: [Sequence], recipe: Recipe) -> Show {
+  // Each track has the version and the range that its own shot's line and sequences call for.
   claim every track in result.tracks {
     any shot in shots {
       is_track_of(track, shot, sequences_for(shot, sequences), recipe)
@@ -62,6 +63,7 @@ pub fn Show.new(shots: [Shot], sequences: [Sequence], recipe: Recipe) -> Show {
     result.tracks.all_distinct(track => (track.shot, track.layer))
   }
 
+  // Each is built from the layers that feed it in its own shot.
   claim every at, track in result.tracks {
     any shot in shots {
       is_in_place(track, result.tracks[..at], shot, sequences_for(shot, sequences), recipe)
