@@ -31,3 +31,7 @@ test "among files that vary a little, just the truncated one is found" (
   sizes.insert(at, 499)
   expect dips(sizes) == "{".".repeat(at)}x{".".repeat(sizes.size - at - 1)}"
 }
+
+test "a disk that filled up early leaves stubs, however few whole frames came first" {
+  expect dips([9_000_000, 9_000_000] + List.filled(10, 512)) == "..xxxxxxxxxx"
+}
