@@ -25,12 +25,25 @@ spec fn are_under(sizes: [Bytes?], start: Int, end: Int, usual: Int, percent: Pe
   }
 }
 
+spec fn is_stub_beside(sizes: [Bytes?], at: Int, other: Int, percent: Percent) -> Bool {
+  sizes.get(at) is some(some(size))
+    and sizes.get(other) is some(some(whole))
+    and size * 100 < whole / 10 * percent
+}
+
 // For each file that's under `percent` of the nearest sound one before or after it, gives the size
 // that it was held to. A fade is gradual, so it passes, but a sudden drop counts for as long as it
 // lasts. A size is none where there's no file, or the listing doesn't give one.
 pub fn find_dips(sizes: [Bytes?], percent: Percent) -> List<Bytes?> {
   claim result.size == sizes.size
   claim every at, dip in result { (dip is not none) == is_dip(sizes, at, percent) }
+
+  // A stub beside a whole frame never passes, whatever the rest of the layer is like.
+  claim every at, dip in result {
+    if is_stub_beside(sizes, at, at - 1, percent) or is_stub_beside(sizes, at, at + 1, percent) {
+      dip is not none
+    }
+  }
 
   // Nothing is held to more than this, or one bright flash would condemn the rest of the shot.
   ceiling = upper_quartile(sizes)
