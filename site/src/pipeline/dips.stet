@@ -5,7 +5,7 @@ pub type Percent = Int where 1 <= it <= 99
 
 // A file is too small if the sizes drop on the way to it, from either end of the shot.
 pub spec fn is_dip(sizes: [Bytes?], at: Int, percent: Percent) -> Bool {
-  spec ceiling = upper_quartile(sizes)
+  spec ceiling = ceiling_for(sizes)
 
   is_drop(sizes, at, percent, ceiling)
     or is_drop(sizes.reversed(), sizes.size - 1 - at, percent, ceiling)
@@ -45,8 +45,7 @@ pub fn find_dips(sizes: [Bytes?], percent: Percent) -> List<Bytes?> {
     }
   }
 
-  // Nothing is held to more than this, or one bright flash would condemn the rest of the shot.
-  ceiling = upper_quartile(sizes)
+  ceiling = ceiling_for(sizes)
   forward = drops(sizes, percent, ceiling)
   backward = drops(sizes.reversed(), percent, ceiling).reversed()
   List.filled_by(sizes.size, at => if forward[at] is none { backward[at] } else { forward[at] })
@@ -86,6 +85,12 @@ fn drops(sizes: [Bytes?], percent: Percent, ceiling: Bytes) -> List<Bytes?> {
   }
 
   found
+}
+
+// Nothing is held to more than this, or one bright flash would condemn the rest of the shot. But
+// files that are over ten times the rest are more likely the only whole ones.
+fn ceiling_for(sizes: [Bytes?]) -> Bytes {
+  max(upper_quartile(sizes), (sizes.filter_map(size => size).max() else 0) / 10)
 }
 
 // Of the files that have any bytes, a quarter or more are this large, and fewer are larger.
