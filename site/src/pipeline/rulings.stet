@@ -9,6 +9,23 @@ pub type Decision = reject | keep(sources_written: Moment?)
 // A ruling is about one file, so it lapses once the frame has been rendered again.
 pub data Ruling { file: FileFacts, decision: Decision }
 
+// Where the listings leave it in doubt, the frame is rendered: a rejection stands, and a keep
+// lapses.
+fn Ruling.applies_to(self, file: FileFacts) -> Bool {
+  claim if @file == file { result }
+
+  if @decision == :reject { not is_rewritten(@file, file) } else { @file == file }
+}
+
+// Another tool may round a file's size, or leave out that, its time or just the seconds.
+fn is_rewritten(before: FileFacts, after: FileFacts) -> Bool {
+  if before.written is some(was) and after.written is some(now) {
+    return was.ms().floor_div(60_000) != now.ms().floor_div(60_000)
+  }
+
+  before.size is not none and after.size is not none and before.size != after.size
+}
+
 pub data Rulings is Json { by_track: Map<Text, Map<Frame, Ruling>> = Map() }
 
 pub spec fn Rulings.on(self, track: Str, frame: Frame) -> Ruling? {
@@ -17,14 +34,14 @@ pub spec fn Rulings.on(self, track: Str, frame: Frame) -> Ruling? {
 
 pub fn Rulings.decision_on(self, track: Str, frame: Frame, file: FileFacts) -> Decision? {
   claim result
-    == if @on(track, frame) is some(ruling) and ruling.file == file {
+    == if @on(track, frame) is some(ruling) and ruling.applies_to(file) {
       some(ruling.decision)
     } else {
       none
     }
 
   ruling = try (try @by_track.get(track)).get(frame)
-  if ruling.file == file { ruling.decision } else { none }
+  if ruling.applies_to(file) { ruling.decision } else { none }
 }
 
 pub fn Rulings.set(edit self, track: Str, frame: Frame, ruling: Ruling?) {
