@@ -95,3 +95,9 @@ test "a shot may have 20,000 frames, and no more" {
   expect read_shots("a 1-20001").problems.map(problem => problem.message)
     == ["a has over 20,000 frames."]
 }
+
+test "a number in a description isn't the shot's step" {
+  for description in ["2 foxes cross", "Fox stands on 2 legs"] {
+    expect only_shot("a 1-9 {description}") == Shot { name: "a", first: 1, last: 9, description }
+  }
+}
