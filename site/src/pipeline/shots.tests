@@ -101,3 +101,16 @@ test "a number in a description isn't the shot's step" {
     expect only_shot("a 1-9 {description}") == Shot { name: "a", first: 1, last: 9, description }
   }
 }
+
+test "whatever numbers a description has, the step is the one that was given" (picks: List<u8>) {
+  words: List<Text> = ["1", "2", "3", "4", "on", "fox"]
+  text = picks.map(pick => words[Int(pick) % words.size]).join(" ")
+  for description in ["{text} legs", "Fox {text}"] {
+    expect only_shot("a 1-9 {description}").step is none
+    for given in ["a 1-9 on threes ", "a 1-9 3s ", "a,1,9,3,", "a\t1-9\ton 3\t", "a 1-9 3 # "] {
+      expect only_shot("{given}{description}").step == 3
+    }
+
+    expect only_shot("a 1-9 on 3 changed 2027-01-07 12:00 {description}").step == 3
+  }
+}
