@@ -50,7 +50,7 @@ pub fn read_rows(text: Str) -> List<Row> {
     } else if columns is some(headings) and cells.size > 1 {
       rows.push(table_row(index + 1, headings, cells))
     } else {
-      rows.push(typed_row(index + 1, line))
+      rows.push(typed_row(index + 1, line, cells))
     }
   }
 
@@ -92,7 +92,7 @@ fn cell_under(column: Column, columns: [Column], cells: [Text]) -> Text {
 }
 
 // Reads a line such as "sh010 1001-1096 on twos changed 2027-01-07 18:30 layers: fx # The leap".
-fn typed_row(line: Size, text: Str) -> Row {
+fn typed_row(line: Size, text: Str, cells: [Text]) -> Row {
   (fields, comment) = text.cut_text(" #")
   (details, layers) = fields.cut_text("layers:")
   spaced = details.replace("–", "-").replace(" - ", "-").replace(",", " ").replace(";", " ")
@@ -100,6 +100,7 @@ fn typed_row(line: Size, text: Str) -> Row {
   var row = Row { line, name: words.first() else "", layers: layers else "" }
 
   var at = row.read_frames(words), others = List<Text>()
+  at += row.read_leading_step(words[at..], cells)
   while at < words.size {
     length = row.read_detail(words[at..])
     if length == 0 { others.push(words[at]) }
@@ -110,25 +111,39 @@ fn typed_row(line: Size, text: Str) -> Row {
   row
 }
 
-// Takes the range that follows the name, and any step right after it. Returns where they end.
+// Takes the range that follows the name, and returns where it ends.
 fn Row.read_frames(edit self, words: [Text]) -> Size {
   length: Size = if (words.get(1) else "").has('-') { 2 } else { 3 }
   if words.size < length { return words.size }
   @frames = words[1..length].join("-")
-  if step_named(words.get(length) else "") is none { return length }
-  @step = words[length]
-  length + 1
+  length
 }
+
+// A step may follow the range. A plain number has to stand apart, or it could be "2 foxes cross".
+fn Row.read_leading_step(edit self, words: [Text], cells: [Text]) -> Size {
+  length: Size = if (words.first() else "").equals_no_case_ascii("on") { 2 } else { 1 }
+  step = words.get(length - 1) else return 0
+  stands_apart = cells.has(words[..length].join(" "))
+    or words.size == length
+    or is_changed_keyword(words[length])
+  if not is_spelled_step(step) and not (stands_apart and step_named(step) is not none) { return 0 }
+  @step = step
+  length
+}
+
+fn is_spelled_step(word: Str) -> Bool { step_named(word) is not none and word.to_int() is none }
+
+fn is_changed_keyword(word: Str) -> Bool { word.equals_no_case_ascii("changed") }
 
 // Takes an "on twos" or a "changed 2027-01-07" from the front, and returns how many words that was.
 fn Row.read_detail(edit self, words: [Text]) -> Size {
   [keyword, value, ..] = words else return 0
-  if keyword.equals_no_case_ascii("on") and step_named(value) is not none {
+  if keyword.equals_no_case_ascii("on") and is_spelled_step(value) {
     @step = value
     return 2
   }
 
-  if not (keyword.equals_no_case_ascii("changed") and value[0].is_digit()) { return 0 }
+  if not (is_changed_keyword(keyword) and value[0].is_digit()) { return 0 }
   length: Size = if (words.get(2) else "").has(':') { 3 } else { 2 }
   @changed = words[1..length].join(" ")
   length
