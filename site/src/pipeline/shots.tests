@@ -114,3 +114,7 @@ test "whatever numbers a description has, the step is the one that was given" (p
     expect only_shot("a 1-9 on 3 changed 2027-01-07 12:00 {description}").step == 3
   }
 }
+
+test "a change at 6:30 PM is in the evening" {
+  expect only_shot("a 1-9 changed 2027-01-07 6:30 PM").changed == time.parse("2027-01-07T18:30:00Z")
+}
