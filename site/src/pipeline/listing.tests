@@ -17,6 +17,7 @@ test "one file reads the same from each tool that lists it" {
     "2027-01-07+22:04:00.0000000000 1204224 ./my show/a.1001.exr",
     "my show/a.1001.exr\t1176 KB\t2027-01-07T22:04:00Z",
     "my show/a.1001.exr,1204224,2027-01-07 22:04",
+    "my show/a.1001.exr,1204224,2027-01-07 10:04pm",
     `"1204224","my show\a.1001.exr","1/7/2027 10:04:00 PM"`,
     " Directory of my show\r\n\r\n01/07/2027  10:04 PM         1,204,224 a.1001.exr\r\n",
   ] {

@@ -118,3 +118,24 @@ test "whatever numbers a description has, the step is the one that was given" (p
 test "a change at 6:30 PM is in the evening" {
   expect only_shot("a 1-9 changed 2027-01-07 6:30 PM").changed == time.parse("2027-01-07T18:30:00Z")
 }
+
+test "however a change is written, it's read right or its line is reported" {
+  clocks: List<Text> = ["18:30", "18:30:00", "6:30 PM", "6:30pm", "06:30:00 p.m.", "at 18:30"]
+  clock = (clocks + ["6pm", "6 PM", "18.30", "18h30", "at 6"])[each(0..11)]
+  date = each("2027-01-07", "7/1/2027", "7 Jan", "Jan 7", "January 7")
+  for start in ["a 1-9 changed ", "a 1-9 Dusk, Changed: ", "Shot\tRange\tChanged\na\t1-9\t"] {
+    list = read_shots("{start}{date} {clock}")
+    if date == "2027-01-07" and clocks.has(clock) {
+      expect list.shots.map(shot => shot.changed) == [time.parse("2027-01-07T18:30:00Z")]
+    } else {
+      expect list.shots.is_empty() and list.problems.size == 1
+    }
+  }
+}
+
+test "a description isn't taken for a change, or for its time" {
+  for description in ["2 foxes", "at dusk", "Fox changed direction", "She changed Mark 2"] {
+    shot = only_shot("a 1-9 changed 2027-01-07 {description}")
+    expect shot.changed == time.parse("2027-01-07T00:00:00Z") and shot.description == description
+  }
+}
