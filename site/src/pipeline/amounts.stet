@@ -14,6 +14,7 @@ table unit_size(unit: Str) -> F64? {
 }
 
 const number_bytes = ascii_set("0123456789.,")
+const clock_bytes = ascii_set("0123456789.: ")
 
 pub fn is_size_unit(word: Str) -> Bool { unit_size(word.lower_ascii()) is not none }
 
@@ -45,11 +46,27 @@ pub fn size_text(bytes: Bytes) -> Text {
   }
 }
 
-// Reads "22:04", "9:05:07" or "22:04:09.123456789". It drops any fraction of a second or zone.
-pub fn read_clock(word: Str) -> TimeOfDay? {
-  (hour, some(rest)) = word.cut(':') else return none
+// Reads "22:04", "9:05:07 PM" or "22:04:09.123456789". It drops any fraction of a second or zone.
+pub fn read_clock(text: Str) -> TimeOfDay? {
+  (digits, some(rest)) = text.cut(':') else return none
+  var hour = try digits.parse_digits(10)
+  ending = rest[rest.skip(0, clock_bytes)..]
+  if 1 <= hour <= 12 and half_day_start(ending.cut(' ').0) is some(start) {
+    hour = start + hour % 12
+  }
+
   has_seconds = rest.size >= 5 and rest[2] == ':'
-  TimeOfDay.parse("{hour.pad_start(2, '0')}:{rest.first_bytes(if has_seconds { 5 } else { 2 })}")
+  TimeOfDay.parse("{hour.zero_pad(2)}:{rest.first_bytes(if has_seconds { 5 } else { 2 })}")
+}
+
+// The hour that an "AM" or a "p.m." counts from.
+pub fn half_day_start(word: Str) -> Int? {
+  if word.size > 4 { return none }
+  match word.lower_ascii() {
+    "am" | "a.m." => 0
+    "pm" | "p.m." => 12
+    else => none
+  }
 }
 
 // Reads "2027-01-08" with an optional time after a space, a T or a plus sign.
@@ -57,7 +74,7 @@ pub fn read_stamp(text: Str) -> Moment? {
   date = try Date.parse(text.first_bytes(10))
   if text.size == 10 { return date.start_of_day() }
   if text[10] is not (' ' | 'T' | 't' | '+') { return none }
-  date.at(try read_clock(text[11..]))
+  date.at(try read_clock(text[11..].trim_prefix("at ")))
 }
 
 // A listing's times are kept as they were written, whatever zone that was in.

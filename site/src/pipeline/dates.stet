@@ -1,6 +1,6 @@
 // Finds the date among the words of a listing's line, in the ways that ls, find and dir write it.
 import time { Date }
-import ./amounts { read_clock, read_stamp }
+import ./amounts { half_day_start, read_clock, read_stamp }
 
 // What a line leaves unsaid: the year of "Jan 8", and whether 01/08 is in January or August.
 pub data Calendar { today: Date, is_day_first: Bool }
@@ -65,13 +65,11 @@ fn Calendar.latest_date(self, month: Int, day: Int) -> Date? {
 
 // Adds the time, the AM or PM and the zone that may follow the date in the first word.
 fn with_clock(day: Moment, words: [Text]) -> Dated {
-  clock = read_clock(words.get(1) else "") else return Dated { moment: day, length: 1 }
-  moment = time.date(day).at(clock)
-  match (words.get(2) else "").lower_ascii() {
-    "am" => Dated { moment: if clock.hour == 12 { moment - 12h } else { moment }, length: 3 }
-    "pm" => Dated { moment: if clock.hour < 12 { moment + 12h } else { moment }, length: 3 }
-    word => Dated { moment, length: if is_zone(word) { 3 } else { 2 } }
-  }
+  ending = words.get(2) else ""
+  length: Size = if half_day_start(ending) is not none or is_zone(ending) { 3 } else { 2 }
+  clock = read_clock("{words.get(1) else ""} {if length == 3 { ending } else { "" }}")
+    else return Dated { moment: day, length: 1 }
+  Dated { moment: time.date(day).at(clock), length }
 }
 
 fn is_zone(word: Str) -> Bool {

@@ -1,5 +1,7 @@
 // Splits a shot list into its fields, whether it was typed by hand or copied from a spreadsheet.
 import csv
+import time
+import ./amounts { half_day_start }
 import ./ranges { Step }
 
 // One shot's fields, as they were written. Those that were left out are empty.
@@ -133,7 +135,7 @@ fn Row.read_leading_step(edit self, words: [Text], cells: [Text]) -> Size {
 
 fn is_spelled_step(word: Str) -> Bool { step_named(word) is not none and word.to_int() is none }
 
-fn is_changed_keyword(word: Str) -> Bool { word.equals_no_case_ascii("changed") }
+fn is_changed_keyword(word: Str) -> Bool { word.trim_suffix(":").equals_no_case_ascii("changed") }
 
 // Takes an "on twos" or a "changed 2027-01-07" from the front, and returns how many words that was.
 fn Row.read_detail(edit self, words: [Text]) -> Size {
@@ -143,8 +145,28 @@ fn Row.read_detail(edit self, words: [Text]) -> Size {
     return 2
   }
 
-  if not (is_changed_keyword(keyword) and value[0].is_digit()) { return 0 }
-  length: Size = if (words.get(2) else "").has(':') { 3 } else { 2 }
+  if not (is_changed_keyword(keyword) and looks_like_a_date(words[1..])) { return 0 }
+  length = 2 + clock_length(words[2..])
   @changed = words[1..length].join(" ")
   length
 }
+
+// This and clock_length take in more than can be read, so that it's reported and not passed over.
+fn looks_like_a_date(words: [Text]) -> Bool {
+  is_month = time.month_names.any(name => name.lower_ascii().starts_with(words[0].lower_ascii()))
+  starts_with_digit(words) or (is_month and words[0].size >= 3 and starts_with_digit(words[1..]))
+}
+
+const digit_bytes = ascii_set("0123456789")
+
+// How many of the first words are meant as a time, as in "18:30", "at 6" or "6 PM".
+fn clock_length(words: [Text]) -> Size {
+  start: Size = if words.first() == "at" { 1 } else { 0 }
+  if not starts_with_digit(words[start..]) { return 0 }
+  if half_day_start(words.get(start + 1) else "") is not none { return start + 2 }
+  rest = words[start][words[start].skip(0, digit_bytes)..]
+  is_clock = rest.bytes is [':' | '.' | 'h', ..] or half_day_start(rest) is not none
+  if start == 1 or is_clock { start + 1 } else { 0 }
+}
+
+fn starts_with_digit(words: [Text]) -> Bool { words.first() is some(word) and word[0].is_digit() }
