@@ -139,3 +139,12 @@ test "a description isn't taken for a change, or for its time" {
     expect shot.changed == time.parse("2027-01-07T00:00:00Z") and shot.description == description
   }
 }
+
+test "a quote in a sheet's notes doesn't lose the columns after it" {
+  shot = only_shot("Shot\tFirst\tLast\tNotes\tLayers\na\t1\t9\tA 12\" fox\tfx")
+  expect shot.layers == [LayerRequest { name: "fx" }] and shot.description == "A 12\" fox"
+}
+
+test "Layers: may have a capital" {
+  expect only_shot("a 1-9 Layers: fx").layers == [LayerRequest { name: "fx" }]
+}
