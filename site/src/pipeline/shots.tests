@@ -148,3 +148,18 @@ test "a quote in a sheet's notes doesn't lose the columns after it" {
 test "Layers: may have a capital" {
   expect only_shot("a 1-9 Layers: fx").layers == [LayerRequest { name: "fx" }]
 }
+
+test "whatever a sheet's notes say, its other columns are read" (picks: List<u8>) {
+  pieces: List<Text> = ["\"", ", ", ";", "fox", " on twos ", " #", " layers: x "]
+  notes = picks.map(pick => pieces[Int(pick) % pieces.size]).join("")
+  quoted = "\"{notes.replace("\"", "\"\"")}\""
+  for (between, cell) in [("\t", notes), ("\t", quoted), (",", quoted), (";", quoted)] {
+    shot = only_shot("Shot|Range|Notes|Step|Layers\na|1-9|{cell}|3|fx".replace("|", between))
+    expect shot.step == 3 and shot.layers == [LayerRequest { name: "fx" }]
+  }
+}
+
+test "a typed line means the same in capitals" {
+  line = "010 1-9 on twos changed 2027-01-07 at 6:30 pm layers: fx char:threes:v4"
+  expect only_shot(line.upper_ascii()) == only_shot(line)
+}
