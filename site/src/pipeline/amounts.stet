@@ -74,7 +74,7 @@ pub fn read_stamp(text: Str) -> Moment? {
   date = try Date.parse(text.first_bytes(10))
   if text.size == 10 { return date.start_of_day() }
   if text[10] is not (' ' | 'T' | 't' | '+') { return none }
-  date.at(try read_clock(text[11..].trim_prefix("at ")))
+  date.at(try read_clock(text[11..].lower_ascii().trim_prefix("at ")))
 }
 
 // A listing's times are kept as they were written, whatever zone that was in.

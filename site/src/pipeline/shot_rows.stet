@@ -44,11 +44,14 @@ pub fn step_named(text: Str) -> Step? {
 
 pub fn read_rows(text: Str) -> List<Row> {
   var rows = List<Row>(), columns: List<Column>? = none
+  var sheet_separator: csv.Separator = '\t'
   for index, line in text.lines() {
-    cells = cells_of(line)
+    separator = separator_in(line, sheet_separator)
+    cells = cells_of(line, separator)
     if line.trim().starts_with("#") or cells.all(cell => cell.is_empty()) { continue }
     if read_headings(cells) is some(headings) {
       columns = headings
+      sheet_separator = separator
     } else if columns is some(headings) and cells.size > 1 {
       rows.push(table_row(index + 1, headings, cells))
     } else {
@@ -59,9 +62,16 @@ pub fn read_rows(text: Str) -> List<Row> {
   rows
 }
 
-fn cells_of(line: Str) -> List<Text> {
-  separator: csv.Separator = if line.has('\t') { '\t' } else { csv.guess_separator(line) }
-  rows = csv.rows(line, separator) catch _ { return [line] }
+fn separator_in(line: Str, usual: csv.Separator) -> csv.Separator {
+  if line.has('\t') { '\t' } else if line.has(usual) { usual } else { csv.guess_separator(line) }
+}
+
+fn cells_of(line: Str, separator: csv.Separator) -> List<Text> {
+  // A row that's copied from a sheet has its quotes as they were typed, which isn't valid CSV.
+  rows = csv.rows(line, separator) catch _ {
+    return line.split(separator).list().map(cell => Text(cell.trim()))
+  }
+
   rows.flatten().map(cell => Text(cell.trim()))
 }
 
@@ -96,7 +106,9 @@ fn cell_under(column: Column, columns: [Column], cells: [Text]) -> Text {
 // Reads a line such as "sh010 1001-1096 on twos changed 2027-01-07 18:30 layers: fx # The leap".
 fn typed_row(line: Size, text: Str, cells: [Text]) -> Row {
   (fields, comment) = text.cut_text(" #")
-  (details, layers) = fields.cut_text("layers:")
+  lowered = fields.lower_ascii()
+  (before_layers, layers) = lowered.cut_text("layers:")
+  details = fields[..before_layers.size]
   spaced = details.replace("–", "-").replace(" - ", "-").replace(",", " ").replace(";", " ")
   words = spaced.words().list().map(word => Text(word))
   var row = Row { line, name: words.first() else "", layers: layers else "" }
@@ -161,7 +173,7 @@ const digit_bytes = ascii_set("0123456789")
 
 // How many of the first words are meant as a time, as in "18:30", "at 6" or "6 PM".
 fn clock_length(words: [Text]) -> Size {
-  start: Size = if words.first() == "at" { 1 } else { 0 }
+  start: Size = if (words.first() else "").equals_no_case_ascii("at") { 1 } else { 0 }
   if not starts_with_digit(words[start..]) { return 0 }
   if half_day_start(words.get(start + 1) else "") is not none { return start + 2 }
   rest = words[start][words[start].skip(0, digit_bytes)..]
