@@ -163,3 +163,9 @@ test "a typed line means the same in capitals" {
   line = "010 1-9 on twos changed 2027-01-07 at 6:30 pm layers: fx char:threes:v4"
   expect only_shot(line.upper_ascii()) == only_shot(line)
 }
+
+test "a step, a pin or a change that strays among the layers is reported" {
+  for stray in ["on twos", "2s", "v4", "changed 2027-01-07"] {
+    expect read_shots("a 1-9 layers: comp {stray}").problems.size == 1
+  }
+}
