@@ -145,9 +145,11 @@ fn Row.read_leading_step(edit self, words: [Text], cells: [Text]) -> Size {
   length
 }
 
-fn is_spelled_step(word: Str) -> Bool { step_named(word) is not none and word.to_int() is none }
+pub fn is_spelled_step(word: Str) -> Bool { step_named(word) is not none and word.to_int() is none }
 
-fn is_changed_keyword(word: Str) -> Bool { word.trim_suffix(":").equals_no_case_ascii("changed") }
+pub fn is_changed_keyword(word: Str) -> Bool {
+  word.trim_suffix(":").equals_no_case_ascii("changed")
+}
 
 // Takes an "on twos" or a "changed 2027-01-07" from the front, and returns how many words that was.
 fn Row.read_detail(edit self, words: [Text]) -> Size {

@@ -1,8 +1,8 @@
 // The shot list, which says what frames there ought to be.
 import ./amounts { read_stamp }
-import ./naming { words_in }
+import ./naming { version_number, words_in }
 import ./ranges { Frame, Step }
-import ./shot_rows { Row, read_rows, step_named }
+import ./shot_rows { Row, is_changed_keyword, is_spelled_step, read_rows, step_named }
 
 // That's nearly 14 minutes of film. A longer shot is a typing mistake, and would hang the page.
 const max_shot_frames = 20_000
@@ -94,6 +94,11 @@ fn read_request(word: Str) -> LayerRequest {
   var request = LayerRequest { name: words_in(parts[0]).join("_") }
   if request.name.is_empty() {
     fail Unreadable { message: "“{word}” needs a layer's name." }
+  }
+
+  name = request.name
+  if is_spelled_step(name) or version_number(name) is not none or is_changed_keyword(name) {
+    fail Unreadable { message: "“{word}” isn't a layer. Put layers last, as in char:twos comp:v4." }
   }
 
   for part in parts[1..] {
