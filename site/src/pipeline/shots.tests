@@ -169,3 +169,8 @@ test "a step, a pin or a change that strays among the layers is reported" {
     expect read_shots("a 1-9 layers: comp {stray}").problems.size == 1
   }
 }
+
+test "two shots that no path could tell apart are reported" {
+  expect read_shots("sh010_b 1-9\nsh010-b 1-9").problems.map(problem => problem.message)
+    == ["sh010-b is in the list already."]
+}
