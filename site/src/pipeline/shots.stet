@@ -31,6 +31,9 @@ data Unreadable { message: Text }
 pub fn read_shots(text: Str) -> ShotList {
   claim result.shots.all_distinct(shot => shot.name)
 
+  // A path is matched to a shot by its words, so those have to differ too.
+  claim result.shots.all_distinct(shot => words_in(shot.name))
+
   var list = ShotList {}
   for row in read_rows(text) {
     _ = list.add(read_shot(row)) catch e {
