@@ -34,22 +34,24 @@ pub fn read_shots(text: Str) -> ShotList {
   // A path is matched to a shot by its words, so those have to differ too.
   claim result.shots.all_distinct(shot => words_in(shot.name))
 
-  var list = ShotList {}
+  var list = ShotList {}, names = Set<List<Text>>()
   for row in read_rows(text) {
-    _ = list.add(read_shot(row)) catch e {
+    invariant every shot in list.shots { names.has(words_in(shot.name)) }
+
+    shot = read_shot(row) catch e {
       list.problems.push(LineProblem { line: row.line, message: e.message })
+      continue
+    }
+
+    if names.add(words_in(shot.name)) {
+      list.shots.push(shot)
+    } else {
+      message = "{shot.name} is in the list already."
+      list.problems.push(LineProblem { line: row.line, message })
     }
   }
 
   list
-}
-
-fn ShotList.add(edit self, take shot: Shot) {
-  if @shots.any(other => other.name.equals_no_case_ascii(shot.name)) {
-    fail Unreadable { message: "{shot.name} is in the list already." }
-  }
-
-  @shots.push(shot)
 }
 
 fn read_shot(row: Row) -> Shot {
