@@ -24,3 +24,7 @@ test "one date that can't be misread settles the order of day and month" {
   expect read_date("07.01.2027 22:04") == "2027-01-07T22:04:00.000Z in 2"
   expect read_date("01/07/2027 22:04 12/31/2026") == "2027-01-07T22:04:00.000Z in 2"
 }
+
+test "yesterday's files from Australia aren't dated next July" {
+  expect read_date("07/01/2027 11:00 AM") == "2027-01-07T11:00:00.000Z in 3"
+}
