@@ -28,3 +28,19 @@ test "one date that can't be misread settles the order of day and month" {
 test "yesterday's files from Australia aren't dated next July" {
   expect read_date("07/01/2027 11:00 AM") == "2027-01-07T11:00:00.000Z in 3"
 }
+
+test "no file that was written in the past is dated in the future" {
+  for days in 0..400 {
+    date = today.plus_days(-days) else panic("that's a date")
+    (day, month) = (Int(date.day).zero_pad(2), Int(date.month).zero_pad(2))
+    for written in ["{day}/{month}/", "{month}/{day}/", "{day}.{month}."] {
+      for clock in ["11:00", "11:00 AM"] {
+        expect read_date("{written}{date.year} {clock}") < "2027-01-11"
+      }
+    }
+  }
+}
+
+test "a date in a file's name has no say in the order of day and month" {
+  expect read_date("01/07/2027 10:04 PM <DIR> 24.12.2026") == "2027-01-07T22:04:00.000Z in 3"
+}
