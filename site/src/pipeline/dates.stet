@@ -9,18 +9,28 @@ pub data Calendar { today: Date, is_day_first: Bool }
 pub data Dated { moment: Moment, length: Size }
 
 // Dates such as 01/08/2027 are read the same way throughout a listing. One that can only be read
-// one way settles it. Otherwise a listing with AM or PM is taken to be American.
+// one way settles it, or else one that would be in the future the other way. Failing those, a
+// listing with AM or PM is taken to be American.
 pub fn calendar_for(lines: [List<Text>], today: Date) -> Calendar {
-  var has_half_days = false
+  var has_half_days = false, is_day_first: Bool? = none
   for words in lines {
-    for word in words {
-      if word == "AM" or word == "PM" { has_half_days = true }
-      (first, second, _) = numeric_date(word) else continue
-      if first > 12 or second > 12 { return Calendar { today, is_day_first: first > 12 } }
+    (first, second, year) = words.filter_map(word => numeric_date(word)).first() else continue
+    if first > 12 or second > 12 { return Calendar { today, is_day_first: first > 12 } }
+    if words.has("AM") or words.has("PM") { has_half_days = true }
+    fits_day_first = has_come(Date.of(year, second, first), today)
+    if fits_day_first != has_come(Date.of(year, first, second), today) {
+      is_day_first = fits_day_first
     }
   }
 
-  Calendar { today, is_day_first: not has_half_days }
+  Calendar { today, is_day_first: is_day_first else (not has_half_days) }
+}
+
+// A server's clock may be a day or two ahead of this one.
+const days_ahead = 2
+
+fn has_come(date: Date?, today: Date) -> Bool {
+  date is some(day) and today.plus_days(days_ahead) is some(limit) and day <= limit
 }
 
 // Reads the date that the words begin with, if they do.
@@ -56,9 +66,9 @@ fn Calendar.read_named_month(self, words: [Text]) -> Dated? {
   Dated { moment: (try @latest_date(month, day)).at(clock), length: 3 }
 }
 
-// ls leaves the year off a recent date. A server's clock may be a day or two ahead of this one.
+// ls leaves the year off a recent date.
 fn Calendar.latest_date(self, month: Int, day: Int) -> Date? {
-  limit = try @today.plus_days(2)
+  limit = try @today.plus_days(days_ahead)
   if Date.of(limit.year, month, day) is some(date) and date <= limit { return date }
   Date.of(limit.year - 1, month, day)
 }
