@@ -155,3 +155,8 @@ test "a line that ends with an image's Windows path isn't a heading" {
     expect read_listing(line, today).images.size == 1
   }
 }
+
+test "a French dir has spaces in its sizes" {
+  expect images_in("07/01/2027  22:04         1\u{a0}204\u{a0}224 a.1001.exr")
+    == ["a.1001.exr 1204224 2027-01-07T22:04:00.000Z"]
+}
