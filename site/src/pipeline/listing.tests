@@ -160,3 +160,30 @@ test "a French dir has spaces in its sizes" {
   expect images_in("07/01/2027  22:04         1\u{a0}204\u{a0}224 a.1001.exr")
     == ["a.1001.exr 1204224 2027-01-07T22:04:00.000Z"]
 }
+
+table Region  | stamp: Str                     | thousands: Str {
+  american    | "01/07/2027  10:04 PM"         | ","
+  british     | "07/01/2027  22:04"            | ","
+  german      | "07.01.2027  22:04"            | "."
+  french      | "07/01/2027  22:04"            | "\u{202f}"
+  polish      | "07.01.2027  22:04"            | "\u{a0}"
+  swedish     | "2027-01-07  22:04"            | " "
+  finnish     | "07.01.2027  22.04"            | "\u{a0}"
+  dutch       | "07-01-2027  22:04"            | "."
+  swiss       | "07.01.2027  22:04"            | "'"
+  newer_swiss | "07.01.2027  22:04"            | "’"
+  mexican     | "07/01/2027  10:04 p. m."      | ","
+  colombian   | "07/01/2027  10:04 p.\u{a0}m." | "."
+}
+
+test "in any region, dir's line gives a file's name, size and time" (region: Region, size: u32) {
+  line = "{region.stamp}   {Int(size).with_commas().replace(",", region.thousands)} a.1001.exr"
+  expect images_in(line) == ["a.1001.exr {size} 2027-01-07T22:04:00.000Z"]
+}
+
+test "a size isn't taken for a time, nor a name for part of a size" {
+  expect images_in("2027-01-07 12.50 KB a.1.exr") == ["a.1.exr 12800 2027-01-07T00:00:00.000Z"]
+  for size in ["0", "1,204", "1204"] {
+    expect images_in("{size} 010 a.1.exr") == ["010 a.1.exr {size.replace(",", "")} ?"]
+  }
+}
