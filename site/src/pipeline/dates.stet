@@ -1,6 +1,6 @@
 // Finds the date among the words of a listing's line, in the ways that ls, find and dir write it.
 import time { Date }
-import ./amounts { half_day_start, read_clock, read_stamp }
+import ./amounts { half_day_start, is_size_unit, read_clock, read_stamp }
 
 // What a line leaves unsaid: the year of "Jan 8", and whether 01/08 is in January or August.
 pub data Calendar { today: Date, is_day_first: Bool }
@@ -75,10 +75,18 @@ fn Calendar.latest_date(self, month: Int, day: Int) -> Date? {
 
 // Adds the time, the AM or PM and the zone that may follow the date in the first word.
 fn with_clock(day: Moment, words: [Text]) -> Dated {
-  ending = words.get(2) else ""
-  length: Size = if half_day_start(ending) is not none or is_zone(ending) { 3 } else { 2 }
-  clock = read_clock("{words.get(1) else ""} {if length == 3 { ending } else { "" }}")
-    else return Dated { moment: day, length: 1 }
+  date_alone = Dated { moment: day, length: 1 }
+  length: Size = match words {
+    [_, number, unit, ..] if is_size_unit(unit) and not number.has(':') => return date_alone
+    [_, _, "a." | "p.", "m.", ..] => 4
+    [_, _, word, ..] if half_day_start(word) is not none or is_zone(word) => 3
+    [_, _, ..] => 2
+    else => return date_alone
+  }
+
+  // Finland writes "22.04".
+  digits = if words[1].bytes is [_, _, '.', _, _] { words[1].replace(".", ":") } else { words[1] }
+  clock = read_clock("{digits} {words[2..length].join("")}") else return date_alone
   Dated { moment: time.date(day).at(clock), length }
 }
 
@@ -88,7 +96,7 @@ fn is_zone(word: Str) -> Bool {
 
 fn numeric_date(word: Str) -> (Int, Int, Int)? {
   if not (8 <= word.size <= 10) { return none }
-  spelled = word.replace(".", "/")
+  spelled = word.replace(".", "/").replace("-", "/")
   [left, right, year] = spelled.split('/').list() else return none
   (try left.parse_digits(10), try right.parse_digits(10), try read_year(year))
 }

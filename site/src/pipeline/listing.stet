@@ -175,13 +175,31 @@ fn leading_size(words: [Text]) -> (Bytes, Size)? {
     return (try read_size("{number}{unit}"), 2)
   }
 
-  (try read_size(try words.first()), 1)
+  // Some regions write "1 204 224".
+  first = try words.first()
+  var length: Size = 1
+  if first.size <= 3 and first.parse_digits(10) is some(1..=999) {
+    while words.get(length) is some(group)
+        and group.size == 3
+        and group.parse_digits(10) is not none {
+      length += 1
+    }
+  }
+
+  (try read_size(words[..length].join("")), length)
 }
+
+// Like a comma, each of these may mark a size's thousands, or else the end of a word.
+const other_commas: List<Text> = ["'", "’", "\u{a0}", "\u{202f}"]
 
 // Splits a line at its spaces and tabs, and at any commas or semicolons that aren't in a size.
 fn words_of(line: Str) -> List<Text> {
   var words = List<Text>()
-  spaced = line.replace("\"", " ").replace("'", " ").replace(";", " ")
+  var spaced = line.replace("\"", " ").replace(";", " ")
+  for mark in other_commas {
+    if spaced.contains(mark) { spaced = spaced.replace(mark, ",") }
+  }
+
   for word in spaced.words() {
     if not word.has(',') or read_size(word) is not none {
       words.push(word)
