@@ -187,3 +187,9 @@ test "a size isn't taken for a time, nor a name for part of a size" {
     expect images_in("{size} 010 a.1.exr") == ["010 a.1.exr {size.replace(",", "")} ?"]
   }
 }
+
+test "what a tool writes around a name isn't part of it" {
+  for line in ["a.1.exr*", "└── a.1.exr", "render.log  a.1.exr"] {
+    expect images_in(line) == ["a.1.exr -1 ?"]
+  }
+}
