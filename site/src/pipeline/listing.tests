@@ -193,3 +193,28 @@ test "what a tool writes around a name isn't part of it" {
     expect images_in(line) == ["a.1.exr -1 ?"]
   }
 }
+
+test "a frame reads the same whatever is drawn before it or written after it" {
+  for before in [
+    "",
+    "├── ",
+    "│\u{a0}\u{a0} └── ",
+    "|   `-- ",
+    "├── [1.1M]  ",
+    "└── ./",
+    "│       ",
+    "render.log  ",
+    "a.nk\tb.mp4\t",
+  ] {
+    for mark in ["", "*", "@"] {
+      expect images_in("x:\n{before}a.1.exr{mark}") == ["x/a.1.exr -1 ?"]
+    }
+  }
+
+  expect images_in("a.1.exr*  a.sh*  render.log") == ["a.1.exr -1 ?"]
+  expect images_in("-rwxr-xr-x 1 ana render 9 Jan  7 22:04 a.1.exr*")
+    == ["a.1.exr 9 2027-01-07T22:04:00.000Z"]
+  for path in ["Mr. Fox.1.exr", "comp.v2 a.1.exr", "fox.show 2/a.1.exr", "x/fox.show a.1.exr"] {
+    expect images_in(path) == ["{path} -1 ?"]
+  }
+}
