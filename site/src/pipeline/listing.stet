@@ -3,6 +3,7 @@ import json { Json }
 import time { Date }
 import ./amounts { Bytes, is_size_unit, read_clock, read_size }
 import ./dates { Calendar, calendar_for }
+import ./naming { version_number }
 
 // When one sequence is on disk in several formats, the earliest of these is the one that's checked.
 pub const image_formats: List<Text> = [
@@ -39,7 +40,8 @@ pub fn read_listing(text: Str, today: Date) -> Listing {
     }
 
     for image in images {
-      listing.images.push(Image { ..image, path: full_path(listing.folders.last(), image.path) })
+      path = full_path(listing.folders.last(), without_branches(image.path))
+      listing.images.push(Image { ..image, path })
     }
   }
 
@@ -48,8 +50,7 @@ pub fn read_listing(text: Str, today: Date) -> Listing {
 
 // The file's name, if the listing gives no folder for it.
 pub fn Image.bare_name(self) -> Str? {
-  name = without_branches(@path).trim_prefix("./")
-  if name.has('/') { none } else { name }
+  if @path.has('/') { none } else { @path }
 }
 
 // Leaves off the branches that tree draws, and the details that it may put in brackets after them.
@@ -112,7 +113,9 @@ fn read_line(line: [Text], calendar: Calendar) -> List<Image>? {
   names = words.filter(word => is_image(word))
 
   // A plain ls puts several names on each line.
-  if names.size != 1 { return names.map(name => Image { path: name }) }
+  if names.size != 1 or words.all(word => is_file_name(word)) {
+    return names.map(name => Image { path: name })
+  }
 
   name_end = 1 + (try words.find(names[0]))
   image = if words.first_items(3).any(word => is_permissions(word)) {
@@ -202,7 +205,7 @@ fn words_of(line: Str) -> List<Text> {
 
   for word in spaced.words() {
     if not word.has(',') or read_size(word) is not none {
-      words.push(word)
+      words.push(without_type_mark(word))
     } else {
       for part in word.split(',') {
         if not part.is_empty() { words.push(part) }
@@ -211,6 +214,20 @@ fn words_of(line: Str) -> List<Text> {
   }
 
   words
+}
+
+// ls -F puts a star after a file that can be run, and an @ after a link.
+fn without_type_mark(word: Str) -> Str {
+  if word.bytes is [_, .., '*' | '@'] { word[..word.size - 1] } else { word }
+}
+
+// It has an extension and no folder, as "render.log" does and "comp.v2" doesn't.
+fn is_file_name(word: Str) -> Bool {
+  (_, some(extension)) = word.cut_last('.') else return false
+  not word.has('/')
+    and not word.has('\\')
+    and extension.bytes is ['a'..='z' | 'A'..='Z', ..]
+    and version_number(extension) is none
 }
 
 fn is_image(word: Str) -> Bool {
