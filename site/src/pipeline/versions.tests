@@ -337,3 +337,18 @@ test "whatever tool made the listing, a hole in the new version gets its job or 
     }
   }
 }
+
+test "find and dir /s /b show an empty version too, by its own line or a log's" {
+  older = undotted("sh010/comp/v001/comp.", twelve())
+  for line in [
+    "./sh010/comp/v002",
+    "./sh010/comp/v002/render.log",
+    `D:\fox\sh010\comp\v002`,
+    "./sh010/comp v002",
+    "./sh010/comp v002 4096 2027-01-07 22:04",
+    "./sh010/comp.v002/",
+    " 9181 4 drwxr-xr-x 2 ana render 4096 Jan  7 22:04 ./sh010/comp/v002",
+  ] {
+    expect jobs_of("sh010 1001-1012", [older, line]) == ["sh010 comp v002 1001-1012"]
+  }
+}
