@@ -40,16 +40,16 @@ pub data Scene {
 
 pub fn Scene.frames(self) -> List<Int> { List.filled_by(@last - @first + 1, at => @first + at) }
 
-pub table Tool | has_headings: Bool | has_facts: Bool {
-  ls_long      | true               | true
-  ls_human     | true               | true
-  ls_names     | true               | false
-  dir          | true               | true
-  german_dir   | true               | true
-  find_ls      | false              | true
-  find_names   | false              | false
-  columns      | false              | true
-  csv          | false              | true
+pub table Tool | has_facts: Bool {
+  ls_long      | true
+  ls_human     | true
+  ls_names     | false
+  dir          | true
+  german_dir   | true
+  find_ls      | true
+  find_names   | false
+  columns      | true
+  csv          | true
 }
 
 table Layout | folder: Str                     | stem: Str             | padding: Int {

@@ -76,9 +76,8 @@ fn Scene.request(self, layer: LayerName) -> Request? {
   @requests.first_where(it => it.layer == layer)
 }
 
-// A failed render only shows as a heading with nothing under it.
-fn visible_renders(scene: Scene, layer: LayerName, film: Film) -> List<Render> {
-  scene.renders.filter(it => it.layer == layer and (it.files.size > 0 or film.tool.has_headings))
+fn Scene.renders_of(self, layer: LayerName) -> List<Render> {
+  @renders.filter(it => it.layer == layer)
 }
 
 pub fn layers_of(film: Film) -> List<LayerName> {
@@ -100,7 +99,7 @@ fn layers_in(scene: Scene, film: Film, settings: Settings) -> List<LayerName> {
   })
 
   if named.is_empty() { return checked }
-  checked.filter(layer => named.has(layer) or visible_renders(scene, layer, film).size > 0)
+  checked.filter(layer => named.has(layer) or scene.renders_of(layer).size > 0)
 }
 
 // Where a shot skips an input, that input's own inputs take its place.
@@ -119,7 +118,7 @@ fn feeders(
 }
 
 fn strip_of(layer: LayerName, scene: Scene, film: Film, settings: Settings) -> Strip {
-  renders = visible_renders(scene, layer, film)
+  renders = scene.renders_of(layer)
   version = scene.request(layer)?.pin else renders.map(it => it.version).max() else 0
   delivered = renders.filter(it => it.version == version)
 

@@ -352,3 +352,20 @@ test "find and dir /s /b show an empty version too, by its own line or a log's" 
     expect jobs_of("sh010 1001-1012", [older, line]) == ["sh010 comp v002 1001-1012"]
   }
 }
+
+test "a script, a link or a prompt isn't an empty version" {
+  older = undotted("sh010/comp/v001/comp.", twelve())
+  for line in [
+    "./sh010/comp/sh010_comp_v002.nk",
+    "./sh010/comp/sh010_comp_v002.nk~",
+    "./sh010/comp/v002.7z",
+    "./sh010/comp/v002 notes.txt",
+    "./sh010/comp/v002.log.1",
+    "$ ls sh010/comp/v002",
+    `D:\sh010\comp\v002>`,
+    "ana@nas:~/sh010/comp/v002",
+    "lrwxrwxrwx 1 ana render 4 Jan  7 22:04 ./sh010/comp/v002 -> v001",
+  ] {
+    expect jobs_of("sh010 1001-1012", [older, line]).is_empty()
+  }
+}
