@@ -19,6 +19,8 @@ pub data Listing {
   images: List<Image> = [],
   // The folders that have a heading of their own, as they do from ls -R and dir /s.
   folders: List<Text> = [],
+  // Those that a path shows, as in find's line for a folder or for a log that's in one.
+  other_folders: Set<Text> = Set(),
   // The numbers of the lines that name an image but can't be read.
   unreadable_lines: List<Int> = [],
 }
@@ -37,6 +39,10 @@ pub fn read_listing(text: Str, today: Date) -> Listing {
     images = read_line(line_words[index], calendar) else {
       listing.unreadable_lines.push(index + 1)
       continue
+    }
+
+    if images.is_empty() and folder_shown(line_words[index], calendar) is some(folder) {
+      _ = listing.other_folders.add(folder)
     }
 
     for image in images {
@@ -118,14 +124,41 @@ fn read_line(line: [Text], calendar: Calendar) -> List<Image>? {
   }
 
   name_end = 1 + (try words.find(names[0]))
-  image = if words.first_items(3).any(word => is_permissions(word)) {
-    try read_long_line(words[..name_end], calendar)
-  } else {
-    try read_columns(words, name_end, calendar)
-  }
+  image = try read_entry(words, name_end, calendar)
 
   // A link's size and time are its own, and say nothing about the picture.
   [if link_arrow is none { image } else { Image { path: image.path } }]
+}
+
+// A line with one of these may be a prompt, or a link to a folder whose files aren't listed.
+const prompt_or_link_marks: List<Text> = ["$", "#", "%", ">", "~", "❯", "➜"]
+
+// The folder that a line with no image is for, or that its file is in.
+fn folder_shown(words: [Text], calendar: Calendar) -> Text? {
+  last_slash = try words.find_last_where(word => word.has('/') or word.has('\\'))
+  if words.any(word => prompt_or_link_marks.any(mark => word.contains(mark))) { return none }
+
+  // A name may have spaces, so it runs on for as long as the rest of the line makes no sense.
+  earliest_end = if is_long_line(words) { words.size } else { last_slash + 1 }
+  for name_end in earliest_end..=words.size {
+    entry = read_entry(words, name_end, calendar) else continue
+    path = plain_path(without_branches(entry.path))
+    (parent, some(name)) = path.cut_last('/') else return none
+    is_file = name.cut_last('.').1 is some(extension) and version_number(extension) is none
+    return if is_file { Text(parent) } else { path }
+  }
+
+  none
+}
+
+fn is_long_line(words: [Text]) -> Bool { words.first_items(3).any(word => is_permissions(word)) }
+
+fn read_entry(words: [Text], name_end: Size, calendar: Calendar) -> Image? {
+  if is_long_line(words) {
+    read_long_line(words[..name_end], calendar)
+  } else {
+    read_columns(words, name_end, calendar)
+  }
 }
 
 // Reads a line from ls -l or find -ls, where the date has the size before it and the name after.
@@ -134,7 +167,7 @@ fn read_long_line(words: [Text], calendar: Calendar) -> Image? {
     size = read_size(words[at - 1]) else continue
     dated = calendar.read(words[at..]) else continue
     path = words[at + dated.length..].join(" ")
-    if is_image(path) {
+    if not path.is_empty() {
       return Image { path, facts: FileFacts { size, written: dated.moment } }
     }
   }
@@ -235,6 +268,6 @@ fn is_image(word: Str) -> Bool {
   image_formats.has(extension.lower_ascii())
 }
 
-const permission_bytes = ascii_set("-rwxsStTl")
+const permission_bytes = ascii_set("-rwxsStTld")
 
 fn is_permissions(word: Str) -> Bool { word.skip(0, permission_bytes) >= 10 }

@@ -17,7 +17,8 @@ pub data Sequence {
 // `asked_layers` are those that the shot list names.
 pub fn find_sequences(listing: Listing, names: ShotNames, asked_layers: [Text]) -> List<Sequence> {
   sequences = fold_images(listing.images, names)
-  sequences + empty_versions(listing.folders, sequences, names, asked_layers)
+  folders = Set.of(listing.folders + listing.other_folders.keys()).keys()
+  sequences + empty_versions(folders, sequences, names, asked_layers)
 }
 
 // The layers, such as "sh010 comp", that have a frame's name listed more than once, with neither a

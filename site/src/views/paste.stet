@@ -7,7 +7,8 @@ import ../navigation
 import ../project
 import ./clipboard
 
-const find_command = `find . -type f -printf '%p %s %TY-%Tm-%Td %TH:%TM\n'`
+// It lists folders too, so that a render which failed outright shows.
+const find_command = `find . ! -type l -printf '%p %s %TY-%Tm-%Td %TH:%TM\n'`
 
 const shot_examples: List<(Text, Text)> = [
   ("sh010 1001-1096", "A shot and its frames"),
