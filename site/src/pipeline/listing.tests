@@ -218,3 +218,14 @@ test "a frame reads the same whatever is drawn before it or written after it" {
     expect images_in(path) == ["{path} -1 ?"]
   }
 }
+
+test "a folder that the tool couldn't read is reported" {
+  for line in [
+    "find: ‘./sh010/comp/v002’: Permission denied",
+    "find: ./sh010/comp/v002: Stale file handle",
+    "ls: cannot open directory './sh010/comp/v002': Permission denied",
+    "ls: a.1.exr: Input/output error",
+  ] {
+    expect read_listing(line, today) == Listing { unreadable_lines: [1] }
+  }
+}
