@@ -21,7 +21,7 @@ pub data Listing {
   folders: List<Text> = [],
   // Those that a path shows, as in find's line for a folder or for a log that's in one.
   other_folders: Set<Text> = Set(),
-  // The numbers of the lines that name an image but can't be read.
+  // The numbers of the lines that name an image but can't be read, or are a tool's own errors.
   unreadable_lines: List<Int> = [],
 }
 
@@ -112,8 +112,9 @@ fn plain_path(path: Str) -> Text {
   slashed.split('/').list().filter(part => part != "" and part != ".").join("/")
 }
 
-// Returns the images that a line names, or none if it has one and the rest makes no sense.
+// Returns the images that a line names, or none if it's an error or makes no sense.
 fn read_line(line: [Text], calendar: Calendar) -> List<Image>? {
+  if line is ["ls:" | "find:", ..] { return none }
   link_arrow = line.find("->")
   words = line[..link_arrow else line.size]
   names = words.filter(word => is_image(word))

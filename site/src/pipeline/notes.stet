@@ -13,7 +13,7 @@ pub fn warnings(listing: Listing, shot_list: ShotList) -> List<Text> {
   if listing.unreadable_lines.first() is some(line) {
     count = listing.unreadable_lines.size.with_noun("line", "lines")
     found.push(
-      "{count} of the listing couldn't be read, starting at line {line}. Those files count as missing."
+      "{count} of the listing couldn't be read, starting at line {line}. Those files count as missing, and a newer version could be missed."
     )
   }
 

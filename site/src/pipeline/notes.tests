@@ -37,7 +37,7 @@ test "a layer is only called absent if most shots have it" {
 test "whatever couldn't be read or checked is warned of" {
   expect warnings(listing_of([files("a_bg", "99")]), read_shots("a 1-2")).is_empty()
   expect warnings(listing_of(["a.1.exr 5\na.2.exr what\na.3.exr"]), read_shots("a 1-2\nb")) == [
-    "1 line of the listing couldn't be read, starting at line 2. Those files count as missing.",
+    "1 line of the listing couldn't be read, starting at line 2. Those files count as missing, and a newer version could be missed.",
     "Line 2 of the shot list is left out: b needs a frame range, such as 1001-1096.",
     "The listing has no size for 1 file, so a truncated frame could be missed.",
     "The listing has no date for 2 files, so a stale frame could be missed.",
