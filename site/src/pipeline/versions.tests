@@ -369,3 +369,11 @@ test "a script, a link or a prompt isn't an empty version" {
     expect jobs_of("sh010 1001-1012", [older, line]).is_empty()
   }
 }
+
+test "a render with no version doesn't outrank v002 by borrowing the show's" {
+  listing = [
+    folder("fox_v7/sh010/comp", "comp", twelve()),
+    folder("fox_v7/sh010/comp/v002", "comp", twelve(lost: [1005])),
+  ]
+  expect jobs_of("sh010 1001-1012", listing) == ["sh010 comp v002 1005"]
+}
