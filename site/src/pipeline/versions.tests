@@ -377,3 +377,25 @@ test "a render with no version doesn't outrank v002 by borrowing the show's" {
   ]
   expect jobs_of("sh010 1001-1012", listing) == ["sh010 comp v002 1005"]
 }
+
+test "a version in the show's folder changes nothing for a layer that has its own" (
+  renders: List<(Version?, Outcome)>,
+) {
+  if renders.all(it => it.0 is none) { return }
+  [plain, versioned] = ["fox", "fox_v2"].map(show => {
+    listing = renders.map(((version, outcome)) => {
+      frames = Render { shot: :sh010, layer: :comp, version: 1, outcome }.frames()
+      folder("{show}/sh010/comp/{version.map(it => "v{it}") else "exr"}", "comp", frames)
+    })
+
+    jobs_of("sh010 1001-1012", listing)
+  }) else panic("there are two")
+
+  expect plain == versioned
+}
+
+test "a folder above the shot gives the version if the layer has no other" {
+  older = folder("delivery_v1/a/comp", "comp", [1, 2])
+  expect jobs_of("a 1-2", [older, folder("delivery_v2/a/comp", "comp", [1])]) == ["a comp v002 2"]
+  expect jobs_of("a 1-2", [older, empty_folder("delivery_v2/a/comp")]) == ["a comp v002 1-2"]
+}
