@@ -41,7 +41,7 @@ pub fn recency_in(folder: Str, stem: Str, shot: Str, layer: Str) -> (Int, Int)? 
   // A folder that's named for something else, such as "fox_v7", has no say in that.
   names = words_in("{shot} {layer}")
   folders = folder.split('/').list().map(part => words_in(part))
-  own_folders = folders.filter(words => words.any(it => names.has(it)) or not words.any(is_telling))
+  own_folders = folders.filter(words => is_named_for(words, names))
   own = own_folders.flatten() + words_in(stem)
   if own.filter_map(word => number_after(version_prefixes, word)).last() is some(version)
       and own.filter_map(word => number_after(revision_prefixes, word)).last() is some(revision) {
@@ -49,6 +49,23 @@ pub fn recency_in(folder: Str, stem: Str, shot: Str, layer: Str) -> (Int, Int)? 
   }
 
   (try words_in("{folder} {stem}").filter_map(word => version_number(word)).last(), 0)
+}
+
+fn is_named_for(folder: [Text], names: [Text]) -> Bool {
+  folder.any(word => names.has(word)) or not folder.any(is_telling)
+}
+
+// If a render only has its version from a folder such as "fox_v7", this is that folder's path.
+pub fn version_lender(folder: Str, stem: Str, identity: Identity) -> Text? {
+  if names_a_version(stem) { return none }
+  parts = folder.split('/').list()
+  at = try parts.find_last_where(part => names_a_version(part))
+  names = words_in("{identity.shot} {identity.layer}")
+  if is_named_for(words_in(parts[at]), names) { none } else { parts[..at + 1].join("/") }
+}
+
+fn names_a_version(text: Str) -> Bool {
+  words_in(text).any(word => version_number(word) is not none)
 }
 
 // What a folder with no frames was meant for, if its path names a listed shot, a version, and one

@@ -1,6 +1,8 @@
 // The second stage, which folds numbered files into sequences.
 import ./listing { FileFacts, Image, Listing }
-import ./naming { Identity, LayerNames, ShotNames, recency_in, version_number, words_in }
+import ./naming {
+  Identity, LayerNames, ShotNames, recency_in, version_lender, version_number, words_in,
+}
 import ./ranges { Frame }
 
 // What the files of one sequence have in common, which is all of their path but the frame number.
@@ -18,8 +20,29 @@ pub data Sequence {
 pub fn find_sequences(listing: Listing, names: ShotNames, asked_layers: [Text]) -> List<Sequence> {
   sequences = fold_images(listing.images, names)
   folders = Set.of(listing.folders + listing.other_folders.keys()).keys()
-  sequences + empty_versions(folders, sequences, names, asked_layers)
+  without_lent_versions(sequences + empty_versions(folders, sequences, names, asked_layers))
 }
+
+// The v7 of "fox_v7" isn't a version of a layer that has its own versions in that folder.
+fn without_lent_versions(sequences: [Sequence]) -> List<Sequence> {
+  sequences.filter_map(it => {
+    if it.lender() is none or not sequences.any(other => it.gives_way_to(other)) { return it }
+    if it.files.is_empty() { return none }
+    Sequence { ..it, identity: Identity { ..it.identity, version: 0 } }
+  })
+}
+
+fn Sequence.gives_way_to(self, other: Sequence) -> Bool {
+  @identity.shot == other.identity.shot
+    and @identity.layer == other.identity.layer
+    and @lender() is some(folder)
+    and other.is_under(folder)
+    and other.lender() != folder
+}
+
+fn Sequence.lender(self) -> Text? { version_lender(@pattern.folder, @pattern.name(), @identity) }
+
+fn Pattern.name(self) -> Text { "{@stem}.{@suffix}" }
 
 // The layers, such as "sh010 comp", that have a frame's name listed more than once, with neither a
 // folder nor a version to tell the files apart.
@@ -44,7 +67,7 @@ fn fold_images(images: [Image], names: ShotNames) -> List<Sequence> {
     (pattern, digits) = split_path(image.path) else continue
     frame = Frame.of(digits.parse_digits(10) else continue) else continue
     if not by_pattern.has(pattern) {
-      identity = names.identify(pattern.folder, "{pattern.stem}.{pattern.suffix}")
+      identity = names.identify(pattern.folder, pattern.name())
       by_pattern[pattern] = Sequence { pattern, identity, padding: digits.size }
     }
 
@@ -132,14 +155,15 @@ fn empty_versions(
   var layers = LayerNames(listed.map(sequence => sequence.identity.layer) + asked_layers)
   for sequence in listed { layers.learn(sequence.pattern.folder, sequence.identity) }
 
-  rendered = listed.map(sequence => sequence.identity).group_by(it => (it.shot, it.layer))
-  var seen = Set.of(found.map(sequence => sequence.identity))
+  rendered = listed.group_by(it => (it.identity.shot, it.identity.layer))
+  var seen = Set.of(found.map(sequence => (sequence.identity, sequence.lender())))
   for folder in empty_folders {
     identity = names.identify_empty(folder, layers) else continue
     others = rendered.get((identity.shot, identity.layer)) else []
-    if others.all(other => other.recency() < identity.recency()) and seen.add(identity) {
-      found.push(Sequence { pattern: Pattern { folder, stem: "", format: "*" }, identity })
-    }
+    empty = Sequence { pattern: Pattern { folder, stem: "", format: "*" }, identity }
+    is_newest =
+      others.all(it => it.identity.recency() < identity.recency() or it.gives_way_to(empty))
+    if is_newest and seen.add((identity, empty.lender())) { found.push(empty) }
   }
 
   found
