@@ -399,3 +399,9 @@ test "a folder above the shot gives the version if the layer has no other" {
   expect jobs_of("a 1-2", [older, folder("delivery_v2/a/comp", "comp", [1])]) == ["a comp v002 2"]
   expect jobs_of("a 1-2", [older, empty_folder("delivery_v2/a/comp")]) == ["a comp v002 1-2"]
 }
+
+test "a version whose frame numbers are between underscores isn't passed over" {
+  newer = twelve(lost: [1005]).map(frame => "./sh010/comp/v002/sh010_{frame}_v002.exr\n")
+  expect jobs_of("sh010 1001-1012", newer + [undotted("sh010/comp/v001/sh010.", twelve())])
+    == ["sh010 comp v002 1005"]
+}
