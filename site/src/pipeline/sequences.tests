@@ -89,3 +89,15 @@ test "names that differ at all aren't repeats" {
     expect mixed_in("sh010 bg.1.exr\n{other}").is_empty()
   }
 }
+
+test "a frame number is found whatever sets it off from the words that follow" {
+  (before, after) = (each(".", "_", "-", " "), each(".", "_", "-"))
+  name = "x/sh010{before}####{after}{each("beauty", "L", "v2", "beauty.denoised", "comp_v002")}.exr"
+  found = sequences_in("{name.replace("####", "0999")}\n{name.replace("####", "1000")}")
+  expect found.map(it => "{it.path()} {compact(it.frames(), 1)}") == ["{name} 999-1000"]
+}
+
+test "a lone image with a number in the middle of its name is a still" {
+  expect summaries("sh010_2027_poster.png\nsh010_poster_1080_v2.png\nsh010.1001 copy.exr")
+    .is_empty()
+}
