@@ -109,7 +109,7 @@ fn split_path(path: Str) -> (Pattern, Str)? {
 }
 
 // The frame number usually ends the name, as in "comp.1001" or "comp1001", but some renderers put
-// the layer after it, as in "sh010.1001.light2".
+// the layer after it, as in "sh010.1001.light2" or "sh010_1001_beauty".
 fn frame_position(name: Str) -> (Size, Size)? {
   last_word = words_in(name).last() else ""
   if last_word.parse_digits(10) is none and name.cut_last('.') is (before, some(_)) {
@@ -119,8 +119,16 @@ fn frame_position(name: Str) -> (Size, Size)? {
     }
   }
 
-  if version_number(last_word) is not none { return none }
-  ((name.bytes.find_last_where(c => not c.is_digit()) else -1) + 1, name.size)
+  start = (name.bytes.find_last_where(c => not c.is_digit()) else -1) + 1
+  if start < name.size and version_number(last_word) is none { return (start, name.size) }
+
+  number =
+    try words_in(name).last_where(word => word.size >= 4 and word.parse_digits(10) is not none)
+  for at in reverse 0..name.size {
+    if name.bytes[at..].starts_with(number) { return (at, at + number.size) }
+  }
+
+  panic("a name has its own words")
 }
 
 // If a listing has a frame twice, the file that was written later is the one on disk.
@@ -133,9 +141,11 @@ fn Sequence.add(edit self, frame: Frame, digit_count: Size, facts: FileFacts) {
   @files[frame] = facts
 }
 
-// A lone "sh010.png" is a thumbnail, and not frame 10 of "sh".
+// A lone "sh010.png" is a thumbnail, and not frame 10 of "sh". So is "sh010_2027_poster.png".
 fn Sequence.looks_like_a_still(self) -> Bool {
-  @files.size == 1 and @pattern.stem.lower_ascii().bytes.last() is some('a'..='z')
+  follows_a_letter = @pattern.stem.lower_ascii().bytes.last() is some('a'..='z')
+  is_between_dots = @pattern.stem.ends_with(".") and @pattern.suffix.starts_with(".")
+  @files.size == 1 and (follows_a_letter or not (@pattern.suffix.is_empty() or is_between_dots))
 }
 
 // A version whose render failed outright is just a folder with no frames. It gets an empty
