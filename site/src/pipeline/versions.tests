@@ -405,3 +405,12 @@ test "a version whose frame numbers are between underscores isn't passed over" {
   expect jobs_of("sh010 1001-1012", newer + [undotted("sh010/comp/v001/sh010.", twelve())])
     == ["sh010 comp v002 1005"]
 }
+
+fn link(path: Str, target: Str) -> Text {
+  "lrwxrwxrwx 1 ana render 9 Jan  7 12:00 {path} -> {target}\n"
+}
+
+test "a link to an older version's frame doesn't fill a hole" {
+  listing = [folder("a/comp/v2", "comp", [1]), link("comp.2.exr", "../v1/comp.2.exr")]
+  expect jobs_of("a 1-2", listing) == ["a comp v002 2"]
+}
