@@ -13,7 +13,8 @@ pub const image_formats: List<Text> = [
 // What a listing says about one file. A listing of bare names says neither.
 pub data FileFacts is Json { size: Bytes? = none, written: Moment? = none }
 
-pub data Image { path: Text, facts: FileFacts = FileFacts {} }
+// `target` is the path that it leads to, if it's a link.
+pub data Image { path: Text, facts: FileFacts = FileFacts {}, target: Text? = none }
 
 pub data Listing {
   images: List<Image> = [],
@@ -47,7 +48,11 @@ pub fn read_listing(text: Str, today: Date) -> Listing {
 
     for image in images {
       path = full_path(listing.folders.last(), without_branches(image.path))
-      listing.images.push(Image { ..image, path })
+      listing.images.push(Image {
+        ..image,
+        path,
+        target: image.target.map(it => followed(path, it)),
+      })
     }
   }
 
@@ -107,6 +112,17 @@ fn full_path(folder: Text?, path: Str) -> Text {
   if folder is some(parent) and not plain.has('/') { plain_path("{parent}/{plain}") } else { plain }
 }
 
+// A link's target counts from the link's own folder, unless it begins with a slash.
+fn followed(link: Str, target: Str) -> Text {
+  whole = plain_path(if target.starts_with("/") { target } else { "{link}/../{target}" })
+  var parts = List<Text>()
+  for part in whole.split('/') {
+    if part == ".." { _ = parts.pop() } else { parts.push(part) }
+  }
+
+  parts.join("/")
+}
+
 fn plain_path(path: Str) -> Text {
   slashed = path.replace("\\", "/")
   slashed.split('/').list().filter(part => part != "" and part != ".").join("/")
@@ -127,8 +143,10 @@ fn read_line(line: [Text], calendar: Calendar) -> List<Image>? {
   name_end = 1 + (try words.find(names[0]))
   image = try read_entry(words, name_end, calendar)
 
+  arrow = link_arrow else return [image]
+
   // A link's size and time are its own, and say nothing about the picture.
-  [if link_arrow is none { image } else { Image { path: image.path } }]
+  [Image { path: image.path, target: line[arrow + 1..].join(" ") }]
 }
 
 // A line with one of these may be a prompt, or a link to a folder whose files aren't listed.

@@ -71,10 +71,22 @@ fn fold_images(images: [Image], names: ShotNames) -> List<Sequence> {
       by_pattern[pattern] = Sequence { pattern, identity, padding: digits.size }
     }
 
-    by_pattern[pattern].add(frame, digits.size, image.facts)
+    if not links_to_older(image, by_pattern[pattern].identity, names) {
+      by_pattern[pattern].add(frame, digits.size, image.facts)
+    }
   }
 
   without_stills(by_pattern.values())
+}
+
+fn links_to_older(image: Image, own: Identity, names: ShotNames) -> Bool {
+  target = image.target else return false
+  (pattern, _) = split_path(target) else return false
+  other = names.identify(pattern.folder, pattern.name())
+  other.shot == own.shot
+    and other.layer == own.layer
+    and 0 < other.version
+    and other.recency() < own.recency()
 }
 
 // A render that stopped after one frame looks like a still. It's told from one by its layer having
