@@ -101,3 +101,8 @@ test "a lone image with a number in the middle of its name is a still" {
   expect summaries("sh010_2027_poster.png\nsh010_poster_1080_v2.png\nsh010.1001 copy.exr")
     .is_empty()
 }
+
+test "a render with other padding doesn't fill a hole" {
+  expect summaries("a.0001.exr\na.0003.exr\na.1.exr\na.2.exr\na.3.exr")
+    == ["a.#.exr v0 1-3", "a.####.exr v0 1,3"]
+}
