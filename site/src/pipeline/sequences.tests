@@ -106,3 +106,12 @@ test "a render with other padding doesn't fill a hole" {
   expect summaries("a.0001.exr\na.0003.exr\na.1.exr\na.2.exr\na.3.exr")
     == ["a.#.exr v0 1-3", "a.####.exr v0 1,3"]
 }
+
+test "a sequence's path and frames spell just the files that were listed" (drawn: List<(u8, u8)>) {
+  listed = drawn.map(((frame, padding)) => "a.{Int(frame).zero_pad(1 + Int(padding) % 5)}.exr")
+  spelled = sequences_in(listed.join("\n")).flat_map(found => {
+    found.frames().map(frame => "a.{frame.zero_pad(found.path().count("#"))}.exr")
+  })
+
+  expect spelled.sorted() == Set.of(listed).keys().sorted()
+}
