@@ -6,15 +6,16 @@ import ./naming {
 import ./ranges { Frame }
 
 // What the files of one sequence have in common, which is all of their path but the frame number.
-pub data Pattern { folder: Text, stem: Text, suffix: Text = "", format: Text }
-
-pub data Sequence {
-  pattern: Pattern,
-  identity: Identity,
+pub data Pattern {
+  folder: Text,
+  stem: Text,
   // The fewest digits that a frame number is written with.
   padding: Size = 4,
-  files: Map<Frame, FileFacts> = Map(),
+  suffix: Text = "",
+  format: Text,
 }
+
+pub data Sequence { pattern: Pattern, identity: Identity, files: Map<Frame, FileFacts> = Map() }
 
 // `asked_layers` are those that the shot list names.
 pub fn find_sequences(listing: Listing, names: ShotNames, asked_layers: [Text]) -> List<Sequence> {
@@ -42,6 +43,8 @@ fn Sequence.gives_way_to(self, other: Sequence) -> Bool {
 
 fn Sequence.lender(self) -> Text? { version_lender(@pattern.folder, @pattern.name(), @identity) }
 
+fn Pattern.unpadded(self) -> Pattern { Pattern { ..self, padding: 0 } }
+
 fn Pattern.name(self) -> Text { "{@stem}.{@suffix}" }
 
 // The layers, such as "sh010 comp", that have a frame's name listed more than once, with neither a
@@ -51,13 +54,13 @@ pub fn mixed_layers(listing: Listing, names: ShotNames) -> List<Text> {
   var seen = Set<Text>(), repeated = Set<Pattern>()
   for image in bare {
     if not seen.add(image.path) and split_path(image.path) is some((pattern, _)) {
-      _ = repeated.add(pattern)
+      _ = repeated.add(pattern.unpadded())
     }
   }
 
   if repeated.is_empty() { return [] }
-  mixed =
-    fold_images(bare, names).filter(it => repeated.has(it.pattern) and it.identity.version == 0)
+  mixed = fold_images(bare, names)
+    .filter(it => repeated.has(it.pattern.unpadded()) and it.identity.version == 0)
   Set.of(mixed.map(it => "{it.identity.shot} {it.identity.layer}")).keys().sorted()
 }
 
@@ -68,15 +71,31 @@ fn fold_images(images: [Image], names: ShotNames) -> List<Sequence> {
     frame = Frame.of(digits.parse_digits(10) else continue) else continue
     if not by_pattern.has(pattern) {
       identity = names.identify(pattern.folder, pattern.name())
-      by_pattern[pattern] = Sequence { pattern, identity, padding: digits.size }
+      by_pattern[pattern] = Sequence { pattern, identity }
     }
 
     if not links_to_older(image, by_pattern[pattern].identity, names) {
-      by_pattern[pattern].add(frame, digits.size, image.facts)
+      by_pattern[pattern].add(frame, image.facts)
     }
   }
 
-  without_stills(by_pattern.values())
+  without_stills(joined_across_widths(by_pattern.values()))
+}
+
+// 10 carries on from 9, and 1000 from 999. But 0010 is padded, so it's from another render.
+fn joined_across_widths(take parts: List<Sequence>) -> List<Sequence> {
+  var found = List<Sequence>()
+  for _, group in parts.group_by(it => it.pattern.unpadded()) {
+    for at, part in group.sorted_by(it => it.pattern.padding) {
+      if at == 0 or part.files.any((frame, _) => "{frame}".size < part.pattern.padding) {
+        found.push(part)
+      } else {
+        for frame, facts in part.files { found[found.size - 1].add(frame, facts) }
+      }
+    }
+  }
+
+  found
 }
 
 fn links_to_older(image: Image, own: Identity, names: ShotNames) -> Bool {
@@ -117,7 +136,15 @@ fn split_path(path: Str) -> (Pattern, Str)? {
   if name.starts_with(".") { return none }
 
   (start, end) = try frame_position(base)
-  (Pattern { folder, stem: base[..start], suffix: base[end..], format }, base[start..end])
+  pattern = Pattern {
+    folder,
+    stem: base[..start],
+    padding: end - start,
+    suffix: base[end..],
+    format,
+  }
+
+  (pattern, base[start..end])
 }
 
 // The frame number usually ends the name, as in "comp.1001" or "comp1001", but some renderers put
@@ -144,8 +171,7 @@ fn frame_position(name: Str) -> (Size, Size)? {
 }
 
 // If a listing has a frame twice, the file that was written later is the one on disk.
-fn Sequence.add(edit self, frame: Frame, digit_count: Size, facts: FileFacts) {
-  @padding = min(@padding, digit_count)
+fn Sequence.add(edit self, frame: Frame, facts: FileFacts) {
   if @files.get(frame)?.written is some(known) and facts.written is some(new) and new < known {
     return
   }
@@ -223,6 +249,6 @@ pub fn Sequence.frames(self) -> List<Frame> { @files.keys().sorted() }
 
 // Writes the path as "sh010/comp/sh010_comp.####.exr".
 pub fn Sequence.path(self) -> Text {
-  name = "{@pattern.stem}{"#".repeat(@padding)}{@pattern.suffix}.{@pattern.format}"
+  name = "{@pattern.stem}{"#".repeat(@pattern.padding)}{@pattern.suffix}.{@pattern.format}"
   if @pattern.folder.is_empty() { name } else { "{@pattern.folder}/{name}" }
 }
