@@ -1,6 +1,6 @@
 import test_tabs { css }
 import ../page_steps { open_show, open_stage }
-import ../pipeline/fixtures { dir_lines, twelve }
+import ../pipeline/fixtures { dir_lines, files, twelve }
 
 with test_tabs
 
@@ -19,4 +19,12 @@ test "frames that are listed twice with no folder are warned of on every stage" 
   tab.type("File listing", newer)
   open_stage(tab, "Jobs")
   expect tab.count(css(".warnings")) == 0 and tab.texts(css(".parts li")) == ["sh010 comp 1005"]
+}
+
+test "a sequence that's taken for a second copy is warned of where the jobs are" {
+  tab = open_show("a 1-3", [files("backup/a/comp", "999"), files("a/comp", "9.9", clock: "18:00")])
+  open_stage(tab, "Jobs")
+  expect tab.texts(css(".warnings li")) == [
+    "Taken for a second copy, so not checked: a/comp.####.exr. If that's the one to deliver, or another layer, paste a listing without the first.",
+  ]
 }
