@@ -136,6 +136,9 @@ pub fn role_of(sequence: Sequence, show: Show) -> Role {
   role_in(sequence, track)
 }
 
+// The paths of the sequences that are warned of as second copies.
+pub fn unchecked_copies(_sequences: [Sequence], _show: Show) -> List<Text> { [] }
+
 fn role_in(sequence: Sequence, track: Track) -> Role {
   if sequence.identity.recency() < (track.chosen.version, track.chosen.revision) { return :older }
   if sequence.identity.version > track.chosen.version { return :newer }

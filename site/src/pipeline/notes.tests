@@ -1,4 +1,4 @@
-import ./fixtures { files, listing_of, sequences_of, show_of }
+import ./fixtures { files, jobs_of, listing_of, sequences_of, show_of }
 import ./shots { read_shots }
 
 // Each note's first sentence, for a list of one shot.
@@ -57,4 +57,24 @@ test "an earlier take of the version to deliver is older, and isn't a second cop
   listing = ["a_bg_v2_take1", "a_bg_v2_take2"].map(name => files(name, "99"))
   expect sequences_of("a 1-2", listing).map(found => role_of(found, show_of("a 1-2", listing)))
     == [:older, :checked]
+}
+
+test "however two sequences are named, a hole gets its job or its sequence gets a warning" {
+  paths: List<Text> = [
+    "a/comp/a", "backup/a/comp/a", "key_light/a/a", "fill_light/a/a", "a/light/bg_a",
+    "a/light/char_a", "bg/sq01/a/a", "comp/sq01/a/a", "left_a_comp", "right_a_comp", "a/comp/A",
+  ]
+  for whole in paths {
+    for holed in paths.filter(path => path != whole) {
+      listing = [files(whole, "999"), files(holed, "9.9")]
+      copies = unchecked_copies(sequences_of("a 1-3", listing), show_of("a 1-3", listing))
+      expect copies.join("")
+        == if jobs_of("a 1-3", listing).is_empty() { "{holed}.####.exr" } else { "" }
+    }
+  }
+}
+
+test "a preview in another format, or an older version, isn't warned of" {
+  listing = [files("a_bg_v1", "9"), files("a_bg_v2", "9"), "a_bg_v2.1.jpg"]
+  expect unchecked_copies(sequences_of("a 1-1", listing), show_of("a 1-1", listing)).is_empty()
 }
