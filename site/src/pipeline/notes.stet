@@ -136,8 +136,18 @@ pub fn role_of(sequence: Sequence, show: Show) -> Role {
   role_in(sequence, track)
 }
 
-// The paths of the sequences that are warned of as second copies.
-pub fn unchecked_copies(_sequences: [Sequence], _show: Show) -> List<Text> { [] }
+// A copy in another format is a preview. One in the same format may be a newer render, or a layer
+// that its path didn't tell apart.
+pub fn unchecked_copies(sequences: [Sequence], show: Show) -> List<Text> {
+  by_layer = sequences.group_by(found => (found.identity.shot, found.identity.layer))
+  show.tracks.flat_map(track => {
+    format = track.chosen.pattern?.format else ""
+    (by_layer.get((track.shot, track.layer)) else [])
+      .filter(it => role_in(it, track) == :other_copy and it.files.size > 0)
+      .filter(it => it.pattern.format.equals_no_case_ascii(format))
+      .map(it => it.path())
+  })
+}
 
 fn role_in(sequence: Sequence, track: Track) -> Role {
   if sequence.identity.recency() < (track.chosen.version, track.chosen.revision) { return :older }

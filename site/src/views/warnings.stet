@@ -1,10 +1,11 @@
 // Whatever makes the results less than the whole truth, which shows above every stage.
 import icons { Icon }
-import ../pipeline/notes { is_guessed_twos, unlisted_shots, warnings }
+import ../pipeline/notes { is_guessed_twos, unchecked_copies, unlisted_shots, warnings }
 import ../project
 
 pub view Warnings() {
-  live messages = mixed_versions() + warnings(project.listing, project.shot_list) + guesses()
+  live messages =
+    mixed_versions() + second_copies() + warnings(project.listing, project.shot_list) + guesses()
   live unlisted = unlisted_shots(project.sequences)
 
   if @messages.is_empty() and @unlisted.is_empty() and not project.is_unsaved { return }
@@ -32,6 +33,14 @@ fn mixed_versions() -> List<Text> {
   if project.mixed.is_empty() { return [] }
   [
     "In {project.mixed.join(", ")}, versions may be mixed: a frame's file name is listed more than once, with no folder and no version. Paste a listing with folders, as from ls -lR or find.",
+  ]
+}
+
+fn second_copies() -> List<Text> {
+  paths = unchecked_copies(project.sequences, project.show)
+  if paths.is_empty() { return [] }
+  [
+    "Taken for a second copy, so not checked: {some_of(paths)}. If that's the one to deliver, or another layer, paste a listing without the first.",
   ]
 }
 
