@@ -1,5 +1,5 @@
 import test_tabs { css, open_tab }
-import ../page_steps { open_show, open_stage }
+import ../page_steps { inspect, open_show, open_stage }
 import ../pipeline/fixtures { files }
 
 with test_tabs
@@ -96,4 +96,15 @@ test "a guess that a shot is on twos is warned of, until the list says" {
     == ["Taken to be on twos, since the shot list doesn't say: a."]
   tab.type("Shot list", "a 1-8 on twos\nb 1-2")
   expect tab.count(css(".warnings")) == 0
+}
+
+test "the sample doesn't replace a rejection without asking, while the fields are blank" {
+  tab = open_show("a 1-1", [files("a_bg", "9")])
+  open_stage(tab, "Damage")
+  inspect(tab, "a bg 1: Good")
+  tab.click("Reject")
+  open_stage(tab, "Paste")
+  tab.type("File listing", "")
+  tab.type("Shot list", "")
+  expect tab.texts(css(".masthead button")) == ["Start a new show"]
 }
