@@ -1,4 +1,4 @@
-import test_tabs { css, open_tab }
+import test_tabs { css, open_blank_tab, open_tab }
 import ../page_steps { inspect, open_show, open_stage }
 import ../pipeline/fixtures { files }
 
@@ -107,4 +107,19 @@ test "the sample doesn't replace a rejection without asking, while the fields ar
   tab.type("File listing", "")
   tab.type("Shot list", "")
   expect tab.texts(css(".masthead button")) == ["Start a new show"]
+}
+
+test "whatever the coordinator has set, the masthead asks before it's lost" {
+  setting = each(
+    `"layers":{"bg":{"seconds":77}}`,
+    `"rulings":{"by_track":{"a77 bg":{}}}`,
+    `"small_percent":77`,
+    `"job_minutes":77`,
+    `"machines":77`,
+  )
+  tab = open_blank_tab()
+  tab.store(:local, "retake", "\{{setting}}")
+  tab.visit("/")
+  tab.click(css(".masthead button"))
+  expect tab.is_visible("Clear it all") or (tab.stored(:local, "retake") else "").contains(setting)
 }
