@@ -56,15 +56,18 @@ pub live slots = schedule(@plan, @machines)
 pub live is_sample =
   @listing_text == @sample_project.listing and @shot_list_text == sample.shot_list
 
-pub live is_blank = @listing_text.is_blank() and @shot_list_text.is_blank()
+// The farm is the same from one show to the next, so its settings stay.
+live blank_project = Project { job_minutes: @job_minutes, machines: @machines }
+
+// There's nothing to lose by opening the sample.
+pub live is_blank = @saved.value == @blank_project
 pub live is_unsaved = @saved.has_failed
 
-pub fn open_sample() { @saved.set(@sample_project) }
-
-// The farm is the same from one show to the next, so its settings stay.
-pub fn clear() {
-  @saved.set(Project { job_minutes: @job_minutes, machines: @machines })
+pub fn open_sample() {
+  @saved.set(Project { ..@sample_project, job_minutes: @job_minutes, machines: @machines })
 }
+
+pub fn clear() { @saved.set(@blank_project) }
 
 pub fn set_listing(text: Text) {
   @today = time.date(Clock.now())

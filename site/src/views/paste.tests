@@ -112,7 +112,7 @@ test "the sample doesn't replace a rejection without asking, while the fields ar
 test "whatever the coordinator has set, the masthead asks before it's lost" {
   setting = each(
     `"layers":{"bg":{"seconds":77}}`,
-    `"rulings":{"by_track":{"a77 bg":{}}}`,
+    `"rulings":{"by_track":{"a77 bg":[]}}`,
     `"small_percent":77`,
     `"job_minutes":77`,
     `"machines":77`,
