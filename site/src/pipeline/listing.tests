@@ -211,10 +211,16 @@ test "a frame reads the same whatever is drawn before it or written after it" {
     }
   }
 
-  expect images_in("a.1.exr*  a.sh*  render.log") == ["a.1.exr -1 ?"]
+  for line in ["a.1.exr*  a.sh*  render.log", "a.1.exr*, a.sh*", "'a.1.exr'*"] {
+    expect images_in(line) == ["a.1.exr -1 ?"]
+  }
+
   expect images_in("-rwxr-xr-x 1 ana render 9 Jan  7 22:04 a.1.exr*")
     == ["a.1.exr 9 2027-01-07T22:04:00.000Z"]
-  for path in ["Mr. Fox.1.exr", "comp.v2 a.1.exr", "fox.show 2/a.1.exr", "x/fox.show a.1.exr"] {
+  for path in [
+    "-001.exr", "+old/a.1.exr", "Mr. Fox.1.exr", "comp.v2 a.1.exr", "fox.show 2/a.1.exr",
+    "x/fox.show a.1.exr",
+  ] {
     expect images_in(path) == ["{path} -1 ?"]
   }
 }
