@@ -72,8 +72,10 @@ fn without_branches(path: Str) -> Str {
     start += char.utf8_size()
   }
 
+  // A branch has a space after it, and the minus of "-001.exr" doesn't.
+  if not path[..start].ends_with(" ") { return path }
   rest = path[start..]
-  if start > 0 and rest.starts_with("[") { rest.cut_text("] ").1 else rest } else { rest }
+  if rest.starts_with("[") { rest.cut_text("] ").1 else rest } else { rest }
 }
 
 fn folder_heading(line: Str) -> Text? {
@@ -257,11 +259,9 @@ fn words_of(line: Str) -> List<Text> {
 
   for word in spaced.words() {
     if not word.has(',') or read_size(word) is not none {
-      words.push(without_type_mark(word))
+      add_word(edit words, word)
     } else {
-      for part in word.split(',') {
-        if not part.is_empty() { words.push(part) }
-      }
+      for part in word.split(',') { add_word(edit words, part) }
     }
   }
 
@@ -269,8 +269,9 @@ fn words_of(line: Str) -> List<Text> {
 }
 
 // ls -F puts a star after a file that can be run, and an @ after a link.
-fn without_type_mark(word: Str) -> Str {
-  if word.bytes is [_, .., '*' | '@'] { word[..word.size - 1] } else { word }
+fn add_word(edit words: List<Text>, word: Str) {
+  unmarked = if word.bytes is [.., '*' | '@'] { word[..word.size - 1] } else { word }
+  if not unmarked.is_empty() { words.push(unmarked) }
 }
 
 // It has an extension and no folder, as "render.log" does and "comp.v2" doesn't.
