@@ -235,3 +235,11 @@ test "a folder that the tool couldn't read is reported" {
     expect read_listing(line, today) == Listing { unreadable_lines: [1] }
   }
 }
+
+test "a number that begins a name isn't the year of ls's date" (number: u16) {
+  name = "{Int(number).zero_pad(4)} comp.1.exr"
+  for stamp in ["Jan  7 22:04", "Jan  7 22:04:00 2027"] {
+    expect images_in("-rw-r--r-- 1 ana render 9 {stamp} {name}")
+      == ["{name} 9 2027-01-07T22:04:00.000Z"]
+  }
+}
