@@ -59,7 +59,8 @@ fn Calendar.read_named_month(self, words: [Text]) -> Dated? {
     return Dated { moment: date.start_of_day(), length: 3 }
   }
 
-  if words.size > 4 and read_year(words[3]) is some(year) {
+  // ls only puts a year after a time that has seconds. Otherwise the number begins a file's name.
+  if third.count(":") == 2 and words.size > 4 and read_year(words[3]) is some(year) {
     return Dated { moment: (try Date.of(year, month, day)).at(clock), length: 4 }
   }
 
