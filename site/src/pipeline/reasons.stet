@@ -38,6 +38,12 @@ fn why_small(show: Show, id: FrameId, small_percent: Percent) -> Text {
   sizes = sizes_of(show.tracks[id.track])
   size = sizes[id.index] else panic("a small frame has a size")
   neighbor = find_dips(sizes, small_percent)[id.index] else panic("a small frame is a dip")
+
+  // Where nearly all the files are small, they're held to a share of the largest.
+  if not sizes.has(neighbor) and sizes.filter_map(it => it).max() is some(largest) {
+    return "It's {size_text(size)}, where its layer's largest is {size_text(largest)}."
+  }
+
   "It's {size_text(size)}, where its neighbors are about {size_text(neighbor)}."
 }
 
