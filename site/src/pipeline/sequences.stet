@@ -98,6 +98,7 @@ fn joined_across_widths(take parts: List<Sequence>) -> List<Sequence> {
   found
 }
 
+// A file with no version isn't known to be older, since a version may be published as links to it.
 fn links_to_older(image: Image, own: Identity, names: ShotNames) -> Bool {
   target = image.target else return false
   (pattern, _) = split_path(target) else return false
@@ -161,6 +162,7 @@ fn frame_position(name: Str) -> (Size, Size)? {
   start = (name.bytes.find_last_where(c => not c.is_digit()) else -1) + 1
   if start < name.size and version_number(last_word) is none { return (start, name.size) }
 
+  // A shorter number in the middle of a name is more likely a shot's.
   number =
     try words_in(name).last_where(word => word.size >= 4 and word.parse_digits(10) is not none)
   for at in reverse 0..name.size {

@@ -40,7 +40,7 @@ fn second_copies() -> List<Text> {
   paths = unchecked_copies(project.sequences, project.show)
   if paths.is_empty() { return [] }
   [
-    "Taken for a second copy, so not checked: {some_of(paths)}. If that's the one to deliver, or another layer, paste a listing without the first.",
+    "Taken for a second copy, so not checked: {some_of(paths)}. If that's the one to deliver, or another layer, paste a listing without the one that Sequences shows as checked.",
   ]
 }
 
