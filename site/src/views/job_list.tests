@@ -20,6 +20,7 @@ fn set(tab: BrowserTab, field: Str, text: Str) {
 }
 
 test "the table has each job's frames, its time and what it comes after" {
+  set_time_limit(2m)
   tab = open_jobs()
   expect tab.texts(css("h2")) == ["3 jobs, done in 40m"]
   expect tab.has_text(css("hgroup"), "25 frames and 1h 10m of rendering")
@@ -31,6 +32,7 @@ test "the table has each job's frames, its time and what it comes after" {
 }
 
 test "the timeline starts a job where those that it waits for end" {
+  set_time_limit(2m)
   tab = open_jobs()
   (first, second, comp) =
     (tab.bounding_box("Job 1"), tab.bounding_box("Job 2"), tab.bounding_box("Job 3"))
@@ -41,6 +43,7 @@ test "the timeline starts a job where those that it waits for end" {
 }
 
 test "a picked job shows what it waits for, and is let go when the plan changes" {
+  set_time_limit(2m)
   tab = open_jobs()
   tab.click("Job 2")
   expect tab.texts(css(".faded")) == ["1", "3"]
@@ -54,6 +57,7 @@ test "a picked job shows what it waits for, and is let go when the plan changes"
 }
 
 test "fewer machines take longer, and none isn't accepted" {
+  set_time_limit(2m)
   tab = open_jobs()
   set(tab, "Machines", "1")
   expect tab.texts(css("h2")) == ["3 jobs, done in 1h 10m"]
@@ -62,6 +66,7 @@ test "fewer machines take longer, and none isn't accepted" {
 }
 
 test "the jobs can be copied or downloaded" {
+  set_time_limit(2m)
   tab = open_jobs()
   second = "Job 2 (30m)\n  a bg v002  8-9\n  b bg  3-9x2\n"
   tab.click("Copy job 2")

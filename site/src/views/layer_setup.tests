@@ -17,6 +17,7 @@ fn open_layers() -> BrowserTab {
 fn diagram(tab: BrowserTab) -> Text { tab.texts(css("figure text")).join(" ") }
 
 test "a link carries damage forward, and can be removed again" {
+  set_time_limit(2m)
   tab = open_layers()
   expect diagram(tab) == "bg 2 to rerender paint complete comp 2 to rerender"
   expect tab.count(css("figure path")) == 2

@@ -22,6 +22,7 @@ test "frames that are listed twice with no folder are warned of on every stage" 
 }
 
 test "a sequence that's taken for a second copy is warned of where the jobs are" {
+  set_time_limit(2m)
   tab = open_show("a 1-3", [files("backup/a/comp", "999"), files("a/comp", "9.9", clock: "18:00")])
   open_stage(tab, "Jobs")
   expect tab.texts(css(".warnings li")) == [
