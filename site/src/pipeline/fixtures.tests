@@ -28,6 +28,11 @@ pub fn twelve(lost: [Int] = []) -> List<Int> {
   List.filled_by(12, at => 1001 + at).filter(frame => not lost.has(frame))
 }
 
+// Lists the frames of a path such as "comp.####.exr", in columns of path, size and date.
+pub fn rows(path: Str, frames: [Int] = twelve(), clock: Str = "12:00") -> Text {
+  frames.map(frame => "{path.replace("####", "{frame}")} 9000 2027-01-07 {clock}\n").join("")
+}
+
 // Lists a folder as ls -lR does. All its files have one size and time.
 pub fn folder(path: Str, name: Str, frames: [Int]) -> Text {
   lines = frames.map(frame => "-rw-r--r-- 1 ana render 9000 Jan  7 12:00 {name}.{frame}.exr\n")
