@@ -1,5 +1,5 @@
 // Revs and takes, which count within a version.
-import ./fixtures { rows, show_of, twelve }
+import ./fixtures { empty_folder, jobs_of, rows, show_of, twelve }
 import ./jobs { Plan }
 import ./rulings { Rulings }
 import ./sheet { sheet_csv }
@@ -24,4 +24,63 @@ test "a take that has no version is called a take" {
     rows("sh010/comp/take2/sh010_comp.####.exr", frames: twelve(lost: [1005])),
   ]
   expect csv_jobs(listing) == ["1,,sh010,comp,take2,1005,1,45"]
+}
+
+type Count = Int where 1 <= it <= 3
+data Marks { version: Count?, rev: Count?, take_number: Count? }
+
+fn Marks.words(self) -> List<Text> {
+  marks = [
+    @version.map(it => "v00{it}"),
+    @rev.map(it => "rev{it}"),
+    @take_number.map(it => "take{it}"),
+  ]
+  marks.filter_map(it => it)
+}
+
+fn Marks.is_before(self, other: Marks) -> Bool {
+  if @version != other.version { return (@version else 0) < (other.version else 0) }
+  if @rev != other.rev { return (@rev else 0) < (other.rev else 0) }
+  (@take_number else 0) < (other.take_number else 0)
+}
+
+const orders: List<List<Size>> = [[0, 1, 2], [0, 2, 1], [1, 0, 2], [1, 2, 0], [2, 0, 1], [2, 1, 0]]
+
+// Writes the marks into a path, in one of their orders.
+fn Marks.written_in(self, path: Str, order: [Size]) -> Text {
+  words = order.filter_map(at => @words().get(at))
+  path.replace("JOINED", words.join("_")).replace("NESTED", words.join("/"))
+}
+
+test "wherever a version, a rev and a take are written, the newest gets the job and is named" (
+  one: Marks,
+  other: Marks,
+) {
+  (older, newer) = if one.is_before(other) { (one, other) } else { (other, one) }
+  if older == newer { return }
+  label = newer.words().join("_")
+  for path in [
+    "a/comp/a_comp_JOINED.", "a/comp/NESTED/a.", "NESTED/a/comp/", "a/comp_JOINED/a.",
+    "delivery_JOINED/a/comp/",
+  ] {
+    for at, order in orders {
+      whole = rows("{older.written_in(path, orders[(at + 1) % 6])}####.exr", frames: [1001, 1002])
+      holed = rows("{newer.written_in(path, order)}####.exr", frames: [1001])
+      expect jobs_of("a 1001-1002", [whole, holed]) == ["a comp {label} 1002"]
+      expect jobs_of("a 1001-1002", [holed, whole]) == ["a comp {label} 1002"]
+    }
+  }
+}
+
+test "an empty folder for a newer rev or take gets the job, wherever the older one has its marks" {
+  for (older, empty, label) in [
+    ("a/comp/rev1_take3/a", "a/comp/rev2_take1", "rev2_take1"),
+    ("a/comp/v2/rev1/take3/a", "a/comp/v2/rev2", "v002_rev2"),
+    ("a/comp/take1/a_comp_v2", "a/comp/take2", "v002_take2"),
+    ("a/comp_take1/a_comp_v2_rev3", "a/comp_take2", "v002_rev3_take2"),
+    ("a/comp/rev1/a_comp_v2_take3", "a/comp/rev2", "v002_rev2"),
+  ] {
+    listing = [rows("{older}.####.exr"), empty_folder(empty)]
+    expect jobs_of("a 1001-1012", listing) == ["a comp {label} 1001-1012"]
+  }
 }
