@@ -18,38 +18,48 @@ spec fn is_track_of(track: Track, shot: Shot, sequences: [Sequence], recipe: Rec
     and has_its_range(track, shot, sequences, recipe)
 }
 
-// That's the version that the shot list pins, or else the newest that the layer has.
+// That's the newest that the layer has, of those that the shot list's pin allows.
 spec fn has_its_version(track: Track, shot: Shot, sequences: [Sequence]) -> Bool {
-  if shot.request_for(track.layer).version is some(pinned) { return track.chosen.version == pinned }
-  (every found in sequences {
-    if found.identity.layer == track.layer { found.identity.version <= track.chosen.version }
-  })
-    and if any found in sequences { found.identity.layer == track.layer } {
+  spec pinned = shot.request_for(track.layer).version
+
+  (if pinned is some(pin) { track.chosen.edition.pin == pin })
+    and (every found in sequences {
+      if is_allowed(found, track, pinned) {
+        not is_newer(found.identity.edition, track.chosen.edition)
+      }
+    })
+    and if any found in sequences { is_allowed(found, track, pinned) } {
       any found in sequences { is_version_of(found, track) }
     } else {
-      track.chosen.version == 0
+      track.chosen.edition == Edition { version: pinned else 0, pin: pinned else 0 }
     }
 }
 
-// Its files are all those of one sequence of that layer and version, if there is one, and no other
-// is a later take.
+spec fn is_allowed(found: Sequence, track: Track, pinned: Int?) -> Bool {
+  found.identity.layer == track.layer
+    and if pinned is some(pin) { found.identity.edition.pin == pin }
+}
+
+// The version counts most, then the rev, then the take.
+spec fn is_newer(one: Edition, other: Edition) -> Bool {
+  if one.version != other.version { return one.version > other.version }
+  if (one.rev else -1) != (other.rev else -1) { return (one.rev else -1) > (other.rev else -1) }
+  (one.take_number else -1) > (other.take_number else -1)
+}
+
+// Its files are all those of one sequence of that layer, version, rev and take, if there is one.
 spec fn has_one_versions_files(track: Track, sequences: [Sequence]) -> Bool {
   if any found in sequences { is_version_of(found, track) } {
-    (any found in sequences {
-      is_version_of(found, track)
-        and found.identity.revision == track.chosen.revision
-        and identical(found.files, track.chosen.files)
-    })
-      and every found in sequences {
-        if is_version_of(found, track) { found.identity.revision <= track.chosen.revision }
-      }
+    any found in sequences {
+      is_version_of(found, track) and identical(found.files, track.chosen.files)
+    }
   } else {
     track.chosen.files.is_empty()
   }
 }
 
 spec fn is_version_of(found: Sequence, track: Track) -> Bool {
-  found.identity.layer == track.layer and found.identity.version == track.chosen.version
+  found.identity.layer == track.layer and found.identity.edition == track.chosen.edition
 }
 
 // An ignored layer has no say in whether its shot is on twos.
@@ -143,15 +153,17 @@ spec fn has_no_borrowed_file(track: Track, sequences: [Sequence]) -> Bool {
   every frame, file in track.chosen.files {
     any found in sequences {
       is_found_for(found, track)
-        and found.identity.version == track.chosen.version
+        and found.identity.edition == track.chosen.edition
         and found.files.get(frame) == file
     }
   }
 }
 
 spec fn hides_no_newer_version(track: Track, shots: [Shot], sequences: [Sequence]) -> Bool {
-  is_pinned(track, shots) or every found in sequences {
-    if is_found_for(found, track) { found.identity.version <= track.chosen.version }
+  every found in sequences {
+    if is_found_for(found, track) and is_newer(found.identity.edition, track.chosen.edition) {
+      is_pinned(track, shots) and found.identity.edition.pin != track.chosen.edition.pin
+    }
   }
 }
 
@@ -164,7 +176,7 @@ spec fn is_found_for(found: Sequence, track: Track) -> Bool {
 spec fn is_pinned(track: Track, shots: [Shot]) -> Bool {
   any shot in shots {
     shot.name == track.shot and any request in shot.layers {
-      request.name == track.layer and request.version == track.chosen.version
+      request.name == track.layer and request.version == track.chosen.edition.pin
     }
   }
 }

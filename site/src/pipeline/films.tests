@@ -232,7 +232,7 @@ test "whatever tool lists a film, each file is read as its own shot, layer, vers
   }
 
   for found in sequences_of(film.shot_list(), [film.listing()]) {
-    name = "{found.identity.shot} {found.identity.layer} {found.identity.version}"
+    name = "{found.identity.shot} {found.identity.layer} {found.identity.edition.version}"
     for frame, facts in found.files {
       read.push(
         "{name} {frame} {facts.size else -1} {facts.written.map(moment => "{moment}") else "?"}"

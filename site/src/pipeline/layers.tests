@@ -1,3 +1,4 @@
+import ./editions { Edition }
 import ./listing { FileFacts }
 import ./naming { Identity }
 import ./ranges { Frame }
@@ -9,7 +10,7 @@ fn recipe_for(found: [Str], choices: Map<Text, LayerChoice> = Map()) -> Recipe {
     (shot, layer) = text.cut(' ')
     Sequence {
       pattern: Pattern { folder: text, stem: "", format: "exr" },
-      identity: Identity { shot, is_listed: true, layer: layer else "", version: 1 },
+      identity: Identity { shot, is_listed: true, layer: layer else "", edition: Edition {} },
       files: Map.of([1], frame => (Frame(frame), FileFacts {})),
     }
   })

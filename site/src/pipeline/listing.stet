@@ -3,7 +3,7 @@ import json { Json }
 import time { Date }
 import ./amounts { Bytes, is_size_unit, read_clock, read_size }
 import ./dates { Calendar, calendar_for }
-import ./naming { version_number }
+import ./editions { version_number }
 
 // When one sequence is on disk in several formats, the earliest of these is the one that's checked.
 pub const image_formats: List<Text> = [

@@ -1,4 +1,5 @@
 // Works out a sequence's shot, layer and version from the words in its path.
+import ./editions { Edition, read_edition, version_number }
 import ./listing { image_formats }
 
 // These say nothing about which layer a file is.
@@ -7,16 +8,9 @@ const filler_words: List<Text> = [
   "layers", "shots",
 ]
 
-const version_prefixes: List<Text> = ["v", "ver", "version"]
-const revision_prefixes: List<Text> = ["rev", "take"]
-
 const unnamed_layer = "main"
 
-// A sequence with no version in its path is version 0. `revision` is the 3 of "v002_take3".
-pub data Identity { shot: Text, is_listed: Bool, layer: Text, version: Int, revision: Int = 0 }
-
-// This is larger for a newer render.
-pub fn Identity.recency(self) -> (Int, Int) { (@version, @revision) }
+pub data Identity { shot: Text, is_listed: Bool, layer: Text, edition: Edition }
 
 // The shot list's names, under their words, so that "SQ01_010" is found in "sq01/010".
 pub type ShotNames { by_words: Map<List<Text>, Text> }
@@ -31,24 +25,20 @@ pub fn ShotNames.identify(self, folder: Str, stem: Str) -> Identity {
   listed = @found_in(stem_words).first() else @found_in(folder_words).last()
   shot = listed else guess_shot(folder_words, stem_words)
   layer = layer_name(words_in(shot), folder_words, stem_words)
-  (version, revision) = recency_in(folder, stem, shot, layer) else (0, 0)
-  Identity { shot, is_listed: listed is not none, layer, version, revision }
+  edition = edition_in(folder, stem, shot, layer) else Edition {}
+  Identity { shot, is_listed: listed is not none, layer, edition }
 }
 
-// A take counts within a version if the path has both, and is otherwise a version itself. The name
-// outranks the folder, so old frames that were copied into a new folder stay old.
-pub fn recency_in(folder: Str, stem: Str, shot: Str, layer: Str) -> (Int, Int)? {
-  // A folder that's named for something else, such as "fox_v7", has no say in that.
-  names = words_in("{shot} {layer}")
-  folders = folder.split('/').list().map(part => words_in(part))
-  own_folders = folders.filter(words => is_named_for(words, names))
-  own = own_folders.flatten() + words_in(stem)
-  if own.filter_map(word => number_after(version_prefixes, word)).last() is some(version)
-      and own.filter_map(word => number_after(revision_prefixes, word)).last() is some(revision) {
-    return (version, revision)
+// The name outranks the folder, so old frames that were copied into a new folder stay old.
+pub fn edition_in(folder: Str, stem: Str, shot: Str, layer: Str) -> Edition? {
+  if version_lender(folder, stem, shot, layer) is not none {
+    return read_edition(words_in("{folder} {stem}"))
   }
 
-  (try words_in("{folder} {stem}").filter_map(word => version_number(word)).last(), 0)
+  // A folder that's named for something else, such as "fox_v7", has no say in a layer's own takes.
+  names = words_in("{shot} {layer}")
+  folders = folder.split('/').list().map(part => words_in(part))
+  read_edition(folders.filter(words => is_named_for(words, names)).flatten() + words_in(stem))
 }
 
 fn is_named_for(folder: [Text], names: [Text]) -> Bool {
@@ -56,11 +46,11 @@ fn is_named_for(folder: [Text], names: [Text]) -> Bool {
 }
 
 // If a render only has its version from a folder such as "fox_v7", this is that folder's path.
-pub fn version_lender(folder: Str, stem: Str, identity: Identity) -> Text? {
+pub fn version_lender(folder: Str, stem: Str, shot: Str, layer: Str) -> Text? {
   if names_a_version(stem) { return none }
   parts = folder.split('/').list()
   at = try parts.find_last_where(part => names_a_version(part))
-  names = words_in("{identity.shot} {identity.layer}")
+  names = words_in("{shot} {layer}")
   if is_named_for(words_in(parts[at]), names) { none } else { parts[..at + 1].join("/") }
 }
 
@@ -73,8 +63,7 @@ fn names_a_version(text: Str) -> Bool {
 pub fn ShotNames.identify_empty(self, folder: Str, layers: LayerNames) -> Identity? {
   shot = try @found_in(words_in(folder)).last()
   layer = try layers.found_in(folder, words_in(shot))
-  (version, revision) = try recency_in(folder, "", shot, layer)
-  Identity { shot, is_listed: true, layer, version, revision }
+  Identity { shot, is_listed: true, layer, edition: try edition_in(folder, "", shot, layer) }
 }
 
 // The shots that the words name, in order.
@@ -178,19 +167,6 @@ fn is_telling(word: Text) -> Bool {
 fn is_resolution(word: Str) -> Bool {
   (width, some(height)) = word.cut('x') else return false
   width.parse_digits(10) is not none and height.parse_digits(10) is not none
-}
-
-pub fn version_number(word: Str) -> Int? {
-  number_after(version_prefixes, word) else number_after(revision_prefixes, word)
-}
-
-fn number_after(prefixes: [Text], word: Str) -> Int? {
-  lowered = word.lower_ascii()
-  prefixes.filter_map(prefix => (try lowered.strip_prefix(prefix)).parse_digits(10)).first()
-}
-
-pub fn version_text(version: Int) -> Text {
-  if version == 0 { "no version" } else { "v{version.zero_pad(3)}" }
 }
 
 // Splits at ASCII punctuation and spaces, so a name in any alphabet stays whole.

@@ -1,7 +1,7 @@
 fn identified(folder: Str, stem: Str) -> Text {
   names = ShotNames(["SH010", "sh010_b", "sq02_020", "Forêt"])
   identity = names.identify(folder, stem)
-  "{identity.shot}{if identity.is_listed { "" } else { "?" }} {identity.layer} {identity.version}"
+  "{identity.shot}{if identity.is_listed { "" } else { "?" }} {identity.layer} {identity.edition.pin}"
 }
 
 expect identified("fox/sh010/comp/v003/1920x1080", "fox_sh010_comp_v003.") == "SH010 comp 3"

@@ -2,7 +2,6 @@
 import ./cadence { common_start, evidence }
 import ./layers { Recipe }
 import ./listing { Listing }
-import ./naming { version_text }
 import ./sequences { Sequence }
 import ./shots { Shot, ShotList }
 import ./tracks { Show, Track }
@@ -83,7 +82,7 @@ fn track_notes(shot: Shot, track: Track, candidates: [Sequence]) -> List<Text> {
   var notes = List<Text>()
   frames = track.chosen.files.keys().sorted()
   if frames.is_empty() and not candidates.is_empty() {
-    version = version_text(track.chosen.version)
+    version = track.chosen.edition.label()
     notes.push(
       "{track.layer} {version} has no frames at all. To deliver another version, write “layers: {track.layer}:v1” or the like in the shot list."
     )
@@ -150,7 +149,7 @@ pub fn unchecked_copies(sequences: [Sequence], show: Show) -> List<Text> {
 }
 
 fn role_in(sequence: Sequence, track: Track) -> Role {
-  if sequence.identity.recency() < (track.chosen.version, track.chosen.revision) { return :older }
-  if sequence.identity.version > track.chosen.version { return :newer }
+  if sequence.recency() < track.chosen.edition.recency() { return :older }
+  if sequence.recency() > track.chosen.edition.recency() { return :newer }
   if track.chosen.pattern == sequence.pattern { :checked } else { :other_copy }
 }

@@ -1,7 +1,6 @@
 // Explains a verdict, and follows damage to where it leads.
 import ./amounts { size_text, stamp_text }
 import ./dips { Percent, find_dips }
-import ./naming { version_text }
 import ./runs { Run, runs_in }
 import ./sequences { Sequence }
 import ./survey { Survey, sizes_of }
@@ -26,12 +25,12 @@ fn why_missing(show: Show, id: FrameId, sequences: [Sequence]) -> Text {
     identity = found.identity
     is_older = identity.shot == track.shot
       and identity.layer == track.layer
-      and identity.version < track.chosen.version
-    if is_older and found.files.has(show.frame_number(id)) { identity.version } else { none }
+      and found.recency() < track.chosen.edition.recency()
+    if is_older and found.files.has(show.frame_number(id)) { identity.edition } else { none }
   })
 
-  older = older_versions.max() else return "There's no file for it."
-  "There's no file for it in {version_text(track.chosen.version)}. The one in {version_text(older)} is from an older version, so it doesn't count."
+  older = older_versions.max_by(it => it.recency()) else return "There's no file for it."
+  "There's no file for it in {track.chosen.edition.label()}. The one in {older.label()} is from an older version, so it doesn't count."
 }
 
 fn why_small(show: Show, id: FrameId, small_percent: Percent) -> Text {

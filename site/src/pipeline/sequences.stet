@@ -1,8 +1,7 @@
 // The second stage, which folds numbered files into sequences.
+import ./editions { Edition, version_number }
 import ./listing { FileFacts, Image, Listing }
-import ./naming {
-  Identity, LayerNames, ShotNames, recency_in, version_lender, version_number, words_in,
-}
+import ./naming { Identity, LayerNames, ShotNames, edition_in, version_lender, words_in }
 import ./ranges { Frame }
 
 // What the files of one sequence have in common, which is all of their path but the frame number.
@@ -29,7 +28,7 @@ fn without_lent_versions(sequences: [Sequence]) -> List<Sequence> {
   sequences.filter_map(it => {
     if it.lender() is none or not sequences.any(other => it.gives_way_to(other)) { return it }
     if it.files.is_empty() { return none }
-    Sequence { ..it, identity: Identity { ..it.identity, version: 0 } }
+    Sequence { ..it, identity: Identity { ..it.identity, edition: Edition {} } }
   })
 }
 
@@ -41,7 +40,11 @@ fn Sequence.gives_way_to(self, other: Sequence) -> Bool {
     and other.lender() != folder
 }
 
-fn Sequence.lender(self) -> Text? { version_lender(@pattern.folder, @pattern.name(), @identity) }
+fn Sequence.lender(self) -> Text? {
+  version_lender(@pattern.folder, @pattern.name(), @identity.shot, @identity.layer)
+}
+
+pub fn Sequence.recency(self) -> (Int, Int, Int) { @identity.edition.recency() }
 
 fn Pattern.unpadded(self) -> Pattern { Pattern { ..self, padding: 0 } }
 
@@ -60,7 +63,7 @@ pub fn mixed_layers(listing: Listing, names: ShotNames) -> List<Text> {
 
   if repeated.is_empty() { return [] }
   mixed = fold_images(bare, names)
-    .filter(it => repeated.has(it.pattern.unpadded()) and it.identity.version == 0)
+    .filter(it => repeated.has(it.pattern.unpadded()) and it.identity.edition.pin == 0)
   Set.of(mixed.map(it => "{it.identity.shot} {it.identity.layer}")).keys().sorted()
 }
 
@@ -103,10 +106,14 @@ fn links_to_older(image: Image, own: Identity, names: ShotNames) -> Bool {
   target = image.target else return false
   (pattern, _) = split_path(target) else return false
   other = names.identify(pattern.folder, pattern.name())
-  other.shot == own.shot
-    and other.layer == own.layer
-    and 0 < other.version
-    and other.recency() < own.recency()
+  if other.shot != own.shot or other.layer != own.layer or other.edition.pin == 0 { return false }
+
+  // Nor is a take with no version, unless its number is below the version's.
+  if other.edition.version == 0 and own.edition.version != 0 {
+    return other.edition.pin < own.edition.pin
+  }
+
+  other.edition.recency() < own.edition.recency()
 }
 
 // A render that stopped after one frame looks like a still. It's told from one by its layer having
@@ -208,11 +215,14 @@ fn empty_versions(
   rendered = listed.group_by(it => (it.identity.shot, it.identity.layer))
   var seen = Set.of(found.map(sequence => (sequence.identity, sequence.lender())))
   for folder in empty_folders {
-    identity = names.identify_empty(folder, layers) else continue
+    var identity = names.identify_empty(folder, layers) else continue
     others = rendered.get((identity.shot, identity.layer)) else []
+    if others.max_by(it => it.recency()) is some(newest) {
+      identity.edition = newest.completing(identity.edition)
+    }
+
     empty = Sequence { pattern: Pattern { folder, stem: "", format: "*" }, identity }
-    is_newest =
-      others.all(it => it.identity.recency() < identity.recency() or it.gives_way_to(empty))
+    is_newest = others.all(it => it.recency() < empty.recency() or it.gives_way_to(empty))
     if is_newest and seen.add((identity, empty.lender())) { found.push(empty) }
   }
 
@@ -224,18 +234,33 @@ fn successors(folder: Str, sequences: [Sequence]) -> List<Sequence> {
   (parent, some(name)) = folder.cut_last('/') else return []
   if version_number(name) is none { return [] }
   siblings = sequences.filter(sequence => sequence.is_under(parent))
-  newest = siblings.map(sibling => sibling.identity.recency()).max() else return []
-  found = siblings.filter(sibling => sibling.identity.version == newest.0).filter_map(sibling => {
-    (version, revision) = try recency_in(folder, "", sibling.identity.shot, sibling.identity.layer)
-    if (version, revision) <= newest { return none }
+  newest = siblings.max_by(sibling => sibling.recency())?.identity.edition else return []
+  found = siblings.filter_map(sibling => {
+    identity = sibling.identity
+    if identity.edition.outermost() != newest.outermost() { return none }
+    edition = sibling.completing(try edition_in(folder, "", identity.shot, identity.layer))
+    if edition.recency() <= newest.recency() { return none }
     Sequence {
       pattern: Pattern { folder, stem: "", format: sibling.pattern.format },
-      identity: Identity { ..sibling.identity, version, revision },
+      identity: Identity { ..identity, edition },
     }
   })
 
   // A layer's takes all lead to the same sequence.
   Map.of(found, it => ((it.identity, it.pattern), it)).values()
+}
+
+// Beside "take1/comp_v002.####.exr", an empty folder that's called take2 is for v002 too.
+fn Sequence.completing(self, empty: Edition) -> Edition {
+  in_folder = edition_in(@pattern.folder, "", @identity.shot, @identity.layer) else return empty
+  if empty.version != 0 or in_folder.version != 0 { return empty }
+  whole = @identity.edition
+  Edition {
+    version: whole.version,
+    rev: if empty.rev is none and in_folder.rev is none { whole.rev } else { empty.rev },
+    take_number: empty.take_number,
+    pin: if whole.version == 0 { empty.pin } else { whole.pin },
+  }
 }
 
 fn Sequence.enclosing_folders(self) -> List<Text> {

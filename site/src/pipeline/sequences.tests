@@ -12,7 +12,7 @@ fn sequences_in(text: Str) -> List<Sequence> {
 
 fn summaries(text: Str) -> List<Text> {
   sequences_in(text)
-    .map(found => "{found.path()} v{found.identity.version} {compact(found.frames(), 1)}")
+    .map(found => "{found.path()} v{found.identity.edition.version} {compact(found.frames(), 1)}")
 }
 
 test "files are one sequence only if all but their numbers is the same" {
@@ -60,8 +60,9 @@ test "an empty folder for a newer version is a sequence with no frames" {
 
 test "the layer or the version may come after the frame number" {
   found = sequences_in("sh010.1001.light2.exr\nsh010.1002.light2.exr\nsh010_fx.1001.v3.exr")
-  expect found.map(it => "{it.path()} {it.identity.layer} {it.identity.version} {it.files.size}")
-    == ["sh010.####.light2.exr light2 0 2", "sh010_fx.####.v3.exr fx 3 1"]
+  expect found.map(
+    it => "{it.path()} {it.identity.layer} {it.identity.edition.version} {it.files.size}"
+  ) == ["sh010.####.light2.exr light2 0 2", "sh010_fx.####.v3.exr fx 3 1"]
 }
 
 fn mixed_in(text: Str) -> List<Text> {

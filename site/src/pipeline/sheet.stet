@@ -2,7 +2,6 @@
 import csv
 import ./amounts { duration_text }
 import ./jobs { Job, Plan }
-import ./naming { version_text }
 import ./ranges { Frame, compact, frames_in }
 import ./tracks { Show }
 
@@ -31,14 +30,13 @@ pub fn sheet_csv(plan: Plan, show: Show) -> Text {
     after = job.after.map(earlier => "{earlier + 1}").join(" ")
     for part in job.parts(show) {
       track = show.tracks[part.track]
-      version = if track.chosen.version == 0 { "" } else { version_text(track.chosen.version) }
       seconds = part.count * track.seconds
       out.write_row([
         "{at + 1}",
         after,
         track.shot,
         track.layer,
-        version,
+        track.chosen.edition.text(),
         part.frames,
         "{part.count}",
         "{seconds}",

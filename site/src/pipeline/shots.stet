@@ -1,6 +1,7 @@
 // The shot list, which says what frames there ought to be.
 import ./amounts { read_stamp }
-import ./naming { version_number, words_in }
+import ./editions { version_number }
+import ./naming { words_in }
 import ./ranges { Frame, Step }
 import ./shot_rows { Row, is_changed_keyword, is_spelled_step, read_rows, step_named }
 

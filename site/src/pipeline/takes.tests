@@ -84,3 +84,23 @@ test "an empty folder for a newer rev or take gets the job, wherever the older o
     expect jobs_of("a 1001-1012", listing) == ["a comp {label} 1001-1012"]
   }
 }
+
+test "a pin takes its version's newest rev and take, or else the take with its number" {
+  names: List<Text> = ["v1_rev1_take3", "v1_rev2_take1", "v2", "take4", "take5"]
+  listing = names.map(name => rows("a_comp_{name}.####.exr", frames: [1001]))
+  expect jobs_of("a 1001-1002 layers: comp:v1", listing) == ["a comp v001_rev2_take1 1002"]
+  expect jobs_of("a 1001-1002 layers: comp:v4", listing) == ["a comp take4 1002"]
+}
+
+test "a link doesn't fill a hole from an older rev or take" {
+  for (own, target, is_older) in [
+    ("v2_rev2_take1", "v2_rev1_take3", true),
+    ("v2_rev1_take3", "v2_rev2_take1", false),
+    ("take2", "take1", true),
+    ("v2", "take1", true),
+    ("v1", "take3", false),
+  ] {
+    link = "lrwxrwxrwx 1 ana render 9 Jan  7 12:00 a/comp/{own}/a.1.exr -> ../{target}/a.1.exr"
+    expect jobs_of("a 1-1 layers: comp", [link]).size == Int(is_older)
+  }
+}

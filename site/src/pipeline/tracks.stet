@@ -1,9 +1,9 @@
 // Lays the sequences against the shot list. A track is one layer of one shot, as it's to be
 // delivered.
 import ./cadence { evidence, is_evidence, is_range_for, layer_range }
+import ./editions { Edition }
 import ./layers { Layer, Recipe, Seconds }
 import ./listing { FileFacts }
-import ./naming { version_text }
 import ./ranges { Frame, FrameRange }
 import ./sequences { Sequence }
 import ./shots { Shot }
@@ -25,8 +25,8 @@ pub data Track {
 }
 
 pub fn Track.name(self) -> Text {
-  if @chosen.version == 0 { return "{@shot} {@layer}" }
-  "{@shot} {@layer} {version_text(@chosen.version)}"
+  edition = @chosen.edition.text()
+  if edition.is_empty() { "{@shot} {@layer}" } else { "{@shot} {@layer} {edition}" }
 }
 
 pub fn Track.file_at(self, index: Size) -> FileFacts? {

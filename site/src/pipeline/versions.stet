@@ -1,44 +1,40 @@
 // Picks the one sequence that stands for a layer of a shot.
+import ./editions { Edition }
 import ./listing { FileFacts, image_formats }
 import ./ranges { Frame }
 import ./sequences { Pattern, Sequence }
 
 // The version that's to be delivered. It has no pattern if none of it is on disk.
-pub data Take {
-  version: Int,
-  revision: Int = 0,
-  pattern: Pattern? = none,
-  files: Map<Frame, FileFacts> = Map(),
-}
+pub data Take { edition: Edition, pattern: Pattern? = none, files: Map<Frame, FileFacts> = Map() }
 
 // Takes the newest version, or the one that the shot list pins, however few frames that has.
 pub fn choose_take(candidates: [Sequence], pinned: Int?) -> Take {
-  claim if pinned is some(version) { result.version == version }
-  claim if pinned is none {
-    every other in candidates { other.identity.version <= result.version }
-  }
-
-  claim if pinned is none and candidates.is_empty() { result.version == 0 }
   claim every other in candidates {
-    if other.identity.version == result.version { other.identity.revision <= result.revision }
+    if fits(other, pinned) { other.recency() <= result.edition.recency() }
   }
 
-  // Its files are those of a single sequence of that version, so no other's can fill a hole.
-  claim if any sequence in candidates { sequence.identity.version == result.version } {
+  claim if pinned is some(pin) { result.edition.pin == pin }
+
+  // Its files are those of a single sequence of that edition, so no other's can fill a hole.
+  claim if any sequence in candidates { fits(sequence, pinned) } {
     any sequence in candidates {
-      sequence.identity.version == result.version
-        and sequence.identity.revision == result.revision
-        and identical(sequence.files, result.files)
+      sequence.identity.edition == result.edition and identical(sequence.files, result.files)
     }
   } else {
-    result.files.is_empty() and (pinned is not none or candidates.is_empty())
+    result.files.is_empty()
+      and result.edition == Edition { version: pinned else 0, pin: pinned else 0 }
   }
 
-  version = pinned else candidates.map(sequence => sequence.identity.version).max() else 0
-  copies = candidates.filter(sequence => sequence.identity.version == version)
-  best = copies.min_by(it => (-it.identity.revision, format_rank(it), -it.files.size))
-    else return Take { version }
-  Take { version, revision: best.identity.revision, pattern: best.pattern, files: best.files }
+  allowed = candidates.filter(it => fits(it, pinned))
+  newest = allowed.map(it => it.recency()).max()
+    else return Take { edition: Edition { version: pinned else 0, pin: pinned else 0 } }
+  copies = allowed.filter(it => it.recency() == newest)
+  best = copies.min_by(it => (format_rank(it), -it.files.size)) else panic("one is the newest")
+  Take { edition: best.identity.edition, pattern: best.pattern, files: best.files }
+}
+
+fn fits(sequence: Sequence, pinned: Int?) -> Bool {
+  pinned is none or pinned == sequence.identity.edition.pin
 }
 
 fn format_rank(sequence: Sequence) -> Int {

@@ -80,7 +80,7 @@ test "an empty folder that names no new version of a layer changes nothing" {
 test "an empty version is one sequence, however many of its folders are listed" {
   for version in ["a/comp/v2", "a/comp_v2"] {
     listing = [folder("a/comp/v1", "a", [1]), empty_folder(version), empty_folder("{version}/exr")]
-    expect sequences_of("a 1-1", listing).map(found => found.identity.version) == [1, 2]
+    expect sequences_of("a 1-1", listing).map(found => found.identity.edition.version) == [1, 2]
   }
 }
 
@@ -138,6 +138,10 @@ test "a lone image is still a thumbnail if no layer has frames like it" {
 // These are in order, from the oldest to the newest.
 const takes: List<(Int, Int)> = [(1, 1), (1, 3), (2, 1), (2, 2), (4, 1)]
 
+fn take_name(path: Str, at: Size) -> Text {
+  "v00{takes[at].0}_{if path.contains("revN") { "rev" } else { "take" }}{takes[at].1}"
+}
+
 fn take_folder(path: Str, at: Size, frames: [Int]) -> Text {
   (version, revision) = takes[at]
   filled = path.replace("VERSION", "v00{version}").replace("N", "{revision}")
@@ -158,7 +162,7 @@ test "a take or a rev counts within its version, so an older version's later tak
   for older in 0..newer {
     listing = [take_folder(path, older, twelve()), take_folder(path, newer, twelve(lost: [1005]))]
     for order in [listing.list(), listing.reversed()] {
-      expect jobs_of("sh010 1001-1012", order) == ["sh010 comp v00{takes[newer].0} 1005"]
+      expect jobs_of("sh010 1001-1012", order) == ["sh010 comp {take_name(path, newer)} 1005"]
     }
   }
 }
@@ -168,7 +172,7 @@ test "an empty take is delivered just if it's the newest" {
   (full, empty) = (each(0..takes.size), each(0..takes.size))
   listing = [take_folder(path, full, twelve()), take_folder(path, empty, [])]
   expect jobs_of("sh010 1001-1012", listing).join("")
-    == if empty > full { "sh010 comp v00{takes[empty].0} 1001-1012" } else { "" }
+    == if empty > full { "sh010 comp {take_name(path, empty)} 1001-1012" } else { "" }
 }
 
 test "a folder that's called just v2 is empty for each layer of v1, whatever their takes" {
@@ -176,9 +180,9 @@ test "a folder that's called just v2 is empty for each layer of v1, whatever the
   expect jobs_of("a 1-1", listing) == ["a bg v002 1 + a fx v002 1"]
 }
 
-test "a take is the version itself if the path's only other is the show's" {
+test "a take stands alone, and can be pinned, if the path's only version is the show's" {
   listing = [folder("fox_v7/a/comp/take1", "a", [1]), empty_folder("fox_v7/a/comp/take2")]
-  expect jobs_of("a 1-1", listing) == ["a comp v002 1"]
+  expect jobs_of("a 1-1", listing) == ["a comp take2 1"]
   expect jobs_of("a 1-1 layers: comp:v1", listing).is_empty()
 }
 
@@ -264,7 +268,7 @@ test "however folders are named, a layer has the frames of its newest or pinned 
     track = found else panic("a layer was dropped")
     versions = renders.filter(other => other.is_for(track))
     wanted = pin else versions.map(other => other.version).max() else render.version
-    expect track.chosen.version == wanted
+    expect track.chosen.edition.version == wanted
     expect track.chosen.files.keys()
       == versions.filter(other => other.version == wanted).flat_map(other => other.frames())
   }

@@ -2,7 +2,6 @@
 import icons { Icon }
 import ../navigation
 import ../pipeline/amounts { stamp_text }
-import ../pipeline/naming { version_text }
 import ../pipeline/notes { absent_layers, shot_notes }
 import ../pipeline/runs { Run, frames_to_render, runs_in }
 import ../pipeline/shots { Shot }
@@ -66,11 +65,12 @@ fn notes_on(shot: Shot, positions: [Size]) -> List<Text> {
 view Strip(shot: Shot, at: Size) {
   track = project.show.tracks.get(at) else return
   due = frames_to_render(project.survey, at)
+  edition = track.chosen.edition.text()
 
   <div class="track">
     <div class="layer">
       <b>{track.layer}</b>
-      if track.chosen.version > 0 { <small>{version_text(track.chosen.version)}</small> }
+      if not edition.is_empty() { <small>{edition}</small> }
       if track.range.step > 1 { <small class="step">"on {track.range.step}s"</small> }
     </div>
     <div class="strip" class.ticks={track.range.count() <= max_ticks}>

@@ -1,5 +1,5 @@
 import test_tabs { BrowserTab, css }
-import ../page_steps { open_show, open_stage }
+import ../page_steps { inspect, open_show, open_stage }
 import ../pipeline/fixtures { files }
 
 with test_tabs
@@ -83,4 +83,22 @@ test "a complete show has no jobs" {
   tab = open_show("a 1-2", [files("a_bg", "99")])
   open_stage(tab, "Jobs")
   expect tab.texts(css("h2")) == ["No jobs tonight"]
+}
+
+test "the page and both sheets say which rev and take to render into" {
+  set_time_limit(2m)
+  tab = open_show("a 1-2", [files("a_bg_v2_take3_rev1", "99"), files("a_bg_take1_rev2_v2", "9")])
+  open_stage(tab, "Jobs")
+  tab.click("Download CSV")
+  tab.click("Copy the job sheet")
+  expect tab.texts(css(".parts li")) == ["a bg v002_rev2_take1 2"]
+  expect tab.copied() == "Job 1 (5m)\n  a bg v002_rev2_take1  2\n"
+  expect tab.downloads()[0].body.utf8_lossy().lines()[1] == "1,,a,bg,v002_rev2_take1,2,1,300"
+  open_stage(tab, "Damage")
+  inspect(tab, "a bg 2: Missing")
+  expect tab.texts(css(".layer small, aside h3, .reason")) == [
+    "v002_rev2_take1",
+    "a bg v002_rev2_take1",
+    "There's no file for it in v002_rev2_take1. The one in v002_rev1_take3 is from an older version, so it doesn't count.",
+  ]
 }

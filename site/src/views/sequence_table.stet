@@ -1,7 +1,6 @@
 // The stage that shows what each sequence was taken to be.
 import fields
 import extra/data_table
-import ../pipeline/naming { version_text }
 import ../pipeline/notes { Role, role_of }
 import ../pipeline/ranges { compact }
 import ../pipeline/sequences { Sequence }
@@ -10,7 +9,9 @@ import ../project
 data SequenceRow {
   shot: Text,
   layer: Text,
+  // This is only for sorting, and is larger for a newer render.
   version: Int,
+  edition: Text,
   frames: Text,
   count: Int,
   role: Role,
@@ -19,12 +20,14 @@ data SequenceRow {
 
 SequenceRow is fields.Fields
 
-fn row_for(sequence: Sequence) -> SequenceRow {
+// `recencies` are those of all the sequences, in order.
+fn row_for(sequence: Sequence, recencies: [(Int, Int, Int)]) -> SequenceRow {
   identity = sequence.identity
   SequenceRow {
     shot: identity.shot,
     layer: identity.layer,
-    version: identity.version,
+    version: recencies.partition_point(it => it < sequence.recency()),
+    edition: identity.edition.label(),
     frames: compact(sequence.frames(), 1),
     count: sequence.files.size,
     role: role_of(sequence, project.show),
@@ -37,13 +40,14 @@ pub view SequencesStage() {
   live columns = [
     data_table.column("shot", "Shot"),
     data_table.column("layer", "Layer", filter: true),
-    data_table.column("version", "Version"),
+    data_table.column("version", "Version", searchable: false),
     data_table.column("role", "Use", options: @roles),
     data_table.column("count", "Files", searchable: false),
     data_table.column("frames", "Frames on disk", sortable: false, cell_class: "wrap"),
     data_table.column("path", "Path", cell_class: "wrap"),
   ]
-  live rows = project.sequences.map(sequence => row_for(sequence))
+  live recencies = project.sequences.map(sequence => sequence.recency()).sorted()
+  live rows = project.sequences.map(sequence => row_for(sequence, @recencies))
   live table = data_table.table(
     @rows,
     row => "{row.shot} {row.layer} {row.path}",
@@ -64,7 +68,7 @@ pub view SequencesStage() {
   <data_table.DataTable table={@table} label="Sequences">
     view cell(row, field) {
       match field {
-        "version" => "{version_text(row.version)}"
+        "version" => "{row.edition}"
         "role" => <span class="status" class.success={row.role == :checked}>{row.role.label}</span>
         "frames" => <code>{row.frames}</code>
         "path" => <code class="muted">{row.path}</code>

@@ -37,5 +37,6 @@ test "an empty folder has one row for each layer of each shot that it stands for
   ])
   open_stage(tab, "Sequences")
   expect tab.texts(css("tbody td:nth-child(1)")) == ["a", "a", "a", "b", "b"]
-  expect tab.texts(css("tbody td:nth-child(3)")) == ["v002", "v001", "v001", "v002", "v001"]
+  expect tab.texts(css("tbody td:nth-child(3)"))
+    == ["v002", "v001_take2", "v001_take1", "v002", "v001"]
 }
