@@ -1,3 +1,6 @@
+import ./fixtures { jobs_of, rows, sequences_of, show_of, twelve }
+import ./notes { unchecked_copies }
+
 fn identified(folder: Str, stem: Str) -> Text {
   names = ShotNames(["SH010", "sh010_b", "sq02_020", "Forêt"])
   identity = names.identify(folder, stem)
@@ -31,4 +34,17 @@ test "a shot that isn't listed gets a likely name" {
   expect identified("fox", "fox_sq09_sh900_comp_v1.") == "sq09_sh900? comp 1"
   expect identified("2027/fox/sh900/v2", "comp.") == "sh900? comp 2"
   expect identified("", "opening_comp.") == "opening? comp 0"
+}
+
+test "key_light and fill_light are two layers, and 04_comp is comp" {
+  listing = [
+    rows("key_light/sh010/v001/sh010.####.exr", frames: twelve(lost: [1005])),
+    rows("fill_light/sh010/v002/sh010.####.exr"),
+  ]
+  expect jobs_of("sh010 1001-1012", listing) == ["sh010 key_light v001 1005"]
+  expect unchecked_copies(
+    sequences_of("sh010 1001-1012", listing),
+    show_of("sh010 1001-1012", listing),
+  ).is_empty()
+  expect identified("04_comp/sh010", "sh010.") == "SH010 comp 0"
 }
