@@ -52,10 +52,11 @@ pub table Tool | has_facts: Bool {
   csv          | true
 }
 
-table Layout | folder: Str                     | stem: Str             | padding: Int {
-  nested     | "fox/SHOT/LAYER/VERSION"        | "SHOT_LAYER_VERSION." | 4
-  joined     | "SHOT/LAYER_VERSION/exr"        | "SHOT_LAYER_"         | 5
-  numbers    | "my renders/SHOT/VERSION/LAYER" | ""                    | 1
+table Layout  | folder: Str                     | stem: Str             | padding: Int {
+  nested      | "fox/SHOT/LAYER/VERSION"        | "SHOT_LAYER_VERSION." | 4
+  joined      | "SHOT/LAYER_VERSION/exr"        | "SHOT_LAYER_"         | 5
+  numbers     | "my renders/SHOT/VERSION/LAYER" | ""                    | 1
+  layer_first | "fox/03_LAYER/SHOT/VERSION"     | "SHOT."               | 4
 }
 
 pub data Film { scenes: List<Scene>, tool: Tool, layout: Layout, is_spreadsheet: Bool }

@@ -1,4 +1,4 @@
-import ./fixtures { jobs_of, rows, sequences_of, show_of, twelve }
+import ./fixtures { empty_folder, jobs_of, rows, sequences_of, show_of, twelve }
 import ./notes { unchecked_copies }
 
 fn identified(folder: Str, stem: Str) -> Text {
@@ -47,4 +47,23 @@ test "key_light and fill_light are two layers, and 04_comp is comp" {
     show_of("sh010 1001-1012", listing),
   ).is_empty()
   expect identified("04_comp/sh010", "sh010.") == "SH010 comp 0"
+}
+
+test "a folder before the shot gives its whole name, less numbers and what's always left out" (
+  picks: List<u8>,
+) {
+  telling: List<Text> = ["key", "fill", "light", "light2"]
+  words = telling + ["04", "v001", "renders", "exr", "1920x1080"]
+  drawn = ["bg"].list().map(word => Text(word)) + picks.map(pick => words[Int(pick) % words.size])
+  layer = Set.of(drawn.filter(word => word == "bg" or telling.has(word))).keys().join("_")
+  for path in ["fox/NAME/a/V", "NAME/V/a", "NAME_a_V", "NAME/V", "NAME/02/a/V", "NAME/a/a_V"] {
+    for between in ["_", "-", " "] {
+      named = path.replace("NAME", drawn.join(between))
+      holed = rows("{named.replace("V", "v002")}/a.####.exr", frames: [1001])
+      expect jobs_of("a 1001-1002", [holed]) == ["a {layer} v002 1002"]
+      if not path.contains("a") { continue }
+      empty = empty_folder(named.replace("V", "v003"))
+      expect jobs_of("a 1001-1002", [holed, empty]) == ["a {layer} v003 1001-1002"]
+    }
+  }
 }
