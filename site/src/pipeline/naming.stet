@@ -24,7 +24,7 @@ pub fn ShotNames.identify(self, folder: Str, stem: Str) -> Identity {
   (folder_words, stem_words) = (words_in(folder), words_in(stem))
   listed = @found_in(stem_words).first() else @found_in(folder_words).last()
   shot = listed else guess_shot(folder_words, stem_words)
-  layer = layer_name(words_in(shot), folder_words, stem_words)
+  layer = layer_name(words_in(shot), folder, stem_words)
   edition = edition_in(folder, stem, shot, layer) else Edition {}
   Identity { shot, is_listed: listed is not none, layer, edition }
 }
@@ -99,13 +99,22 @@ fn numbered_runs(words: [Text]) -> List<Text> {
 }
 
 // A layer is named by what follows the shot, in the folders and in the file's name. If nothing
-// does, it's named by what comes just before.
-fn layer_name(shot: [Text], folder_words: [Text], stem_words: [Text]) -> Text {
-  (above, below) = around(shot, folder_words) else (folder_words, [])
+// does, it's named by the nearest folder and by what the file's name has before the shot.
+fn layer_name(shot: [Text], folder: Str, stem_words: [Text]) -> Text {
+  folder_words = words_in(folder)
+  (_, below) = around(shot, folder_words) else (folder_words, [])
   (prefix, suffix) = around(shot, stem_words) else ([], stem_words)
   if joined(below + suffix, shot) is some(name) { return name }
-  nearest_folder = above.filter(word => is_telling(word)).last_items(1).list()
-  joined(nearest_folder + prefix, shot) else unnamed_layer
+  joined(words_in(nearest_name(folder, shot) else "") + prefix, shot) else unnamed_layer
+}
+
+// The name of the last folder that has one, once its bare numbers are left out too.
+fn nearest_name(path: Str, shot: [Text]) -> Text? {
+  path.split('/').list().filter_map(part => joined(unnumbered(words_in(part)), shot)).last()
+}
+
+fn unnumbered(words: [Text]) -> List<Text> {
+  words.filter(word => not word.bytes.all(c => c.is_digit()))
 }
 
 // A show's layers, under the names that a folder may have for them.
@@ -118,9 +127,9 @@ pub fn LayerNames.new(layers: [Text]) -> LayerNames {
 // A longer name, such as "04_comp", stands for a layer once that layer's files are found under it.
 pub fn LayerNames.learn(edit self, folder: Str, identity: Identity) {
   for name in folder_names(folder, words_in(identity.shot)) {
-    if not @by_name.has(name) and around(words_in(identity.layer), words_in(name)) is not none {
-      @by_name[name] = identity.layer
-    }
+    (layer, words) = (words_in(identity.layer), words_in(name))
+    is_its_name = around(layer, words) is not none or unnumbered(words) == layer
+    if is_its_name and not @by_name.has(name) { @by_name[name] = identity.layer }
   }
 }
 
@@ -130,9 +139,8 @@ fn LayerNames.found_in(self, folder: Str, shot: [Text]) -> Text? {
   words = words_in(folder)
   (_, below) = try around(shot, words)
   if joined(below, shot) is some(name) { return @by_name.get(name) }
-  names = folder_names(folder, shot)
-  if names.is_empty() { return @by_name.get(unnamed_layer) }
-  names.filter_map(name => @by_name.get(name)).last()
+  if nearest_name(folder, shot) is none { return @by_name.get(unnamed_layer) }
+  folder_names(folder, shot).filter_map(name => @by_name.get(name)).last()
 }
 
 fn folder_names(path: Str, shot: [Text]) -> List<Text> {

@@ -49,8 +49,11 @@ test "key_light and fill_light are two layers, and 04_comp is comp" {
   expect identified("04_comp/sh010", "sh010.") == "SH010 comp 0"
 }
 
+// A folder's name has at most 255 bytes.
+type Picks = List<u8> where it.size <= 20
+
 test "a folder before the shot gives its whole name, less numbers and what's always left out" (
-  picks: List<u8>,
+  picks: Picks,
 ) {
   telling: List<Text> = ["key", "fill", "light", "light2"]
   words = telling + ["04", "v001", "renders", "exr", "1920x1080"]
