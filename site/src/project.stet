@@ -3,6 +3,7 @@ import json { Json }
 import storage
 import time
 import ./pipeline/dips { Percent }
+import ./pipeline/former_work { FormerWork }
 import ./pipeline/jobs { Plan }
 import ./pipeline/layers { LayerChoice, Need, Recipe, Seconds }
 import ./pipeline/listing { read_listing }
@@ -18,7 +19,35 @@ import ./sample
 
 pub type Minutes = Int where 1 <= it <= 1440, "Give from 1 to 1,440 minutes."
 
-pub data Project is Json {
+pub data Project {
+  listing: Text = "",
+  shot_list: Text = "",
+  layers: Map<Text, LayerChoice> = Map(),
+  rulings: Rulings = Rulings {},
+  small_percent: Percent = 50,
+  job_minutes: Minutes = 30,
+  machines: Machines = 6,
+  former: FormerWork = FormerWork {},
+}
+
+pub Project is Json {
+  is_saved = true
+  version = 2
+
+  fn upgrade(take old: ProjectV1) -> Project {
+    Project {
+      listing: old.listing,
+      shot_list: old.shot_list,
+      small_percent: old.small_percent,
+      job_minutes: old.job_minutes,
+      machines: old.machines,
+      former: FormerWork { layers: old.layers, rulings: old.rulings },
+    }
+  }
+}
+
+// Its choices and rulings are filed under the names that former_names.stet gives.
+data ProjectV1 {
   listing: Text = "",
   shot_list: Text = "",
   layers: Map<Text, LayerChoice> = Map(),
@@ -27,6 +56,8 @@ pub data Project is Json {
   job_minutes: Minutes = 30,
   machines: Machines = 6,
 }
+
+pub ProjectV1 is Json
 
 live sample_project = Project { listing: sample.listing(), shot_list: sample.shot_list }
 live saved = storage.slot("retake", @sample_project, shows_notice: false)
@@ -62,6 +93,17 @@ live blank_project = Project { job_minutes: @job_minutes, machines: @machines }
 // There's nothing to lose by opening the sample.
 pub live is_blank = @saved.value == @blank_project
 pub live is_unsaved = @saved.has_failed
+
+task refile_former_work {
+  run while @saved.value.former != FormerWork {}
+  restart on @sequences
+
+  found = @sequences
+  @saved.change(it => {
+    it.former.move_choices(found, edit it.layers)
+    it.former.move_rulings(found, edit it.rulings)
+  })
+}
 
 pub fn open_sample() {
   @saved.set(Project { ..@sample_project, job_minutes: @job_minutes, machines: @machines })

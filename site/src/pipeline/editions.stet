@@ -1,7 +1,7 @@
 // Which render of a layer a path is for, as in "v002_rev2_take1".
 
-const version_prefixes: List<Text> = ["v", "ver", "version"]
-const revision_prefixes: List<Text> = ["rev", "take"]
+pub const version_prefixes: List<Text> = ["v", "ver", "version"]
+pub const revision_prefixes: List<Text> = ["rev", "take"]
 
 pub data Edition {
   // This is 0 if the path has no version.
@@ -51,7 +51,7 @@ pub fn version_number(word: Str) -> Int? {
   number_after(version_prefixes, word) else number_after(revision_prefixes, word)
 }
 
-fn last_number(prefixes: [Text], words: [Text]) -> Int? {
+pub fn last_number(prefixes: [Text], words: [Text]) -> Int? {
   words.filter_map(word => number_after(prefixes, word)).last()
 }
 

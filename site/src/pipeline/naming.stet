@@ -1,6 +1,10 @@
 // Works out a sequence's shot, layer and version from the words in its path.
-import ./editions { Edition, read_edition, version_number }
+import ./editions {
+  Edition, last_number, read_edition, revision_prefixes, version_number, version_prefixes,
+}
 import ./listing { image_formats }
+
+part former_names
 
 // These say nothing about which layer a file is.
 const filler_words: List<Text> = [
@@ -35,10 +39,14 @@ pub fn edition_in(folder: Str, stem: Str, shot: Str, layer: Str) -> Edition? {
     return read_edition(words_in("{folder} {stem}"))
   }
 
-  // A folder that's named for something else, such as "fox_v7", has no say in a layer's own takes.
+  read_edition(own_words(folder, stem, shot, layer))
+}
+
+// A folder that's named for something else, such as "fox_v7", has no say in a layer's own takes.
+fn own_words(folder: Str, stem: Str, shot: Str, layer: Str) -> List<Text> {
   names = words_in("{shot} {layer}")
   folders = folder.split('/').list().map(part => words_in(part))
-  read_edition(folders.filter(words => is_named_for(words, names)).flatten() + words_in(stem))
+  folders.filter(words => is_named_for(words, names)).flatten() + words_in(stem)
 }
 
 fn is_named_for(folder: [Text], names: [Text]) -> Bool {

@@ -1,5 +1,6 @@
 // The coordinator's own decisions about frames, which overrule the page's.
 import json { Json }
+import ./editions { Edition }
 import ./listing { FileFacts }
 import ./ranges { Frame }
 
@@ -11,7 +12,7 @@ pub data Ruling { file: FileFacts, decision: Decision }
 
 // Where the listings leave it in doubt, the frame is rendered: a rejection stands, and a keep
 // lapses.
-fn Ruling.applies_to(self, file: FileFacts) -> Bool {
+pub fn Ruling.applies_to(self, file: FileFacts) -> Bool {
   claim if @file == file { result }
 
   if @decision == :reject { not is_rewritten(@file, file) } else { @file == file }
@@ -24,6 +25,11 @@ fn is_rewritten(before: FileFacts, after: FileFacts) -> Bool {
   }
 
   before.size is not none and after.size is not none and before.size != after.size
+}
+
+// What a layer of a shot is called on the page, and what its rulings are filed under.
+pub fn track_name(shot: Str, layer: Str, edition: Edition) -> Text {
+  if edition.text().is_empty() { "{shot} {layer}" } else { "{shot} {layer} {edition.text()}" }
 }
 
 pub data Rulings is Json { by_track: Map<Text, Map<Frame, Ruling>> = Map() }

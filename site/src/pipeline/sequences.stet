@@ -48,7 +48,7 @@ pub fn Sequence.recency(self) -> (Int, Int, Int) { @identity.edition.recency() }
 
 fn Pattern.unpadded(self) -> Pattern { Pattern { ..self, padding: 0 } }
 
-fn Pattern.name(self) -> Text { "{@stem}.{@suffix}" }
+pub fn Pattern.name(self) -> Text { "{@stem}.{@suffix}" }
 
 // The layers, such as "sh010 comp", that have a frame's name listed more than once, with neither a
 // folder nor a version to tell the files apart.

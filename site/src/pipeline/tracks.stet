@@ -5,6 +5,7 @@ import ./editions { Edition }
 import ./layers { Layer, Recipe, Seconds }
 import ./listing { FileFacts }
 import ./ranges { Frame, FrameRange }
+import ./rulings { track_name }
 import ./sequences { Sequence }
 import ./shots { Shot }
 import ./versions { Take, choose_take }
@@ -24,10 +25,7 @@ pub data Track {
   changed: Moment? = none,
 }
 
-pub fn Track.name(self) -> Text {
-  edition = @chosen.edition.text()
-  if edition.is_empty() { "{@shot} {@layer}" } else { "{@shot} {@layer} {edition}" }
-}
+pub fn Track.name(self) -> Text { track_name(@shot, @layer, @chosen.edition) }
 
 pub fn Track.file_at(self, index: Size) -> FileFacts? {
   require index < @range.count()

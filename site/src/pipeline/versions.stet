@@ -37,6 +37,6 @@ fn fits(sequence: Sequence, pinned: Int?) -> Bool {
   pinned is none or pinned == sequence.identity.edition.pin
 }
 
-fn format_rank(sequence: Sequence) -> Int {
+pub fn format_rank(sequence: Sequence) -> Int {
   image_formats.find(sequence.pattern.format.lower_ascii()) else image_formats.size
 }

@@ -1,0 +1,83 @@
+import json
+import test_tabs { BrowserTab, css, open_blank_tab }
+import ../page_steps { inspect, open_stage }
+import ./fixtures { files }
+
+with test_tabs
+
+// Opens what version 1 saved, when frame 2 of the track that it called `name` had been rejected.
+fn open_former(shot_list: Str, listing: [Text], name: Str, layers: Str = "\{}") -> BrowserTab {
+  ruling = `{"file":{"size":9000,"written":"2027-01-07T12:00:00.000Z"},"decision":"reject"}`
+  fields = [
+    "\"listing\":{json.encode(listing.join(""))}",
+    "\"shot_list\":{json.encode(Text(shot_list))}",
+    "\"layers\":{layers}",
+    "\"rulings\":\{\"by_track\":\{\"{name}\":[[2,{ruling}]]}}",
+  ]
+  tab = open_blank_tab()
+  tab.store(:local, "retake", "\{{fields.join(",")}}")
+  tab.visit("/")
+  open_stage(tab, "Jobs")
+  tab
+}
+
+fn jobs(tab: BrowserTab) -> List<Text> { tab.texts(css(".parts li")) }
+
+test "a saved rejection stays on its file, however that's named now" {
+  set_time_limit(2m)
+  (path, was, now) = each(
+    ("a_bg", "a bg", "a bg"),
+    ("a_bg_v2_take3", "a bg v002", "a bg v002_take3"),
+    ("a/bg/take2/a", "a bg v002", "a bg take2"),
+    ("a_bg_rev2_take1", "a bg v001", "a bg rev2_take1"),
+    ("day_v1_take3/a/bg", "a bg v003", "a bg v001_take3"),
+    ("key_light/a/v1/a", "a light v001", "a key_light v001"),
+    ("comp_02/a/a", "a 02", "a comp"),
+  )
+  tab = open_former("a 1-3", [files(path, "999")], was)
+  expect jobs(tab) == ["{now} 2"]
+  tab.reload()
+  open_stage(tab, "Jobs")
+  expect jobs(tab) == ["{now} 2"]
+}
+
+test "a saved rejection doesn't spread to a look-alike that shared its name" {
+  set_time_limit(2m)
+  lights = [files("key_light/a/a", "99"), files("fill_light/a/a", "999")]
+  expect jobs(open_former("a 1-2", lights, "a light")) == ["a fill_light 2"]
+}
+
+test "a saved rejection stays with an older rev, until that's the one to check" {
+  set_time_limit(2m)
+  older = files("a_bg_v2_rev1_take3", "99")
+  tab = open_former("a 1-2", [files("a_bg_v2_rev2_take1", "99"), older], "a bg v002")
+  expect tab.is_visible("No jobs tonight")
+  open_stage(tab, "Paste")
+  tab.type("File listing", older)
+  open_stage(tab, "Jobs")
+  expect jobs(tab) == ["a bg v002_rev1_take3 2"]
+}
+
+test "a saved rejection waits for a listing with its file, and can then be taken back for good" {
+  set_time_limit(2m)
+  tab = open_former("a 1-2", [], "a light v001")
+  open_stage(tab, "Paste")
+  tab.type("File listing", files("key_light/a/v1_take2/a", "99"))
+  open_stage(tab, "Damage")
+  inspect(tab, "a key_light 2: Rejected")
+  tab.click("Restore 2")
+  tab.reload()
+  open_stage(tab, "Jobs")
+  expect tab.is_visible("No jobs tonight")
+}
+
+test "a layer's saved time and links follow it to its new names" {
+  set_time_limit(2m)
+  listing = [files("key_light/a/a", "99"), files("fill_light/a/a", ".9"), files("a_paint", "99")]
+  layers = `{"light":{"seconds":77},"paint":{"inputs":["light"]}}`
+  tab = open_former("a 1-2", listing, "a light", layers: layers)
+  expect jobs(tab) == ["a fill_light 1", "a key_light 2", "a paint 1-2"]
+  open_stage(tab, "Layers")
+  expect tab.value("Seconds a frame of key_light") == "77"
+  expect tab.value("Seconds a frame of fill_light") == "77"
+}
