@@ -5,7 +5,8 @@ import ./amounts { Bytes, is_size_unit, read_clock, read_size }
 import ./dates { Calendar, calendar_for }
 import ./editions { version_number }
 
-// When one sequence is on disk in several formats, the earliest of these is the one that's checked.
+// When one sequence is on disk in several formats, the earliest of these is the one that's checked,
+// except that previews come last.
 pub const image_formats: List<Text> = [
   "exr", "dpx", "cin", "tif", "tiff", "hdr", "tga", "png", "bmp", "webp", "jpg", "jpeg", "vdb",
 ]

@@ -82,9 +82,11 @@ fn track_notes(shot: Shot, track: Track, candidates: [Sequence]) -> List<Text> {
   var notes = List<Text>()
   frames = track.chosen.files.keys().sorted()
   if frames.is_empty() and not candidates.is_empty() {
+    has_previews = candidates.any(other => role_in(other, track) == :preview)
+    lack = if has_previews { "has only previews" } else { "has no frames at all" }
     version = track.chosen.edition.label()
     notes.push(
-      "{track.layer} {version} has no frames at all. To deliver another version, write “layers: {track.layer}:v1” or the like in the shot list."
+      "{track.layer} {version} {lack}. To deliver another version, write “layers: {track.layer}:v1” or the like in the shot list."
     )
   } else if not frames.is_empty() and frames.all(frame => not (shot.first <= frame <= shot.last)) {
     notes.push("{track.layer} is numbered from {frames[0]}, and has no frame inside the shot.")
@@ -123,6 +125,7 @@ pub table Role | label: Str {
   older        | "Older version"
   newer        | "Newer than pinned"
   other_copy   | "Second copy"
+  preview      | "Only a preview"
   ignored      | "Ignored layer"
   unlisted     | "Not in the shot list"
 }
@@ -151,5 +154,6 @@ pub fn unchecked_copies(sequences: [Sequence], show: Show) -> List<Text> {
 fn role_in(sequence: Sequence, track: Track) -> Role {
   if sequence.recency() < track.chosen.edition.recency() { return :older }
   if sequence.recency() > track.chosen.edition.recency() { return :newer }
+  if track.chosen.pattern is none and sequence.is_preview() { return :preview }
   if track.chosen.pattern == sequence.pattern { :checked } else { :other_copy }
 }

@@ -1,4 +1,4 @@
-import ./fixtures { files, jobs_of, listing_of, sequences_of, show_of }
+import ./fixtures { files, jobs_of, listing_of, rows, sequences_of, show_of }
 import ./shots { read_shots }
 
 // Each note's first sentence, for a list of one shot.
@@ -77,4 +77,11 @@ test "however two sequences are named, a hole gets its job or its sequence gets 
 test "a preview in another format, or an older version, isn't warned of" {
   listing = [files("a_bg_v1", "9"), files("a_bg_v2", "9"), "a_bg_v2.1.jpg"]
   expect unchecked_copies(sequences_of("a 1-1", listing), show_of("a 1-1", listing)).is_empty()
+}
+
+test "a version that has only previews is said to, and they aren't called a copy" {
+  listing = [files("a_bg_v1", "9"), rows("a_bg_v2.####.jpg", frames: [1])]
+  expect notes_on("a 1-1", listing) == ["bg v002 has only previews"]
+  expect sequences_of("a 1-1", listing).map(found => role_of(found, show_of("a 1-1", listing)))
+    == [:older, :preview]
 }

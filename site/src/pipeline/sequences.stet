@@ -4,6 +4,8 @@ import ./listing { FileFacts, Image, Listing }
 import ./naming { Identity, LayerNames, ShotNames, edition_in, version_lender, words_in }
 import ./ranges { Frame }
 
+const preview_formats: List<Text> = ["jpg", "jpeg", "webp"]
+
 // What the files of one sequence have in common, which is all of their path but the frame number.
 pub data Pattern {
   folder: Text,
@@ -197,7 +199,7 @@ fn Sequence.looks_like_a_still(self) -> Bool {
 
 // A version whose render failed outright is just a folder with no frames. It gets an empty
 // sequence, so that old frames aren't taken for the new ones. It needs none if frames as new are
-// elsewhere.
+// elsewhere. A folder of previews is empty too, where those are named as another layer's.
 fn empty_versions(
   folders: [Text],
   sequences: [Sequence],
@@ -206,6 +208,9 @@ fn empty_versions(
 ) -> List<Sequence> {
   in_use = Set.of(sequences.flat_map(sequence => sequence.enclosing_folders()))
   empty_folders = folders.filter(folder => not in_use.has(folder))
+  with_renders =
+    Set.of(sequences.filter(it => not it.is_preview()).flat_map(it => it.enclosing_folders()))
+  preview_folders = in_use.keys().filter(folder => not with_renders.has(folder))
   var found = empty_folders.flat_map(folder => successors(folder, sequences))
 
   listed = sequences.filter(sequence => sequence.identity.is_listed)
@@ -214,9 +219,10 @@ fn empty_versions(
 
   rendered = listed.group_by(it => (it.identity.shot, it.identity.layer))
   var seen = Set.of(found.map(sequence => (sequence.identity, sequence.lender())))
-  for folder in empty_folders {
+  for folder in empty_folders + preview_folders {
     var identity = names.identify_empty(folder, layers) else continue
     others = rendered.get((identity.shot, identity.layer)) else []
+    if in_use.has(folder) and not others.any(it => it.is_render()) { continue }
     if others.max_by(it => it.recency()) is some(newest) {
       identity.edition = newest.completing(identity.edition)
     }
@@ -271,6 +277,10 @@ fn Sequence.enclosing_folders(self) -> List<Text> {
 fn Sequence.is_under(self, folder: Str) -> Bool {
   @pattern.folder.strip_prefix(folder) is some(rest) and (rest.is_empty() or rest[0] == '/')
 }
+
+pub fn Sequence.is_preview(self) -> Bool { preview_formats.has(@pattern.format.lower_ascii()) }
+
+pub fn Sequence.is_render(self) -> Bool { not @is_preview() and not @files.is_empty() }
 
 pub fn Sequence.frames(self) -> List<Frame> { @files.keys().sorted() }
 

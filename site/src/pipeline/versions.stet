@@ -4,7 +4,7 @@ import ./listing { FileFacts, image_formats }
 import ./ranges { Frame }
 import ./sequences { Pattern, Sequence }
 
-// The version that's to be delivered. It has no pattern if none of it is on disk.
+// The version that's to be delivered. It has no pattern if none of it is on disk, or only previews.
 pub data Take { edition: Edition, pattern: Pattern? = none, files: Map<Frame, FileFacts> = Map() }
 
 // Takes the newest version, or the one that the shot list pins, however few frames that has.
@@ -17,9 +17,7 @@ pub fn choose_take(candidates: [Sequence], pinned: Int?) -> Take {
 
   // Its files are those of a single sequence of that edition, so no other's can fill a hole.
   claim if any sequence in candidates { fits(sequence, pinned) } {
-    any sequence in candidates {
-      sequence.identity.edition == result.edition and identical(sequence.files, result.files)
-    }
+    any sequence in candidates { is_taken_from(result, sequence, candidates) }
   } else {
     result.files.is_empty()
       and result.edition == Edition { version: pinned else 0, pin: pinned else 0 }
@@ -29,8 +27,50 @@ pub fn choose_take(candidates: [Sequence], pinned: Int?) -> Take {
   newest = allowed.map(it => it.recency()).max()
     else return Take { edition: Edition { version: pinned else 0, pin: pinned else 0 } }
   copies = allowed.filter(it => it.recency() == newest)
-  best = copies.min_by(it => (format_rank(it), -it.files.size)) else panic("one is the newest")
-  Take { edition: best.identity.edition, pattern: best.pattern, files: best.files }
+  best = copies[best_copy(copies)]
+  chosen = if is_only_a_preview(best, candidates) {
+    Take { edition: best.identity.edition }
+  } else {
+    Take { edition: best.identity.edition, pattern: best.pattern, files: best.files }
+  }
+
+  prove every other in candidates {
+    if other.identity.edition == best.identity.edition { copies.has(other) }
+  }
+
+  prove is_taken_from(chosen, best, candidates)
+  chosen
+}
+
+spec fn is_taken_from(chosen: Take, sequence: Sequence, candidates: [Sequence]) -> Bool {
+  sequence.identity.edition == chosen.edition
+    and (every other in candidates {
+      if other.identity.edition == chosen.edition and sequence.is_preview() { other.is_preview() }
+    })
+    and if is_only_a_preview(sequence, candidates) {
+      chosen.files.is_empty()
+    } else {
+      identical(sequence.files, chosen.files)
+    }
+}
+
+// Returns the position of the one to check, among the sequences of one version, rev and take.
+fn best_copy(copies: [Sequence]) -> Size {
+  require not copies.is_empty()
+  claim result < copies.size
+  claim if copies[result].is_preview() {
+    every other in copies { other.is_preview() }
+  }
+
+  copies.find_min_by(it => (it.is_preview(), format_rank(it), -it.files.size))
+    else panic("there's a copy")
+}
+
+// A layer that has been rendered in another format isn't delivered as jpgs.
+fn is_only_a_preview(sequence: Sequence, candidates: [Sequence]) -> Bool {
+  sequence.is_preview()
+    and not sequence.files.is_empty()
+    and candidates.any(it => it.is_render() and it.recency() < sequence.recency())
 }
 
 fn fits(sequence: Sequence, pinned: Int?) -> Bool {
