@@ -8,7 +8,7 @@ import ./ranges { Frame, FrameRange }
 import ./rulings { track_name }
 import ./sequences { Sequence }
 import ./shots { Shot }
-import ./versions { Take, choose_take }
+import ./versions { Take, choose_take, is_later_copy }
 
 part delivery
 part proofs/tracks

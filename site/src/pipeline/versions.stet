@@ -45,7 +45,9 @@ pub fn choose_take(candidates: [Sequence], pinned: Int?) -> Take {
 spec fn is_taken_from(chosen: Take, sequence: Sequence, candidates: [Sequence]) -> Bool {
   sequence.identity.edition == chosen.edition
     and (every other in candidates {
-      if other.identity.edition == chosen.edition and sequence.is_preview() { other.is_preview() }
+      if other.identity.edition == chosen.edition {
+        not is_later_copy(other, sequence) and if sequence.is_preview() { other.is_preview() }
+      }
     })
     and if is_only_a_preview(sequence, candidates) {
       chosen.files.is_empty()
@@ -62,8 +64,21 @@ fn best_copy(copies: [Sequence]) -> Size {
     every other in copies { other.is_preview() }
   }
 
+  claim every other in copies { not is_later_copy(other, copies[result]) }
+
   copies.find_min_by(it => (it.is_preview(), format_rank(it), -it.files.size))
     else panic("there's a copy")
+}
+
+// The two are in one format and both have times, and `one` has the most recently written file.
+pub spec fn is_later_copy(one: Sequence, other: Sequence) -> Bool {
+  one.pattern.format.lower_ascii() == other.pattern.format.lower_ascii()
+    and (any _, file in other.files { file.written is not none })
+    and any _, file in one.files {
+      file.written is some(later) and every _, own in other.files {
+        if own.written is some(earlier) { earlier < later }
+      }
+    }
 }
 
 // A layer that has been rendered in another format isn't delivered as jpgs.
