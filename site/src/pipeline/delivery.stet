@@ -47,8 +47,9 @@ spec fn is_newer(one: Edition, other: Edition) -> Bool {
   (one.take_number else -1) > (other.take_number else -1)
 }
 
-// Its files are all those of one sequence of that layer, version, rev and take, if there is one, and
-// no copy was written later. It has none if there are only previews, and an earlier render has another format.
+// Its files are all those of one sequence of that layer, version, rev and take, if there is one,
+// and no copy was written later. It has none if there are only previews, and an earlier render has
+// another format.
 spec fn has_one_versions_files(track: Track, sequences: [Sequence]) -> Bool {
   if any found in sequences { is_version_of(found, track) } {
     any found in sequences {

@@ -8,7 +8,7 @@ import ./ranges { Frame, FrameRange }
 import ./rulings { track_name }
 import ./sequences { Sequence }
 import ./shots { Shot }
-import ./versions { Take, choose_take, is_later_copy }
+import ./versions { Take, choose_take, is_later_copy, is_taken_from }
 
 part delivery
 part proofs/tracks
@@ -168,8 +168,7 @@ fn Show.add_shot(edit self, shot: Shot, sequences: [Sequence], recipe: Recipe) {
     chosen = choose_take(candidates, shot.request_for(layer.name).version)
     own_frames = evidence(shot, chosen.files.keys())
 
-    // allow(slow-guard): The check only looks at the track's own few inputs.
-    @add(Track {
+    track = Track {
       shot: shot.name,
       layer: layer.name,
       chosen,
@@ -184,7 +183,12 @@ fn Show.add_shot(edit self, shot: Shot, sequences: [Sequence], recipe: Recipe) {
       wave: layer.wave,
       seconds: layer.seconds,
       changed: shot.changed,
-    })
+    }
+
+    proof takes_one_sequence(track, sequences, candidates)
+
+    // allow(slow-guard): The check only looks at the track's own few inputs.
+    @add(track)
   }
 }
 

@@ -27,7 +27,8 @@ pub fn choose_take(candidates: [Sequence], pinned: Int?) -> Take {
   newest = allowed.map(it => it.recency()).max()
     else return Take { edition: Edition { version: pinned else 0, pin: pinned else 0 } }
   copies = allowed.filter(it => it.recency() == newest)
-  best = copies[best_copy(copies)]
+  best = best_copy(copies)
+  spec source = best
   chosen = if is_only_a_preview(best, candidates) {
     Take { edition: best.identity.edition }
   } else {
@@ -35,14 +36,14 @@ pub fn choose_take(candidates: [Sequence], pinned: Int?) -> Take {
   }
 
   prove every other in candidates {
-    if other.identity.edition == best.identity.edition { copies.has(other) }
+    if other.identity.edition == chosen.edition { copies.has(other) }
   }
 
-  prove is_taken_from(chosen, best, candidates)
+  prove is_taken_from(chosen, source, candidates)
   chosen
 }
 
-spec fn is_taken_from(chosen: Take, sequence: Sequence, candidates: [Sequence]) -> Bool {
+pub spec fn is_taken_from(chosen: Take, sequence: Sequence, candidates: [Sequence]) -> Bool {
   sequence.identity.edition == chosen.edition
     and (every other in candidates {
       if other.identity.edition == chosen.edition {
@@ -56,18 +57,32 @@ spec fn is_taken_from(chosen: Take, sequence: Sequence, candidates: [Sequence]) 
     }
 }
 
-// Returns the position of the one to check, among the sequences of one version, rev and take.
-fn best_copy(copies: [Sequence]) -> Size {
+// Chooses among the sequences of one version, rev and take. The better format wins, then the copy
+// that was written last, and then the one with more frames.
+fn best_copy(copies: [Sequence]) -> Sequence {
   require not copies.is_empty()
-  claim result < copies.size
-  claim if copies[result].is_preview() {
+  claim any one in copies { identical(one, result) }
+  claim every other in copies { not is_later_copy(other, result) }
+  claim if result.is_preview() {
     every other in copies { other.is_preview() }
   }
 
-  claim every other in copies { not is_later_copy(other, copies[result]) }
+  at = copies.find_min_by(it => (it.is_preview(), format_rank(it))) else panic("there's a copy")
+  rivals =
+    copies.filter(it => it.pattern.format.lower_ascii() == copies[at].pattern.format.lower_ascii())
+  latest = rivals.filter_map(it => last_written(it)).max()
+  current = rivals.filter(it => last_written(it) is none or last_written(it) == latest)
+  current.min_by(it => -it.files.size) else panic("one was written last")
+}
 
-  copies.find_min_by(it => (it.is_preview(), format_rank(it), -it.files.size))
-    else panic("there's a copy")
+fn last_written(sequence: Sequence) -> Moment? {
+  claim every _, file in sequence.files {
+    if file.written is some(moment) { result is some(last) and moment <= last }
+  }
+
+  claim result is none or any _, file in sequence.files { file.written == result }
+
+  sequence.files.values().filter_map(file => file.written).max()
 }
 
 // The two are in one format and both have times, and `one` has the most recently written file.

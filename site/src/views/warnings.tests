@@ -26,6 +26,6 @@ test "a sequence that's taken for a second copy is warned of where the jobs are"
   tab = open_show("a 1-3", [files("backup/a/comp", "999"), files("a/comp", "9.9", clock: "18:00")])
   open_stage(tab, "Jobs")
   expect tab.texts(css(".warnings li")) == [
-    "Taken for a second copy, so not checked: a/comp.####.exr. If that's the one to deliver, or another layer, paste a listing without the one that Sequences shows as checked.",
+    "Taken for a second copy, so not checked: backup/a/comp.####.exr. If that's the one to deliver, or another layer, paste a listing without the one that Sequences shows as checked.",
   ]
 }
