@@ -82,3 +82,22 @@ test "a row after a cell of two lines is reported by its own line, and a comment
   expect asked("Shot,Notes,Range\na,\"Fox\nruns\",1-9\n#b,\"Owl\nflies\",1-9\nc,,9-1")
     == ["a 1-9x0 true ", "line 6"]
 }
+
+test "a note's comma doesn't decide how a row with no headings is split" {
+  expect asked("a;1;9;\",\n\";layers: fx:v2") == ["a 1-9x0 true fx:2"]
+}
+
+test "a sheet may have every cell in quotes, and a typed line its layers" {
+  for separator in [",", ";", "\t", "|"] {
+    sheet = "\u{feff}'Shot'/'Range'/'Layers'\r\n'a'/'1-9'/'fx\ncomp:v2'\r\n"
+    expect asked(sheet.replace("'", "\"").replace("/", separator)) == ["a 1-9x0 true fx:0 comp:2"]
+  }
+
+  expect asked(`a 1-9 layers: "fx, bg"`) == ["a 1-9x0 true fx:0 bg:0"]
+}
+
+test "a note may quote a whole row" {
+  expect asked("Shot,Range,Notes,Layers\na,1-9,\"Fox, as in\nc,1-2,Owl\",fx:v2")
+    == ["a 1-9x0 true fx:2"]
+  expect asked("a,1,9,\"\nc,1,2 # \",layers: fx:v2") == ["a 1-9x0 true fx:2"]
+}

@@ -2,6 +2,7 @@
 import csv
 import time
 import ./amounts { half_day_start }
+import ./cells { Record, first_record, next_quote }
 import ./ranges { Step }
 
 // One shot's fields, as they were written. Those that were left out are empty.
@@ -42,37 +43,63 @@ pub fn step_named(text: Str) -> Step? {
   step_word(lowered.strip_prefix("on ") else lowered)
 }
 
+// How the rows under some headings are laid out.
+data Sheet { columns: List<Column>, separator: csv.Separator }
+
 pub fn read_rows(text: Str) -> List<Row> {
-  var rows = List<Row>(), columns: List<Column>? = none
-  var sheet_separator: csv.Separator = '\t'
-  for index, line in text.lines() {
-    separator = separator_in(line, sheet_separator)
-    cells = cells_of(line, separator)
-    if line.trim().starts_with("#") or cells.all(cell => cell.is_empty()) { continue }
-    if read_headings(cells) is some(headings) {
-      columns = headings
-      sheet_separator = separator
-    } else if columns is some(headings) and cells.size > 1 {
-      rows.push(table_row(index + 1, headings, cells))
+  whole = text.lines().map(line => line.trim_prefix("\u{feff}")).join("\n")
+  var rows = List<Row>(), sheet: Sheet? = none
+  var start: Size = 0, line: Size = 1
+  while start < whole.size {
+    record = next_record(whole[start..], sheet)
+    row = row_of(line, record, sheet)
+    start += record.text.size + 1
+    line += record.text.count("\n") + 1
+    if record.text.trim().starts_with("#") or record.cells.all(cell => cell.is_empty()) { continue }
+    if not row.has_range() and read_headings(record.cells) is some(columns) {
+      sheet = Sheet { columns, separator: record.separator }
     } else {
-      rows.push(typed_row(index + 1, line, cells))
+      rows.push(row)
     }
   }
 
   rows
 }
 
-fn separator_in(line: Str, usual: csv.Separator) -> csv.Separator {
-  if line.has('\t') { '\t' } else if line.has(usual) { usual } else { csv.guess_separator(line) }
+fn next_record(text: Str, sheet: Sheet?) -> Record {
+  record = first_record(text, sheet?.separator)
+  [first_line, .., last_line] = record.text.lines() else return record
+  (first, last) =
+    (first_record(first_line, record.separator), first_record(last_line, record.separator))
+  if sheet is some(headed) and are_two_rows(first.cells, last.cells, headed.columns) {
+    first
+  } else {
+    record
+  }
 }
 
-fn cells_of(line: Str, separator: csv.Separator) -> List<Text> {
-  // A row that's copied from a sheet has its quotes as they were typed, which isn't valid CSV.
-  rows = csv.rows(line, separator) catch _ {
-    return line.split(separator).list().map(cell => Text(cell.trim()))
-  }
+// Two stray quotes can look like one cell with the rows between them. Their lines have to be whole
+// rows, and the quotes either ditto marks or ahead of the range, since a note could quote a row.
+fn are_two_rows(first: [Text], last: [Text], columns: [Column]) -> Bool {
+  at = first.find_last_where(cell => cell.starts_with("\"")) else return false
+  [first, last].all(
+    cells => cells.size == columns.size and table_row(0, columns, cells).has_range()
+  )
+    and ((first[at] == "\"" and last[at] == "\"")
+      or not table_row(0, columns, first[..at]).has_range())
+}
 
-  rows.flatten().map(cell => Text(cell.trim()))
+fn row_of(line: Size, record: Record, sheet: Sheet?) -> Row {
+  if sheet is some(headed) and record.cells.size > 1 {
+    table_row(line, headed.columns, record.cells)
+  } else {
+    typed_row(line, record.text.replace("\n", " "), record.cells)
+  }
+}
+
+fn Row.has_range(self) -> Bool {
+  (first, some(last)) = @frames.cut('x').0.cut('-') else return false
+  first.trim().parse_digits(10) is not none and last.trim().parse_digits(10) is not none
 }
 
 fn read_headings(cells: [Text]) -> List<Column>? {
@@ -105,13 +132,10 @@ fn cell_under(column: Column, columns: [Column], cells: [Text]) -> Text {
 
 // Reads a line such as "sh010 1001-1096 on twos changed 2027-01-07 18:30 layers: fx # The leap".
 fn typed_row(line: Size, text: Str, cells: [Text]) -> Row {
-  (fields, comment) = text.cut_text(" #")
-  lowered = fields.lower_ascii()
-  (before_layers, layers) = lowered.cut_text("layers:")
-  details = fields[..before_layers.size]
-  spaced = details.replace("–", "-").replace(" - ", "-").replace(",", " ").replace(";", " ")
-  words = spaced.words().list().map(word => Text(word))
-  var row = Row { line, name: words.first() else "", layers: layers else "" }
+  (fields, comment) = cut_outside_quotes(text, " #")
+  (details, layers) = cut_outside_quotes(fields, "layers:")
+  words = pieces_of(details).flat_map(piece => piece.words())
+  var row = Row { line, name: words.first() else "" }
 
   var at = row.read_frames(words), others = List<Text>()
   at += row.read_leading_step(words[at..], cells)
@@ -121,8 +145,54 @@ fn typed_row(line: Size, text: Str, cells: [Text]) -> Row {
     at += max(length, 1)
   }
 
+  for piece in pieces_of(layers else "") {
+    // Quotes that come straight after "layers:" are around the layers themselves.
+    if piece.is_quoted and not row.layers.is_blank() {
+      others.push(piece.text)
+    } else {
+      row.layers.add(piece.text)
+    }
+  }
+
   row.description = "{others.join(" ")} {(comment else "").trim()}".trim()
   row
+}
+
+// Some of a typed line. What's in quotes is a note, so it's one word and has no keywords.
+data Piece { text: Text, is_quoted: Bool = false }
+
+fn pieces_of(text: Str) -> List<Piece> {
+  var pieces = List<Piece>(), start: Size = 0, open: Size = 0
+  while open < text.size {
+    if text[open] == '"'
+        and (open == 0 or word_breaks.has(text[open - 1]))
+        and next_quote(text, open + 1) is some(close)
+        and word_breaks.has(text.get(close + 1) else ' ') {
+      pieces.push(Piece { text: text[start..open] })
+      pieces.push(Piece { text: text[open..close + 1], is_quoted: true })
+      start = close + 1
+    }
+
+    open = max(open + 1, start)
+  }
+
+  pieces + [Piece { text: text[start..] }]
+}
+
+const word_breaks = ascii_set(" \t,;")
+
+fn Piece.words(self) -> List<Text> {
+  if @is_quoted { return [@text] }
+  spaced = @text.replace("–", "-").replace(" - ", "-").replace(",", " ").replace(";", " ")
+  spaced.words().list().map(word => Text(word))
+}
+
+// `mark` is in lower case, and is found in either.
+fn cut_outside_quotes(text: Str, mark: Str) -> (Str, Str?) {
+  masked = pieces_of(text)
+    .map(it => if it.is_quoted { "_".repeat(it.text.size) } else { it.text.lower_ascii() })
+  at = masked.join("").find_bytes(mark) else return (text, none)
+  (text[..at], text[at + mark.size..])
 }
 
 // Takes the range that follows the name, and returns where it ends.
