@@ -268,6 +268,15 @@ pub fn Recipe.inputs_among(self, layer: Layer, present: [Text]) -> List<Text> {
   present.filter(name => reached.has(name))
 }
 
+// The simulations whose damage would reach nothing, though there are other layers to check.
+pub fn Recipe.unused_simulations(self) -> List<Text> {
+  checked = @layers.filter(layer => layer.need != :ignored)
+  if checked.size < 2 { return [] }
+  names = checked.map(layer => layer.name)
+  used = checked.flat_map(layer => @inputs_among(layer, names))
+  names.filter(name => kind_of(name) == :simulation and not used.has(name))
+}
+
 // `name` is an input of the layer, or of an absent layer that feeds it in turn. Only the layers
 // from position `from` on are looked at, since each comes after its inputs.
 pub spec fn Recipe.feeds(self, name: Text, layer: Layer, present: [Text], from: Size) -> Bool {

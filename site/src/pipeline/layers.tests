@@ -62,3 +62,21 @@ test "whatever is chosen, each layer is in a later wave than its inputs" (links:
     expect layer.inputs.all(name => recipe.find(name) is some(input) and input.wave < layer.wave)
   }
 }
+
+test "a simulation is unused if it reaches no layer that's checked, and there are some" {
+  expect recipe_for(["a sim", "a cache", "a water", "a comp"]).unused_simulations()
+    == ["cache", "sim"]
+  expect recipe_for(["a sim", "a fx"]).unused_simulations().is_empty()
+  expect recipe_for(["a sim"]).unused_simulations().is_empty()
+  for (ignored, found, unused) in [
+    ("sim", "sim water comp", ""),
+    ("water", "sim water", ""),
+    ("fx", "sim fx water", "sim"),
+    ("fx", "sim fx comp", ""),
+  ] {
+    choices = Map.of([ignored], name => (Text(name), LayerChoice { need: :ignored }))
+    layers = found.words().list().map(name => "a {name}")
+    expect recipe_for(layers.map(it => it[..]), choices: choices).unused_simulations().join(" ")
+      == unused
+  }
+}

@@ -60,6 +60,17 @@ pub fn is_guessed_twos(shot: Shot, tracks: [Track]) -> Bool {
   })
 }
 
+// The tracks that have files on frames which their step skips, as a comp on ones does in a shot on
+// twos. One such file may be a stray, and the last frame is often rendered anyway.
+pub fn off_step_tracks(shots: [Shot], show: Show) -> List<Track> {
+  by_name = Map.of(shots, shot => (shot.name, shot))
+  show.tracks.filter(track => {
+    shot = by_name[track.shot]
+    shot.request_for(track.layer).step is none
+      and evidence(shot, track.chosen.files.keys()).count(frame => not track.range.has(frame)) >= 2
+  })
+}
+
 // `tracks` and `sequences` are the shot's own.
 pub fn shot_notes(shot: Shot, tracks: [Track], sequences: [Sequence]) -> List<Text> {
   var notes = List<Text>()

@@ -85,3 +85,14 @@ test "a version that has only previews is said to, and they aren't called a copy
   expect sequences_of("a 1-1", listing).map(found => role_of(found, show_of("a 1-1", listing)))
     == [:older, :preview]
 }
+
+test "it takes two skipped frames of the delivered version, inside the shot and before its last" {
+  for (listing, count) in [
+    (files("a_bg", "..999999"), 1),
+    (files("a_bg", "99999.9999"), 0),
+    (files("a_bg_v1", "..999999") + files("a_bg_v2", "..9.9.9"), 0),
+  ] {
+    shot_list = "a 3-8 on twos"
+    expect off_step_tracks(read_shots(shot_list).shots, show_of(shot_list, [listing])).size == count
+  }
+}

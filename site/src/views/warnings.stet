@@ -1,11 +1,17 @@
 // Whatever makes the results less than the whole truth, which shows above every stage.
 import icons { Icon }
-import ../pipeline/notes { is_guessed_twos, unchecked_copies, unlisted_shots, warnings }
+import ../pipeline/notes {
+  is_guessed_twos, off_step_tracks, unchecked_copies, unlisted_shots, warnings,
+}
 import ../project
 
 pub view Warnings() {
-  live messages =
-    mixed_versions() + second_copies() + warnings(project.listing, project.shot_list) + guesses()
+  live messages = mixed_versions()
+    + second_copies()
+    + warnings(project.listing, project.shot_list)
+    + guesses()
+    + skipped_frames()
+    + unused_simulations()
   live unlisted = unlisted_shots(project.sequences)
 
   if @messages.is_empty() and @unlisted.is_empty() and not project.is_unsaved { return }
@@ -49,6 +55,22 @@ fn guesses() -> List<Text> {
   if guessed.is_empty() { return [] }
   [
     "Taken to be on twos, since the shot list doesn't say: {some_of(guessed.map(shot => shot.name))}.",
+  ]
+}
+
+fn skipped_frames() -> List<Text> {
+  tracks = off_step_tracks(project.shot_list.shots, project.show)
+  layer = tracks.first()?.layer else return []
+  [
+    "Frames between the steps are on disk, but aren't checked: {some_of(tracks.map(it => "{it.shot} {it.layer}"))}. To check them, write “layers: {layer}:ones” or the like in the shot list.",
+  ]
+}
+
+fn unused_simulations() -> List<Text> {
+  names = project.recipe.unused_simulations()
+  if names.is_empty() { return [] }
+  [
+    "No layer is built from {some_of(names)}, so damage there goes no further. Say what's built from it under Layers.",
   ]
 }
 

@@ -1,6 +1,6 @@
-import test_tabs { css }
+import test_tabs { BrowserTab, css, role }
 import ../page_steps { open_show, open_stage }
-import ../pipeline/fixtures { dir_lines, files, twelve }
+import ../pipeline/fixtures { dir_lines, files, rows, twelve }
 
 with test_tabs
 
@@ -27,5 +27,68 @@ test "a sequence that's taken for a second copy is warned of where the jobs are"
   open_stage(tab, "Jobs")
   expect tab.texts(css(".warnings li")) == [
     "Taken for a second copy, so not checked: backup/a/comp.####.exr. If that's the one to deliver, or another layer, paste a listing without the one that Sequences shows as checked.",
+  ]
+}
+
+fn layer(name: Str, frames: [Int] = twelve()) -> Text {
+  rows("sh010/{name}/v001/sh010_{name}_v001.####.exr", frames: frames)
+}
+
+// The warnings, which have to be the same on every stage, and then the jobs.
+fn outcome(tab: BrowserTab) -> List<Text> {
+  open_stage(tab, "Paste")
+  messages = tab.texts(css(".warnings li"))
+  for stage in ["Sequences", "Layers", "Damage", "Jobs"] {
+    open_stage(tab, stage)
+    expect tab.texts(css(".warnings li")) == messages
+  }
+
+  messages + tab.texts(css(".parts li"))
+}
+
+test "frames between the steps are warned of, until the list gives their layer a step" {
+  set_time_limit(2m)
+  (request, expected) = each(
+    (
+      "",
+      "Frames between the steps are on disk, but aren't checked: sh010 comp. To check them, write “layers: comp:ones” or the like in the shot list.",
+    ),
+    ("layers: comp:ones", "sh010 comp v001 1006"),
+    ("layers: comp:twos", ""),
+  )
+  tab = open_show("sh010 1001-1012 on twos {request}", [
+    layer("char", frames: [1001, 1003, 1005, 1007, 1009, 1011, 1012]),
+    layer("comp", frames: twelve(lost: [1006])),
+  ])
+  expect outcome(tab).join("\n") == expected
+}
+
+test "a simulation that feeds nothing is warned of, until it's linked" {
+  set_time_limit(2m)
+  tab = open_show("sh010 1001-1012", [
+    layer("sim", frames: twelve(lost: [1005])),
+    layer("water"),
+    layer("comp"),
+  ])
+  expect outcome(tab) == [
+    "No layer is built from sim, so damage there goes no further. Say what's built from it under Layers.",
+    "sh010 sim v001 1005",
+  ]
+  open_stage(tab, "Layers")
+  tab.type("water is built from", "s")
+  tab.click(role(:option, "sim"))
+  expect outcome(tab) == ["sh010 sim v001 1005", "sh010 water v001 1005", "sh010 comp v001 1005"]
+  expect tab.texts(css("[role=tab] small"))[4] == "3 jobs"
+}
+
+test "a warning names the first five, and counts the rest" {
+  set_time_limit(2m)
+  shots = List.filled_by(7, at => "s{at + 1}")
+  tab = open_show(
+    shots.map(shot => "{shot} 1-5 on twos").join("\n"),
+    shots.map(shot => files("{shot}_bg", "99999")),
+  )
+  expect tab.texts(css(".warnings li")).map(message => Text(message.cut('.').0)) == [
+    "Frames between the steps are on disk, but aren't checked: s1 bg, s2 bg, s3 bg, s4 bg, s5 bg and 2 more",
   ]
 }
