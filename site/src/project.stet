@@ -15,6 +15,7 @@ import ./pipeline/sequences { find_sequences, mixed_layers }
 import ./pipeline/shots { asked_layers, read_shots }
 import ./pipeline/survey { Survey }
 import ./pipeline/tracks { FrameId, Show }
+import ./pipeline/unread { unread_runs }
 import ./sample
 
 pub type Minutes = Int where 1 <= it <= 1440, "Give from 1 to 1,440 minutes."
@@ -78,6 +79,7 @@ live shot_names = @shot_list.shots.map(shot => shot.name)
 live layer_names = asked_layers(@shot_list.shots)
 pub live sequences = find_sequences(@listing, ShotNames(@shot_names), @layer_names)
 pub live mixed = mixed_layers(@listing, ShotNames(@shot_names))
+pub live unread = unread_runs(@listing, @sequences, ShotNames(@shot_names))
 pub live recipe = Recipe(@shot_list.shots, @sequences, @layer_choices)
 pub live show = Show(@shot_list.shots, @sequences, @recipe)
 pub live survey = Survey(@show, @rulings, @small_percent)

@@ -23,6 +23,8 @@ pub data Listing {
   folders: List<Text> = [],
   // Those that a path shows, as in find's line for a folder or for a log that's in one.
   other_folders: Set<Text> = Set(),
+  // The paths of the files that aren't in an image format.
+  other_files: Set<Text> = Set(),
   // The numbers of the lines that name an image but can't be read, or are a tool's own errors.
   unreadable_lines: List<Int> = [],
 }
@@ -45,6 +47,10 @@ pub fn read_listing(text: Str, today: Date) -> Listing {
 
     if images.is_empty() and folder_shown(line_words[index], calendar) is some(folder) {
       _ = listing.other_folders.add(folder)
+    }
+
+    for other in other_files_on(line_words[index], not images.is_empty(), calendar) {
+      _ = listing.other_files.add(full_path(listing.folders.last(), without_branches(other)))
     }
 
     for image in images {
@@ -171,6 +177,34 @@ fn folder_shown(words: [Text], calendar: Calendar) -> Text? {
   }
 
   none
+}
+
+// The files that a line names, apart from its images.
+fn other_files_on(line: [Text], has_images: Bool, calendar: Calendar) -> List<Text> {
+  words = line[..line.find("->") else line.size]
+  names = words.filter(word => not is_image(word) and is_file_name(last_part(word)))
+  if has_images { return names }
+  if words.first_items(3).first_where(word => is_permissions(word)) is some(permissions) {
+    if permissions.starts_with("d") { return [] }
+    return [read_long_line(words, calendar)?.path else return []]
+  }
+
+  for name_end in 1..=words.size {
+    entry = read_columns(words, name_end, calendar) else continue
+
+    // A plain ls puts several names on each line.
+    if names.size > 1 and entry.facts == FileFacts {} { return names }
+
+    // Here a folder is only told from a file by dir's <DIR>, or by its having no extension.
+    if not entry.path.starts_with("<") and last_part(entry.path).has('.') { return [entry.path] }
+    break
+  }
+
+  []
+}
+
+fn last_part(path: Str) -> Str {
+  path[(path.bytes.find_last_where(c => c is '/' | '\\') else -1) + 1..]
 }
 
 fn is_long_line(words: [Text]) -> Bool { words.first_items(3).any(word => is_permissions(word)) }

@@ -26,11 +26,15 @@ pub fn ShotNames.new(names: [Text]) -> ShotNames {
 // `stem` is a file's name, without its frame number or its extension.
 pub fn ShotNames.identify(self, folder: Str, stem: Str) -> Identity {
   (folder_words, stem_words) = (words_in(folder), words_in(stem))
-  listed = @found_in(stem_words).first() else @found_in(folder_words).last()
+  listed = @listed_shot(folder_words, stem_words)
   shot = listed else guess_shot(folder_words, stem_words)
   layer = layer_name(words_in(shot), folder, stem_words)
   edition = edition_in(folder, stem, shot, layer) else Edition {}
   Identity { shot, is_listed: listed is not none, layer, edition }
+}
+
+pub fn ShotNames.listed_shot(self, folder_words: [Text], stem_words: [Text]) -> Text? {
+  @found_in(stem_words).first() else @found_in(folder_words).last()
 }
 
 // The name outranks the folder, so old frames that were copied into a new folder stay old.

@@ -69,11 +69,35 @@ pub fn mixed_layers(listing: Listing, names: ShotNames) -> List<Text> {
   Set.of(mixed.map(it => "{it.identity.shot} {it.identity.layer}")).keys().sorted()
 }
 
+// The paths of the images that weren't taken for frames of any sequence.
+pub fn unread_images(images: [Image], sequences: [Sequence]) -> List<Text> {
+  // Splitting a path is slow, so a folder is skipped if all its images are accounted for.
+  var left_over = Map<Text, Int>()
+  for image in images {
+    left_over.get_or_insert(folder_and_name(image.path).0, 0) += 1
+  }
+
+  for sequence in sequences {
+    left_over.get_or_insert(sequence.pattern.folder, 0) -= sequence.files.size
+  }
+
+  patterns = Set.of(sequences.map(sequence => sequence.pattern.unpadded()))
+  images.filter_map(image => {
+    if left_over[folder_and_name(image.path).0] == 0 { return none }
+    is_read = split_path(image.path) is some((pattern, digits))
+      and frame_numbered(digits) is not none
+      and patterns.has(pattern.unpadded())
+    if is_read { none } else { image.path }
+  })
+}
+
+fn frame_numbered(digits: Str) -> Frame? { Frame.of(try digits.parse_digits(10)) }
+
 fn fold_images(images: [Image], names: ShotNames) -> List<Sequence> {
   var by_pattern = Map<Pattern, Sequence>()
   for image in images {
     (pattern, digits) = split_path(image.path) else continue
-    frame = Frame.of(digits.parse_digits(10) else continue) else continue
+    frame = frame_numbered(digits) else continue
     if not by_pattern.has(pattern) {
       identity = names.identify(pattern.folder, pattern.name())
       by_pattern[pattern] = Sequence { pattern, identity }
@@ -132,14 +156,13 @@ fn Sequence.kind(self) -> (Text, Text)? {
   if @identity.is_listed { (@identity.layer, @pattern.format) } else { none }
 }
 
+pub fn folder_and_name(path: Str) -> (Str, Str) {
+  if path.cut_last('/') is (parent, some(child)) { (parent, child) } else { ("", path) }
+}
+
 // Returns a path's pattern and the digits of its frame number.
 fn split_path(path: Str) -> (Pattern, Str)? {
-  (folder, name) = if path.cut_last('/') is (parent, some(child)) {
-    (parent, child)
-  } else {
-    ("", path)
-  }
-
+  (folder, name) = folder_and_name(path)
   (base, some(format)) = name.cut_last('.') else return none
 
   // A Mac leaves a hidden twin beside each file that it copies to a server.

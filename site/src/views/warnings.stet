@@ -12,6 +12,7 @@ pub view Warnings() {
     + guesses()
     + skipped_frames()
     + unused_simulations()
+    + unread_files()
   live unlisted = unlisted_shots(project.sequences)
 
   if @messages.is_empty() and @unlisted.is_empty() and not project.is_unsaved { return }
@@ -71,6 +72,13 @@ fn unused_simulations() -> List<Text> {
   if names.is_empty() { return [] }
   [
     "No layer is built from {some_of(names)}, so damage there goes no further. Say what's built from it under Layers.",
+  ]
+}
+
+fn unread_files() -> List<Text> {
+  if project.unread.is_empty() { return [] }
+  [
+    "Numbered, but not read as frames, so not checked: {some_of(project.unread)}. The format is unknown, or the frame number isn't where it's looked for.",
   ]
 }
 

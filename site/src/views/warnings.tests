@@ -92,3 +92,25 @@ test "a warning names the first five, and counts the rest" {
     "Frames between the steps are on disk, but aren't checked: s1 bg, s2 bg, s3 bg, s4 bg, s5 bg and 2 more",
   ]
 }
+
+test "numbered files that aren't read as frames are warned of, in one message" {
+  set_time_limit(2m)
+  tab = open_show("sh010 1001-1012", [
+    layer("comp"),
+    rows("sh010/char/v001/sh010_char_v001.####.iff"),
+    rows("sh010/light2/v001/sh010_####_light2.exr"),
+  ])
+  expect outcome(tab) == [
+    "Numbered, but not read as frames, so not checked: sh010/char/v001/sh010_char_v001.####.iff, sh010/light2/v001/sh010_####_light2.exr. The format is unknown, or the frame number isn't where it's looked for.",
+  ]
+}
+
+test "logs and scripts aren't warned of" {
+  set_time_limit(2m)
+  tab = open_show("sh010 1001-1012", [
+    layer("comp"),
+    rows("sh010/logs/sh010_comp_v001.####.log"),
+    rows("sh010/nuke/sh010_comp_v00####.nk", frames: [1, 2, 3, 4]),
+  ])
+  expect outcome(tab).is_empty()
+}
