@@ -10,6 +10,8 @@ pub fn first_record(text: Str, usual: Separator?) -> Record {
   // What's in a note says nothing about the separator.
   line = text.cut('\n').0.replace("\t", " ")
   guessed = csv.guess_separator(if line.starts_with("\"") { line } else { line.cut('"').0 })
+
+  // A line that ends inside a quoted cell is guessed to have commas, so semicolons get a try too.
   for separator in [usual else guessed, guessed, ';'] {
     (record, has_bare_tab) = split_row(text, separator)
     if record.cells.size > 1 and not has_bare_tab { return record }

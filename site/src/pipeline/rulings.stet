@@ -29,7 +29,8 @@ fn is_rewritten(before: FileFacts, after: FileFacts) -> Bool {
 
 // What a layer of a shot is called on the page, and what its rulings are filed under.
 pub fn track_name(shot: Str, layer: Str, edition: Edition) -> Text {
-  if edition.text().is_empty() { "{shot} {layer}" } else { "{shot} {layer} {edition.text()}" }
+  text = edition.text()
+  if text.is_empty() { "{shot} {layer}" } else { "{shot} {layer} {text}" }
 }
 
 pub data Rulings is Json { by_track: Map<Text, Map<Frame, Ruling>> = Map() }
