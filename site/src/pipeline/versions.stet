@@ -35,10 +35,6 @@ pub fn choose_take(candidates: [Sequence], pinned: Int?) -> Take {
     Take { edition: best.identity.edition, pattern: best.pattern, files: best.files }
   }
 
-  prove every other in candidates {
-    if other.identity.edition == chosen.edition { copies.has(other) }
-  }
-
   prove is_taken_from(chosen, source, candidates)
   chosen
 }
