@@ -441,3 +441,15 @@ test "in any layout, a link is a frame unless it leads to an older version of it
   expect jobs_of("{own.shot.name} 1001-1012", listing).join("")
     == if is_older { "{own.shot.name} {own.layer.name} v00{own.version} 1005" } else { "" }
 }
+
+test "an empty folder's numbers are left out of its layer's name, as they would be if it had frames" {
+  listing = [folder("comp/a/v1", "a", [1]), empty_folder("04_comp/a/v2")]
+  expect jobs_of("a 1-1", listing) == ["a comp v002 1"]
+  listing_with_no_grade = [
+    folder("a/v1", "bg", [1]),
+    folder("b/v1", "bg", [1]),
+    empty_folder("03_grade/a/v9"),
+  ]
+  expect jobs_of("a 1-1\nb 1-1 layers: grade", listing_with_no_grade)
+    == ["a grade v009 1 + b grade 1"]
+}
