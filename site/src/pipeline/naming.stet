@@ -136,12 +136,13 @@ pub fn LayerNames.new(layers: [Text]) -> LayerNames {
   LayerNames { by_name: Map.of(layers, layer => (layer, layer)) }
 }
 
-// A longer name, such as "04_comp", stands for a layer once that layer's files are found under it.
+// A longer name, such as "key_light", stands for a layer once that layer's files are found under
+// it.
 pub fn LayerNames.learn(edit self, folder: Str, identity: Identity) {
   for name in folder_names(folder, words_in(identity.shot)) {
-    (layer, words) = (words_in(identity.layer), words_in(name))
-    is_its_name = around(layer, words) is not none or unnumbered(words) == layer
-    if is_its_name and not @by_name.has(name) { @by_name[name] = identity.layer }
+    if not @by_name.has(name) and around(words_in(identity.layer), words_in(name)) is not none {
+      @by_name[name] = identity.layer
+    }
   }
 }
 
@@ -152,7 +153,9 @@ fn LayerNames.found_in(self, folder: Str, shot: [Text]) -> Text? {
   (_, below) = try around(shot, words)
   if joined(below, shot) is some(name) { return @by_name.get(name) }
   if nearest_name(folder, shot) is none { return @by_name.get(unnamed_layer) }
-  folder_names(folder, shot).filter_map(name => @by_name.get(name)).last()
+  folder_names(folder, shot)
+    .filter_map(name => @by_name.get(name) else @by_name.get(unnumbered(words_in(name)).join("_")))
+    .last()
 }
 
 fn folder_names(path: Str, shot: [Text]) -> List<Text> {
