@@ -13,10 +13,11 @@ pub data Row {
   step: Text = "",
   changed: Text = "",
   layers: Text = "",
+  priority: Text = "",
   description: Text = "",
 }
 
-type Column = name | frames | first | last | step | changed | layers | description | other
+type Column = name | frames | first | last | step | changed | layers | priority | description | other
 
 table column_named(heading: Str) -> Column {
   "shot" or "shot name" or "shot code" or "name" or "code" => :name
@@ -26,6 +27,7 @@ table column_named(heading: Str) -> Column {
   "step" or "frame step" or "on" or "by" => :step
   "changed" or "last changed"            => :changed
   "layers"                               => :layers
+  "priority" => :priority
   "description" or "notes"               => :description
   else                                   => :other
 }
@@ -122,6 +124,7 @@ fn table_row(line: Size, columns: [Column], cells: [Text]) -> Row {
     step: cell_under(:step, columns, cells),
     changed: cell_under(:changed, columns, cells),
     layers: cell_under(:layers, columns, cells),
+    priority: cell_under(:priority, columns, cells),
     description: cell_under(:description, columns, cells),
   }
 }
@@ -133,9 +136,10 @@ fn cell_under(column: Column, columns: [Column], cells: [Text]) -> Text {
 // Reads a line such as "sh010 1001-1096 on twos changed 2027-01-07 18:30 layers: fx # The leap".
 fn typed_row(line: Size, text: Str, cells: [Text]) -> Row {
   (fields, comment) = cut_outside_quotes(text, " #")
-  (details, layers) = cut_outside_quotes(fields, "layers:")
+  (rest, priority) = cut_priority(fields)
+  (details, layers) = cut_outside_quotes(rest, "layers:")
   words = pieces_of(details).flat_map(piece => piece.words())
-  var row = Row { line, name: words.first() else "" }
+  var row = Row { line, name: words.first() else "", priority }
 
   var at = row.read_frames(words), others = List<Text>()
   at += row.read_leading_step(words[at..], cells)
@@ -189,10 +193,42 @@ fn Piece.words(self) -> List<Text> {
 
 // `mark` is in lower case, and is found in either.
 fn cut_outside_quotes(text: Str, mark: Str) -> (Str, Str?) {
-  masked = pieces_of(text)
-    .map(it => if it.is_quoted { "_".repeat(it.text.size) } else { it.text.lower_ascii() })
-  at = masked.join("").find_bytes(mark) else return (text, none)
+  at = masked(text).find_bytes(mark) else return (text, none)
   (text[..at], text[at + mark.size..])
+}
+
+// The text in lower case, with what's in quotes blanked out and everything else where it was.
+fn masked(text: Str) -> Text {
+  pieces_of(text)
+    .map(it => if it.is_quoted { "_".repeat(it.text.size) } else { it.text.lower_ascii() })
+    .join("")
+}
+
+const priority_keyword = "priority"
+const keyword_gap = ascii_set(" \t:")
+const name_bytes = ascii_set_where(c => c is 'a'..='z' | '0'..='9' | '_')
+
+// Returns the line without its "priority 1", and the number as it was written. This is done before
+// the line is split into words, which would take it for layers, or join it to a dash beside it.
+fn cut_priority(text: Str) -> (Text, Text) {
+  lowered = masked(text).into_bytes()
+  var rest = "", priority: Text? = none, kept: Size = 0
+  for at in lowered.skip(0, word_breaks) + 1..lowered.size {
+    if name_bytes.has(lowered[at - 1]) or not lowered[at..].starts_with(priority_keyword) { continue }
+    start = lowered.skip(at + priority_keyword.size, keyword_gap)
+    end = start + (lowered[start..].find_in(word_breaks) else (lowered.size - start))
+    if start == at + priority_keyword.size or not looks_like_a_number(lowered[start..end]) { continue }
+    if priority is none { priority = text[start..end].trim_suffix(".") }
+    rest.add("{text[kept..at].trim_end().trim_suffix(" -")} ")
+    kept = if text[end..].starts_with(" - ") { end + 2 } else { end }
+  }
+
+  (rest + text[kept..], priority else "")
+}
+
+// This takes in "-1" and "1.5", so that they're reported and not passed over.
+fn looks_like_a_number(word: [u8]) -> Bool {
+  word.any(byte => byte.is_digit()) and not word.any(byte => byte is 'a'..='z')
 }
 
 // Takes the range that follows the name, and returns where it ends.

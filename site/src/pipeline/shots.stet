@@ -8,6 +8,9 @@ import ./shot_rows { Row, is_changed_keyword, is_spelled_step, read_rows, step_n
 // That's nearly 14 minutes of film. A longer shot is a typing mistake, and would hang the page.
 const max_shot_frames = 20_000
 
+// 1 is the most urgent.
+pub type Priority = Int where 1 <= it <= 99
+
 // What a shot asks of one layer, which is written as "fx", "char:twos" or "comp:v4".
 pub data LayerRequest { name: Text, step: Step? = none, version: Int? = none }
 
@@ -20,12 +23,21 @@ pub data Shot {
   // A frame that was written before this is stale.
   changed: Moment? = none,
   layers: List<LayerRequest> = [],
+  priority: Priority? = none,
   description: Text = "",
 } where first <= last
 
 pub data LineProblem { line: Size, message: Text }
 
-pub data ShotList { shots: List<Shot> = [], problems: List<LineProblem> = [] }
+// What was written for a shot's priority, and counts as none.
+pub data BadPriority { shot: Text, written: Text }
+
+pub data ShotList {
+  shots: List<Shot> = [],
+  // These lines are left out.
+  problems: List<LineProblem> = [],
+  bad_priorities: List<BadPriority> = [],
+}
 
 data Unreadable { message: Text }
 
@@ -45,6 +57,10 @@ pub fn read_shots(text: Str) -> ShotList {
     }
 
     if names.add(words_in(shot.name)) {
+      if shot.priority is none and not row.priority.is_empty() {
+        list.bad_priorities.push(BadPriority { shot: shot.name, written: row.priority })
+      }
+
       list.shots.push(shot)
     } else {
       message = "{shot.name} is in the list already."
@@ -75,6 +91,7 @@ fn read_shot(row: Row) -> Shot {
     step: read_step(range_step else row.step),
     changed: read_changed(row.changed),
     layers: row.layers.replace(",", " ").words().list().map(word => read_request(word)),
+    priority: read_priority(row.priority),
     description: row.description,
   }
 }
@@ -93,6 +110,8 @@ fn read_changed(text: Str) -> Moment? {
   if text.is_empty() { return none }
   read_stamp(text) else fail Unreadable { message: "“{text}” isn't a date like 2027-01-07 18:30." }
 }
+
+fn read_priority(text: Str) -> Priority? { Priority.of(try text.parse_digits(10)) }
 
 fn read_request(word: Str) -> LayerRequest {
   lowered = word.lower_ascii()

@@ -72,6 +72,9 @@ test "no mixture of a shot list's words makes it panic" (picks: List<u8>, stray:
     "on",
     "twos",
     "changed",
+    "priority",
+    "-",
+    "é",
     "2027-01-07",
     "layers:",
     ":",
@@ -173,4 +176,65 @@ test "a step, a pin or a change that strays among the layers is reported" {
 test "two shots that no path could tell apart are reported" {
   expect read_shots("sh010_b 1-9\nsh010-b 1-9").problems.map(problem => problem.message)
     == ["sh010-b is in the list already."]
+}
+
+test "a priority can be anywhere in a typed line, or in its own column" {
+  layers = [LayerRequest { name: "fx" }].list()
+  expected = Shot {
+    name: "a",
+    first: 1,
+    last: 9,
+    step: 2,
+    layers,
+    priority: 7,
+    description: "Fox leaps",
+  }
+
+  for text in [
+    "a 1-9 on twos priority 7 Fox leaps layers: fx",
+    "a 1-9 2 Priority: 07 layers: fx # Fox leaps",
+    "a 1-9 PRIORITY 7 on twos Fox leaps layers: fx",
+    "a 1-9x2 Fox leaps layers: fx priority 7",
+    "a 1-9x2 priority 7 Fox leaps layers: fx priority 8",
+    "a 1-9x2 priority 7 - Fox leaps layers: fx",
+    "a 1-9x2 Fox leaps - priority 7. layers: fx",
+    "a,1,9,2,priority 7,Fox leaps,layers: fx",
+    "Shot\tRange\tStep\tPriority\tLayers\tNotes\na\t1-9\t2\t 7 \tfx\tFox leaps",
+  ] {
+    expect read_shots(text) == ShotList { shots: [expected] }
+  }
+}
+
+test "a priority is from 1 to 99, and any other is reported without losing its shot" {
+  start = each("a 1-9 priority ", "a 1-9 layers: priority ", "Shot,Range,Priority\na,1-9,")
+  expect only_shot("{start}1").priority == 1 and only_shot("{start}99").priority == 99
+  for written in ["0", "100", "-1", "1.5", "1-2", "99999999999999999999"] {
+    expect read_shots("{start}{written}") == ShotList {
+      shots: [Shot { name: "a", first: 1, last: 9 }],
+      bad_priorities: [BadPriority { shot: "a", written }],
+    }
+  }
+}
+
+test "text in the Priority column is reported, unless its row is left out, and a blank isn't" {
+  list = read_shots("Shot,Range,Priority\na,1-9,High\nb,1-9,\nc,9-1,Low\na,1-9,Top")
+  expect list.shots.map(shot => shot.priority else 0) == [0, 0]
+  expect list.bad_priorities == [BadPriority { shot: "a", written: "High" }]
+}
+
+test "priority with no number after it, or in a note, is only description" {
+  for description in [
+    "priority shot for the trailer",
+    "Top priority",
+    "priority 2nd unit",
+    "nonpriority 2",
+    "\"was priority 1\"",
+  ] {
+    expect read_shots("a 1-9 {description}")
+      == ShotList { shots: [Shot { name: "a", first: 1, last: 9, description }] }
+  }
+
+  for text in ["a 1-9 # priority 1", "a 1-9 High priority, 2 foxes", "priority 1 9"] {
+    expect only_shot(text).priority is none and read_shots(text).bad_priorities.is_empty()
+  }
 }

@@ -15,6 +15,7 @@ const shot_examples: List<(Text, Text)> = [
   ("sh020 1001-1072 on twos", "Every second frame"),
   ("sh030 1-48 changed 2027-01-07 18:30", "Older frames are stale"),
   ("sh040 1-48 layers: fx char:twos comp:v4", "Needs fx, holds char, pins comp"),
+  ("sh050 1-48 priority 1", "Rendered first"),
 ]
 
 pub view PasteStage() {
@@ -131,6 +132,9 @@ view ShotListField() {
         <dt><code>{line}</code></dt><dd>{meaning}</dd>
       }
     </dl>
+    <p>
+      "A priority is a whole number from 1, the most urgent, to 99. In a sheet, it goes in a Priority column. Shots with none are rendered last."
+    </p>
   </section>
 }
 

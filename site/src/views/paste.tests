@@ -123,3 +123,11 @@ test "whatever the coordinator has set, the masthead asks before it's lost" {
   tab.click(css(".masthead button"))
   expect tab.is_visible("Clear it all") or (tab.stored(:local, "retake") else "").contains(setting)
 }
+
+test "a priority that can't be used is warned of, and its shot is still checked" {
+  tab = open_show("a 1-2 priority 0\nb 1-2 priority 1", [files("a_bg", "9."), files("b_bg", "99")])
+  tab.click("See the damage")
+  expect tab.texts(css(".warnings li"))
+    == ["Not a whole number from 1 to 99, so taken as no priority: “0” for a."]
+  expect tab.texts(css("h2")) == ["1 frame to rerender"]
+}

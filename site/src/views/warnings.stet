@@ -9,6 +9,7 @@ pub view Warnings() {
   live messages = mixed_versions()
     + second_copies()
     + warnings(project.listing, project.shot_list)
+    + bad_priorities()
     + guesses()
     + skipped_frames()
     + unused_simulations()
@@ -49,6 +50,12 @@ fn second_copies() -> List<Text> {
   [
     "Taken for a second copy, so not checked: {some_of(paths)}. If that's the one to deliver, or another layer, paste a listing without the one that Sequences shows as checked.",
   ]
+}
+
+fn bad_priorities() -> List<Text> {
+  found = project.shot_list.bad_priorities.map(it => "“{it.written}” for {it.shot}")
+  if found.is_empty() { return [] }
+  ["Not a whole number from 1 to 99, so taken as no priority: {some_of(found)}."]
 }
 
 fn guesses() -> List<Text> {
