@@ -12,7 +12,7 @@ import ./pipeline/overrules { Overrule, overruled }
 import ./pipeline/rulings { Rulings }
 import ./pipeline/schedule { Machines, schedule }
 import ./pipeline/sequences { find_sequences, mixed_layers }
-import ./pipeline/shots { asked_layers, read_shots }
+import ./pipeline/shots { asked_layers, priorities_of, read_shots }
 import ./pipeline/survey { Survey }
 import ./pipeline/tracks { FrameId, Show }
 import ./pipeline/unread { unread_runs }
@@ -83,7 +83,8 @@ pub live unread = unread_runs(@listing, @sequences, ShotNames(@shot_names))
 pub live recipe = Recipe(@shot_list.shots, @sequences, @layer_choices)
 pub live show = Show(@shot_list.shots, @sequences, @recipe)
 pub live survey = Survey(@show, @rulings, @small_percent)
-pub live plan = Plan(@survey, @job_minutes * 60)
+live priorities = priorities_of(@shot_list.shots)
+pub live plan = Plan(@survey, @job_minutes * 60, @priorities)
 pub live slots = schedule(@plan, @machines)
 
 pub live is_sample =

@@ -68,3 +68,18 @@ pub fn jobs_of(shot_list: Str, listing: [Text]) -> List<Text> {
     job.parts(show).map(part => "{show.tracks[part.track].name()} {part.frames}").join(" + ")
   })
 }
+
+// Lists sh010 to sh040, each with twelve frames of char and comp. `lost` says how many of its first
+// char frames each one lacks.
+pub fn four_shots(lost: [Int] = [8, 4, 4, 0]) -> List<Text> {
+  List.filled_by(4, at => {
+    shot = "sh0{at + 1}0"
+    rows("{shot}/char/v001/{shot}_char_v001.####.exr", twelve()[lost[at]..])
+      + rows("{shot}/comp/v001/{shot}_comp_v001.####.exr")
+  })
+}
+
+// Their shot list, with whatever is given for each after its range.
+pub fn four_lines(sh010: Str = "", sh020: Str = "", sh030: Str = "") -> Text {
+  "sh010 1001-1012 {sh010}\nsh020 1001-1012 {sh020}\nsh030 1001-1012 {sh030}\nsh040 1001-1012"
+}

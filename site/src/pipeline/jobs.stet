@@ -2,15 +2,22 @@
 import ./layers { Seconds }
 import ./ranges { compact, frames_in }
 import ./shares { Work, cut, fair_share, slowest, time_of, total_seconds }
+import ./shots { Priority }
 import ./survey { Survey }
 import ./tracks { FrameId, Show }
 
+part batches
 part packing
 
-// `after` has the positions of the jobs that must finish before this one starts.
-pub data Job { wave: Size, frames: List<FrameId>, seconds: Size, after: List<Size> }
+// `batch` is a position among the plan's batches, and `after` has the positions of the jobs that
+// must finish before this one starts.
+pub data Job { batch: Size, wave: Size, frames: List<FrameId>, seconds: Size, after: List<Size> }
 
-pub type Plan { pub readonly jobs: List<Job> = [], pub readonly job_of: Map<FrameId, Size> = Map() }
+pub type Plan {
+  pub readonly batches: List<Batch>,
+  pub readonly jobs: List<Job> = [],
+  pub readonly job_of: Map<FrameId, Size> = Map(),
+}
   claim every frame: FrameId { @job_of.has(frame) == (times_planned(@jobs, frame) > 0) }
   claim every frame, at in @job_of { at < @jobs.size and @jobs[at].frames.has(frame) }
   // A job only waits for earlier ones, so they can always be run in order.
@@ -63,25 +70,52 @@ spec fn seconds_for(frame: FrameId, show: Show) -> Int {
   show.tracks.get(frame.track)?.seconds else 0
 }
 
-// A job is within one frame's time of its wave's share, except that the wave's last may be shorter.
-spec fn are_about_equal(jobs: [Job], survey: Survey, job_seconds: Seconds) -> Bool {
+// A job has only frames of its batch's shots.
+spec fn is_within_a_batch(job: Job, batches: [Batch], show: Show) -> Bool {
+  job.batch < batches.size and every frame in job.frames { is_in(show, batches[job.batch], frame) }
+}
+
+// The jobs go batch by batch, and wave by wave within a batch.
+spec fn are_in_order(jobs: [Job]) -> Bool {
   every at, job in jobs {
-    job.seconds <= share_in(survey, job.wave, job_seconds) + slowest_in(survey, job.wave)
+    every earlier in 0..at {
+      (jobs[earlier].batch, jobs[earlier].wave) <= (job.batch, job.wave)
+    }
+  }
+}
+
+// A job is within one frame's time of its wave's share in its batch, except that the wave's last
+// may be shorter.
+spec fn are_about_equal(
+  jobs: [Job],
+  batches: [Batch],
+  survey: Survey,
+  job_seconds: Seconds,
+) -> Bool {
+  every at, job in jobs {
+    job.batch < batches.size
+      and job.seconds <= most_seconds(survey, batches[job.batch], job.wave, job_seconds)
       and every later in at + 1..jobs.size {
-        if jobs[later].wave == job.wave {
-          job.seconds >= share_in(survey, job.wave, job_seconds) - slowest_in(survey, job.wave)
+        if jobs[later].batch == job.batch and jobs[later].wave == job.wave {
+          job.seconds >= least_seconds(survey, batches[job.batch], job.wave, job_seconds)
         }
       }
   }
 }
 
-spec fn share_in(survey: Survey, wave: Size, job_seconds: Seconds) -> Int {
-  fair_share(work_in(survey, wave), job_seconds)
+spec fn most_seconds(survey: Survey, shots: Batch, wave: Size, job_seconds: Seconds) -> Int {
+  fair_share(work_in(survey, shots, wave), job_seconds) + slowest(work_in(survey, shots, wave))
 }
 
-spec fn slowest_in(survey: Survey, wave: Size) -> Int { slowest(work_in(survey, wave)) }
+spec fn least_seconds(survey: Survey, shots: Batch, wave: Size, job_seconds: Seconds) -> Int {
+  fair_share(work_in(survey, shots, wave), job_seconds) - slowest(work_in(survey, shots, wave))
+}
 
-pub fn Plan.new(survey: Survey, job_seconds: Seconds) -> Plan {
+pub fn Plan.new(
+  survey: Survey,
+  job_seconds: Seconds,
+  priorities: Map<Text, Priority> = Map(),
+) -> Plan {
   // Every frame that needs rendering is in exactly one job, once, and no other frame is in any.
   claim every frame: FrameId {
     times_planned(result.jobs, frame) == Int(survey.needs_render(frame))
@@ -90,22 +124,11 @@ pub fn Plan.new(survey: Survey, job_seconds: Seconds) -> Plan {
   claim waits_for_sources(result.jobs, survey)
   claim waits_for_nothing_else(result.jobs, survey.show)
   claim every job in result.jobs { is_timed_right(job, survey.show) }
-  claim are_about_equal(result.jobs, survey, job_seconds)
+  claim every job in result.jobs { is_within_a_batch(job, result.batches, survey.show) }
+  claim are_in_order(result.jobs)
+  claim are_about_equal(result.jobs, result.batches, survey, job_seconds)
 
-  var plan = Plan {}
-  for wave in 0..wave_count(survey.show) {
-    invariant every frame: FrameId {
-      times_planned(plan.jobs, frame) == Int(is_due_before(survey, frame, wave))
-    }
-
-    // All of a wave's sources are in earlier waves, so their jobs are there to be waited for.
-    invariant waits_for_sources(plan.jobs, survey)
-    invariant every job in plan.jobs { job.wave < wave and is_timed_right(job, survey.show) }
-
-    plan.add_wave(survey, wave, job_seconds)
-  }
-
-  plan
+  pack(survey, batches_for(survey, priorities), job_seconds)
 }
 
 // A job's frames from one track, which is what a single render command can take.

@@ -1,14 +1,18 @@
-// How a plan is built, one wave and then one job at a time.
+// How a plan is built, one batch, one wave and then one job at a time.
 part of jobs
 
-spec fn is_due_before(survey: Survey, frame: FrameId, wave: Int) -> Bool {
-  survey.show.has(frame)
+spec fn is_in(show: Show, shots: Batch, frame: FrameId) -> Bool {
+  show.has(frame) and shots.has(show.tracks[frame.track].shot)
+}
+
+spec fn is_due_before(survey: Survey, shots: Batch, frame: FrameId, wave: Int) -> Bool {
+  is_in(survey.show, shots, frame)
     and survey.needs_render(frame)
     and survey.show.tracks[frame.track].wave < wave
 }
 
-spec fn is_due_in(survey: Survey, frame: FrameId, wave: Int) -> Bool {
-  survey.show.has(frame)
+spec fn is_due_in(survey: Survey, shots: Batch, frame: FrameId, wave: Int) -> Bool {
+  is_in(survey.show, shots, frame)
     and survey.needs_render(frame)
     and survey.show.tracks[frame.track].wave == wave
 }
@@ -21,17 +25,36 @@ fn wave_count(show: Show) -> Int {
   1 + (show.tracks.map(track => Int(track.wave)).max() else 0)
 }
 
+fn pack(survey: Survey, batches: [Batch], job_seconds: Seconds) -> Plan {
+  var plan = Plan { batches: batches.list() }
+  for batch, shots in batches { plan.add_batch(survey, batch, shots, job_seconds) }
+  plan
+}
+
+// A frame's sources are in its own shot and in earlier waves, so their jobs are there to be waited
+// for.
+fn Plan.add_batch(edit self, survey: Survey, batch: Size, shots: Batch, job_seconds: Seconds) {
+  for wave in 0..wave_count(survey.show) { @add_wave(survey, batch, shots, wave, job_seconds) }
+}
+
 // A wave's frames don't depend on each other, so they can be cut into jobs anywhere.
-fn Plan.add_wave(edit self, survey: Survey, wave: Size, job_seconds: Seconds) {
+fn Plan.add_wave(
+  edit self,
+  survey: Survey,
+  batch: Size,
+  shots: Batch,
+  wave: Size,
+  job_seconds: Seconds,
+) {
   proved require every frame: FrameId {
-    if is_due_before(survey, frame, wave) { @job_of.has(frame) }
+    if is_due_before(survey, shots, frame, wave) { @job_of.has(frame) }
   }
 
   proved require waits_for_sources(@jobs, survey) and waits_for_nothing_else(@jobs, survey.show)
   claim waits_for_sources(@jobs, survey) and waits_for_nothing_else(@jobs, survey.show)
   claim every frame: FrameId {
     times_planned(@jobs, frame)
-      == times_planned(old @jobs, frame) + Int(is_due_in(survey, frame, wave))
+      == times_planned(old @jobs, frame) + Int(is_due_in(survey, shots, frame, wave))
   }
 
   spec start = (old @jobs).size
@@ -41,14 +64,14 @@ fn Plan.add_wave(edit self, survey: Survey, wave: Size, job_seconds: Seconds) {
   }
 
   claim every at in start..@jobs.size {
-    @jobs[at].seconds <= share_in(survey, wave, job_seconds) + slowest_in(survey, wave)
+    @jobs[at].seconds <= most_seconds(survey, shots, wave, job_seconds)
   }
 
   claim every at in start..@jobs.size - 1 {
-    @jobs[at].seconds >= share_in(survey, wave, job_seconds) - slowest_in(survey, wave)
+    @jobs[at].seconds >= least_seconds(survey, shots, wave, job_seconds)
   }
 
-  work = work_in(survey, wave)
+  work = work_in(survey, shots, wave)
   pieces = cut(work, fair_share(work, job_seconds))
   for at, piece in pieces {
     invariant every frame: FrameId {
@@ -64,25 +87,25 @@ fn Plan.add_wave(edit self, survey: Survey, wave: Size, job_seconds: Seconds) {
     }
 
     prove every item in piece { work.has(item) }
-    @add(survey, wave, piece)
+    @add(survey, batch, shots, wave, piece)
   }
 }
 
-fn work_in(survey: Survey, wave: Size) -> List<Work> {
+fn work_in(survey: Survey, shots: Batch, wave: Size) -> List<Work> {
   claim every frame: FrameId {
-    times_in(result, frame) == Int(is_due_in(survey, frame, wave))
+    times_in(result, frame) == Int(is_due_in(survey, shots, frame, wave))
   }
 
-  claim every item in result { is_due_in(survey, item.frame, wave) }
+  claim every item in result { is_due_in(survey, shots, item.frame, wave) }
   claim every item in result { item.seconds == seconds_for(item.frame, survey.show) }
 
   var work = List<Work>()
   for at, track in survey.show.tracks {
-    if track.wave != wave { continue }
+    if track.wave != wave or not shots.has(track.shot) { continue }
     for index, verdict in survey.verdicts[at] {
       invariant every frame: FrameId {
         times_in(work, frame)
-          == Int(is_due_in(survey, frame, wave) and (frame.track, frame.index) < (at, index))
+          == Int(is_due_in(survey, shots, frame, wave) and (frame.track, frame.index) < (at, index))
       }
 
       if verdict.needs_render {
@@ -94,12 +117,12 @@ fn work_in(survey: Survey, wave: Size) -> List<Work> {
   work
 }
 
-fn Plan.add(edit self, survey: Survey, wave: Size, piece: [Work]) {
+fn Plan.add(edit self, survey: Survey, batch: Size, shots: Batch, wave: Size, piece: [Work]) {
   proved require every frame: FrameId {
-    if is_due_before(survey, frame, wave) { @job_of.has(frame) }
+    if is_due_before(survey, shots, frame, wave) { @job_of.has(frame) }
   }
 
-  proved require every item in piece { is_due_in(survey, item.frame, wave) }
+  proved require every item in piece { is_due_in(survey, shots, item.frame, wave) }
   proved require waits_for_sources(@jobs, survey) and waits_for_nothing_else(@jobs, survey.show)
   claim waits_for_sources(@jobs, survey) and waits_for_nothing_else(@jobs, survey.show)
   claim every frame: FrameId {
@@ -115,7 +138,7 @@ fn Plan.add(edit self, survey: Survey, wave: Size, piece: [Work]) {
   frames = piece.map(item => item.frame)
   after = @jobs_with_sources(survey.show, frames)
   record(edit @job_of, frames, @jobs.size)
-  @jobs.push(Job { wave, frames, seconds: total_seconds(piece), after })
+  @jobs.push(Job { batch, wave, frames, seconds: total_seconds(piece), after })
 }
 
 fn Plan.jobs_with_sources(self, show: Show, frames: [FrameId]) -> List<Size> {

@@ -155,6 +155,16 @@ pub fn Shot.request_for(self, layer: Str) -> LayerRequest {
   }
 }
 
+// Has each shot that has a priority, by name.
+pub fn priorities_of(shots: [Shot]) -> Map<Text, Priority> {
+  var priorities = Map<Text, Priority>()
+  for shot in shots {
+    if shot.priority is some(priority) { priorities[shot.name] = priority }
+  }
+
+  priorities
+}
+
 // The layers that any shot asks for by name.
 pub fn asked_layers(shots: [Shot]) -> List<Text> {
   claim every shot in shots {

@@ -42,7 +42,9 @@ pub type Show { pub readonly tracks: List<Track> = [] }
   claim every at, track in @tracks { follows_its_inputs(track, @tracks[..at]) }
 
 fn follows_its_inputs(track: Track, earlier: [Track]) -> Bool {
-  track.inputs.all(input => input < earlier.size and earlier[input].wave < track.wave)
+  track.inputs.all(input => {
+    input < earlier.size and earlier[input].shot == track.shot and earlier[input].wave < track.wave
+  })
 }
 
 pub fn Show.new(shots: [Shot], sequences: [Sequence], recipe: Recipe) -> Show {
@@ -245,6 +247,10 @@ fn frames_on_disk(shot: Shot, sequences: [Sequence]) -> List<Frame> {
 
 pub fn Show.has(self, id: FrameId) -> Bool {
   id.track < @tracks.size and id.index < @tracks[id.track].range.count()
+}
+
+pub spec fn Show.is_in_shot(self, id: FrameId, shot: Text) -> Bool {
+  @has(id) and @tracks[id.track].shot == shot
 }
 
 pub fn Show.frame_number(self, id: FrameId) -> Frame {
