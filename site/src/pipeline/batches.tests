@@ -3,9 +3,15 @@ import ./rulings { Rulings }
 import ./sheet { job_numbers }
 import ./shots { priorities_of, read_shots }
 
-fn night(shot_list: Str) -> List<Text> {
-  survey = Survey(show_of(shot_list, four_shots()), Rulings {}, 50)
-  Plan(survey, 1800, priorities_of(read_shots(shot_list).shots)).jobs.map(job => {
+fn night(
+  shot_list: Str,
+  minutes: Size? = none,
+  machines: Machines = 1,
+  lost: [Int] = [8, 4, 4, 0],
+) -> List<Text> {
+  survey = Survey(show_of(shot_list, four_shots(lost)), Rulings {}, 50)
+  deadline = minutes.map(it => Deadline { seconds: it * 60, machines })
+  Plan(survey, 1800, priorities_of(read_shots(shot_list).shots), deadline).jobs.map(job => {
     parts = job.parts(survey.show).map(part => {
       track = survey.show.tracks[part.track]
       "{track.shot} {track.layer} {part.frames}"
@@ -44,4 +50,41 @@ test "each priority is a batch, the most urgent first and shots with none last" 
       "sh010 comp 1001-1008 after 5",
     ]
   }
+}
+
+test "a delivery time that everything meets changes nothing, even to the second" {
+  expect night(four_lines(), minutes: 92) == one_batch
+}
+
+test "the shots that take least go first, if they won't all fit" {
+  expect night(four_lines(), minutes: 46, machines: each(1, 2)) == [
+    "sh020 char 1001-1004 + sh030 char 1001-1004",
+    "sh020 comp 1001-1004 + sh030 comp 1001-1004 after 1",
+    "sh010 char 1001-1008",
+    "sh010 comp 1001-1008 after 3",
+  ]
+}
+
+test "a tie goes to the shot that's listed first, and a batch keeps the list's order" {
+  expect night(four_lines(), minutes: 45) == [
+    "sh020 char 1001-1004",
+    "sh020 comp 1001-1004 after 1",
+    "sh010 char 1001-1006",
+    "sh010 char 1007-1008 + sh030 char 1001-1004",
+    "sh010 comp 1001-1008 + sh030 comp 1001-1004 after 3-4",
+  ]
+}
+
+test "an urgent shot that will be late still goes ahead of one that could be on time" {
+  expect night(four_lines(sh010: "priority 1"), minutes: 30) == [
+    "sh010 char 1001-1008",
+    "sh010 comp 1001-1008 after 1",
+    "sh020 char 1001-1004 + sh030 char 1001-1004",
+    "sh020 comp 1001-1004 + sh030 comp 1001-1004 after 3",
+  ]
+}
+
+test "a late job of a more urgent shot doesn't split a batch that's in time beside it" {
+  (lines, lost) = (four_lines(sh010: "priority 1"), [8, 1, 1, 0])
+  expect night(lines, minutes: 12, machines: 2, lost: lost) == night(lines, lost: lost)
 }

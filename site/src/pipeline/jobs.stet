@@ -1,6 +1,7 @@
 // The last stage, which packs the frames that need rendering into jobs.
 import ./layers { Seconds }
 import ./ranges { compact, frames_in }
+import ./schedule { Machines, Trial, try_out }
 import ./shares { Work, cut, fair_share, slowest, time_of, total_seconds }
 import ./shots { Priority }
 import ./survey { Survey }
@@ -115,6 +116,7 @@ pub fn Plan.new(
   survey: Survey,
   job_seconds: Seconds,
   priorities: Map<Text, Priority> = Map(),
+  deadline: Deadline? = none,
 ) -> Plan {
   // Every frame that needs rendering is in exactly one job, once, and no other frame is in any.
   claim every frame: FrameId {
@@ -128,7 +130,7 @@ pub fn Plan.new(
   claim are_in_order(result.jobs)
   claim are_about_equal(result.jobs, result.batches, survey, job_seconds)
 
-  pack(survey, batches_for(survey, priorities), job_seconds)
+  pack(survey, batches_for(survey, job_seconds, priorities, deadline), job_seconds)
 }
 
 // A job's frames from one track, which is what a single render command can take.

@@ -18,17 +18,36 @@ pub fn schedule(plan: Plan, machines: Machines) -> List<Slot> {
       free == 0 or any slot in slots { slot.machine == machine and slot.end == free }
     }
 
-    ready = ready_time(job, slots)
-
-    // Of the machines that could start equally soon, this takes the one that's been idle least.
-    machine =
-      free_at.find_min_by(free => (max(free, ready), -free)) else panic("there's no machine")
-    start = max(free_at[machine], ready)
-    slots.push(Slot { machine, start, end: start + job.seconds })
-    free_at[machine] = start + job.seconds
+    slot = next_slot(job, slots, free_at)
+    free_at[slot.machine] = slot.end
+    slots.push(slot)
   }
 
   slots
+}
+
+// Where a farm stands once it has been given some jobs, and when the last of those ends.
+pub data Trial { free_at: List<Int>, end: Int }
+
+// Schedules a plan on a farm whose machines are busy until `free_at`.
+pub fn try_out(plan: Plan, take free_at: List<Int>) -> Trial {
+  var slots = List<Slot>()
+  for job in plan.jobs {
+    slot = next_slot(job, slots, free_at)
+    free_at[slot.machine] = slot.end
+    slots.push(slot)
+  }
+
+  Trial { free_at, end: finish_time(slots) }
+}
+
+fn next_slot(job: Job, slots: [Slot], free_at: [Int]) -> Slot {
+  ready = ready_time(job, slots)
+
+  // Of the machines that could start equally soon, this takes the one that's been idle least.
+  machine = free_at.find_min_by(free => (max(free, ready), -free)) else panic("there's no machine")
+  start = max(free_at[machine], ready)
+  Slot { machine, start, end: start + job.seconds }
 }
 
 // Each job gets its whole time, after those that it waits for, on a machine that's doing no other.
