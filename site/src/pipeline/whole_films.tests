@@ -3,13 +3,13 @@ import csv
 import random { Rng }
 import ./films { Film, LayerName, draw_film, pick }
 import ./fixtures { sequences_of }
-import ./jobs { Plan }
+import ./jobs { Deadline, Plan }
 import ./layers { LayerChoice, Recipe, Seconds }
 import ./model { Due, Picture, Settings, due_in, layers_of }
 import ./overrules { overruled }
 import ./rulings { Rulings }
 import ./sheet { sheet_csv, sheet_text }
-import ./shots { read_shots }
+import ./shots { Priority, read_shots }
 import ./survey { Survey }
 import ./tracks { FrameId, Show }
 
@@ -155,5 +155,19 @@ test "from the pasted text to the sheets, a whole film agrees with the model" (s
   settings = draw_settings(edit rng, film)
   survey = survey_of(film, settings)
   plan = Plan(survey, pick(edit rng, [60, 600, 1800, 86_400]))
+  expect_sheets(sheet_csv(plan, survey.show), sheet_text(plan, survey.show), due_in(film, settings))
+}
+
+test "whatever is urgent or late, the sheets have the same frames, each after its sources" (
+  seed: u32,
+) {
+  var rng = random.new(seed)
+  film = draw_film(edit rng)
+  settings = draw_settings(edit rng, film)
+  survey = survey_of(film, settings)
+  urgent = film.scenes.filter(_ => rng.chance(0.4))
+  priorities = Map.of(urgent, scene => (copy scene.name, Priority(1 + rng.below(2))))
+  deadline = Deadline { seconds: rng.below(7200), machines: 1 + rng.below(4) }
+  plan = Plan(survey, pick(edit rng, [60, 600, 1800]), priorities, deadline)
   expect_sheets(sheet_csv(plan, survey.show), sheet_text(plan, survey.show), due_in(film, settings))
 }
