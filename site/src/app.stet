@@ -99,7 +99,7 @@ action start_over() {
   skip if running
 
   detail =
-    "This clears the listing, the shot list, the layers, and the frames that you kept or rejected."
+    "This clears the listing, the shot list, the layers, the frames that you kept or rejected, and the start and delivery times."
   if project.is_sample
       or await dialog.confirm(
         "Start a new show?",

@@ -3,11 +3,13 @@ import json { Json }
 import storage
 import time
 import ./pipeline/dips { Percent }
+import ./pipeline/finishes { finishes }
 import ./pipeline/former_work { FormerWork }
-import ./pipeline/jobs { Plan }
+import ./pipeline/jobs { Deadline, Plan }
 import ./pipeline/layers { LayerChoice, Need, Recipe, Seconds }
 import ./pipeline/listing { read_listing }
 import ./pipeline/naming { ShotNames }
+import ./pipeline/night { Night }
 import ./pipeline/overrules { Overrule, overruled }
 import ./pipeline/rulings { Rulings }
 import ./pipeline/schedule { Machines, schedule }
@@ -28,6 +30,7 @@ pub data Project {
   small_percent: Percent = 50,
   job_minutes: Minutes = 30,
   machines: Machines = 6,
+  night: Night = Night {},
   former: FormerWork = FormerWork {},
 }
 
@@ -72,6 +75,7 @@ pub live rulings = @saved.value.rulings
 pub live small_percent = @saved.value.small_percent
 pub live job_minutes = @saved.value.job_minutes
 pub live machines = @saved.value.machines
+pub live night = @saved.value.night
 
 pub live listing = read_listing(@listing_text, @today)
 pub live shot_list = read_shots(@shot_list_text)
@@ -84,8 +88,10 @@ pub live recipe = Recipe(@shot_list.shots, @sequences, @layer_choices)
 pub live show = Show(@shot_list.shots, @sequences, @recipe)
 pub live survey = Survey(@show, @rulings, @small_percent)
 live priorities = priorities_of(@shot_list.shots)
-pub live plan = Plan(@survey, @job_minutes * 60, @priorities)
+live deadline = @night.length().map(seconds => Deadline { seconds, machines: @machines })
+pub live plan = Plan(@survey, @job_minutes * 60, @priorities, @deadline)
 pub live slots = schedule(@plan, @machines)
+pub live shot_finishes = finishes(@shot_list.shots, @show, @plan.jobs, @slots)
 
 pub live is_sample =
   @listing_text == @sample_project.listing and @shot_list_text == sample.shot_list
@@ -137,6 +143,10 @@ pub fn set_small_percent(percent: Percent) { @saved.change(it => it.small_percen
 pub fn set_job_minutes(minutes: Minutes) { @saved.change(it => it.job_minutes = minutes) }
 
 pub fn set_machines(count: Machines) { @saved.change(it => it.machines = count) }
+
+pub fn set_start(moment: Moment?) { @saved.change(it => it.night.start = moment) }
+
+pub fn set_deliver_by(moment: Moment?) { @saved.change(it => it.night.deliver_by = moment) }
 
 pub fn set_inputs(layer: Text, inputs: List<Text>) {
   @saved.change(it => it.layers.get_or_insert(layer, LayerChoice {}).inputs = copy inputs)

@@ -1,9 +1,11 @@
 // When the farm starts, and when the shots are due. Like a listing's times, these have no zone.
+import json { Json }
 import time
 import zone
 import ./amounts { duration_text }
 
 pub data Night { start: Moment? = none, deliver_by: Moment? = none }
+pub Night is Json
 
 // The seconds from the start to delivery, if there's a delivery time that can be used.
 pub fn Night.length(self) -> Size? {

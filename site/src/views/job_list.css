@@ -1,3 +1,5 @@
+hgroup p.on-time, .empty p.on-time { color: var(--foreground); font-size: 1.15rem; font-weight: 600 }
+.empty { margin-bottom: 1.25rem }
 .settings { margin-bottom: 0.75rem }
 .waves { display: flex; flex-wrap: wrap; gap: 0.25rem 1.25rem; margin-block: 0; padding: 0; list-style: none }
 .waves li { margin: 0 }

@@ -4,18 +4,22 @@ import fields
 import icons { Icon }
 import extra/data_table
 import ../pipeline/amounts { duration_text }
+import ../pipeline/finishes { on_time_text }
 import ../pipeline/jobs { Job }
 import ../pipeline/schedule { finish_time }
 import ../pipeline/sheet { job_numbers, job_text, sheet_csv, sheet_text }
 import ../project
 import ./clipboard
+import ./night_fields { NightFields }
 import ./timeline { Timeline }
 
 pub view JobsStage() {
   if project.plan.jobs.is_empty() {
     <div class="empty">
       <h2>"No jobs tonight"</h2><p>"None of the frames that were checked needs rendering."</p>
+      <OnTime/>
     </div>
+    <NightFields/>
     return
   }
 
@@ -36,6 +40,7 @@ pub view JobsStage() {
       </button>
     </div>
   </header>
+  <NightFields/>
   <div class="row settings"><Settings/><WaveKey/></div>
   <Farm/>
   <JobTable/>
@@ -48,11 +53,18 @@ view Headline() {
     <h2>
       "{jobs.size.with_noun("job", "jobs")}, done in {duration_text(finish_time(project.slots))}"
     </h2>
+    <OnTime/>
     <p>
       "{project.plan.job_of.size.with_noun("frame", "frames")} and "
       "{duration_text(jobs.sum(job => job.seconds))} of rendering, going by the times under Layers."
     </p>
   </hgroup>
+}
+
+view OnTime() {
+  length = project.night.length() else return
+
+  <p class="on-time">{on_time_text(project.shot_finishes, length)}</p>
 }
 
 view Settings() {
