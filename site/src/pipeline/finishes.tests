@@ -25,20 +25,20 @@ fn outcome(
 
 test "shots that share their last job are done together, and on time if it ends at delivery" {
   expect outcome(four_lines())
-    == ["sh010 10 Jan, 00:32", "sh020 10 Jan, 00:32", "sh030 10 Jan, 00:32", "sh040 Complete"]
+    == ["sh010 10 Jan 00:32", "sh020 10 Jan 00:32", "sh030 10 Jan 00:32", "sh040 Complete"]
   expect outcome(four_lines(), "2027-01-10 00:32").last() == "4 of 4 shots on time"
 }
 
 test "urgent shots are done first" {
   expect outcome(four_lines(sh020: "priority 2", sh030: "priority 1"))
-    == ["sh030 23:23", "sh020 23:46", "sh010 10 Jan, 00:32", "sh040 Complete"]
+    == ["sh030 23:23", "sh020 23:46", "sh010 10 Jan 00:32", "sh040 Complete"]
 }
 
 test "a shot in the second batch is late, unless another machine gets it done" {
   expect outcome(four_lines(), "2027-01-09 23:46") == [
     "sh020 23:46 On time",
     "sh030 23:46 On time",
-    "sh010 10 Jan, 00:32 46m late",
+    "sh010 10 Jan 00:32 46m late",
     "sh040 Complete On time",
     "3 of 4 shots on time",
   ]
@@ -54,8 +54,8 @@ test "a shot in the second batch is late, unless another machine gets it done" {
 test "a minute less leaves room for only one shot" {
   expect outcome(four_lines(), "2027-01-09 23:45") == [
     "sh020 23:23 On time",
-    "sh010 10 Jan, 00:32 47m late",
-    "sh030 10 Jan, 00:32 47m late",
+    "sh010 10 Jan 00:32 47m late",
+    "sh030 10 Jan 00:32 47m late",
     "sh040 Complete On time",
     "2 of 4 shots on time",
   ]
@@ -64,15 +64,15 @@ test "a minute less leaves room for only one shot" {
 test "an urgent shot that's late holds up the rest" {
   expect outcome(four_lines(sh010: "priority 1"), "2027-01-09 23:30") == [
     "sh010 23:46 16m late",
-    "sh020 10 Jan, 00:32 1h 02m late",
-    "sh030 10 Jan, 00:32 1h 02m late",
+    "sh020 10 Jan 00:32 1h 02m late",
+    "sh030 10 Jan 00:32 1h 02m late",
     "sh040 Complete On time",
     "1 of 4 shots on time",
   ]
 }
 
 test "more damage to another shot doesn't move an urgent one" {
-  (lost, done) = each((8, "23:45"), (11, "10 Jan, 00:02"))
+  (lost, done) = each((8, "23:45"), (11, "10 Jan 00:02"))
   expect outcome(four_lines(sh030: "priority 1"), machines: 2, listing: four_shots([lost, 4, 1, 0]))
     == ["sh030 23:06", "sh010 {done}", "sh020 {done}", "sh040 Complete"]
 }

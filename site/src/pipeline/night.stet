@@ -25,10 +25,10 @@ pub fn Night.problem(self) -> Text? {
   "Deliver by {fault}, so this is planned with no delivery time."
 }
 
-// Writes "23:46" or "10 Jan, 00:32", or else "1h 32m" if there's no start.
+// Writes "23:46" or "10 Jan 00:32", or else "1h 32m" if there's no start.
 pub fn Night.time_text(self, minutes: Int) -> Text {
   clock = @clock_text(minutes) else return duration_text(minutes * 60)
-  if @date_text(minutes) is some(date) { "{date}, {clock}" } else { clock }
+  if @date_text(minutes) is some(date) { "{date} {clock}" } else { clock }
 }
 
 pub fn Night.clock_text(self, minutes: Int) -> Text? {

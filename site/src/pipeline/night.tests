@@ -19,7 +19,7 @@ test "a delivery time is used just if it's later than a start" {
 
 test "a time has its date unless that's the start's" {
   expect [59, 60, 31 * 1440].map(minutes => night("2027-01-09 23:00").time_text(minutes))
-    == ["23:59", "10 Jan, 00:00", "9 Feb, 23:00"]
+    == ["23:59", "10 Jan 00:00", "9 Feb 23:00"]
   expect night("").time_text(92) == "1h 32m"
 }
 

@@ -11,6 +11,7 @@ import ../pipeline/sheet { job_numbers, job_text, sheet_csv, sheet_text }
 import ../project
 import ./clipboard
 import ./night_fields { NightFields }
+import ./shot_table { ShotTable }
 import ./timeline { Timeline }
 
 pub view JobsStage() {
@@ -20,6 +21,7 @@ pub view JobsStage() {
       <OnTime/>
     </div>
     <NightFields/>
+    <ShotTable/>
     return
   }
 
@@ -43,6 +45,7 @@ pub view JobsStage() {
   <NightFields/>
   <div class="row settings"><Settings/><WaveKey/></div>
   <Farm/>
+  <ShotTable/>
   <JobTable/>
 }
 
@@ -164,6 +167,7 @@ view JobTable() {
   live rows = List.filled_by(project.plan.jobs.size, at => job_row(at))
   live table = data_table.table(@rows, row => "{row.number}", @columns, default_sort: "number")
 
+  <h3>"The jobs"</h3>
   <data_table.DataTable table={@table} label="Jobs">
     view cell(row, field) {
       match field {

@@ -26,9 +26,9 @@ test "the table has each job's frames, its time and what it comes after" {
   expect tab.has_text(css("hgroup"), "25 frames and 1h 10m of rendering")
   expect tab.texts(css(".parts li"))
     == ["a bg v002 2-7", "a bg v002 8-9", "b bg 3-9x2", "a comp 2-9", "b comp 3-11x2"]
-  expect tab.texts(css("tbody td:nth-child(3)")) == ["6", "6", "13"]
-  expect tab.texts(css("tbody td:nth-child(4)")) == ["30m", "30m", "9m 45s"]
-  expect tab.texts(css("tbody td:nth-child(5)")) == ["", "", "1-2"]
+  expect tab.texts(css("[aria-label=Jobs] td:nth-child(3)")) == ["6", "6", "13"]
+  expect tab.texts(css("[aria-label=Jobs] td:nth-child(4)")) == ["30m", "30m", "9m 45s"]
+  expect tab.texts(css("[aria-label=Jobs] td:nth-child(5)")) == ["", "", "1-2"]
 }
 
 test "the timeline starts a job where those that it waits for end" {

@@ -1,0 +1,1 @@
+section { margin-block: 1.5rem 2rem }
