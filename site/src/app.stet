@@ -98,8 +98,7 @@ view Masthead() {
 action start_over() {
   skip if running
 
-  detail =
-    "This clears the listing, the shot list, the layers, the frames that you kept or rejected, and the start and delivery times."
+  detail = "This clears the listing, the shot list, the layers, the frames that you kept or rejected, and the start and delivery times."
   if project.is_sample
       or await dialog.confirm(
         "Start a new show?",

@@ -55,6 +55,14 @@ test "every stage fits a phone" {
     open_stage(tab, stage)
     expect not tab.overflows_horizontally(css("html"))
   }
+
+  tab.type("Start", "2027-01-09T23:00")
+  for deliver_by in [
+    "2027-01-09T22:00", "2027-01-10T00:05", "2027-01-10T00:10", "2027-11-30T00:00",
+  ] {
+    tab.type("Deliver by", deliver_by)
+    expect not tab.overflows_horizontally(css("html"))
+  }
 }
 
 test "random use doesn't break the page" {

@@ -25,6 +25,12 @@ pub fn Night.problem(self) -> Text? {
   "Deliver by {fault}, so this is planned with no delivery time."
 }
 
+// How many minutes into its day the start is, or 0 if there's none.
+pub fn Night.start_minute(self) -> Int {
+  start = @start else return 0
+  (start.ms() / 60_000).floor_mod(1440)
+}
+
 // Writes "23:46" or "10 Jan 00:32", or else "1h 32m" if there's no start.
 pub fn Night.time_text(self, minutes: Int) -> Text {
   clock = @clock_text(minutes) else return duration_text(minutes * 60)

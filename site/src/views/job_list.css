@@ -1,4 +1,7 @@
 hgroup p.on-time, .empty p.on-time { color: var(--foreground); font-size: 1.15rem; font-weight: 600 }
+/* The count is beside the heading, so that it doesn't push a field down while that's being typed in. */
+hgroup { display: block }
+hgroup h2, hgroup p.on-time { display: inline-block; margin: 0 1.25rem 0.25rem 0 }
 .empty { margin-bottom: 1.25rem }
 .settings { margin-bottom: 0.75rem }
 .waves { display: flex; flex-wrap: wrap; gap: 0.25rem 1.25rem; margin-block: 0; padding: 0; list-style: none }

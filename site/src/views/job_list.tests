@@ -1,5 +1,5 @@
 import test_tabs { BrowserTab, css }
-import ../page_steps { inspect, open_show, open_stage }
+import ../page_steps { inspect, open_night, open_show, open_stage }
 import ../pipeline/fixtures { files }
 
 with test_tabs
@@ -40,6 +40,33 @@ test "the timeline starts a job where those that it waits for end" {
   expect (comp.x - first.x - first.width).abs() < 1.0
     and (comp.width / first.width - 585.0 / 1800.0).abs() < 0.01
   expect tab.texts(css(".axis span")) == ["Start", "5m", "10m", "15m", "20m", "25m", "30m", "35m"]
+}
+
+test "with a start, the timeline has round clock times" {
+  set_time_limit(2m)
+  tab = open_night()
+  expect tab.texts(css(".axis span"))
+    == ["23:00", "23:15", "23:30", "23:45", "00:00 10 Jan", "00:15 10 Jan"]
+  tab.type("Start", "2027-01-09T21:08")
+  expect tab.texts(css(".axis span")) == ["21:08", "21:30", "21:45", "22:00", "22:15", "22:30"]
+  expect tab.count(css(".mark, .delivery")) == 0
+}
+
+test "the timeline marks delivery, or points to it if it's far beyond the last job" {
+  set_time_limit(2m)
+  tab = open_night(deliver_by: "2027-01-09T23:46")
+  (mark, last_on_time) = (tab.bounding_box(css(".mark")), tab.bounding_box("Job 2"))
+  expect (mark.x + 1.0 - last_on_time.x - last_on_time.width).abs() < 1.0
+  expect tab.texts(css(".delivery")) == ["Deliver by 23:46"]
+
+  tab.type("Deliver by", "2027-01-10T02:04")
+  (lane, last) = (tab.bounding_box(css(".lane")), tab.bounding_box("Job 4"))
+  expect (last.x + last.width - lane.x - lane.width / 2.0).abs() < 1.0
+  expect (tab.bounding_box(css(".mark")).x + 1.0 - lane.x - lane.width).abs() < 1.0
+
+  tab.type("Deliver by", "2027-02-01T09:00")
+  expect tab.texts(css(".delivery")) == ["Deliver by 1 Feb 09:00 →"]
+    and tab.count(css(".mark")) == 0
 }
 
 test "a picked job shows what it waits for, and is let go when the plan changes" {

@@ -1,5 +1,6 @@
-.night { --gap: 0.75rem; margin-bottom: 0.75rem }
+.night { --gap: 0.75rem 0.5rem; margin-bottom: 0.75rem }
 .night input { width: auto }
-.night button { margin-inline-end: 0.75rem }
 .night p { margin: 0; color: var(--warning) }
 .night p:empty { position: absolute }
+
+@media (min-width: 44rem) { .night button + label { margin-inline: 1rem } }

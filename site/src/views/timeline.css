@@ -1,10 +1,17 @@
 figure { margin: 0; padding: 0.75rem 1rem 1rem 0.5rem; border: 1px solid var(--border); border-radius: var(--radius); background: var(--card) }
 .axis { position: relative; height: 1.5rem; margin-inline-start: 2.25rem }
-.axis span { position: absolute; inset-block: 0; padding-inline-start: 0.35rem; border-inline-start: 1px solid var(--input); color: var(--muted-foreground); font-size: 0.72rem; white-space: nowrap }
+.axis span { position: absolute; inset-block: 0; padding-inline-start: 0.35rem; border-inline-start: 1px solid var(--input); color: var(--muted-foreground); font-size: 0.72rem; white-space: pre }
+.axis.dated { height: 2.25rem; line-height: 1.3 }
 .machines { display: grid; gap: 4px; max-height: 22rem; overflow-y: auto }
 .machine { display: grid; grid-template-columns: 2.25rem minmax(0, 1fr); align-items: center }
 .machine small { padding-inline-end: 0.6rem; color: var(--muted-foreground); text-align: end }
 .lane { position: relative; height: 1.9rem; border-radius: 4px; background: var(--muted) }
+
+.mark { position: absolute; inset-block: 0; width: 2px; margin-inline-start: -1px; background: #fff; box-shadow: 0 0 0 1px var(--card); pointer-events: none }
+.delivery { position: relative; height: 1.25rem; margin: 4px 0 -0.25rem 2.25rem }
+.delivery span { position: absolute; padding-inline: 0.35rem; box-shadow: inset 2px 0 #fff; translate: -1px; font-size: 0.72rem; font-weight: 600; white-space: nowrap }
+.delivery.before span { box-shadow: inset -2px 0 #fff; translate: calc(1px - 100%) }
+.delivery.beyond span { box-shadow: none }
 
 .bar {
   position: absolute; inset-block: 0; min-width: 2px; min-height: 0; padding: 0; overflow: hidden;
