@@ -31,6 +31,24 @@ test "a reel of 48,000 files is checked" {
     == ["47,700 images", "400 sequences", "4 layers", "900 to rerender", "60 jobs"]
 }
 
+// Six machines have time for 72 frames in an hour, and each shot lacks one. With a frame to a job,
+// there's only one place where the line of shots stops fitting.
+test "hundreds of shots are planned for a night that's too short" {
+  set_time_limit(3m)
+  shots = List.filled_by(400, at => "sh{100 + at}")
+  tab = open_show("", [])
+  lines = List.filled_by(400, at => "{shots[at]} 1-48 priority {4 - at / 100}")
+  tab.paste("Shot list", lines.join("\n"))
+  tab.paste("File listing", shots.map(shot => files("{shot}_bg", "9".repeat(47))).join(""))
+  open_stage(tab, "Jobs")
+  tab.type("Minutes in a job", "5")
+  tab.press("enter")
+  tab.type("Start", "2027-01-09T22:00")
+  tab.type("Deliver by", "2027-01-09T23:00")
+  expect tab.texts(css(".on-time")) == ["72 of 400 shots on time"]
+  expect tab.texts(css("[aria-label=Shots] td"))[..5] == ["sh400", "1", "1", "22:05", "On time"]
+}
+
 // project.stet chains the stages, and no claim covers that.
 test "a film that's pasted into the page gives the sheets that the model expects" {
   set_time_limit(2m)
