@@ -112,6 +112,25 @@ spec fn least_seconds(survey: Survey, shots: Batch, wave: Size, job_seconds: Sec
   fair_share(work_in(survey, shots, wave), job_seconds) - slowest(work_in(survey, shots, wave))
 }
 
+// No frame shares a job with one of a less urgent shot, or is in a later job than that.
+spec fn puts_urgent_work_first(jobs: [Job], show: Show, priorities: Map<Text, Priority>) -> Bool {
+  every at, job in jobs {
+    every earlier in 0..at + 1 {
+      every frame in job.frames {
+        every other in jobs[earlier].frames {
+          show.has(frame)
+            and show.has(other)
+            and not is_more_urgent(
+              show.tracks[frame.track].shot,
+              show.tracks[other.track].shot,
+              priorities,
+            )
+        }
+      }
+    }
+  }
+}
+
 pub fn Plan.new(
   survey: Survey,
   job_seconds: Seconds,
@@ -129,6 +148,8 @@ pub fn Plan.new(
   claim every job in result.jobs { is_within_a_batch(job, result.batches, survey.show) }
   claim are_in_order(result.jobs)
   claim are_about_equal(result.jobs, result.batches, survey, job_seconds)
+  claim puts_urgent_work_first(result.jobs, survey.show, priorities)
+  claim if deadline is none { are_unsplit(result.batches, priorities) }
 
   pack(survey, batches_for(survey, job_seconds, priorities, deadline), job_seconds)
 }

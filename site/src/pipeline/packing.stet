@@ -5,16 +5,24 @@ spec fn is_in(show: Show, shots: Batch, frame: FrameId) -> Bool {
   show.has(frame) and shots.has(show.tracks[frame.track].shot)
 }
 
+spec fn is_of_batch(job: Job, batch: Size, shots: Batch, show: Show) -> Bool {
+  job.batch == batch and every frame in job.frames { is_in(show, shots, frame) }
+}
+
+spec fn is_due(survey: Survey, shots: Batch, frame: FrameId) -> Bool {
+  is_in(survey.show, shots, frame) and survey.needs_render(frame)
+}
+
+spec fn times_due(survey: Survey, batches: [Batch], frame: FrameId) -> Int {
+  batches.count(shots => is_due(survey, shots, frame))
+}
+
 spec fn is_due_before(survey: Survey, shots: Batch, frame: FrameId, wave: Int) -> Bool {
-  is_in(survey.show, shots, frame)
-    and survey.needs_render(frame)
-    and survey.show.tracks[frame.track].wave < wave
+  is_due(survey, shots, frame) and survey.show.tracks[frame.track].wave < wave
 }
 
 spec fn is_due_in(survey: Survey, shots: Batch, frame: FrameId, wave: Int) -> Bool {
-  is_in(survey.show, shots, frame)
-    and survey.needs_render(frame)
-    and survey.show.tracks[frame.track].wave == wave
+  is_due(survey, shots, frame) and survey.show.tracks[frame.track].wave == wave
 }
 
 spec fn times_in(work: [Work], frame: FrameId) -> Int { work.count(item => item.frame == frame) }
@@ -26,15 +34,87 @@ fn wave_count(show: Show) -> Int {
 }
 
 fn pack(survey: Survey, batches: [Batch], job_seconds: Seconds) -> Plan {
+  claim identical(result.batches, batches.list())
+  claim every frame: FrameId {
+    times_planned(result.jobs, frame) == times_due(survey, batches, frame)
+  }
+
+  claim waits_for_sources(result.jobs, survey) and waits_for_nothing_else(result.jobs, survey.show)
+  claim every job in result.jobs { is_timed_right(job, survey.show) }
+  claim every job in result.jobs { is_within_a_batch(job, batches, survey.show) }
+  claim are_in_order(result.jobs)
+  claim are_about_equal(result.jobs, batches, survey, job_seconds)
+
   var plan = Plan { batches: batches.list() }
-  for batch, shots in batches { plan.add_batch(survey, batch, shots, job_seconds) }
+  for batch, shots in batches {
+    invariant identical(plan.batches, batches.list())
+    invariant every frame: FrameId {
+      times_planned(plan.jobs, frame) == times_due(survey, batches[..batch], frame)
+    }
+
+    invariant waits_for_sources(plan.jobs, survey)
+      and waits_for_nothing_else(plan.jobs, survey.show)
+    invariant every job in plan.jobs { job.batch < batch and is_timed_right(job, survey.show) }
+    invariant every job in plan.jobs { is_within_a_batch(job, batches, survey.show) }
+    invariant are_in_order(plan.jobs)
+    invariant are_about_equal(plan.jobs, batches, survey, job_seconds)
+
+    plan.add_batch(survey, batch, shots, job_seconds)
+  }
+
   plan
 }
 
 // A frame's sources are in its own shot and in earlier waves, so their jobs are there to be waited
 // for.
 fn Plan.add_batch(edit self, survey: Survey, batch: Size, shots: Batch, job_seconds: Seconds) {
-  for wave in 0..wave_count(survey.show) { @add_wave(survey, batch, shots, wave, job_seconds) }
+  proved require waits_for_sources(@jobs, survey) and waits_for_nothing_else(@jobs, survey.show)
+  claim waits_for_sources(@jobs, survey) and waits_for_nothing_else(@jobs, survey.show)
+  claim every frame: FrameId {
+    times_planned(@jobs, frame)
+      == times_planned(old @jobs, frame) + Int(is_due(survey, shots, frame))
+  }
+
+  spec start = (old @jobs).size
+  claim identical(@batches, old @batches) and start <= @jobs.size and @jobs[..start] == old @jobs
+  claim every at in start..@jobs.size {
+    is_of_batch(@jobs[at], batch, shots, survey.show) and is_timed_right(@jobs[at], survey.show)
+  }
+
+  claim every at in start..@jobs.size {
+    every earlier in start..at { @jobs[earlier].wave <= @jobs[at].wave }
+  }
+
+  claim every at in start..@jobs.size {
+    @jobs[at].seconds <= most_seconds(survey, shots, @jobs[at].wave, job_seconds)
+  }
+
+  claim every at in start..@jobs.size {
+    every later in at + 1..@jobs.size {
+      if @jobs[later].wave == @jobs[at].wave {
+        @jobs[at].seconds >= least_seconds(survey, shots, @jobs[at].wave, job_seconds)
+      }
+    }
+  }
+
+  for wave in 0..wave_count(survey.show) {
+    invariant every frame: FrameId {
+      times_planned(@jobs, frame)
+        == times_planned(old @jobs, frame) + Int(is_due_before(survey, shots, frame, wave))
+    }
+
+    invariant waits_for_sources(@jobs, survey) and waits_for_nothing_else(@jobs, survey.show)
+    invariant identical(@batches, old @batches)
+      and start <= @jobs.size
+      and @jobs[..start] == old @jobs
+    invariant every at in start..@jobs.size {
+      @jobs[at].wave < wave
+        and is_of_batch(@jobs[at], batch, shots, survey.show)
+        and is_timed_right(@jobs[at], survey.show)
+    }
+
+    @add_wave(survey, batch, shots, wave, job_seconds)
+  }
 }
 
 // A wave's frames don't depend on each other, so they can be cut into jobs anywhere.
@@ -58,9 +138,11 @@ fn Plan.add_wave(
   }
 
   spec start = (old @jobs).size
-  claim start <= @jobs.size and @jobs[..start] == old @jobs
+  claim identical(@batches, old @batches) and start <= @jobs.size and @jobs[..start] == old @jobs
   claim every at in start..@jobs.size {
-    @jobs[at].wave == wave and is_timed_right(@jobs[at], survey.show)
+    @jobs[at].wave == wave
+      and is_timed_right(@jobs[at], survey.show)
+      and is_of_batch(@jobs[at], batch, shots, survey.show)
   }
 
   claim every at in start..@jobs.size {
@@ -83,6 +165,7 @@ fn Plan.add_wave(
     invariant every added in start..@jobs.size {
       @jobs[added].wave == wave
         and is_timed_right(@jobs[added], survey.show)
+        and is_of_batch(@jobs[added], batch, shots, survey.show)
         and @jobs[added].seconds == time_of(pieces[added - start])
     }
 
@@ -130,7 +213,9 @@ fn Plan.add(edit self, survey: Survey, batch: Size, shots: Batch, wave: Size, pi
   }
 
   claim @jobs.size == (old @jobs).size + 1 and @jobs[..(old @jobs).size] == old @jobs
+  claim identical(@batches, old @batches)
   claim @jobs.last() is some(job)
+    and job.batch == batch
     and job.wave == wave
     and job.frames == piece.map(item => item.frame)
     and job.seconds == time_of(piece)

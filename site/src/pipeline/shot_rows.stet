@@ -17,7 +17,17 @@ pub data Row {
   description: Text = "",
 }
 
-type Column = name | frames | first | last | step | changed | layers | priority | description | other
+type Column =
+  | name
+  | frames
+  | first
+  | last
+  | step
+  | changed
+  | layers
+  | priority
+  | description
+  | other
 
 table column_named(heading: Str) -> Column {
   "shot" or "shot name" or "shot code" or "name" or "code" => :name
@@ -27,7 +37,7 @@ table column_named(heading: Str) -> Column {
   "step" or "frame step" or "on" or "by" => :step
   "changed" or "last changed"            => :changed
   "layers"                               => :layers
-  "priority" => :priority
+  "priority"                             => :priority
   "description" or "notes"               => :description
   else                                   => :other
 }
@@ -214,10 +224,16 @@ fn cut_priority(text: Str) -> (Text, Text) {
   lowered = masked(text).into_bytes()
   var rest = "", priority: Text? = none, kept: Size = 0
   for at in lowered.skip(0, word_breaks) + 1..lowered.size {
-    if name_bytes.has(lowered[at - 1]) or not lowered[at..].starts_with(priority_keyword) { continue }
+    if name_bytes.has(lowered[at - 1]) or not lowered[at..].starts_with(priority_keyword) {
+      continue
+    }
+
     start = lowered.skip(at + priority_keyword.size, keyword_gap)
     end = start + (lowered[start..].find_in(word_breaks) else (lowered.size - start))
-    if start == at + priority_keyword.size or not looks_like_a_number(lowered[start..end]) { continue }
+    if start == at + priority_keyword.size or not looks_like_a_number(lowered[start..end]) {
+      continue
+    }
+
     if priority is none { priority = text[start..end].trim_suffix(".") }
     rest.add("{text[kept..at].trim_end().trim_suffix(" -")} ")
     kept = if text[end..].starts_with(" - ") { end + 2 } else { end }

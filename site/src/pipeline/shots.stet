@@ -157,6 +157,14 @@ pub fn Shot.request_for(self, layer: Str) -> LayerRequest {
 
 // Has each shot that has a priority, by name.
 pub fn priorities_of(shots: [Shot]) -> Map<Text, Priority> {
+  claim every shot in shots {
+    if shot.priority is not none { result.has(shot.name) }
+  }
+
+  claim every name, priority in result {
+    any shot in shots { shot.name == name and shot.priority == priority }
+  }
+
   var priorities = Map<Text, Priority>()
   for shot in shots {
     if shot.priority is some(priority) { priorities[shot.name] = priority }

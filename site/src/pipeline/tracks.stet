@@ -249,10 +249,6 @@ pub fn Show.has(self, id: FrameId) -> Bool {
   id.track < @tracks.size and id.index < @tracks[id.track].range.count()
 }
 
-pub spec fn Show.is_in_shot(self, id: FrameId, shot: Text) -> Bool {
-  @has(id) and @tracks[id.track].shot == shot
-}
-
 pub fn Show.frame_number(self, id: FrameId) -> Frame {
   require @has(id)
   claim never panics

@@ -82,7 +82,8 @@ fn percent_of(seconds: Int, total: Int) -> F64 { 100.0 * F64(seconds) / F64(max(
 fn ticks(total: Int, start_minute: Int) -> List<Int> {
   step = tick_minutes.first_where(it => it * 60 * max_ticks >= total)
     else total.ceil_div(max_ticks * 3600) * 60
-  List.filled_by(max_ticks + 1, count => max(count * step - start_minute % step, 0))
+  List
+    .filled_by(max_ticks + 1, count => max(count * step - start_minute % step, 0))
     .filter(minutes => minutes == 0 or (3 * minutes >= 2 * step and minutes * 60 <= total * 9 / 10))
 }
 
