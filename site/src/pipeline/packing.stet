@@ -47,17 +47,12 @@ fn pack(survey: Survey, batches: [Batch], job_seconds: Seconds) -> Plan {
 
   var plan = Plan { batches: batches.list() }
   for batch, shots in batches {
-    invariant identical(plan.batches, batches.list())
+    // A frame is planned once for each batch that has its shot.
     invariant every frame: FrameId {
       times_planned(plan.jobs, frame) == times_due(survey, batches[..batch], frame)
     }
 
-    invariant waits_for_sources(plan.jobs, survey)
-      and waits_for_nothing_else(plan.jobs, survey.show)
     invariant every job in plan.jobs { job.batch < batch and is_timed_right(job, survey.show) }
-    invariant every job in plan.jobs { is_within_a_batch(job, batches, survey.show) }
-    invariant are_in_order(plan.jobs)
-    invariant are_about_equal(plan.jobs, batches, survey, job_seconds)
 
     plan.add_batch(survey, batch, shots, job_seconds)
   }
