@@ -53,7 +53,7 @@ test "a layer's time goes into the jobs, and a time of zero doesn't" {
   }
 
   open_stage(tab, "Jobs")
-  expect tab.texts(css("tbody td:nth-child(4)")) == ["20m", "1m 30s"]
+  expect tab.texts(css("[aria-label=Jobs] td:nth-child(4)")) == ["20m", "1m 30s"]
 }
 
 test "a layer can be brought back after all have been ignored" {
