@@ -119,7 +119,7 @@ spec fn is_called_for(layer: Layer, shot: Shot, sequences: [Sequence]) -> Bool {
       or (any request in shot.layers { request.name == layer.name }))
 }
 
-// A track has its layer's time, and is built from just those of its own shot that feed that layer.
+// A track has its layer's settings, and is built from just those of its own shot that feed that layer.
 spec fn follows_the_recipe(
   track: Track,
   earlier: [Track],
@@ -140,6 +140,7 @@ spec fn follows_layer(
 ) -> Bool {
   track.layer == layer.name
     and track.seconds == layer.seconds
+    and track.redoes_to_end == layer.redoes_to_end
     and track.wave == layer.wave
     and (every input in track.inputs {
       input < earlier.size

@@ -1,7 +1,7 @@
 // Helpers that build small shows for the tests.
 import time { Date }
 import ./jobs { Plan }
-import ./layers { Recipe }
+import ./layers { LayerChoice, Recipe }
 import ./listing { Listing, read_listing }
 import ./naming { ShotNames }
 import ./rulings { Rulings }
@@ -55,10 +55,12 @@ pub fn sequences_of(shot_list: Str, listing: [Text]) -> List<Sequence> {
   find_sequences(listing_of(listing), ShotNames(shots.map(shot => shot.name)), asked_layers(shots))
 }
 
-pub fn show_of(shot_list: Str, listing: [Text]) -> Show {
+// `ticked` has the layers that are redone to the end.
+pub fn show_of(shot_list: Str, listing: [Text], ticked: [Text] = []) -> Show {
   shots = read_shots(shot_list).shots
   sequences = sequences_of(shot_list, listing)
-  Show(shots, sequences, Recipe(shots, sequences, Map()))
+  choices = Map.of(ticked, layer => (copy layer, LayerChoice { redoes_to_end: true }))
+  Show(shots, sequences, Recipe(shots, sequences, choices))
 }
 
 // Each job's frames, with the page's default settings.

@@ -17,6 +17,7 @@ pub data LayerChoice is Json {
   inputs: List<Text>? = none,
   seconds: Seconds? = none,
   need: Need? = none,
+  redoes_to_end: Bool = false,
 }
 
 pub data Layer {
@@ -24,6 +25,8 @@ pub data Layer {
   inputs: List<Text> = [],
   seconds: Seconds,
   need: Need,
+  // Once a frame needs rendering, so do the rest in its shot, as in a simulation.
+  redoes_to_end: Bool = false,
   // How many shots have files for it.
   shot_count: Size = 0,
   // A layer is in a later wave than all that it's built from.
@@ -73,6 +76,7 @@ spec fn is_in_order(layers: [Layer]) -> Bool {
 
 spec fn follows_choice(layer: Layer, choice: LayerChoice?) -> Bool {
   (if choice?.seconds is some(seconds) { layer.seconds == seconds })
+    and layer.redoes_to_end == (choice?.redoes_to_end else false)
     and if choice?.need is some(need) { layer.need == need } else { layer.need != :ignored }
 }
 
@@ -87,7 +91,7 @@ spec fn are_same_layers(these: [Layer], those: [Layer]) -> Bool {
 }
 
 spec fn is_same_layer(one: Layer, other: Layer) -> Bool {
-  one.name == other.name and one.seconds == other.seconds and one.need == other.need
+  one.name == other.name and one.seconds == other.seconds and one.need == other.need and one.redoes_to_end == other.redoes_to_end
 }
 
 pub fn Recipe.new(shots: [Shot], sequences: [Sequence], choices: Map<Text, LayerChoice>) -> Recipe {
@@ -112,6 +116,7 @@ pub fn Recipe.new(shots: [Shot], sequences: [Sequence], choices: Map<Text, Layer
       name,
       seconds: choice.seconds else kind_of(name).seconds,
       need: choice.need else guess_need(name, shot_names.size, shot_total),
+      redoes_to_end: choice.redoes_to_end,
       shot_count: shot_names.size,
     })
   }

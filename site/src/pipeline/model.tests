@@ -10,6 +10,7 @@ pub data Settings {
   seconds: Map<LayerName, Int> = Map(),
   // A layer is only ever given inputs that are above it in LayerName, so there's no loop.
   inputs: Map<LayerName, List<LayerName>> = Map(),
+  redone_to_end: List<LayerName> = [],
   rejected: List<Picture> = [],
   kept: List<Picture> = [],
 }
@@ -35,7 +36,9 @@ pub fn due_in(film: Film, settings: Settings) -> Map<Picture, Due> {
           .filter(source => due.has(source))
         hours = inputs.filter_map(input => input.file(input.showing(frame))?.hour)
           + [scene.changed_hour else 0]
-        if sources.size > 0 or strip.is_bad(picture, hours, film, settings) {
+        is_after_damage = settings.redone_to_end.has(strip.layer)
+          and strip.frames.any(other => other < frame and due.has(Picture { ..picture, frame: other }))
+        if sources.size > 0 or is_after_damage or strip.is_bad(picture, hours, film, settings) {
           seconds = settings.seconds.get(strip.layer) else strip.layer.seconds
           due[picture] = Due { version: strip.version, seconds, sources }
         }

@@ -26,12 +26,29 @@ spec fn are_sound(show: Show, verdicts: [List<Verdict>]) -> Bool {
     and (every at, row in verdicts { row.size == show.tracks[at].range.count() })
     and every at, row in verdicts {
       every index, verdict in row {
-        is_sound(show, verdicts, FrameId { track: at, index }, verdict)
+        is_sound(
+          show,
+          verdicts,
+          FrameId { track: at, index },
+          follows_damage(show.tracks[at], row, index),
+          verdict,
+        )
       }
     }
 }
 
-spec fn is_sound(show: Show, verdicts: [List<Verdict>], id: FrameId, verdict: Verdict) -> Bool {
+// The track is redone to the end, and an earlier one of its frames needs rendering.
+spec fn follows_damage(track: Track, row: [Verdict], index: Size) -> Bool {
+  track.redoes_to_end and any before in 0..index { row[before].needs_render }
+}
+
+spec fn is_sound(
+  show: Show,
+  verdicts: [List<Verdict>],
+  id: FrameId,
+  is_in_tail: Bool,
+  verdict: Verdict,
+) -> Bool {
   spec file = show.tracks[id.track].file_at(id.index)
   spec has_damaged_source = any source: FrameId {
     show.is_built_from(id, source) and is_damaged(verdicts, source)
@@ -40,7 +57,11 @@ spec fn is_sound(show: Show, verdicts: [List<Verdict>], id: FrameId, verdict: Ve
   (verdict == :missing) == (file is none)
     and (verdict == :empty) == (file?.size == 0)
     and (if file is none or file?.size == 0 { verdict.needs_render })
-    and (if has_damaged_source { verdict.needs_render } else { verdict != :carried })
+    and (if has_damaged_source or is_in_tail {
+      verdict is :missing | :empty | :rejected | :carried
+    } else {
+      verdict != :carried
+    })
 }
 
 pub spec fn is_rejected(show: Show, rulings: Rulings, id: FrameId) -> Bool {
@@ -141,11 +162,22 @@ pub fn Survey.new(take show: Show, rulings: Rulings, small_percent: Percent) -> 
     }
   }
 
-  // A sound frame is left alone, unless it's rejected or a frame that it's built from is due.
+  // Where a layer is redone to the end, no old frame is left after one that needs rendering.
+  claim every id: FrameId {
+    if result.needs_render(id) and show.tracks[id.track].redoes_to_end {
+      every index in id.index..show.tracks[id.track].range.count() {
+        result.needs_render(FrameId { ..id, index })
+      }
+    }
+  }
+
+  // A sound frame is left alone, unless it's rejected, a frame that it's built from is due, or its
+  // layer is being redone from an earlier one.
   claim every id: FrameId {
     if show.has(id)
         and looks_fine(show, id, small_percent)
         and not is_rejected(show, rulings, id)
+        and not follows_damage(show.tracks[id.track], result.verdicts[id.track], id.index)
         and (every source: FrameId {
           if show.is_built_from(id, source) { not result.needs_render(source) }
         }) {
@@ -173,7 +205,13 @@ fn judge_track(
   require at < show.tracks.size
   claim result.size == show.tracks[at].range.count()
   claim every index, verdict in result {
-    is_sound(show, earlier, FrameId { track: at, index }, verdict)
+    is_sound(
+      show,
+      earlier,
+      FrameId { track: at, index },
+      follows_damage(show.tracks[at], result, index),
+      verdict,
+    )
   }
 
   claim every index, verdict in result {
@@ -191,20 +229,34 @@ fn judge_track(
   }
 
   dips = find_dips(sizes_of(show.tracks[at]), small_percent)
-  List.filled_by(show.tracks[at].range.count(), index => {
-    judge(show, FrameId { track: at, index }, earlier, rulings, dips[index] is not none)
-  })
+  var row = List<Verdict>(), is_in_tail = false
+  for index in 0..show.tracks[at].range.count() {
+    verdict = judge(
+      show,
+      FrameId { track: at, index },
+      earlier,
+      rulings,
+      dips[index] is not none,
+      is_in_tail,
+    )
+    row.push(verdict)
+    if show.tracks[at].redoes_to_end and verdict.needs_render { is_in_tail = true }
+  }
+
+  row
 }
 
+// `is_in_tail` says that the frame's track is being redone to the end, from an earlier frame.
 fn judge(
   show: Show,
   id: FrameId,
   earlier: [List<Verdict>],
   rulings: Rulings,
   is_small: Bool,
+  is_in_tail: Bool,
 ) -> Verdict {
   require show.has(id)
-  claim is_sound(show, earlier, id, result)
+  claim is_sound(show, earlier, id, is_in_tail, result)
   claim if is_rejected(show, rulings, id) { result.needs_render }
   claim has_cause(show, rulings, id, is_small, result)
 
@@ -213,7 +265,7 @@ fn judge(
   if file.size == 0 { return :empty }
   decision = rulings.decision_on(track.name(), show.frame_number(id), file)
   if decision is some(:reject) { return :rejected }
-  if show.sources(id).any(source => is_damaged(earlier, source)) { return :carried }
+  if is_in_tail or show.sources(id).any(source => is_damaged(earlier, source)) { return :carried }
 
   due = sources_written(show, id)
   is_stale = file.written is some(written) and due is some(moment) and written < moment

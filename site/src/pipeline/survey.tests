@@ -70,3 +70,24 @@ test "keeping a frame doesn't hide damage that comes later" {
   expect drawn(show_of("a 1-3", [files("a_bg", "999", clock: "13:00"), comp]), rulings: rulings)
     == ["...", "sts"]
 }
+
+test "any kind of damage has a ticked layer redone from there, and what's built from it too" {
+  (sim, expected) =
+    each(("99.99", "..mcc"), ("99099", "..ecc"), ("99299", "..tcc"), ("99o99", "..scc"))
+  listing = [files("a_sim", sim), files("a_fx", "99999")]
+  show = show_of("a 1-5 changed 2027-01-07 12:00", listing, ticked: ["sim"])
+  expect drawn(show) == [expected, "..ccc"]
+}
+
+test "a later frame of a ticked layer is carried, unless it's missing, empty or rejected" {
+  show = show_of("a 1-9 changed 2027-01-07 12:00", [files("a_sim", "9.92o0.99")], ticked: ["sim"])
+  expect drawn(show, rulings: ruled(show, FrameId { track: 0, index: 7 }, :reject)) == [".mcccemrc"]
+}
+
+test "a ticked layer is redone on its own step, and no further than its shot" {
+  listing = [
+    files("a_sim", "9...9."), files("a_fx", "999999"), files("b_sim", "99"), files("b_fx", "99"),
+  ]
+  expect drawn(show_of("a 1-6 layers: sim:twos\nb 1-2", listing, ticked: ["sim"]))
+    == [".mc", "..cccc", "..", ".."]
+}

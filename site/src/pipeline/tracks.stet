@@ -22,6 +22,7 @@ pub data Track {
   inputs: List<Size> = [],
   wave: Size = 0,
   seconds: Seconds,
+  redoes_to_end: Bool = false,
   changed: Moment? = none,
 }
 
@@ -184,6 +185,7 @@ fn Show.add_shot(edit self, shot: Shot, sequences: [Sequence], recipe: Recipe) {
       inputs: input_positions(layer, names, recipe, start),
       wave: layer.wave,
       seconds: layer.seconds,
+      redoes_to_end: layer.redoes_to_end,
       changed: shot.changed,
     }
 

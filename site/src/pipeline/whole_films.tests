@@ -35,6 +35,8 @@ fn draw_settings(edit rng: Rng, film: Film) -> Settings {
     }
   }
 
+  // Half the films have nothing ticked.
+  if rng.chance(0.5) { settings.redone_to_end = layers.filter(_ => rng.chance(0.4)) }
   settings
 }
 
@@ -47,6 +49,7 @@ fn survey_of(film: Film, settings: Settings) -> Survey {
         inputs: settings.inputs.get(layer).map(inputs => inputs.map(input => Text(input.name))),
         seconds: settings.seconds.get(layer).map(seconds => Seconds(seconds)),
         need: if settings.ignored == layer { :ignored } else { none },
+        redoes_to_end: settings.redone_to_end.has(layer),
       },
     ),
   )
