@@ -60,23 +60,45 @@ fn why_stale(show: Show, id: FrameId) -> Text {
 }
 
 fn why_carried(survey: Survey, id: FrameId) -> Text {
+  var sentences = List<Text>()
+  if redone_from(survey, id) is some(first) {
+    sentences.push(
+      "Its layer is redone to the end from {frame_name(survey.show, first)}, the first frame that needs rendering."
+    )
+  }
+
   damaged = survey.show.sources(id).filter(source => survey.needs_render(source))
-  names = damaged.map(source => frame_name(survey.show, source)).join(" and ")
-  "It's built from {names}, which will be rendered again."
+  if not damaged.is_empty() {
+    names = damaged.map(source => frame_name(survey.show, source)).join(" and ")
+    sentences.push("It's built from {names}, which will be rendered again.")
+  }
+
+  sentences.join(" ")
+}
+
+// The earlier frame that this one's layer is being redone from, if there is one.
+fn redone_from(survey: Survey, id: FrameId) -> FrameId? {
+  if not survey.show.tracks[id.track].redoes_to_end { return none }
+  index = try survey.verdicts[id.track][..id.index].find_where(verdict => verdict.needs_render)
+  FrameId { ..id, index }
 }
 
 pub fn frame_name(show: Show, id: FrameId) -> Text {
   "{show.tracks[id.track].layer} {show.frame_number(id)}"
 }
 
-// How many frames of later layers are built from a run, directly or through others.
+// How many other frames are built from a run, directly or through others. In a layer that's redone
+// to the end, each frame counts as built from the one before it.
 pub fn downstream_count(show: Show, run: Run) -> Int {
   var reached = Set.of(run.frames())
-  for at in run.track + 1..show.tracks.size {
+  for at in run.track..show.tracks.size {
     if show.tracks[at].shot != show.tracks[run.track].shot { break }
     for index in 0..show.tracks[at].range.count() {
       id = FrameId { track: at, index }
-      if show.sources(id).any(source => reached.has(source)) { _ = reached.add(id) }
+      is_redone = show.tracks[at].redoes_to_end
+        and index > 0
+        and reached.has(FrameId { ..id, index: index - 1 })
+      if is_redone or show.sources(id).any(source => reached.has(source)) { _ = reached.add(id) }
     }
   }
 
