@@ -11,6 +11,9 @@ pub view LayersStage() {
       <p>
         "Damage flows from left to right. The links and times are guessed from the layers' names, so correct any that are wrong."
       </p>
+      <p>
+        "Tick “Redo to the end” on a simulation, which builds each frame from the one before it. Once one of its frames needs rendering, so does every later one in that shot."
+      </p>
     </hgroup>
     if not project.layer_choices.is_empty() {
       <button on.click={project.forget_layer_choices()}>"Go back to the guesses"</button>
@@ -69,6 +72,15 @@ view LayerFields(layer: Layer) {
       >
         for need in Need.all { <option value={need.name}>{need.label}</option> }
       </select>
+    </label>
+    <label class="redo">
+      <input
+        type="checkbox"
+        aria-label="Redo to the end in {layer.name}"
+        checked={layer.redoes_to_end}
+        on.change={project.set_redoes_to_end(layer.name, checked)}
+      />
+      "Redo to the end"
     </label>
   </section>
 }

@@ -1,0 +1,167 @@
+// The checkbox that has a layer redone to the end, from Layers through Damage to Jobs.
+import json
+import test_tabs { BrowserTab, css, open_blank_tab }
+import ../page_steps { inspect, open_show, open_stage }
+import ../pipeline/fixtures { rows, twelve }
+
+with test_tabs
+
+const two_shots = "sh010 1001-1012\nsh020 1001-1012"
+
+fn render(shot: Str, layer: Str, frames: [Int] = twelve(), clock: Str = "12:00") -> Text {
+  rows("{shot}/{layer}/v001/{shot}_{layer}_v001.####.exr", frames, clock)
+}
+
+fn sim_lacking(lost: [Int]) -> Text { render("sh010", "sim", twelve(lost)) }
+
+fn tiny_sim(frame: Int) -> Text { render("sh010", "sim", [frame]).replace(" 9000 ", " 900 ") }
+
+// Adds the rest of both shots to sh010's sim. `frames` are those of sh010's fx and comp.
+fn listing(sim: Str, frames: [Int] = twelve()) -> Text {
+  sh010 = ["fx", "comp"].map(layer => render("sh010", layer, frames))
+  sh020 = ["sim", "fx", "comp"].map(layer => render("sh020", layer))
+  "{sim}{sh010.join("")}{sh020.join("")}"
+}
+
+fn open_smoke(files: Str, shot_list: Str = two_shots) -> BrowserTab {
+  tab = open_show(shot_list, [])
+  tab.paste("File listing", files)
+  tab
+}
+
+fn toggle(tab: BrowserTab, layer: Str) {
+  open_stage(tab, "Layers")
+  tab.click("Redo to the end in {layer}")
+}
+
+fn ticked(tab: BrowserTab) -> List<Str> {
+  open_stage(tab, "Layers")
+  ["sim", "fx", "comp"].filter(layer => tab.is_checked("Redo to the end in {layer}"))
+}
+
+fn jobs(tab: BrowserTab) -> List<Text> {
+  open_stage(tab, "Jobs")
+  tab.texts(css(".parts li"))
+}
+
+fn of_each_layer(frames: Str) -> List<Text> {
+  ["sim", "fx", "comp"].map(layer => "sh010 {layer} v001 {frames}")
+}
+
+test "a lost frame has a ticked simulation redone to the end of its shot" {
+  set_time_limit(2m)
+  tab = open_smoke(listing(sim_lacking([1009])))
+  toggle(tab, "sim")
+  expect jobs(tab) == of_each_layer("1009-1012") and tab.texts(css("h2")) == ["3 jobs, done in 29m"]
+
+  open_stage(tab, "Damage")
+  expect tab.texts(css(".legend li:not(.none) b")) == ["1 missing", "11 carried forward"]
+  expect tab.texts(css(".origins small")) == ["1 missing, spoiling 11 more"]
+  tab.click("sh010 sim 1010-1012: Carried forward")
+  expect tab.texts(css(".frame, .reason")) == [
+    "1011",
+    "Its layer is redone to the end from sim 1009, the first frame that needs rendering.",
+  ]
+
+  toggle(tab, "sim")
+  expect jobs(tab) == of_each_layer("1009")
+}
+
+test "the tick adds nothing after a shot's last frame" {
+  set_time_limit(2m)
+  tab = open_smoke(listing(sim_lacking([1012])))
+  expect jobs(tab) == of_each_layer("1012")
+  toggle(tab, "sim")
+  expect jobs(tab) == of_each_layer("1012")
+}
+
+test "keeping the first bad frame frees the rest, and rejecting another has them redone" {
+  set_time_limit(2m)
+  tab = open_smoke(listing(sim_lacking([1009]) + tiny_sim(1009)))
+  toggle(tab, "sim")
+  expect jobs(tab) == of_each_layer("1009-1012")
+
+  open_stage(tab, "Damage")
+  inspect(tab, "sh010 sim 1009: Too small")
+  tab.click("Keep 1009")
+  expect tab.texts(css("h2")) == ["Nothing to rerender"]
+  tab.click("Next frame")
+  tab.click("Reject")
+  expect jobs(tab) == of_each_layer("1010-1012")
+}
+
+test "a later frame that was kept is redone too, and is kept again without the tick" {
+  set_time_limit(2m)
+  tab = open_smoke(listing(sim_lacking([1009, 1011]) + tiny_sim(1011)))
+  open_stage(tab, "Damage")
+  inspect(tab, "sh010 sim 1011: Too small")
+  tab.click("Keep 1011")
+  for (verdict, frames) in [("Carried forward", "1009-1012"), ("Kept", "1009")] {
+    toggle(tab, "sim")
+    expect jobs(tab) == of_each_layer(frames)
+    open_stage(tab, "Damage")
+    expect tab.texts(css(".frame, .verdict")) == ["1011", verdict]
+  }
+}
+
+test "carried damage has a ticked layer redone too, unless that's ignored" {
+  set_time_limit(2m)
+  tab = open_smoke(listing(sim_lacking([1009])))
+  toggle(tab, "fx")
+  expect jobs(tab)
+    == ["sh010 sim v001 1009", "sh010 fx v001 1009-1012", "sh010 comp v001 1009-1012"]
+  open_stage(tab, "Layers")
+  tab.type("fx is needed in", "No shot (ignore it)")
+  expect jobs(tab) == ["sh010 sim v001 1009", "sh010 comp v001 1009"]
+}
+
+test "a shot on twos is redone on twos" {
+  set_time_limit(2m)
+  odd = twelve().filter(frame => frame % 2 == 1)
+  sim = render("sh010", "sim", odd.filter(frame => frame != 1007))
+  tab = open_smoke(listing(sim, odd), "sh010 1001-1012 on twos\nsh020 1001-1012")
+  toggle(tab, "sim")
+  expect jobs(tab) == of_each_layer("1007-1011x2")
+}
+
+test "a ticked layer's frame isn't stale for being older than the one before it" {
+  set_time_limit(2m)
+  sim = render("sh010", "sim", twelve()[..6], "11:00")
+    + render("sh010", "sim", twelve()[6..], "10:00")
+  tab = open_smoke(listing(sim))
+  toggle(tab, "sim")
+  expect ticked(tab) == ["sim"] and jobs(tab) == [] and tab.is_visible("No jobs tonight")
+}
+
+test "the tick is saved, and is cleared with the layer's other settings" {
+  set_time_limit(2m)
+  files = listing(sim_lacking([1009]))
+  tab = open_smoke(files)
+  toggle(tab, "sim")
+  tab.reload()
+  expect jobs(tab) == of_each_layer("1009-1012") and ticked(tab) == ["sim"]
+  tab.click("Go back to the guesses")
+  expect ticked(tab) == [] and jobs(tab) == of_each_layer("1009")
+
+  toggle(tab, "sim")
+  tab.click("Start a new show")
+  tab.click("Clear it all")
+  tab.paste("File listing", files)
+  tab.type("Shot list", two_shots)
+  expect ticked(tab) == []
+}
+
+test "work that was saved before the checkbox opens with nothing ticked, and the same jobs" {
+  set_time_limit(2m)
+  tab = open_blank_tab()
+  fields = [
+    "\"listing\":{json.encode(listing(sim_lacking([1009])))}",
+    "\"shot_list\":{json.encode(Text(two_shots))}",
+    `"layers":{"sim":{"seconds":60}}`,
+  ]
+  version = each("", `"stet_version":2,`)
+  tab.store(:local, "retake", "\{{version}{fields.join(",")}}")
+  tab.visit("/")
+  expect ticked(tab) == [] and tab.value("Seconds a frame of sim") == "60"
+  expect jobs(tab) == of_each_layer("1009")
+}
