@@ -80,10 +80,21 @@ pub fn read_stamp(text: Str) -> Moment? {
 // A listing's times are kept as they were written, whatever zone that was in.
 pub fn stamp_text(moment: Moment) -> Text { zone.format("%-d %b, %H:%M", moment) }
 
+// A duration that's this long is written without its seconds.
+const long_seconds = 600
+
 // Writes "45s", "12m", "4m 30s" or "3h 05m".
 pub fn duration_text(seconds: Int) -> Text {
   if seconds < 60 { return "{seconds}s" }
-  if seconds < 600 and seconds % 60 != 0 { return "{seconds / 60}m {(seconds % 60).zero_pad(2)}s" }
+  if seconds < long_seconds and seconds % 60 != 0 {
+    return "{seconds / 60}m {(seconds % 60).zero_pad(2)}s"
+  }
+
   minutes = (seconds + 30) / 60
   if minutes < 60 { "{minutes}m" } else { "{minutes / 60}h {(minutes % 60).zero_pad(2)}m" }
+}
+
+// The same, but it rounds up where it drops the seconds, so it never promises work too soon.
+pub fn rounded_up_text(seconds: Int) -> Text {
+  duration_text(if seconds < long_seconds { seconds } else { seconds.ceil_div(60) * 60 })
 }

@@ -11,6 +11,9 @@ expect [0, 1, 1023, 524_288, 1_572_864].map(size => size_text(size))
 expect [0, 45, 60, 270, 725, 3590, 11_100].map(duration_text)
   == ["0s", "45s", "1m", "4m 30s", "12m", "1h 00m", "3h 05m"]
 
+expect [45, 270, 599, 600, 601, 3541, 3660, 3661].map(rounded_up_text)
+  == ["45s", "4m 30s", "9m 59s", "10m", "11m", "1h 00m", "1h 01m", "1h 02m"]
+
 test "a stamp may have a time, in several spellings" {
   for text in ["2027-01-08 22:04", "2027-01-08T22:04:00Z", "2027-01-08+22:04:00.1234567890"] {
     expect read_stamp(text) == time.parse("2027-01-08T22:04:00Z")

@@ -3,7 +3,7 @@ import browser
 import fields
 import icons { Icon }
 import extra/data_table
-import ../pipeline/amounts { duration_text }
+import ../pipeline/amounts { duration_text, rounded_up_text }
 import ../pipeline/finishes { on_time_text }
 import ../pipeline/jobs { Job }
 import ../pipeline/schedule { finish_time }
@@ -54,7 +54,7 @@ view Headline() {
 
   <hgroup>
     <h2>
-      "{jobs.size.with_noun("job", "jobs")}, done in {duration_text(finish_time(project.slots))}"
+      "{jobs.size.with_noun("job", "jobs")}, done in {rounded_up_text(finish_time(project.slots))}"
     </h2>
     <OnTime/>
     <p>

@@ -92,6 +92,17 @@ test "fewer machines take longer, and none isn't accepted" {
   expect tab.texts(css("h2")) == ["3 jobs, done in 1h 10m"]
 }
 
+test "the heading rounds up as the table of shots does, and a job's own time doesn't" {
+  set_time_limit(2m)
+  tab = open_show("a 1-2", [files("a_bg", "9.")])
+  open_stage(tab, "Layers")
+  set(tab, "Seconds a frame of bg", "3675")
+  open_stage(tab, "Jobs")
+  expect tab.texts(css("h2")) == ["1 job, done in 1h 02m"]
+  expect tab.texts(css("[aria-label=Shots] td:nth-child(4)")) == ["1h 02m"]
+  expect tab.texts(css("[aria-label=Jobs] td:nth-child(4)")) == ["1h 01m"]
+}
+
 test "the jobs can be copied or downloaded" {
   set_time_limit(2m)
   tab = open_jobs()
