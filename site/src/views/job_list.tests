@@ -1,4 +1,4 @@
-import test_tabs { BrowserTab, css }
+import test_tabs { BrowserTab, css, open_tab }
 import ../page_steps { inspect, open_night, open_show, open_stage }
 import ../pipeline/fixtures { files }
 
@@ -67,6 +67,45 @@ test "the timeline marks delivery, or points to it if it's far beyond the last j
   tab.type("Deliver by", "2027-02-01T09:00")
   expect tab.texts(css(".delivery")) == ["Deliver by 1 Feb 09:00 →"]
     and tab.count(css(".mark")) == 0
+}
+
+// Opens the sample on 30 machines, which is more rows than the timeline has room for.
+fn open_tall_timeline(deliver_by: Str) -> BrowserTab {
+  tab = open_tab("/")
+  open_stage(tab, "Jobs")
+  set(tab, "Minutes in a job", "15")
+  set(tab, "Machines", "30")
+  tab.type("Start", "2027-01-09T23:00")
+  tab.type("Deliver by", deliver_by)
+  tab
+}
+
+// A test's browser hides its scrollbars, so this also checks that the times and the label are in
+// the box that scrolls, where a scrollbar narrows them along with the rows.
+test "the timeline's times and label stay in view, and in line with its rows, as those scroll" {
+  set_time_limit(2m)
+  tab = open_tall_timeline("2027-01-10T00:00")
+  expect tab.count(css("figure > .axis, figure > .delivery")) == 2
+  (axis, label) = (tab.bounding_box(css(".axis")), tab.bounding_box(css(".delivery")))
+  before = tab.bounding_boxes(css(".lane"))[0]
+  tab.scroll_by(css("figure"), 0.0, 100.0)
+  lane = tab.bounding_boxes(css(".lane"))[0]
+  expect lane.y == before.y - 100.0
+  expect (tab.bounding_box(css(".axis")), tab.bounding_box(css(".delivery"))) == (axis, label)
+  expect [axis, label].all(box => box.x == lane.x and box.width == lane.width)
+  figure = tab.bounding_box(css("figure"))
+  expect figure.y <= axis.y and label.y + label.height <= figure.y + figure.height
+}
+
+test "delivery at the timeline's end leaves nothing to scroll sideways" {
+  set_time_limit(2m)
+  tab = open_tall_timeline("2027-01-10T01:00")
+  for width in [1280, 360] {
+    tab.resize(width, 800)
+    (lane, mark) = (tab.bounding_boxes(css(".lane"))[0], tab.bounding_boxes(css(".mark"))[0])
+    expect (mark.x + 1.0 - lane.x - lane.width).abs() < 1.0
+    expect not tab.overflows_horizontally(css("figure"))
+  }
 }
 
 test "a picked job shows what it waits for, and is let go when the plan changes" {
