@@ -119,7 +119,8 @@ spec fn is_called_for(layer: Layer, shot: Shot, sequences: [Sequence]) -> Bool {
       or (any request in shot.layers { request.name == layer.name }))
 }
 
-// A track has its layer's settings, and is built from just those of its own shot that feed that layer.
+// A track has its layer's settings, and is built from just those of its own shot that feed that
+// layer.
 spec fn follows_the_recipe(
   track: Track,
   earlier: [Track],

@@ -91,7 +91,10 @@ spec fn are_same_layers(these: [Layer], those: [Layer]) -> Bool {
 }
 
 spec fn is_same_layer(one: Layer, other: Layer) -> Bool {
-  one.name == other.name and one.seconds == other.seconds and one.need == other.need and one.redoes_to_end == other.redoes_to_end
+  one.name == other.name
+    and one.seconds == other.seconds
+    and one.need == other.need
+    and one.redoes_to_end == other.redoes_to_end
 }
 
 pub fn Recipe.new(shots: [Shot], sequences: [Sequence], choices: Map<Text, LayerChoice>) -> Recipe {

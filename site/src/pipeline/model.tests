@@ -37,7 +37,9 @@ pub fn due_in(film: Film, settings: Settings) -> Map<Picture, Due> {
         hours = inputs.filter_map(input => input.file(input.showing(frame))?.hour)
           + [scene.changed_hour else 0]
         is_after_damage = settings.redone_to_end.has(strip.layer)
-          and strip.frames.any(other => other < frame and due.has(Picture { ..picture, frame: other }))
+          and strip.frames.any(
+            other => other < frame and due.has(Picture { ..picture, frame: other })
+          )
         if sources.size > 0 or is_after_damage or strip.is_bad(picture, hours, film, settings) {
           seconds = settings.seconds.get(strip.layer) else strip.layer.seconds
           due[picture] = Due { version: strip.version, seconds, sources }

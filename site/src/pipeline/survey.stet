@@ -231,6 +231,17 @@ fn judge_track(
   dips = find_dips(sizes_of(show.tracks[at]), small_percent)
   var row = List<Verdict>(), is_in_tail = false
   for index in 0..show.tracks[at].range.count() {
+    invariant row.size == index and is_in_tail == follows_damage(show.tracks[at], row, index)
+    invariant every done, judged in row {
+      is_sound(
+        show,
+        earlier,
+        FrameId { track: at, index: done },
+        follows_damage(show.tracks[at], row, done),
+        judged,
+      )
+    }
+
     verdict = judge(
       show,
       FrameId { track: at, index },
