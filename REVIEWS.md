@@ -72,3 +72,67 @@ README.md doesn't settle these, and none gets a warning either.
 - **Should sky_hdr and sky be two layers?** They're one, so a full sky v002 hides a hole in sky_hdr v001.
 - **Is the v7 of `fox/v7/sh010/comp` the show's?** It's taken as comp's own, so a render with no version there hides a hole in `comp/v002`.
 - **Should a shot that has no char at all be pointed out?** If one of two shots has char, and both have comp, there's no job.
+
+## 2027-01-09, a second review, at 80272ba
+
+I drove the built page in Chromium, and changed no code. The code is the same as in the review above, so its eight bugs are still open. I looked where it didn't.
+
+**What I tried.** Real `find` and `ls -lR` run from other folders, cut short, and through a linked folder. Changing the shot list or the listing after a rejection. Sheets with extra columns, files with a BOM, CRLF or UTF-16, vdb caches, and sequences that reuse a shot's name. Two tabs, typing in the time fields key by key, years 1 and 9999, and a phone's width. 12,000 sequences opened in 8 s, and no step with 15,525 jobs took over 5 s. I also ran 150 random films, with chosen links, ignored layers, pins, small and stale files, and 575 keeps and rejections made by clicking, against a model of my own. Their frames, versions and waits all agreed, so I found no proved rule broken.
+
+The cases have the same defaults as those above. No warning shows unless one is mentioned.
+
+### Bugs, worst first
+
+**1. A rejected frame drops out of the jobs, though its file hasn't changed.**
+- Input: comp is full. Reject 1001. Then replace the shot list with a sheet that writes the shot in capitals: `Shot,First,Last` and `SH010,1001,1012`.
+- Right: 1001 is still in a job. README.md says that a rejection lasts until a listing shows that the file was written in another minute, and the page finds the same files for SH010.
+- Seen: "No jobs tonight". The rejection only comes back if the name is written as sh010 again.
+- Likewise, the files are `fox_v7/sh010/comp/sh010_comp.####.exr`. List them from inside fox_v7 with the `find` command that Paste recommends, and reject 1001. Then paste `ls -lR fox_v7`, run from the folder above. The page says "No jobs tonight". It's the same for `fox/sh010/v001/sh010_v001.####.exr`, listed from inside fox and then from above it.
+
+**2. A failed version is missed if its folder is at the top of the listing, so the old one passes.**
+- Input: `sh010/comp/v001` is full, and `sh010/comp/v002` is empty. In `sh010/comp`, run `ls -lR` or the recommended `find`, so that the folders are `./v001` and `./v002`.
+- Right: sh010 comp v002 1001-1012. README.md says that a folder called just v002 stands for each layer of the version before it, in the same parent folder. The same `find`, run in `sh010`, gives that job.
+- Seen: v001 is checked, and "No jobs tonight". It's the same for a whole show that's laid out as `./v001/sh010/comp/sh010_comp.####.exr`, beside an empty `./v002`.
+
+**3. A sheet's row is dropped if its first cell begins with `#`, so a shot that was never rendered gets no job.**
+- Input: sh010 comp is full, and sh020 has no files. The shot list is below.
+
+      Notes,Shot,First,Last
+      ok,sh010,1001,1012
+      #2 fox is late,sh020,1001,1012
+
+- Right: sh020 comp 1001-1012, since every missing frame is in a job. Failing that, the row should be reported.
+- Seen: "No jobs tonight". It's the same with a spreadsheet's `#N/A` in a first column called Thumbnail, while `N/A` gives the job. If sh020 has files, a warning says that it isn't in the list.
+- Likewise, under the headings `#`, `Shot`, `First` and `Last`, the row `1`, `sh010`, `1001`, `1012` is refused, with "1 needs a frame range". With `No` for `#`, it's read.
+
+**4. A dash in a typed line hides the change or the step beside it.** This is like bug 6 above, but with other input.
+- Input: comp is full, and the list is `sh010 1001-1012 Fox runs - changed 2027-01-07 18:30`.
+- Right: all of comp is stale, as it is without the dash.
+- Seen: "No jobs tonight". It's the same with `–`, and with `changed 2027-01-07 6:30 pm - new fur`.
+- Likewise, the list is `sh010 1001-1012 on twos - Fox runs`, comp v001 is full, and v002 has all its odd frames. There should be no job, and there's none without the dash. The page asks for 1002-1012x2, as it does for `Fox runs - on twos`. And `sh010 1001-1012 - Fox runs` is refused, with a warning that it needs a frame range.
+
+**5. A shot whose name is like VER010 has that taken for its version.**
+- Input: the list is `ver010 1001-1012`. `ver010/comp/v001/ver010_comp.####.exr` is full, and `ver010/comp/v002` is empty.
+- Right: ver010 comp v002 1001-1012. The list says that ver010 is the shot.
+- Seen: v001 is checked as v010, and "No jobs tonight". With v001 alone, lacking 1005, the job says to render v010, which doesn't exist.
+
+**6. A complete simulation with subframes gets jobs for layers that don't exist.**
+- Input: fx and comp are full. `sh010/sim/v001` has `sh010_sim.####.00.vdb` and `sh010_sim.####.50.vdb` for every frame.
+- Right: no job, or else the warning about numbered files that aren't read as frames. README.md allows a frame number between dots.
+- Seen: each frame becomes a layer, such as sim_1001, and 168 frames are asked for. With 240 frames and four subframes, it's 58,080 frames in 2,926 jobs.
+
+### For the owner to decide
+
+These follow from README.md's rules, but could hurt. I saw each one, and none gets a warning.
+- **A vdb cache and the pictures in its layer hide each other's holes.** A full `fx/v003` of vdbs hides a hole in the exrs of `fx/v001`. In one version, a png flipbook or an exr render hides a hole in the vdbs, with only a note on the shot's card. This one matters most.
+- **Two sequences that each have a sh010 are one shot.** A full `sq02/sh010/comp/v002` hides a hole in `sq01/sh010/comp/v001`. That's so even if the files' names begin with sq01 and sq02, and the sheet's Sequence column says sq01.
+- **An empty v002 is also missed, so v001 passes,** if it's `./comp_v002` in a listing made inside the shot's folder, or if it's `sh010_comp_v002` and v001's files are `sh010_comp_v001_acescg.####.exr`.
+- **A wrong guess about links gives wrong jobs.** A hole in char isn't carried to a layer called `comp01` or `finalComp`. A render layer called `master_beauty` is guessed to be built from comp, so all of it is stale if comp is newer.
+
+README.md doesn't settle these, and none gets a warning either.
+- **Should a version that's listed, but whose files aren't, be warned of?** v001 passes if v002 is a link to a folder on another disk, or if `ls -lR` is cut off after v002's own line and before its heading. The recommended `find` leaves such a link out altogether.
+- **Should a new layer be pointed out once links have been edited?** Take char out of comp's inputs, and then paste a listing that also has fx. A hole in fx isn't carried to comp.
+- **Should a pin that's nearly right be reported?** `comp:v4` with no `layers:`, or after `layer:`, is only description, so v5 is checked. `layers: comp:2` means on twos, so a hole at 1006 passes.
+- **Which of two changes counts?** It's the last one written, so `changed 2027-01-07 18:30, changed 2027-01-05` lets stale frames pass.
+- **Should a pass that's missing from the newest version be asked for?** If `char/v001` has beauty and depth folders, and `char/v002` has only beauty, v001's depth passes.
+- **Is an unlisted sh010_b a shot?** Its comp becomes a layer of sh010 called b_comp, and in a list of two shots, both are asked for it.
