@@ -33,6 +33,17 @@ pub fn rows(path: Str, frames: [Int] = twelve(), clock: Str = "12:00") -> Text {
   frames.map(frame => "{path.replace("####", "{frame}")} 9000 2027-01-07 {clock}\n").join("")
 }
 
+// Lists a shot's sim, fx and comp from 1001 to `last`. The sim lacks one frame.
+pub fn simulated_shot(shot: Str, last: Int, lost: Int) -> Text {
+  frames = List.filled_by(last - 1000, at => 1001 + at)
+  ["sim", "fx", "comp"]
+    .map(layer => {
+      listed = frames.filter(frame => layer != "sim" or frame != lost)
+      rows("{shot}/{layer}/v001/{shot}_{layer}_v001.####.exr", listed)
+    })
+    .join("")
+}
+
 // Lists a folder as ls -lR does. All its files have one size and time.
 pub fn folder(path: Str, name: Str, frames: [Int]) -> Text {
   lines = frames.map(frame => "-rw-r--r-- 1 ana render 9000 Jan  7 12:00 {name}.{frame}.exr\n")

@@ -2,7 +2,7 @@
 import json
 import test_tabs { BrowserTab, css, open_blank_tab }
 import ../page_steps { inspect, open_show, open_stage }
-import ../pipeline/fixtures { rows, twelve }
+import ../pipeline/fixtures { rows, simulated_shot, twelve }
 
 with test_tabs
 
@@ -65,6 +65,33 @@ test "a lost frame has a ticked simulation redone to the end of its shot" {
 
   toggle(tab, "sim")
   expect jobs(tab) == of_each_layer("1009")
+}
+
+test "a ticked simulation's jobs run one after another, beside another shot's" {
+  set_time_limit(2m)
+  shots = ["sh010", "sh020"].first_items(each(1, 2)).list()
+  tab = open_smoke(
+    shots.map(shot => simulated_shot(shot, 1200, 1010)).join(""),
+    shots.map(shot => "{shot} 1001-1200").join("\n"),
+  )
+  toggle(tab, "sim")
+  open_stage(tab, "Jobs")
+  tab.type("Machines", "40")
+  tab.press("enter")
+  tab.type("Start", "2027-01-09T23:00")
+  tab.type("Deliver by", "2027-01-10T03:00")
+  expect tab.texts(css("[aria-label=Shots] td")).chunks(5).map(cells => cells.join("|"))
+    == shots.map(shot => "{shot}||573|10 Jan 04:45|1h 45m late")
+
+  tab.click("Copy the job sheet")
+  sheet = (tab.copied() else "").split_text("\n\n").map(job => Text(job))
+  for at, shot in shots {
+    first = 10 * at + 1
+    expect sheet[first - 1] == "Job {first} (29m)\n  {shot} sim v001  1010-1028"
+    expect sheet[first + 8].ends_with("{shot} sim v001  1182-1200")
+    for job in first + 1..first + 10 { expect sheet[job - 1].contains("m, after {job - 1})") }
+    expect (tab.attribute("Job {first}", "style") else "").contains("left: 0%")
+  }
 }
 
 test "the tick adds nothing after a shot's last frame" {
