@@ -43,6 +43,41 @@ pub spec fn waits_for_sources(jobs: [Job], survey: Survey) -> Bool {
   }
 }
 
+// No frame of a ticked layer starts before the one before it is done. That one is just ahead of it
+// in its job, or else in a job that it waits for.
+spec fn runs_ticked_layers_in_order(jobs: [Job], survey: Survey) -> Bool {
+  every job in jobs {
+    every at, frame in job.frames {
+      every before: FrameId {
+        if survey.show.carries_on_from(frame, before) and survey.needs_render(before) {
+          if at > 0 {
+            job.frames[at - 1] == before
+          } else {
+            any earlier in job.after { earlier < jobs.size and jobs[earlier].frames.has(before) }
+          }
+        }
+      }
+    }
+  }
+}
+
+// A shot's ticked layer shares no job, and waits for nothing else in its wave, such as another
+// shot's frames of that layer.
+spec fn runs_ticked_layers_side_by_side(jobs: [Job], show: Show) -> Bool {
+  every job in jobs {
+    every frame in job.frames {
+      if show.has(frame) and show.tracks[frame.track].redoes_to_end {
+        (every other in job.frames { other.track == frame.track }) and every earlier in job.after {
+          earlier < jobs.size and every other in jobs[earlier].frames {
+            other.track == frame.track
+              or (show.has(other) and show.tracks[other.track].wave < show.tracks[frame.track].wave)
+          }
+        }
+      }
+    }
+  }
+}
+
 // A job waits for no other, unless that has a frame which one of its own is built from.
 pub spec fn waits_for_nothing_else(jobs: [Job], show: Show) -> Bool {
   every job in jobs {
@@ -143,6 +178,8 @@ pub fn Plan.new(
   }
 
   claim waits_for_sources(result.jobs, survey)
+  claim runs_ticked_layers_in_order(result.jobs, survey)
+  claim runs_ticked_layers_side_by_side(result.jobs, survey.show)
   claim waits_for_nothing_else(result.jobs, survey.show)
   claim every job in result.jobs { is_timed_right(job, survey.show) }
   claim every job in result.jobs { is_within_a_batch(job, result.batches, survey.show) }

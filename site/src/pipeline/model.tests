@@ -15,8 +15,9 @@ pub data Settings {
   kept: List<Picture> = [],
 }
 
-// A frame that needs rendering, and those of its sources that do too.
-pub data Due { version: Int, seconds: Int, sources: List<Picture> }
+// A frame that needs rendering, and those of its sources that do too. In a ticked layer, `before` is
+// the frame before it, if that does.
+pub data Due { version: Int, seconds: Int, sources: List<Picture>, is_ticked: Bool, before: Picture? }
 
 // A layer of a shot, with the frames that it should have and the files that it has.
 data Strip { layer: LayerName, version: Int, frames: List<Int>, files: List<File> }
@@ -36,13 +37,13 @@ pub fn due_in(film: Film, settings: Settings) -> Map<Picture, Due> {
           .filter(source => due.has(source))
         hours = inputs.filter_map(input => input.file(input.showing(frame))?.hour)
           + [scene.changed_hour else 0]
-        is_after_damage = settings.redone_to_end.has(strip.layer)
-          and strip.frames.any(
-            other => other < frame and due.has(Picture { ..picture, frame: other })
-          )
-        if sources.size > 0 or is_after_damage or strip.is_bad(picture, hours, film, settings) {
+        is_ticked = settings.redone_to_end.has(strip.layer)
+        before = strip.frames
+          .map(other => Picture { ..picture, frame: other })
+          .last_where(other => is_ticked and other.frame < frame and due.has(other))
+        if sources.size > 0 or before is not none or strip.is_bad(picture, hours, film, settings) {
           seconds = settings.seconds.get(strip.layer) else strip.layer.seconds
-          due[picture] = Due { version: strip.version, seconds, sources }
+          due[picture] = Due { version: strip.version, seconds, sources, is_ticked, before }
         }
       }
     }

@@ -267,6 +267,14 @@ pub spec fn Show.is_built_from(self, id: FrameId, source: FrameId) -> Bool {
     and source.index == @tracks[source.track].range.index_showing(@frame_number(id))
 }
 
+// In a layer that's redone to the end, a frame also carries on from the one before it on its step.
+pub spec fn Show.carries_on_from(self, id: FrameId, before: FrameId) -> Bool {
+  @has(id)
+    and @tracks[id.track].redoes_to_end
+    and before.track == id.track
+    and before.index + 1 == id.index
+}
+
 pub fn Show.sources(self, id: FrameId) -> List<FrameId> {
   require @has(id)
   claim every source: FrameId { result.has(source) == @is_built_from(id, source) }
