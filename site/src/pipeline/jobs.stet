@@ -10,9 +10,13 @@ import ./tracks { FrameId, Show }
 part batches
 part packing
 
+// The frames of a batch that are cut into jobs together. That's one shot's ticked layer, whose
+// position in the show is `ticked`, or else the rest of a wave.
+pub data Lot { wave: Size, ticked: Size? = none }
+
 // `batch` is a position among the plan's batches, and `after` has the positions of the jobs that
 // must finish before this one starts.
-pub data Job { batch: Size, wave: Size, frames: List<FrameId>, seconds: Size, after: List<Size> }
+pub data Job { batch: Size, lot: Lot, frames: List<FrameId>, seconds: Size, after: List<Size> }
 
 pub type Plan {
   pub readonly batches: List<Batch>,
@@ -78,7 +82,8 @@ spec fn runs_ticked_layers_side_by_side(jobs: [Job], show: Show) -> Bool {
   }
 }
 
-// A job waits for no other, unless that has a frame which one of its own is built from.
+// A job waits for no other, unless that has a frame which one of its own is built from or carries
+// on from.
 pub spec fn waits_for_nothing_else(jobs: [Job], show: Show) -> Bool {
   every job in jobs {
     every earlier in job.after {
@@ -89,17 +94,27 @@ pub spec fn waits_for_nothing_else(jobs: [Job], show: Show) -> Bool {
 
 spec fn has_a_source(job: Job, frames: [FrameId], show: Show) -> Bool {
   any frame in frames {
-    any source in job.frames { show.is_built_from(frame, source) }
+    any source in job.frames {
+      show.is_built_from(frame, source) or show.carries_on_from(frame, source)
+    }
   }
 }
 
-// A job has some frames of one wave, and takes as long as their layers' times add up to.
+// A job has some frames of one lot, and takes as long as their layers' times add up to.
 spec fn is_timed_right(job: Job, show: Show) -> Bool {
   job.frames.size > 0
-    and (every frame in job.frames {
-      show.has(frame) and show.tracks[frame.track].wave == job.wave
-    })
+    and (every frame in job.frames { is_in_lot(show, job.lot, frame) })
     and job.seconds == job.frames.sum(frame => seconds_for(frame, show))
+}
+
+spec fn is_in_lot(show: Show, lot: Lot, frame: FrameId) -> Bool {
+  show.has(frame)
+    and lot.wave == show.tracks[frame.track].wave
+    and if show.tracks[frame.track].redoes_to_end {
+      lot.ticked == frame.track
+    } else {
+      lot.ticked is none
+    }
 }
 
 spec fn seconds_for(frame: FrameId, show: Show) -> Int {
@@ -111,16 +126,20 @@ spec fn is_within_a_batch(job: Job, batches: [Batch], show: Show) -> Bool {
   job.batch < batches.size and every frame in job.frames { is_in(show, batches[job.batch], frame) }
 }
 
-// The jobs go batch by batch, and wave by wave within a batch.
-spec fn are_in_order(jobs: [Job]) -> Bool {
+// The jobs go batch by batch, and wave by wave within a batch. A wave's ticked layers come first,
+// in the show's order.
+spec fn are_in_order(jobs: [Job], show: Show) -> Bool {
   every at, job in jobs {
     every earlier in 0..at {
-      (jobs[earlier].batch, jobs[earlier].wave) <= (job.batch, job.wave)
+      (jobs[earlier].batch, jobs[earlier].lot.wave, turn_of(jobs[earlier].lot, show))
+        <= (job.batch, job.lot.wave, turn_of(job.lot, show))
     }
   }
 }
 
-// A job is within one frame's time of its wave's share in its batch, except that the wave's last
+spec fn turn_of(lot: Lot, show: Show) -> Int { lot.ticked else show.tracks.size }
+
+// A job is within one frame's time of its lot's share in its batch, except that the lot's last
 // may be shorter.
 spec fn are_about_equal(
   jobs: [Job],
@@ -130,21 +149,21 @@ spec fn are_about_equal(
 ) -> Bool {
   every at, job in jobs {
     job.batch < batches.size
-      and job.seconds <= most_seconds(survey, batches[job.batch], job.wave, job_seconds)
+      and job.seconds <= most_seconds(survey, batches[job.batch], job.lot, job_seconds)
       and every later in at + 1..jobs.size {
-        if jobs[later].batch == job.batch and jobs[later].wave == job.wave {
-          job.seconds >= least_seconds(survey, batches[job.batch], job.wave, job_seconds)
+        if jobs[later].batch == job.batch and jobs[later].lot == job.lot {
+          job.seconds >= least_seconds(survey, batches[job.batch], job.lot, job_seconds)
         }
       }
   }
 }
 
-spec fn most_seconds(survey: Survey, shots: Batch, wave: Size, job_seconds: Seconds) -> Int {
-  fair_share(work_in(survey, shots, wave), job_seconds) + slowest(work_in(survey, shots, wave))
+spec fn most_seconds(survey: Survey, shots: Batch, lot: Lot, job_seconds: Seconds) -> Int {
+  fair_share(work_in(survey, shots, lot), job_seconds) + slowest(work_in(survey, shots, lot))
 }
 
-spec fn least_seconds(survey: Survey, shots: Batch, wave: Size, job_seconds: Seconds) -> Int {
-  fair_share(work_in(survey, shots, wave), job_seconds) - slowest(work_in(survey, shots, wave))
+spec fn least_seconds(survey: Survey, shots: Batch, lot: Lot, job_seconds: Seconds) -> Int {
+  fair_share(work_in(survey, shots, lot), job_seconds) - slowest(work_in(survey, shots, lot))
 }
 
 // No frame shares a job with one of a less urgent shot, or is in a later job than that.
@@ -183,7 +202,7 @@ pub fn Plan.new(
   claim waits_for_nothing_else(result.jobs, survey.show)
   claim every job in result.jobs { is_timed_right(job, survey.show) }
   claim every job in result.jobs { is_within_a_batch(job, result.batches, survey.show) }
-  claim are_in_order(result.jobs)
+  claim are_in_order(result.jobs, survey.show)
   claim are_about_equal(result.jobs, result.batches, survey, job_seconds)
   claim puts_urgent_work_first(result.jobs, survey.show, priorities)
   claim if deadline is none { are_unsplit(result.batches, priorities) }

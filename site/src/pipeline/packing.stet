@@ -1,4 +1,4 @@
-// How a plan is built, one batch, one wave and then one job at a time.
+// How a plan is built, one batch, one wave, one lot and then one job at a time.
 part of jobs
 
 spec fn is_in(show: Show, shots: Batch, frame: FrameId) -> Bool {
@@ -21,8 +21,52 @@ spec fn is_due_before(survey: Survey, shots: Batch, frame: FrameId, wave: Int) -
   is_due(survey, shots, frame) and survey.show.tracks[frame.track].wave < wave
 }
 
-spec fn is_due_in(survey: Survey, shots: Batch, frame: FrameId, wave: Int) -> Bool {
+spec fn is_due_in_wave(survey: Survey, shots: Batch, frame: FrameId, wave: Int) -> Bool {
   is_due(survey, shots, frame) and survey.show.tracks[frame.track].wave == wave
+}
+
+spec fn is_due_in(survey: Survey, shots: Batch, frame: FrameId, lot: Lot) -> Bool {
+  is_due(survey, shots, frame) and is_in_lot(survey.show, lot, frame)
+}
+
+spec fn waits_rightly(jobs: [Job], survey: Survey) -> Bool {
+  waits_for_sources(jobs, survey)
+    and runs_ticked_layers_in_order(jobs, survey)
+    and waits_for_nothing_else(jobs, survey.show)
+}
+
+// The jobs from `start` on have frames of this batch, are in order, and share out each lot evenly.
+spec fn are_packed(
+  jobs: [Job],
+  start: Size,
+  survey: Survey,
+  batch: Size,
+  shots: Batch,
+  job_seconds: Seconds,
+) -> Bool {
+  every at in start..jobs.size {
+    is_of_batch(jobs[at], batch, shots, survey.show)
+      and is_timed_right(jobs[at], survey.show)
+      and jobs[at].seconds <= most_seconds(survey, shots, jobs[at].lot, job_seconds)
+      and every later in at + 1..jobs.size {
+        (jobs[at].lot.wave, turn_of(jobs[at].lot, survey.show))
+            <= (jobs[later].lot.wave, turn_of(jobs[later].lot, survey.show))
+          and if jobs[later].lot == jobs[at].lot {
+            jobs[at].seconds >= least_seconds(survey, shots, jobs[at].lot, job_seconds)
+          }
+      }
+  }
+}
+
+// From position `from` on, each frame that carries on from a due one comes straight after it.
+spec fn is_unbroken(work: [Work], from: Size, survey: Survey) -> Bool {
+  every at in from..work.size {
+    every before: FrameId {
+      if survey.show.carries_on_from(work[at].frame, before) and survey.needs_render(before) {
+        at > 0 and work[at - 1].frame == before
+      }
+    }
+  }
 }
 
 spec fn times_in(work: [Work], frame: FrameId) -> Int { work.count(item => item.frame == frame) }
@@ -39,10 +83,10 @@ fn pack(survey: Survey, batches: [Batch], job_seconds: Seconds) -> Plan {
     times_planned(result.jobs, frame) == times_due(survey, batches, frame)
   }
 
-  claim waits_for_sources(result.jobs, survey) and waits_for_nothing_else(result.jobs, survey.show)
+  claim waits_rightly(result.jobs, survey)
   claim every job in result.jobs { is_timed_right(job, survey.show) }
   claim every job in result.jobs { is_within_a_batch(job, batches, survey.show) }
-  claim are_in_order(result.jobs)
+  claim are_in_order(result.jobs, survey.show)
   claim are_about_equal(result.jobs, batches, survey, job_seconds)
 
   var plan = Plan { batches: batches.list() }
@@ -63,8 +107,8 @@ fn pack(survey: Survey, batches: [Batch], job_seconds: Seconds) -> Plan {
 // A frame's sources are in its own shot and in earlier waves, so their jobs are there to be waited
 // for.
 fn Plan.add_batch(edit self, survey: Survey, batch: Size, shots: Batch, job_seconds: Seconds) {
-  proved require waits_for_sources(@jobs, survey) and waits_for_nothing_else(@jobs, survey.show)
-  claim waits_for_sources(@jobs, survey) and waits_for_nothing_else(@jobs, survey.show)
+  proved require waits_rightly(@jobs, survey)
+  claim waits_rightly(@jobs, survey)
   claim every frame: FrameId {
     times_planned(@jobs, frame)
       == times_planned(old @jobs, frame) + Int(is_due(survey, shots, frame))
@@ -72,25 +116,7 @@ fn Plan.add_batch(edit self, survey: Survey, batch: Size, shots: Batch, job_seco
 
   spec start = (old @jobs).size
   claim identical(@batches, old @batches) and start <= @jobs.size and @jobs[..start] == old @jobs
-  claim every at in start..@jobs.size {
-    is_of_batch(@jobs[at], batch, shots, survey.show) and is_timed_right(@jobs[at], survey.show)
-  }
-
-  claim every at in start..@jobs.size {
-    every earlier in start..at { @jobs[earlier].wave <= @jobs[at].wave }
-  }
-
-  claim every at in start..@jobs.size {
-    @jobs[at].seconds <= most_seconds(survey, shots, @jobs[at].wave, job_seconds)
-  }
-
-  claim every at in start..@jobs.size {
-    every later in at + 1..@jobs.size {
-      if @jobs[later].wave == @jobs[at].wave {
-        @jobs[at].seconds >= least_seconds(survey, shots, @jobs[at].wave, job_seconds)
-      }
-    }
-  }
+  claim are_packed(@jobs, start, survey, batch, shots, job_seconds)
 
   for wave in 0..wave_count(survey.show) {
     invariant every frame: FrameId {
@@ -98,21 +124,19 @@ fn Plan.add_batch(edit self, survey: Survey, batch: Size, shots: Batch, job_seco
         == times_planned(old @jobs, frame) + Int(is_due_before(survey, shots, frame, wave))
     }
 
-    invariant waits_for_sources(@jobs, survey) and waits_for_nothing_else(@jobs, survey.show)
+    invariant waits_rightly(@jobs, survey)
     invariant identical(@batches, old @batches)
       and start <= @jobs.size
       and @jobs[..start] == old @jobs
-    invariant every at in start..@jobs.size {
-      @jobs[at].wave < wave
-        and is_of_batch(@jobs[at], batch, shots, survey.show)
-        and is_timed_right(@jobs[at], survey.show)
-    }
+    invariant are_packed(@jobs, start, survey, batch, shots, job_seconds)
+    invariant every at in start..@jobs.size { @jobs[at].lot.wave < wave }
 
     @add_wave(survey, batch, shots, wave, job_seconds)
   }
 }
 
-// A wave's frames don't depend on each other, so they can be cut into jobs anywhere.
+// A ticked layer's jobs run one after another, so they're first in line, and share no job with
+// anything that they would hold up.
 fn Plan.add_wave(
   edit self,
   survey: Survey,
@@ -125,30 +149,69 @@ fn Plan.add_wave(
     if is_due_before(survey, shots, frame, wave) { @job_of.has(frame) }
   }
 
-  proved require waits_for_sources(@jobs, survey) and waits_for_nothing_else(@jobs, survey.show)
-  claim waits_for_sources(@jobs, survey) and waits_for_nothing_else(@jobs, survey.show)
+  proved require waits_rightly(@jobs, survey)
+  claim waits_rightly(@jobs, survey)
   claim every frame: FrameId {
     times_planned(@jobs, frame)
-      == times_planned(old @jobs, frame) + Int(is_due_in(survey, shots, frame, wave))
+      == times_planned(old @jobs, frame) + Int(is_due_in_wave(survey, shots, frame, wave))
   }
 
   spec start = (old @jobs).size
   claim identical(@batches, old @batches) and start <= @jobs.size and @jobs[..start] == old @jobs
-  claim every at in start..@jobs.size {
-    @jobs[at].wave == wave
-      and is_timed_right(@jobs[at], survey.show)
-      and is_of_batch(@jobs[at], batch, shots, survey.show)
+  claim are_packed(@jobs, start, survey, batch, shots, job_seconds)
+  claim every at in start..@jobs.size { @jobs[at].lot.wave == wave }
+
+  for at, track in survey.show.tracks {
+    invariant every frame: FrameId {
+      times_planned(@jobs, frame)
+        == times_planned(old @jobs, frame) + Int(
+          frame.track < at and is_due_in(survey, shots, frame, Lot { wave, ticked: frame.track })
+        )
+    }
+
+    invariant waits_rightly(@jobs, survey)
+    invariant identical(@batches, old @batches)
+      and start <= @jobs.size
+      and @jobs[..start] == old @jobs
+    invariant are_packed(@jobs, start, survey, batch, shots, job_seconds)
+    invariant every added in start..@jobs.size {
+      @jobs[added].lot.wave == wave and turn_of(@jobs[added].lot, survey.show) < at
+    }
+
+    if track.redoes_to_end and track.wave == wave and shots.has(track.shot) {
+      @add_lot(survey, batch, shots, Lot { wave, ticked: at }, job_seconds)
+    }
   }
 
-  claim every at in start..@jobs.size {
-    @jobs[at].seconds <= most_seconds(survey, shots, wave, job_seconds)
+  @add_lot(survey, batch, shots, Lot { wave }, job_seconds)
+}
+
+// A lot's frames depend on no later one, so they can be cut into jobs anywhere.
+fn Plan.add_lot(
+  edit self,
+  survey: Survey,
+  batch: Size,
+  shots: Batch,
+  lot: Lot,
+  job_seconds: Seconds,
+) {
+  proved require every frame: FrameId {
+    if is_due_before(survey, shots, frame, lot.wave) { @job_of.has(frame) }
   }
 
-  claim every at in start..@jobs.size - 1 {
-    @jobs[at].seconds >= least_seconds(survey, shots, wave, job_seconds)
+  proved require waits_rightly(@jobs, survey)
+  claim waits_rightly(@jobs, survey)
+  claim every frame: FrameId {
+    times_planned(@jobs, frame)
+      == times_planned(old @jobs, frame) + Int(is_due_in(survey, shots, frame, lot))
   }
 
-  work = work_in(survey, shots, wave)
+  spec start = (old @jobs).size
+  claim identical(@batches, old @batches) and start <= @jobs.size and @jobs[..start] == old @jobs
+  claim are_packed(@jobs, start, survey, batch, shots, job_seconds)
+  claim every at in start..@jobs.size { @jobs[at].lot == lot }
+
+  work = work_in(survey, shots, lot)
   pieces = cut(work, fair_share(work, job_seconds))
   for at, piece in pieces {
     invariant every frame: FrameId {
@@ -158,32 +221,56 @@ fn Plan.add_wave(
 
     invariant @jobs.size == start + at and @jobs[..start] == old @jobs
     invariant every added in start..@jobs.size {
-      @jobs[added].wave == wave
+      @jobs[added].lot == lot
         and is_timed_right(@jobs[added], survey.show)
         and is_of_batch(@jobs[added], batch, shots, survey.show)
         and @jobs[added].seconds == time_of(pieces[added - start])
     }
 
+    proof cuts_leave_no_break(pieces, at, survey)
     prove every item in piece { work.has(item) }
-    @add(survey, batch, shots, wave, piece)
+    @add(survey, batch, shots, lot, piece)
   }
 }
 
-fn work_in(survey: Survey, shots: Batch, wave: Size) -> List<Work> {
-  claim every frame: FrameId {
-    times_in(result, frame) == Int(is_due_in(survey, shots, frame, wave))
+// What a piece's first frame carries on from is in an earlier piece.
+proof fn cuts_leave_no_break(pieces: [List<Work>], at: Size, survey: Survey) {
+  require at < pieces.size and pieces[at].size > 0
+  require is_unbroken(pieces.flat_map(piece => piece), 0, survey)
+  claim is_unbroken(pieces[at], 1, survey)
+  claim every before: FrameId {
+    if survey.show.carries_on_from(pieces[at][0].frame, before) and survey.needs_render(before) {
+      times_in(pieces[..at].flat_map(piece => piece), before) > 0
+    }
   }
 
-  claim every item in result { is_due_in(survey, shots, item.frame, wave) }
-  claim every item in result { item.seconds == seconds_for(item.frame, survey.show) }
+  spec work = pieces.flat_map(piece => piece)
+  spec done = pieces[..at].flat_map(piece => piece)
+  prove pieces == pieces[..at] + [pieces[at]] + pieces[at + 1..]
+  prove work == done + pieces[at] + pieces[at + 1..].flat_map(piece => piece)
+  prove every index, item in pieces[at] { work[done.size + index] == item }
+  prove if done.size > 0 { work[done.size - 1] == done[done.size - 1] }
+}
 
+fn work_in(survey: Survey, shots: Batch, lot: Lot) -> List<Work> {
+  claim every frame: FrameId {
+    times_in(result, frame) == Int(is_due_in(survey, shots, frame, lot))
+  }
+
+  claim every item in result { is_due_in(survey, shots, item.frame, lot) }
+  claim every item in result { item.seconds == seconds_for(item.frame, survey.show) }
+  claim is_unbroken(result, 0, survey)
+
+  (first, end) = if lot.ticked is some(at) { (at, at + 1) } else { (0, survey.show.tracks.size) }
   var work = List<Work>()
-  for at, track in survey.show.tracks {
-    if track.wave != wave or not shots.has(track.shot) { continue }
+  for at in first..end {
+    track = survey.show.tracks[at]
+    if track.redoes_to_end != (lot.ticked is not none) { continue }
+    if track.wave != lot.wave or not shots.has(track.shot) { continue }
     for index, verdict in survey.verdicts[at] {
       invariant every frame: FrameId {
         times_in(work, frame)
-          == Int(is_due_in(survey, shots, frame, wave) and (frame.track, frame.index) < (at, index))
+          == Int(is_due_in(survey, shots, frame, lot) and (frame.track, frame.index) < (at, index))
       }
 
       if verdict.needs_render {
@@ -195,14 +282,21 @@ fn work_in(survey: Survey, shots: Batch, wave: Size) -> List<Work> {
   work
 }
 
-fn Plan.add(edit self, survey: Survey, batch: Size, shots: Batch, wave: Size, piece: [Work]) {
+fn Plan.add(edit self, survey: Survey, batch: Size, shots: Batch, lot: Lot, piece: [Work]) {
   proved require every frame: FrameId {
-    if is_due_before(survey, shots, frame, wave) { @job_of.has(frame) }
+    if is_due_before(survey, shots, frame, lot.wave) { @job_of.has(frame) }
   }
 
-  proved require every item in piece { is_due_in(survey, shots, item.frame, wave) }
-  proved require waits_for_sources(@jobs, survey) and waits_for_nothing_else(@jobs, survey.show)
-  claim waits_for_sources(@jobs, survey) and waits_for_nothing_else(@jobs, survey.show)
+  proved require every item in piece { is_due_in(survey, shots, item.frame, lot) }
+  proved require piece.size > 0 and is_unbroken(piece, 1, survey)
+  proved require every before: FrameId {
+    if survey.show.carries_on_from(piece[0].frame, before) and survey.needs_render(before) {
+      @job_of.has(before)
+    }
+  }
+
+  proved require waits_rightly(@jobs, survey)
+  claim waits_rightly(@jobs, survey)
   claim every frame: FrameId {
     times_planned(@jobs, frame) == times_planned(old @jobs, frame) + times_in(piece, frame)
   }
@@ -211,17 +305,18 @@ fn Plan.add(edit self, survey: Survey, batch: Size, shots: Batch, wave: Size, pi
   claim identical(@batches, old @batches)
   claim @jobs.last() is some(job)
     and job.batch == batch
-    and job.wave == wave
+    and job.lot == lot
     and job.frames == piece.map(item => item.frame)
     and job.seconds == time_of(piece)
 
   frames = piece.map(item => item.frame)
-  after = @jobs_with_sources(survey.show, frames)
+  after = @jobs_to_wait_for(survey.show, frames)
   record(edit @job_of, frames, @jobs.size)
-  @jobs.push(Job { batch, wave, frames, seconds: total_seconds(piece), after })
+  @jobs.push(Job { batch, lot, frames, seconds: total_seconds(piece), after })
 }
 
-fn Plan.jobs_with_sources(self, show: Show, frames: [FrameId]) -> List<Size> {
+fn Plan.jobs_to_wait_for(self, show: Show, frames: [FrameId]) -> List<Size> {
+  proved require frames.size > 0
   claim every at in result { at < @jobs.size and has_a_source(@jobs[at], frames, show) }
   claim every frame in frames {
     every source: FrameId {
@@ -229,7 +324,14 @@ fn Plan.jobs_with_sources(self, show: Show, frames: [FrameId]) -> List<Size> {
     }
   }
 
-  sources = frames.flat_map(frame => show.sources(frame))
+  claim every before: FrameId {
+    if show.carries_on_from(frames[0], before) and @job_of.get(before) is some(at) {
+      result.has(at)
+    }
+  }
+
+  var sources = frames.flat_map(frame => show.sources(frame))
+  if show.frame_before(frames[0]) is some(before) { sources.push(before) }
   prove every frame in frames {
     every source: FrameId {
       if show.is_built_from(frame, source) { sources.has(source) }
@@ -238,7 +340,9 @@ fn Plan.jobs_with_sources(self, show: Show, frames: [FrameId]) -> List<Size> {
 
   jobs = sources.filter_map(source => @job_of.get(source))
   prove every source in sources {
-    any frame in frames { show.is_built_from(frame, source) }
+    any frame in frames {
+      show.is_built_from(frame, source) or show.carries_on_from(frame, source)
+    }
   }
 
   prove every at in jobs { has_a_source(@jobs[at], frames, show) }

@@ -275,6 +275,13 @@ pub spec fn Show.carries_on_from(self, id: FrameId, before: FrameId) -> Bool {
     and before.index + 1 == id.index
 }
 
+pub fn Show.frame_before(self, id: FrameId) -> FrameId? {
+  require @has(id)
+  claim every before: FrameId { (result == before) == @carries_on_from(id, before) }
+
+  if @tracks[id.track].redoes_to_end and id.index > 0 { FrameId { ..id, index: id.index - 1 } } else { none }
+}
+
 pub fn Show.sources(self, id: FrameId) -> List<FrameId> {
   require @has(id)
   claim every source: FrameId { result.has(source) == @is_built_from(id, source) }

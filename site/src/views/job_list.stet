@@ -99,7 +99,7 @@ view Settings() {
 view WaveKey() {
   <ul class="waves end" aria-label="Colors">
     for wave, layers in project.recipe.layers.group_by(layer => layer.wave) {
-      if project.plan.jobs.any(job => job.wave == wave) {
+      if project.plan.jobs.any(job => job.lot.wave == wave) {
         <li class="wave-{wave % 5}">{layers.map(layer => layer.name).join(", ")}</li>
       }
     }
@@ -183,7 +183,7 @@ view JobTable() {
 view Parts(at: Size) {
   job = project.plan.jobs.get(at) else return
 
-  <ul class="parts wave-{job.wave % 5}">
+  <ul class="parts wave-{job.lot.wave % 5}">
     for part in job.parts(project.show) key part.track {
       <li>"{project.show.tracks[part.track].name()} " <code>{part.frames}</code></li>
     }

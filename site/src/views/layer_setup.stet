@@ -12,7 +12,7 @@ pub view LayersStage() {
         "Damage flows from left to right. The links and times are guessed from the layers' names, so correct any that are wrong."
       </p>
       <p>
-        "Tick “Redo to the end” on a simulation, which builds each frame from the one before it. Once one of its frames needs rendering, so does every later one in that shot."
+        "Tick “Redo to the end” on a simulation, which builds each frame from the one before it. Once one of its frames needs rendering, so does every later one in that shot, and their jobs run one after another."
       </p>
     </hgroup>
     if not project.layer_choices.is_empty() {

@@ -62,7 +62,7 @@ view Bar(at: Size, total: Int, selected: Size?, on.select) {
   is_awaited = selected is some(chosen) and project.plan.jobs[chosen].after.has(at)
 
   <button
-    class="bar plain wave-{job.wave % 5}"
+    class="bar plain wave-{job.lot.wave % 5}"
     class.faded={selected is some(other) and other != at and not is_awaited}
     aria-label="Job {at + 1}"
     aria-pressed={selected == at}
