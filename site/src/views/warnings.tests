@@ -81,6 +81,17 @@ test "a simulation that feeds nothing is warned of, until it's linked" {
   expect tab.texts(css("[role=tab] small"))[4] == "3 jobs"
 }
 
+test "a change that can't be read is warned of, and its shot is still checked" {
+  set_time_limit(2m)
+  tab = open_show("sh010 1001-1012 changed on 2027-01-07 18:30", [
+    layer("comp", frames: twelve(lost: [1005])),
+  ])
+  expect outcome(tab) == [
+    "A change couldn't be read, so stale frames could be missed: sh010. Write it as in “changed 2027-01-07 18:30”, ahead of any layers.",
+    "sh010 comp v001 1005",
+  ]
+}
+
 test "a warning names the first five, and counts the rest" {
   set_time_limit(2m)
   shots = List.filled_by(7, at => "s{at + 1}")
