@@ -1,6 +1,9 @@
 // Full stops, brackets and dashes in a typed line.
+import random { Rng }
+import time
+import ./films { pick }
 import ./fixtures { jobs_of, rows, twelve }
-import ./shots { Shot, ShotList, read_shots }
+import ./shots { LayerRequest, Shot, ShotList, read_shots }
 
 // The one shot of a list that gets no warning.
 fn quiet_shot(line: Str) -> Shot {
@@ -49,4 +52,88 @@ test "punctuation doesn't hide a step or a priority" {
   expect jobs_after_range(rest, listing).is_empty()
   expect quiet_shot("sh010 1001-1012 {urgent}")
     == Shot { ..quiet_shot("sh010 1001 - 1012 on twos"), priority: 1, description: "Fox runs" }
+}
+
+const wrappings: List<Str> = [
+  "@",
+  "@",
+  "@.",
+  "(@)",
+  "(@).",
+  "(@.)",
+  "[@]",
+  "\{@}",
+  "- @ -",
+  "@...",
+  "@!",
+]
+
+const joints: List<Str> = [
+  " ", ", ", ". ", " - ", " – ", " — ", "–", "—", " -- ", " -", "- ", ": ", "\t",
+]
+
+// Writes the fields one after another, with any punctuation around and between them.
+fn punctuated(edit rng: Rng, fields: [Str]) -> Text {
+  fields
+    .map(field => "{pick(edit rng, joints)}{pick(edit rng, wrappings).replace("@", field)}")
+    .join("")
+}
+
+test "however a line is punctuated, it has the change, the step and the priority that it gives" (
+  seed: u32,
+) {
+  var rng = random.new(seed)
+  var fields = List<Str>(), expected = Shot { name: "sq01-sh010", first: 1001, last: 1012 }
+  if rng.chance(0.7) {
+    fields.push(pick(edit rng, [
+      "changed 2027-01-07 18:30", "Changed: 2027-01-07 6:30 pm", "changed 2027-01-07 at 6:30p.m.",
+      "changed 2027-01-07T18:30", "changed 2027-01-07 (6:30 PM)", "changed - 2027-01-07 - 18:30",
+    ]))
+    expected.changed = time.parse("2027-01-07T18:30:00Z")
+  }
+
+  if rng.chance(0.7) {
+    fields.push(pick(edit rng, ["on twos", "On 2s"]))
+    expected.step = 2
+  }
+
+  if rng.chance(0.7) {
+    fields.push(pick(edit rng, ["priority 7", "Priority: 7"]))
+    expected.priority = 7
+  }
+
+  if rng.chance(0.7) { fields.push("Fox runs") }
+  rng.shuffle(edit fields)
+  range = pick(edit rng, ["1001-1012", "1001 - 1012", "1001–1012", "1001 1012"])
+  shot = quiet_shot("sq01-sh010 {range}{punctuated(edit rng, fields)}")
+  expect Shot { ..shot, description: "" } == expected
+  expect shot.description.contains("Fox runs") == fields.has("Fox runs")
+}
+
+test "so it does for a step that follows the range, and for what's among the layers" (seed: u32) {
+  var rng = random.new(seed)
+  plain = Shot { name: "a", first: 1, last: 9 }
+  step = pick(edit rng, ["twos", "x2", "2", "on 2"])
+  expect quiet_shot("a 1-9 {punctuated(edit rng, [step])}") == Shot { ..plain, step: 2 }
+  ending = pick(edit rng, ["", "."])
+  expect quiet_shot("a 1-9 layers: char:twos{punctuated(edit rng, ["priority 7"])}{ending}")
+    == Shot { ..plain, layers: [LayerRequest { name: "char", step: 2 }], priority: 7 }
+}
+
+test "whatever comes with “changed” and a date, the shot is checked, with that change or a warning" (
+  seed: u32,
+) {
+  var rng = random.new(seed)
+  date = pick(edit rng, [
+    "2027-01-07", "2027-01-07", "2027/01/07", "7.1.2027", "1/7", "20270107", "Jan 7", "7 January",
+    "7th of Jan", "07-Jan-2027",
+  ])
+  fields = pick(edit rng, [
+    "changed|WHEN", "changed on|WHEN", "fur changed|by Ann|WHEN", "WHEN|fur changed",
+    "changed=WHEN", "layers: fx|changed WHEN",
+  ]).replace("WHEN", "{date} 18:30")
+  list = read_shots("a 1-9{punctuated(edit rng, fields.split('|').list())}")
+  [shot] = list.shots else panic("the shot was left out")
+  is_warned = list != ShotList { shots: list.shots }
+  expect shot.changed == if is_warned { none } else { time.parse("2027-01-07T18:30:00Z") }
 }
