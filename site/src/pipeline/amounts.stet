@@ -63,8 +63,8 @@ pub fn read_clock(text: Str) -> TimeOfDay? {
 pub fn half_day_start(word: Str) -> Int? {
   if word.size > 4 { return none }
   match word.lower_ascii() {
-    "am" | "a.m." => 0
-    "pm" | "p.m." => 12
+    "am" | "a.m" | "a.m." => 0
+    "pm" | "p.m" | "p.m." => 12
     else => none
   }
 }

@@ -15,9 +15,15 @@ pub data Settings {
   kept: List<Picture> = [],
 }
 
-// A frame that needs rendering, and those of its sources that do too. In a ticked layer, `before` is
-// the frame before it, if that does.
-pub data Due { version: Int, seconds: Int, sources: List<Picture>, is_ticked: Bool, before: Picture? }
+// A frame that needs rendering, and those of its sources that do too. In a ticked layer, `before`
+// is the frame before it, if that does.
+pub data Due {
+  version: Int,
+  seconds: Int,
+  sources: List<Picture>,
+  is_ticked: Bool,
+  before: Picture?,
+}
 
 // A layer of a shot, with the frames that it should have and the files that it has.
 data Strip { layer: LayerName, version: Int, frames: List<Int>, files: List<File> }

@@ -54,6 +54,34 @@ test "punctuation doesn't hide a step or a priority" {
     == Shot { ..quiet_shot("sh010 1001 - 1012 on twos"), priority: 1, description: "Fox runs" }
 }
 
+test "a dash sets the range off from a number, but isn't dropped from a range that's wrong" {
+  expect quiet_shot("a 1-9–2 foxes") == quiet_shot("a 1–9 2 foxes")
+  for range in ["-5-10", "-5 10", "1--10", "1 (10 foxes)", "01-10-2027 1-9"] {
+    expect read_shots("a {range}").shots.is_empty() and read_shots("a {range}").problems.size == 1
+  }
+}
+
+test "a second change that can't be read is warned of, and so is a month with no day" {
+  for rest in ["changed 2027-01-07 changed Jan 9", "changed January 2027"] {
+    expect read_shots("a 1-9 {rest}").unread_changes == ["a"]
+  }
+}
+
+test "marks after the last layer aren't a layer" {
+  expect read_shots("a 1-9 layers: fx -: changed 2027/01/07 18:30")
+    == ShotList { shots: [quiet_shot("a 1-9 layers: fx")], unread_changes: ["a"] }
+}
+
+test "a description keeps its own punctuation, and gives no step through it" {
+  for description in [
+    "A well-lit fox (red) - 2.5D!",
+    "Lights on (2s fade)",
+    "It goes on. Twos meet…",
+  ] {
+    expect quiet_shot("a 1-9 — {description}") == Shot { name: "a", first: 1, last: 9, description }
+  }
+}
+
 const wrappings: List<Str> = [
   "@",
   "@",
@@ -98,7 +126,7 @@ test "however a line is punctuated, it has the change, the step and the priority
   }
 
   if rng.chance(0.7) {
-    fields.push(pick(edit rng, ["priority 7", "Priority: 7"]))
+    fields.push(pick(edit rng, ["priority 7", "Priority: 7", "priority (7)"]))
     expected.priority = 7
   }
 
@@ -132,8 +160,9 @@ test "whatever comes with “changed” and a date, the shot is checked, with th
     "changed|WHEN", "changed on|WHEN", "fur changed|by Ann|WHEN", "WHEN|fur changed",
     "changed=WHEN", "layers: fx|changed WHEN",
   ]).replace("WHEN", "{date} 18:30")
-  list = read_shots("a 1-9{punctuated(edit rng, fields.split('|').list())}")
-  [shot] = list.shots else panic("the shot was left out")
+  line = "a 1-9{punctuated(edit rng, fields.split('|').list())}"
+  list = read_shots(line)
+  [shot] = list.shots else panic("“{line}” was left out")
   is_warned = list != ShotList { shots: list.shots }
   expect shot.changed == if is_warned { none } else { time.parse("2027-01-07T18:30:00Z") }
 }

@@ -1,9 +1,14 @@
 // Splits a shot list into its fields, whether it was typed by hand or copied from a spreadsheet.
 import csv
 import time
-import ./amounts { half_day_start }
-import ./cells { Record, first_record, next_quote }
+import ./amounts { half_day_start, read_stamp }
+import ./cells { Record, first_record }
+import ./naming { words_in }
 import ./ranges { Step }
+import ./typed_words {
+  Word, as_typed, closing_marks, cut_outside_quotes, digit_bytes, marks, masked, name_and_words,
+  pieces_of, without_last_marks, word_breaks,
+}
 
 // One shot's fields, as they were written. Those that were left out are empty.
 pub data Row {
@@ -15,6 +20,8 @@ pub data Row {
   layers: Text = "",
   priority: Text = "",
   description: Text = "",
+  // A typed line seems to give a change that couldn't be read.
+  has_unread_change: Bool = false,
 }
 
 type Column =
@@ -148,78 +155,56 @@ fn typed_row(line: Size, text: Str, cells: [Text]) -> Row {
   (fields, comment) = cut_outside_quotes(text, " #")
   (rest, priority) = cut_priority(fields)
   (details, layers) = cut_outside_quotes(rest, "layers:")
-  words = pieces_of(details).flat_map(piece => piece.words())
-  var row = Row { line, name: words.first() else "", priority }
+  (name, words) = name_and_words(details)
+  var row = Row { line, name, priority }
 
-  var at = row.read_frames(words), others = List<Text>()
-  at += row.read_leading_step(words[at..], cells)
+  var at = row.read_frames(words), others = List<Word>()
+  at += row.read_leading_step(words[at..].map(word => word.text), cells)
   while at < words.size {
     length = row.read_detail(words[at..])
     if length == 0 { others.push(words[at]) }
     at += max(length, 1)
   }
 
-  for piece in pieces_of(layers else "") {
-    // Quotes that come straight after "layers:" are around the layers themselves.
-    if piece.is_quoted and not row.layers.is_blank() {
-      others.push(piece.text)
-    } else {
-      row.layers.add(piece.text)
-    }
-  }
-
-  row.description = "{others.join(" ")} {(comment else "").trim()}".trim()
+  description = as_typed(others)
+  if row.changed.is_empty() and tells_of_a_change(description) { row.has_unread_change = true }
+  notes = row.read_layers(layers else "")
+  row.description = "{([description].list() + notes).join(" ")} {(comment else "").trim()}".trim()
   row
 }
 
-// Some of a typed line. What's in quotes is a note, so it's one word and has no keywords.
-data Piece { text: Text, is_quoted: Bool = false }
-
-fn pieces_of(text: Str) -> List<Piece> {
-  var pieces = List<Piece>(), start: Size = 0, open: Size = 0
-  while open < text.size {
-    if text[open] == '"'
-        and (open == 0 or word_breaks.has(text[open - 1]))
-        and next_quote(text, open + 1) is some(close)
-        and word_breaks.has(text.get(close + 1) else ' ') {
-      pieces.push(Piece { text: text[start..open] })
-      pieces.push(Piece { text: text[open..close + 1], is_quoted: true })
-      start = close + 1
-    }
-
-    open = max(open + 1, start)
+// Returns the notes that are among them.
+fn Row.read_layers(edit self, text: Str) -> List<Text> {
+  var listed = Text(text), notes = List<Text>()
+  if tells_of_a_change(text) {
+    @has_unread_change = true
+    listed = cut_outside_quotes(text, "changed").0
   }
 
-  pieces + [Piece { text: text[start..] }]
-}
+  for piece in pieces_of(without_last_marks(listed)) {
+    // Quotes that come straight after "layers:" are around the layers themselves.
+    if piece.is_quoted and not @layers.is_blank() {
+      notes.push(piece.text)
+    } else {
+      @layers.add(
+        piece.text.split_in(word_breaks).map(it => it.trim_end_chars(closing_marks)).join(" ")
+      )
+    }
+  }
 
-const word_breaks = ascii_set(" \t,;")
-
-fn Piece.words(self) -> List<Text> {
-  if @is_quoted { return [@text] }
-  spaced = @text.replace("–", "-").replace(" - ", "-").replace(",", " ").replace(";", " ")
-  spaced.words().list().map(word => Text(word))
-}
-
-// `mark` is in lower case, and is found in either.
-fn cut_outside_quotes(text: Str, mark: Str) -> (Str, Str?) {
-  at = masked(text).find_bytes(mark) else return (text, none)
-  (text[..at], text[at + mark.size..])
-}
-
-// The text in lower case, with what's in quotes blanked out and everything else where it was.
-fn masked(text: Str) -> Text {
-  pieces_of(text)
-    .map(it => if it.is_quoted { "_".repeat(it.text.size) } else { it.text.lower_ascii() })
-    .join("")
+  notes
 }
 
 const priority_keyword = "priority"
 const keyword_gap = ascii_set(" \t:")
 const name_bytes = ascii_set_where(c => c is 'a'..='z' | '0'..='9' | '_')
 
+// What sets a field off from the words before it and after it.
+const marks_before = ascii_set(" \t,;-([\{<")
+const marks_after = ascii_set(" \t,;-)]}>.:!?")
+
 // Returns the line without its "priority 1", and the number as it was written. This is done before
-// the line is split into words, which would take it for layers, or join it to a dash beside it.
+// the line is split into fields, which would take it for layers or for the range.
 fn cut_priority(text: Str) -> (Text, Text) {
   lowered = masked(text).into_bytes()
   var rest = "", priority: Text? = none, kept: Size = 0
@@ -229,17 +214,26 @@ fn cut_priority(text: Str) -> (Text, Text) {
     }
 
     start = lowered.skip(at + priority_keyword.size, keyword_gap)
-    end = start + (lowered[start..].find_in(word_breaks) else (lowered.size - start))
+    end = start + leading_number(lowered[start..]).size
     if start == at + priority_keyword.size or not looks_like_a_number(lowered[start..end]) {
       continue
     }
 
-    if priority is none { priority = text[start..end].trim_suffix(".") }
-    rest.add("{text[kept..at].trim_end().trim_suffix(" -")} ")
-    kept = if text[end..].starts_with(" - ") { end + 2 } else { end }
+    is_bracketed = lowered[start] is '(' | '[' and lowered.get(end) is some(')' | ']')
+    if priority is none { priority = text[start + Int(is_bracketed)..end] }
+    rest.add("{text[kept..kept + lowered[kept..at].trim_end_chars(marks_before).size]} ")
+    kept = lowered.skip(end, marks_after)
   }
 
   (rest + text[kept..], priority else "")
+}
+
+// The first word, without the marks that end it or another word that they join to it.
+fn leading_number(text: [u8]) -> [u8] {
+  word = text[..text.find_in(word_breaks) else text.size]
+  letter = word.find_where(byte => byte is 'a'..='z' | '_') else word.size
+  number = word[..letter].trim_end_chars(marks)
+  if number.size < letter { number } else { word }
 }
 
 // This takes in "-1" and "1.5", so that they're reported and not passed over.
@@ -248,10 +242,13 @@ fn looks_like_a_number(word: [u8]) -> Bool {
 }
 
 // Takes the range that follows the name, and returns where it ends.
-fn Row.read_frames(edit self, words: [Text]) -> Size {
-  length: Size = if (words.get(1) else "").has('-') { 2 } else { 3 }
+fn Row.read_frames(edit self, words: [Word]) -> Size {
+  length: Size = if words.first() is some(word) and word.text.has('-') { 1 } else { 2 }
   if words.size < length { return words.size }
-  @frames = words[1..length].join("-")
+
+  // A mark in front may be a minus, so it stays and is reported.
+  written = words[..length].map(word => "{word.before}{word.text}").join("")
+  @frames = written.trim().replace(" - ", "-").replace(" ", "-")
   length
 }
 
@@ -259,7 +256,7 @@ fn Row.read_frames(edit self, words: [Text]) -> Size {
 fn Row.read_leading_step(edit self, words: [Text], cells: [Text]) -> Size {
   length: Size = if (words.first() else "").equals_no_case_ascii("on") { 2 } else { 1 }
   step = words.get(length - 1) else return 0
-  stands_apart = cells.has(words[..length].join(" "))
+  stands_apart = cells.any(cell => cell.trim_chars(marks) == words[..length].join(" "))
     or words.size == length
     or is_changed_keyword(words[length])
   if not is_spelled_step(step) and not (stands_apart and step_named(step) is not none) { return 0 }
@@ -269,31 +266,71 @@ fn Row.read_leading_step(edit self, words: [Text], cells: [Text]) -> Size {
 
 pub fn is_spelled_step(word: Str) -> Bool { step_named(word) is not none and word.to_int() is none }
 
-pub fn is_changed_keyword(word: Str) -> Bool {
-  word.trim_suffix(":").equals_no_case_ascii("changed")
-}
+pub fn is_changed_keyword(word: Str) -> Bool { word.equals_no_case_ascii("changed") }
 
 // Takes an "on twos" or a "changed 2027-01-07" from the front, and returns how many words that was.
-fn Row.read_detail(edit self, words: [Text]) -> Size {
+fn Row.read_detail(edit self, words: [Word]) -> Size {
   [keyword, value, ..] = words else return 0
-  if keyword.equals_no_case_ascii("on") and is_spelled_step(value) {
-    @step = value
+
+  // "Lights on (2s fade)" has no step, and "It has changed. 2 owls watch" no change.
+  is_joined = keyword.after.is_empty() and value.before == " "
+  if keyword.text.equals_no_case_ascii("on") and is_joined and is_spelled_step(value.text) {
+    @step = value.text
     return 2
   }
 
-  if not (is_changed_keyword(keyword) and looks_like_a_date(words[1..])) { return 0 }
-  length = 2 + clock_length(words[2..])
-  @changed = words[1..length].join(" ")
-  length
+  if not is_changed_keyword(keyword.text) or keyword.after.has('.') { return 0 }
+  rest = words[1..].first_items(4).map(word => word.text)
+  if not looks_like_a_date(rest) { return 0 }
+  length = 1 + clock_length(rest[1..])
+  stamp = rest[..length].join(" ")
+  if read_stamp(stamp) is none {
+    @has_unread_change = true
+    return 0
+  }
+
+  @changed = stamp
+  1 + length
 }
 
-// This and clock_length take in more than can be read, so that it's reported and not passed over.
+// This and the next few take in more than can be read, so that it's reported and not passed over.
 fn looks_like_a_date(words: [Text]) -> Bool {
-  is_month = time.month_names.any(name => name.lower_ascii().starts_with(words[0].lower_ascii()))
-  starts_with_digit(words) or (is_month and words[0].size >= 3 and starts_with_digit(words[1..]))
+  starts_with_digit(words) or (is_month(words[0]) and starts_with_digit(words[1..]))
 }
 
-const digit_bytes = ascii_set("0123456789")
+// Outside its quotes, the text has "changed" and a date.
+fn tells_of_a_change(text: Str) -> Bool {
+  mask = masked(text)
+  words = words_in(mask).filter(word => word != "of")
+  if not words.has("changed") { return false }
+  for at in 1..words.size {
+    if is_day_and_month(words[at - 1], words[at]) or is_day_and_month(words[at], words[at - 1]) {
+      return true
+    }
+  }
+
+  mask.split_in(word_breaks).any(word => has_a_date_in_digits(word))
+}
+
+// It's like "2027-01-07", "7.1.2027", "1/7" or "20270107", and not like a range or a decimal.
+fn has_a_date_in_digits(word: Str) -> Bool {
+  var joints = 0
+  for at in 0..word.size {
+    if word.bytes[at..] is ['0'..='9', '/', '0'..='9', ..] { return true }
+    if word.bytes[at..] is ['0'..='9', '-' | '.', '0'..='9', ..] { joints += 1 }
+  }
+
+  joints >= 2 or words_in(word).any(it => it.size == 8 and it.parse_digits(10) is not none)
+}
+
+fn is_day_and_month(day: Str, month: Str) -> Bool {
+  1 <= day.skip(0, digit_bytes) <= 2 and is_month(month)
+}
+
+fn is_month(word: Str) -> Bool {
+  word.size >= 3
+    and time.month_names.any(name => name.lower_ascii().starts_with(word.lower_ascii()))
+}
 
 // How many of the first words are meant as a time, as in "18:30", "at 6" or "6 PM".
 fn clock_length(words: [Text]) -> Size {

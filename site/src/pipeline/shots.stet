@@ -37,6 +37,8 @@ pub data ShotList {
   // These lines are left out.
   problems: List<LineProblem> = [],
   bad_priorities: List<BadPriority> = [],
+  // The shots whose lines seem to give a change that couldn't be read.
+  unread_changes: List<Text> = [],
 }
 
 data Unreadable { message: Text }
@@ -61,6 +63,7 @@ pub fn read_shots(text: Str) -> ShotList {
         list.bad_priorities.push(BadPriority { shot: shot.name, written: row.priority })
       }
 
+      if row.has_unread_change { list.unread_changes.push(shot.name) }
       list.shots.push(shot)
     } else {
       message = "{shot.name} is in the list already."

@@ -52,15 +52,18 @@ test "each bad line gets its own message, and the good ones are kept" {
     SH010 1-5
     sh050 1-5 changed 2027-13-01
     sh060 1-5 layers: char:tows
+    Shot,Range,Changed
+    sh070,1-5,2027-13-01
     """)
-  expect list.shots.map(shot => shot.name) == ["sh010"]
+  expect list.shots.map(shot => shot.name) == ["sh010", "sh050"]
+  expect list.unread_changes == ["sh050"]
   expect list.problems.map(problem => "{problem.line}: {problem.message}") == [
     "2: sh020 needs a frame range, such as 1001-1096.",
     "3: sh030 ends before it starts.",
     "4: sh040 has over 20,000 frames.",
     "5: SH010 is in the list already.",
-    "6: “2027-13-01” isn't a date like 2027-01-07 18:30.",
     "7: “tows” isn't ones, twos, threes or fours.",
+    "9: “2027-13-01” isn't a date like 2027-01-07 18:30.",
   ]
 }
 
@@ -75,6 +78,12 @@ test "no mixture of a shot list's words makes it panic" (picks: List<u8>, stray:
     "priority",
     "-",
     "é",
+    "–",
+    "—",
+    "…",
+    "(",
+    ").",
+    "p.m",
     "2027-01-07",
     "layers:",
     ":",
@@ -86,7 +95,9 @@ test "no mixture of a shot list's words makes it panic" (picks: List<u8>, stray:
     "shot,range\n",
     stray,
   ]
-  _ = read_shots(picks.map(pick => words[Int(pick) % words.size]).join(" "))
+  for between in [" ", ""] {
+    _ = read_shots(picks.map(pick => words[Int(pick) % words.size]).join(between))
+  }
 }
 
 test "a layer's name is spelled as it would be from a path" {
@@ -130,8 +141,10 @@ test "however a change is written, it's read right or its line is reported" {
     list = read_shots("{start}{date} {clock}")
     if date == "2027-01-07" and clocks.has(clock) {
       expect list.shots.map(shot => shot.changed) == [time.parse("2027-01-07T18:30:00Z")]
-    } else {
+    } else if start.starts_with("Shot") {
       expect list.shots.is_empty() and list.problems.size == 1
+    } else {
+      expect list.shots.map(shot => shot.changed is none) == [true] and list.unread_changes == ["a"]
     }
   }
 }
@@ -168,9 +181,12 @@ test "a typed line means the same in capitals" {
 }
 
 test "a step, a pin or a change that strays among the layers is reported" {
-  for stray in ["on twos", "2s", "v4", "changed 2027-01-07"] {
+  for stray in ["on twos", "2s", "v4", "changed"] {
     expect read_shots("a 1-9 layers: comp {stray}").problems.size == 1
   }
+
+  expect read_shots("a 1-9 layers: comp changed 2027-01-07")
+    == ShotList { shots: [only_shot("a 1-9 layers: comp")], unread_changes: ["a"] }
 }
 
 test "two shots that no path could tell apart are reported" {

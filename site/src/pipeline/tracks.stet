@@ -279,7 +279,11 @@ pub fn Show.frame_before(self, id: FrameId) -> FrameId? {
   require @has(id)
   claim every before: FrameId { (result == before) == @carries_on_from(id, before) }
 
-  if @tracks[id.track].redoes_to_end and id.index > 0 { FrameId { ..id, index: id.index - 1 } } else { none }
+  if @tracks[id.track].redoes_to_end and id.index > 0 {
+    FrameId { ..id, index: id.index - 1 }
+  } else {
+    none
+  }
 }
 
 pub fn Show.sources(self, id: FrameId) -> List<FrameId> {

@@ -9,6 +9,7 @@ pub view Warnings() {
   live messages = mixed_versions()
     + second_copies()
     + warnings(project.listing, project.shot_list)
+    + unread_changes()
     + bad_priorities()
     + guesses()
     + skipped_frames()
@@ -49,6 +50,14 @@ fn second_copies() -> List<Text> {
   if paths.is_empty() { return [] }
   [
     "Taken for a second copy, so not checked: {some_of(paths)}. If that's the one to deliver, or another layer, paste a listing without the one that Sequences shows as checked.",
+  ]
+}
+
+fn unread_changes() -> List<Text> {
+  shots = project.shot_list.unread_changes
+  if shots.is_empty() { return [] }
+  [
+    "A change couldn't be read, so stale frames could be missed: {some_of(shots)}. Write it as in “changed 2027-01-07 18:30”, ahead of any layers.",
   ]
 }
 
