@@ -1,5 +1,5 @@
 import ./fixtures {
-  dir_lines, empty_folder, folder, jobs_of, listing_of, sequences_of, show_of, twelve,
+  dir_lines, empty_folder, folder, jobs_of, listing_of, rows, sequences_of, show_of, twelve,
 }
 import ./naming { ShotNames }
 import ./sequences { mixed_layers }
@@ -376,6 +376,17 @@ test "a script, a link or a prompt isn't an empty version" {
   ] {
     expect jobs_of("sh010 1001-1012", [older, line]).is_empty()
   }
+}
+
+test "an empty version is found under a folder that has a prompt's mark in its name" {
+  root = each("Episode #4", "100% Wolf", "//nas/show$", "FOXFIL~1")
+  listing = [
+    rows("{root}/sh010/comp/v001/sh010_comp_v001.####.exr"),
+    "{root}/sh010/comp/v002 4096 2027-01-07 12:00\n",
+  ]
+  expect jobs_of("sh010 1001-1012", listing) == ["sh010 comp v002 1001-1012"]
+  expect jobs_of("sh010 1001-1012", ["ann@farm:~/fox/sh010/comp/v002$ cd ~/fox\n", listing[0]])
+    .is_empty()
 }
 
 test "a render with no version doesn't outrank v002 by borrowing the show's" {
