@@ -33,7 +33,7 @@ pub fn read_listing(text: Str, today: Date) -> Listing {
   lines = text.lines()
   line_words = lines.map(line => words_of(line))
   calendar = calendar_for(line_words, today)
-  var listing = Listing {}
+  var listing = Listing {}, entries = List<Image>()
   for index, line in lines {
     if folder_heading(line.trim()) is some(folder) {
       listing.folders.push(folder)
@@ -45,8 +45,8 @@ pub fn read_listing(text: Str, today: Date) -> Listing {
       continue
     }
 
-    if images.is_empty() and folder_shown(line_words[index], calendar) is some(folder) {
-      _ = listing.other_folders.add(folder)
+    if images.is_empty() and other_entry(line_words[index], calendar) is some(entry) {
+      entries.push(entry)
     }
 
     for other in other_files_on(line_words[index], not images.is_empty(), calendar) {
@@ -63,6 +63,7 @@ pub fn read_listing(text: Str, today: Date) -> Listing {
     }
   }
 
+  listing.other_folders = folders_shown(entries, listing.images)
   listing
 }
 
@@ -86,9 +87,13 @@ fn without_branches(path: Str) -> Str {
 }
 
 fn folder_heading(line: Str) -> Text? {
-  plain_path(
-    line.strip_prefix("Directory of ") else line.strip_suffix(":") else (try dir_folder(line))
-  )
+  plain_path(line.strip_prefix("Directory of ") else ls_folder(line) else (try dir_folder(line)))
+}
+
+// At a terminal, ls puts quotes around a path that has a space or a "$".
+fn ls_folder(line: Str) -> Str? {
+  path = try line.strip_suffix(":")
+  if path.bytes is ['\'', .., '\''] | ['"', .., '"'] { path[1..path.size - 1] } else { path }
 }
 
 // Before a path, these mean that the line is a prompt, or has a file's size, date or other columns.
@@ -158,25 +163,50 @@ fn read_line(line: [Text], calendar: Calendar) -> List<Image>? {
   [Image { path: image.path, target: line[arrow + 1..].join(" ") }]
 }
 
-// A line with one of these may be a prompt, or a link to a folder whose files aren't listed.
-const prompt_or_link_marks: List<Text> = ["$", "#", "%", ">", "~", "❯", "➜"]
+// A line with one of these is a prompt, or a link to a folder whose files aren't listed.
+const prompt_or_link_marks: List<Text> = [">", "❯", "➜"]
 
-// The folder that a line with no image is for, or that its file is in.
-fn folder_shown(words: [Text], calendar: Calendar) -> Text? {
+// The path on a line that has no image.
+fn other_entry(words: [Text], calendar: Calendar) -> Image? {
   last_slash = try words.find_last_where(word => word.has('/') or word.has('\\'))
   if words.any(word => prompt_or_link_marks.any(mark => word.contains(mark))) { return none }
 
   // A name may have spaces, so it runs on for as long as the rest of the line makes no sense.
   earliest_end = if is_long_line(words) { words.size } else { last_slash + 1 }
   for name_end in earliest_end..=words.size {
-    entry = read_entry(words, name_end, calendar) else continue
-    path = plain_path(without_branches(entry.path))
-    (parent, some(name)) = path.cut_last('/') else return none
-    is_file = name.cut_last('.').1 is some(extension) and version_number(extension) is none
-    return if is_file { Text(parent) } else { path }
+    if read_entry(words, name_end, calendar) is some(entry) { return entry }
   }
 
   none
+}
+
+// The folders that these entries are for, or that their files are in.
+fn folders_shown(entries: [Image], images: [Image]) -> Set<Text> {
+  in_use = Set.of(images.filter(it => it.path.has('/')).map(it => Text(it.path.cut_last('/').0)))
+  known = Set.of(in_use.keys().flat_map(folder => folder.split('/').list().map(part => Text(part))))
+  Set.of(entries.filter_map(entry => {
+    if is_prompt(entry, known) { return none }
+    path = plain_path(without_branches(entry.path))
+    (parent, some(name)) = path.cut_last('/') else return none
+    is_file = name.cut_last('.').1 is some(extension) and version_number(extension) is none
+    if is_file { Text(parent) } else { path }
+  }))
+}
+
+const prompt_ends = ascii_set("$#%")
+
+// "100% Wolf/v002" looks just like "farm% ls a/v002". But a prompt has no size and time, and its
+// marks aren't in the `known` names, which are those of the folders that images are under.
+fn is_prompt(entry: Image, known: Set<Text>) -> Bool {
+  if entry.facts.size is not none and entry.facts.written is not none { return false }
+  parts = entry.path.replace("\\", "/").split('/').list().map(part => Text(part))
+  rest = parts.map(part => if known.has(part) { "_" } else { copy part }).join("/")
+  words = rest.words().list()
+  prompt_ends.has(rest[0])
+    or (words[0].has('@') and rest.bytes.find_in(prompt_ends) is not none)
+    or words.any(
+      word => prompt_ends.has(word[word.size - 1]) or word.starts_with("~") or word.contains(":~")
+    )
 }
 
 // The files that a line names, apart from its images.
