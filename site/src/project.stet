@@ -7,10 +7,11 @@ import ./pipeline/finishes { finishes }
 import ./pipeline/former_work { FormerWork }
 import ./pipeline/jobs { Deadline, Plan }
 import ./pipeline/layers { LayerChoice, Need, Recipe, Seconds }
+import ./pipeline/ledger { Ledger }
 import ./pipeline/listing { read_listing }
 import ./pipeline/naming { ShotNames }
 import ./pipeline/night { Night }
-import ./pipeline/overrules { Overrule, overruled }
+import ./pipeline/overrules { Overrule }
 import ./pipeline/rulings { Rulings }
 import ./pipeline/schedule { Machines, schedule }
 import ./pipeline/sequences { find_sequences, mixed_layers }
@@ -26,6 +27,39 @@ pub data Project {
   listing: Text = "",
   shot_list: Text = "",
   layers: Map<Text, LayerChoice> = Map(),
+  ledger: Ledger = Ledger {},
+  small_percent: Percent = 50,
+  job_minutes: Minutes = 30,
+  machines: Machines = 6,
+  night: Night = Night {},
+  from_v1: FormerWork = FormerWork {},
+  from_v2: FormerWork = FormerWork {},
+}
+
+pub Project is Json {
+  is_saved = true
+  version = 3
+
+  fn upgrade(take old: ProjectV2) -> Project {
+    Project {
+      listing: old.listing,
+      shot_list: old.shot_list,
+      layers: old.layers,
+      small_percent: old.small_percent,
+      job_minutes: old.job_minutes,
+      machines: old.machines,
+      night: old.night,
+      from_v1: old.former,
+      from_v2: FormerWork { rulings: old.rulings },
+    }
+  }
+}
+
+// Its rulings are filed under their layers' names.
+data ProjectV2 {
+  listing: Text = "",
+  shot_list: Text = "",
+  layers: Map<Text, LayerChoice> = Map(),
   rulings: Rulings = Rulings {},
   small_percent: Percent = 50,
   job_minutes: Minutes = 30,
@@ -34,12 +68,11 @@ pub data Project {
   former: FormerWork = FormerWork {},
 }
 
-pub Project is Json {
-  is_saved = true
+pub ProjectV2 is Json {
   version = 2
 
-  fn upgrade(take old: ProjectV1) -> Project {
-    Project {
+  fn upgrade(take old: ProjectV1) -> ProjectV2 {
+    ProjectV2 {
       listing: old.listing,
       shot_list: old.shot_list,
       small_percent: old.small_percent,
@@ -71,7 +104,7 @@ var today = time.date(Clock.now())
 pub live listing_text = @saved.value.listing
 pub live shot_list_text = @saved.value.shot_list
 pub live layer_choices = @saved.value.layers
-pub live rulings = @saved.value.rulings
+live ledger = @saved.value.ledger
 pub live small_percent = @saved.value.small_percent
 pub live job_minutes = @saved.value.job_minutes
 pub live machines = @saved.value.machines
@@ -86,6 +119,7 @@ pub live mixed = mixed_layers(@listing, ShotNames(@shot_names))
 pub live unread = unread_runs(@listing, @sequences, ShotNames(@shot_names))
 pub live recipe = Recipe(@shot_list.shots, @sequences, @layer_choices)
 pub live show = Show(@shot_list.shots, @sequences, @recipe)
+live rulings = @ledger.rulings(@sequences, ShotNames(@shot_names))
 pub live survey = Survey(@show, @rulings, @small_percent)
 live priorities = priorities_of(@shot_list.shots)
 live deadline = @night.length().map(seconds => Deadline { seconds, machines: @machines })
@@ -104,14 +138,23 @@ pub live is_blank = @saved.value == @blank_project
 pub live is_unsaved = @saved.has_failed
 
 task refile_former_work {
-  run while @saved.value.former != FormerWork {}
+  run while @saved.value.from_v1 != FormerWork {} or @saved.value.from_v2 != FormerWork {}
   restart on @sequences
 
   found = @sequences
   @saved.change(it => {
-    it.former.move_choices(found, edit it.layers)
-    it.former.move_rulings(found, edit it.rulings)
+    it.from_v2.move_rulings(:v2, found, edit it.ledger)
+    it.from_v1.move_choices(found, edit it.layers)
+    it.from_v1.move_rulings(:v1, found, edit it.ledger)
   })
+}
+
+task lengthen_paths {
+  restart on @sequences
+
+  (found, names) = (@sequences, ShotNames(@shot_names))
+  if @ledger.lengthened(found, names) == @ledger { return }
+  @saved.change(it => it.ledger = it.ledger.lengthened(found, names))
 }
 
 pub fn open_sample() {
@@ -134,8 +177,8 @@ pub fn add_shots(lines: [Text]) {
 }
 
 pub fn overrule(frames: [FrameId], choice: Overrule) {
-  seen = @show
-  @saved.change(it => it.rulings = overruled(it.rulings, seen, frames, choice))
+  (found, names, seen) = (@sequences, ShotNames(@shot_names), @show)
+  @saved.change(it => it.ledger.overrule(found, names, seen, frames, choice))
 }
 
 pub fn set_small_percent(percent: Percent) { @saved.change(it => it.small_percent = percent) }

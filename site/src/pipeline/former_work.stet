@@ -1,29 +1,33 @@
-// Work that was saved while layers and takes had shorter names, and how it gets today's.
+// Work that was saved under names that layers and takes used to have, and how it's filed today.
 import json { Json }
 import ./editions { Edition }
 import ./layers { LayerChoice }
-import ./naming { FormerName, former_name }
+import ./ledger { Ledger }
+import ./naming { FormerName, former_name, words_in }
 import ./rulings { Rulings, track_name }
 import ./sequences { Sequence }
-import ./versions { format_rank }
+import ./versions { choose_take, format_rank }
 
 pub data FormerWork is Json {
   layers: Map<Text, LayerChoice> = Map(),
   rulings: Rulings = Rulings {},
 }
 
-// Moves each ruling to the sequence that has its file. One whose file isn't listed waits here.
-pub fn FormerWork.move_rulings(edit self, sequences: [Sequence], edit rulings: Rulings) {
-  // Of the sequences that shared a name, the one that was checked comes first.
-  by_name = sequences
-    .filter(it => it.identity.is_listed)
-    .sorted_by(it => (-name_of(it).revision, format_rank(it), -it.files.size))
-    .group_by(it => {
-      track_name(it.identity.shot, name_of(it).layer, Edition { version: name_of(it).version })
-    })
+// Which version of a Project the work was saved as.
+pub type SavedAs = v1 | v2
 
-  for name, sharing in by_name {
-    waiting = @rulings.by_track.swap_remove(name) else continue
+// Moves each ruling to the path that has its file. One whose file isn't listed waits here.
+pub fn FormerWork.move_rulings(
+  edit self,
+  saved_as: SavedAs,
+  sequences: [Sequence],
+  edit ledger: Ledger,
+) {
+  by_name =
+    sequences.filter(it => it.identity.is_listed).group_by(it => words_in(track_of(it, saved_as)))
+  for name in @rulings.by_track.keys() {
+    sharing = checked_first(by_name.get(words_in(name)) else continue, saved_as)
+    waiting = @rulings.by_track.swap_remove(name) else panic("it's one of the keys")
     for frame, ruling in waiting {
       at = sharing.find_where(
         it => it.files.get(frame) is some(file) and ruling.applies_to(file)
@@ -32,12 +36,29 @@ pub fn FormerWork.move_rulings(edit self, sequences: [Sequence], edit rulings: R
         continue
       }
 
-      // A ruling that has been made since then stands.
-      identity = sharing[at].identity
-      track = track_name(identity.shot, identity.layer, identity.edition)
-      _ = rulings.by_track.get_or_insert(track, Map()).get_or_insert(frame, ruling)
+      ledger.add(sharing[at].path(), frame, ruling)
     }
   }
+}
+
+fn track_of(sequence: Sequence, saved_as: SavedAs) -> Text {
+  identity = sequence.identity
+  match saved_as {
+    :v1 => track_name(identity.shot, name_of(sequence).layer, Edition {
+      version: name_of(sequence).version,
+    })
+    :v2 => track_name(identity.shot, identity.layer, identity.edition)
+  }
+}
+
+// Of the sequences that shared a name, the one that was checked comes first.
+fn checked_first(sharing: [Sequence], saved_as: SavedAs) -> List<Sequence> {
+  if saved_as == :v1 {
+    return sharing.sorted_by(it => (-name_of(it).revision, format_rank(it), -it.files.size))
+  }
+
+  checked = choose_take(sharing, none).pattern
+  sharing.sorted_by(it => checked != it.pattern)
 }
 
 // What was said of light goes for key_light and fill_light, and what was built from it is built

@@ -5,8 +5,15 @@ import ./fixtures { files }
 
 with test_tabs
 
-// Opens what version 1 saved, when frame 2 of the track that it called `name` had been rejected.
-fn open_former(shot_list: Str, listing: [Text], name: Str, layers: Str = "\{}") -> BrowserTab {
+// Opens what an earlier version saved, when frame 2 of the track that it called `name` had been
+// rejected.
+fn open_former(
+  shot_list: Str,
+  listing: [Text],
+  name: Str,
+  layers: Str = "\{}",
+  version: Int = 1,
+) -> BrowserTab {
   ruling = `{"file":{"size":9000,"written":"2027-01-07T12:00:00.000Z"},"decision":"reject"}`
   fields = [
     "\"listing\":{json.encode(listing.join(""))}",
@@ -15,7 +22,8 @@ fn open_former(shot_list: Str, listing: [Text], name: Str, layers: Str = "\{}") 
     "\"rulings\":\{\"by_track\":\{\"{name}\":[[2,{ruling}]]}}",
   ]
   tab = open_blank_tab()
-  tab.store(:local, "retake", "\{{fields.join(",")}}")
+  stamp = if version == 1 { "" } else { "\"stet_version\":{version}," }
+  tab.store(:local, "retake", "\{{stamp}{fields.join(",")}}")
   tab.visit("/")
   open_stage(tab, "Jobs")
   tab
@@ -39,6 +47,16 @@ test "a saved rejection stays on its file, however that's named now" {
   tab.reload()
   open_stage(tab, "Jobs")
   expect jobs(tab) == ["{now} 2"]
+}
+
+test "a rejection that was saved under its layer's name outlasts that name" {
+  set_time_limit(2m)
+  tab = open_former("A 1-3", [files("a/comp/a", "999")], "a comp", version: 2)
+  expect jobs(tab) == ["A comp 2"]
+  open_stage(tab, "Paste")
+  tab.type("File listing", files("fox_v7/a/comp/a", "999"))
+  open_stage(tab, "Jobs")
+  expect jobs(tab) == ["A comp v007 2"]
 }
 
 test "a saved rejection doesn't spread to a look-alike that shared its name" {

@@ -1,24 +1,35 @@
-import ./fixtures { rows, show_of }
-import ./overrules { overruled }
-import ./rulings { Rulings }
+import ./fixtures { rows, sequences_of, show_of }
+import ./shots { read_shots }
 import ./survey { Survey }
-import ./tracks { FrameId }
 
 // A shot list and a listing.
 data Pasted { shots: Text, listing: Text }
 
-// Rejects frame 1 of the first layer, and returns the paths that have a rejected frame once each of
-// the others has been pasted in turn.
+fn Pasted.sequences(self) -> List<Sequence> { sequences_of(@shots, [@listing]) }
+
+fn Pasted.names(self) -> ShotNames { ShotNames(read_shots(@shots).shots.map(shot => shot.name)) }
+
+// Rules on the first frame of a track.
+fn Pasted.rule(self, edit ledger: Ledger, track: Size, overrule: Overrule) {
+  show = show_of(@shots, [@listing])
+  ledger.overrule(@sequences(), @names(), show, [FrameId { track, index: 0 }], overrule)
+}
+
+// Pastes it, and returns the folders that have a rejected frame.
+fn Pasted.rejected(self, edit ledger: Ledger) -> List<Text> {
+  ledger = ledger.lengthened(@sequences(), @names())
+  survey = Survey(show_of(@shots, [@listing]), ledger.rulings(@sequences(), @names()), 50)
+  List
+    .filled_by(survey.verdicts.size, at => at)
+    .filter(at => survey.verdicts[at].has(:rejected))
+    .map(at => survey.show.tracks[at].chosen.pattern?.folder else "")
+}
+
 fn rejected_after(first: Pasted, others: [Pasted]) -> List<List<Text>> {
-  id = FrameId { track: 0, index: 0 }
-  rulings = overruled(Rulings {}, show_of(first.shots, [first.listing]), [id], :reject)
-  others.map(it => {
-    survey = Survey(show_of(it.shots, [it.listing]), rulings, 50)
-    List
-      .filled_by(survey.verdicts.size, at => at)
-      .filter(at => survey.verdicts[at].has(:rejected))
-      .map(at => survey.show.tracks[at].chosen.pattern?.folder else "")
-  })
+  var ledger = Ledger {}, found = List<List<Text>>()
+  first.rule(edit ledger, 0, :reject)
+  for pasted in others { found.push(pasted.rejected(edit ledger)) }
+  found
 }
 
 // Any of the folders above the shot's may lend a layer its name or its version.
@@ -78,4 +89,54 @@ test "however the shot is spelled and wherever it's listed from, just the reject
 
   pasted = visits.map(visit => visit.pasted(layout, newer_clock))
   expect rejected_after(first.pasted(layout, newer_clock), pasted) == expected
+}
+
+// Shot a, with files that look the same in each of these folders.
+fn alike(folders: [Text]) -> Pasted {
+  Pasted {
+    shots: "a 1-2",
+    listing: folders.map(folder => rows("{folder}/a.####.exr", [1, 2])).join(""),
+  }
+}
+
+test "a rejection stays off a look-alike version, once a listing has shown which was its own" {
+  days = alike(["day_v1/a/comp", "day_v2/a/comp"])
+  expect rejected_after(alike(["a/comp"]), [alike(["day_v1/a/comp"]), days])
+    == [["day_v1/a/comp"], []]
+  expect rejected_after(alike(["a/comp"]), [alike(["a/comp", "v2/a/comp"])]) == [[]]
+  expect rejected_after(alike(["fox_v2/a/comp"]), [alike(["fox_v2/a/comp", "fox_v2/a/comp/v2"])])
+    == [[]]
+}
+
+test "a rejection that could be either of two files goes to both, and each can be taken back" {
+  (inside, above) = (alike(["a/v1"]), alike(["fill/a/v1", "key/a/v1"]))
+  var ledger = Ledger {}
+  inside.rule(edit ledger, 0, :reject)
+  expect above.rejected(edit ledger) == ["fill/a/v1", "key/a/v1"]
+  expect inside.rejected(edit ledger) == ["a/v1"]
+  above.rule(edit ledger, 0, :undo)
+  expect above.rejected(edit ledger) == ["key/a/v1"]
+  inside.rule(edit ledger, 0, :undo)
+  expect ledger == Ledger {}
+}
+
+test "a rejection outweighs a keep of a file that the listing can't tell from its own" {
+  (inside, above) = (alike(["a/v1"]), alike(["fill/a/v1", "key/a/v1"]))
+  rejected: Size = each(0, 1)
+  var ledger = Ledger {}
+  for track in 0..2 {
+    above.rule(edit ledger, track, if track == rejected { :reject } else { :keep })
+  }
+
+  expect inside.rejected(edit ledger) == ["a/v1"]
+}
+
+test "a rejection outlasts another drive, another copy of its version, and a path that begins with .." {
+  for (before, after) in [
+    ("mnt/fox/a/comp/v1", "Z:/a/comp/v1"), ("a/comp/v1", "a/comp_v1"),
+    ("../a/comp", "fox_v7/a/comp"),
+  ] {
+    expect rejected_after(alike([before]), [Pasted { ..alike([after]), shots: "A 1-2" }])
+      == [[after]]
+  }
 }

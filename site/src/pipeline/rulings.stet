@@ -27,7 +27,7 @@ fn is_rewritten(before: FileFacts, after: FileFacts) -> Bool {
   before.size is not none and after.size is not none and before.size != after.size
 }
 
-// What a layer of a shot is called on the page, and what its rulings are filed under.
+// What a layer of a shot is called on the page, and what its rulings are looked up by.
 pub fn track_name(shot: Str, layer: Str, edition: Edition) -> Text {
   text = edition.text()
   if text.is_empty() { "{shot} {layer}" } else { "{shot} {layer} {text}" }

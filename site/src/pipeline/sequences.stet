@@ -308,7 +308,9 @@ pub fn Sequence.is_render(self) -> Bool { not @is_preview() and not @files.is_em
 pub fn Sequence.frames(self) -> List<Frame> { @files.keys().sorted() }
 
 // Writes the path as "sh010/comp/sh010_comp.####.exr".
-pub fn Sequence.path(self) -> Text {
-  name = "{@pattern.stem}{"#".repeat(@pattern.padding)}{@pattern.suffix}.{@pattern.format}"
-  if @pattern.folder.is_empty() { name } else { "{@pattern.folder}/{name}" }
+pub fn Pattern.path(self) -> Text {
+  name = "{@stem}{"#".repeat(@padding)}{@suffix}.{@format}"
+  if @folder.is_empty() { name } else { "{@folder}/{name}" }
 }
+
+pub fn Sequence.path(self) -> Text { @pattern.path() }

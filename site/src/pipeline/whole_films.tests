@@ -5,9 +5,9 @@ import ./films { Film, LayerName, draw_film, pick }
 import ./fixtures { sequences_of }
 import ./jobs { Deadline, Plan }
 import ./layers { LayerChoice, Recipe, Seconds }
+import ./ledger { Ledger }
 import ./model { Due, Picture, Settings, due_in, layers_of }
-import ./overrules { overruled }
-import ./rulings { Rulings }
+import ./naming { ShotNames }
 import ./sheet { sheet_csv, sheet_text }
 import ./shots { Priority, read_shots }
 import ./survey { Survey }
@@ -56,9 +56,11 @@ fn survey_of(film: Film, settings: Settings) -> Survey {
   shots = read_shots(film.shot_list()).shots
   sequences = sequences_of(film.shot_list(), [film.listing()])
   show = Show(shots, sequences, Recipe(shots, sequences, choices))
-  rejected = overruled(Rulings {}, show, ids_of(settings.rejected, show), :reject)
-  rulings = overruled(rejected, show, ids_of(settings.kept, show), :keep)
-  Survey(show, rulings, settings.small_percent)
+  names = ShotNames(shots.map(shot => shot.name))
+  var ledger = Ledger {}
+  ledger.overrule(sequences, names, show, ids_of(settings.rejected, show), :reject)
+  ledger.overrule(sequences, names, show, ids_of(settings.kept, show), :keep)
+  Survey(show, ledger.rulings(sequences, names), settings.small_percent)
 }
 
 fn ids_of(pictures: [Picture], show: Show) -> List<FrameId> {
