@@ -70,3 +70,20 @@ test "a folder before the shot gives its whole name, less numbers and what's alw
     }
   }
 }
+
+fn render(shot: Str, layer: Str, version: Str, frames: [Int] = twelve()) -> Text {
+  rows("{shot}/{layer}/{version}/{shot}_{layer}_{version}.####.exr", frames)
+}
+
+test "a layer keeps a word that's in its shot's name" {
+  holed = twelve(lost: [1005])
+  shadows = [render("fox_010", "fox_shadow", "v001", holed), render("fox_010", "shadow", "v002")]
+  expect jobs_of("fox_010 1001-1012", shadows) == ["fox_010 fox_shadow v001 1005"]
+  forest = [render("forest_010", "forest", "v001"), render("forest_010", "comp", "v001")]
+  expect jobs_of("forest_010 1001-1012 layers: forest", forest).is_empty()
+}
+
+test "a file that has only part of its shot's name doesn't give that to its layer" {
+  listing = [rows("ep01/sh010/comp/v001/sh010_comp_v001.####.exr", twelve(lost: [1005]))]
+  expect jobs_of("ep01_sh010 1001-1012", listing) == ["ep01_sh010 comp v001 1005"]
+}
