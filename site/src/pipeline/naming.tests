@@ -87,3 +87,66 @@ test "a file that has only part of its shot's name doesn't give that to its laye
   listing = [rows("ep01/sh010/comp/v001/sh010_comp_v001.####.exr", twelve(lost: [1005]))]
   expect jobs_of("ep01_sh010 1001-1012", listing) == ["ep01_sh010 comp v001 1005"]
 }
+
+// A shot's name, the folders that it may be in, and what its files may call it.
+table Called | name: Str        | folder: Str      | short: Str {
+  plain      | "sh010"          | "sh010"          | "sh010"
+  word_first | "fox_010"        | "fox/010"        | "010"
+  word_last  | "sh010_fox"      | "sh010_fox"      | "sh010"
+  episode    | "ep01_sh010"     | "ep01/sh010"     | "sh010"
+  long       | "ep01_fox_sh010" | "ep01/fox_sh010" | "fox_sh010"
+}
+
+type LayerWord = fox | ep01 | shadow | red
+type LayerWords = List<LayerWord> where 1 <= it.size <= 3
+
+fn layer_of(words: LayerWords) -> Text {
+  Set.of(words.map(word => Text(word.name))).keys().join("_")
+}
+
+// A holed v001 gets its job under the layer's whole name, and so does an empty v002.
+fn expect_layer(shot: Str, path: Str, layer: Str) {
+  holed = rows("{path.replace("V", "v001")}.####.exr", [1001])
+  expect jobs_of("{shot} 1001-1002", [holed]) == ["{shot} {layer} v001 1002"]
+  empty = empty_folder(path.cut_last('/').0.replace("V", "v002"))
+  expect jobs_of("{shot} 1001-1002", [holed, empty]) == ["{shot} {layer} v002 1001-1002"]
+}
+
+test "whatever a shot is called, what follows it in a path is its layer's whole name" (
+  shot: Called,
+  words: LayerWords,
+) {
+  layer = layer_of(words)
+  for path in [
+    "SHOT/LAYER/V/SHOT_LAYER_V", "SHOT/LAYER_V/frame", "SHOT/V/LAYER", "SHOT_LAYER_V/SHOT",
+    "FOLDER/LAYER/V/SHORT_LAYER_V", "SHOT/V/SHORT_LAYER", "FOLDER/LAYER/SHORT_LAYER_V/SHORT",
+    "fox/FOLDER/LAYER/V/render_SHORT",
+  ] {
+    // In sh010_fox, "sh010_fox_shadow" is the path of a layer that's called just shadow.
+    if path.contains("SHORT") and "{shot.short}_{layer}".starts_with(shot.name) { continue }
+    named =
+      path.replace("SHOT", shot.name).replace("FOLDER", shot.folder).replace("SHORT", shot.short)
+    expect_layer(shot.name, named.replace("LAYER", layer), layer)
+  }
+}
+
+test "so it is if the layer has the shot's number, or all of a name that has none" (
+  words: LayerWords,
+) {
+  layer = layer_of(words)
+  expect_layer("fox", "fox/{layer}/V/fox_{layer}_V", layer)
+  expect_layer("owl_01", "owl_01/{layer}_01_V/owl_01", "{layer}_01")
+}
+
+test "a folder before the shot keeps its whole name too, unless it has only the shot's words" (
+  shot: Called,
+  words: LayerWords,
+) {
+  layer = layer_of(words)
+  is_the_shots = words.all(word => shot.name.contains(word.name))
+  expect_layer(
+    shot.name,
+    "comp/{layer}/{shot.folder}/V/{shot.name}",
+    if is_the_shots { "comp" } else { layer },
+  )
+}
