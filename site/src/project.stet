@@ -44,18 +44,18 @@ pub Project is Json {
     Project {
       listing: old.listing,
       shot_list: old.shot_list,
-      layers: old.layers,
       small_percent: old.small_percent,
       job_minutes: old.job_minutes,
       machines: old.machines,
       night: old.night,
       from_v1: old.former,
-      from_v2: FormerWork { rulings: old.rulings },
+      from_v2: FormerWork { layers: old.layers, rulings: old.rulings },
     }
   }
 }
 
-// Its rulings are filed under their layers' names.
+// Here and in ProjectV1, choices and rulings are filed under the names that former_names.stet
+// gives.
 data ProjectV2 {
   listing: Text = "",
   shot_list: Text = "",
@@ -83,7 +83,6 @@ pub ProjectV2 is Json {
   }
 }
 
-// Its choices and rulings are filed under the names that former_names.stet gives.
 data ProjectV1 {
   listing: Text = "",
   shot_list: Text = "",
@@ -143,8 +142,9 @@ task refile_former_work {
 
   found = @sequences
   @saved.change(it => {
+    it.from_v2.move_choices(:v2, found, edit it.layers)
     it.from_v2.move_rulings(:v2, found, edit it.ledger)
-    it.from_v1.move_choices(found, edit it.layers)
+    it.from_v1.move_choices(:v1, found, edit it.layers)
     it.from_v1.move_rulings(:v1, found, edit it.ledger)
   })
 }

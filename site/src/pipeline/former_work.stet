@@ -3,7 +3,7 @@ import json { Json }
 import ./editions { Edition }
 import ./layers { LayerChoice }
 import ./ledger { Ledger }
-import ./naming { FormerName, former_name, words_in }
+import ./naming { FormerName, former_name, layer_in_v2, words_in }
 import ./rulings { Rulings, track_name }
 import ./sequences { Sequence }
 import ./versions { choose_take, format_rank }
@@ -23,6 +23,7 @@ pub fn FormerWork.move_rulings(
   sequences: [Sequence],
   edit ledger: Ledger,
 ) {
+  if @rulings.by_track.is_empty() { return }
   by_name =
     sequences.filter(it => it.identity.is_listed).group_by(it => words_in(track_of(it, saved_as)))
   for name in @rulings.by_track.keys() {
@@ -42,12 +43,18 @@ pub fn FormerWork.move_rulings(
 }
 
 fn track_of(sequence: Sequence, saved_as: SavedAs) -> Text {
-  identity = sequence.identity
+  edition = match saved_as {
+    :v1 => Edition { version: name_of(sequence).version }
+    :v2 => sequence.identity.edition
+  }
+
+  track_name(sequence.identity.shot, layer_of(sequence, saved_as), edition)
+}
+
+fn layer_of(sequence: Sequence, saved_as: SavedAs) -> Text {
   match saved_as {
-    :v1 => track_name(identity.shot, name_of(sequence).layer, Edition {
-      version: name_of(sequence).version,
-    })
-    :v2 => track_name(identity.shot, identity.layer, identity.edition)
+    :v1 => name_of(sequence).layer
+    :v2 => layer_in_v2(sequence.pattern.folder, sequence.pattern.name(), sequence.identity.shot)
   }
 }
 
@@ -65,11 +72,13 @@ fn checked_first(sharing: [Sequence], saved_as: SavedAs) -> List<Sequence> {
 // from both.
 pub fn FormerWork.move_choices(
   edit self,
+  saved_as: SavedAs,
   sequences: [Sequence],
   edit layers: Map<Text, LayerChoice>,
 ) {
+  if @layers.is_empty() { return }
   renamed = Set.of(
-    sequences.filter(it => it.files.size > 0).map(it => (name_of(it).layer, it.identity.layer))
+    sequences.filter(it => it.files.size > 0).map(it => (layer_of(it, saved_as), it.identity.layer))
   ).keys()
   var choices = replace(edit @layers, Map())
   for name, _ in copy choices {

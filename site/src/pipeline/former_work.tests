@@ -1,7 +1,9 @@
 import json
 import test_tabs { BrowserTab, css, open_blank_tab }
 import ../page_steps { inspect, open_stage }
-import ./fixtures { files }
+import ./fixtures { files, sequences_of }
+import ./listing { FileFacts }
+import ./rulings { Ruling }
 
 with test_tabs
 
@@ -57,6 +59,44 @@ test "a rejection that was saved under its layer's name outlasts that name" {
   tab.type("File listing", files("fox_v7/a/comp/a", "999"))
   open_stage(tab, "Jobs")
   expect jobs(tab) == ["A comp v007 2"]
+}
+
+test "what was saved of a layer that had lost its shot's word stays with its files" {
+  set_time_limit(2m)
+  listing = [
+    files("fox_1/fox/v1/fox_1", "9o9"),
+    files("fox_1/fox_shadow/v1/fox_1", "999"),
+    files("fox_1/shadow/v2/fox_1", "999"),
+  ]
+  layers = `{"main":{"seconds":77},"shadow":{"inputs":["main"],"redoes_to_end":true}}`
+  tab = open_former("fox_1 1-3", listing, "fox_1 shadow v001", layers: layers, version: each(1, 2))
+  expect jobs(tab) == ["fox_1 fox_shadow v001 2-3"]
+  tab.reload()
+  open_stage(tab, "Layers")
+  expect tab.value("Seconds a frame of fox") == "77"
+  expect ["fox", "fox_shadow", "shadow"].map(layer => tab.is_checked("Redo to the end in {layer}"))
+    == [false, true, true]
+  open_stage(tab, "Damage")
+  inspect(tab, "fox_1 fox 1-3: Good")
+  tab.click("Reject")
+  open_stage(tab, "Jobs")
+  expect jobs(tab) == ["fox_1 fox v001 1", "fox_1 fox_shadow v001 1-3", "fox_1 shadow v002 1-3"]
+}
+
+test "saved rulings stay with the files that were checked, of two layers that shared a name" {
+  listing = [
+    files("fox_1/shadow/fox_1", "929", clock: "11:00"),
+    files("fox_1/fox_shadow/fox_1", "929"),
+  ]
+  sequences = sequences_of("fox_1 1-3", listing)
+  kept = Ruling { file: sequences[1].files[2], decision: :keep(none) }
+  undated = Ruling { file: FileFacts {}, decision: :reject }
+  var work = FormerWork {}, ledger = Ledger {}
+  work.rulings.set("fox_1 shadow", 2, kept)
+  work.rulings.set("fox_1 shadow", 3, undated)
+  work.move_rulings(:v2, sequences, edit ledger)
+  expect work == FormerWork {} and ledger.by_path.keys() == ["fox_1/fox_shadow/fox_1.####.exr"]
+  expect ledger.by_path.values()[0].values() == [kept, undated]
 }
 
 test "a saved rejection doesn't spread to a look-alike that shared its name" {

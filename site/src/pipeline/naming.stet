@@ -113,21 +113,83 @@ fn numbered_runs(words: [Text]) -> List<Text> {
 // A layer is named by what follows the shot, in the folders and in the file's name. If nothing
 // does, it's named by the nearest folder and by what the file's name has before the shot.
 fn layer_name(shot: [Text], folder: Str, stem_words: [Text]) -> Text {
-  folder_words = words_in(folder)
-  (_, below) = around(shot, folder_words) else (folder_words, [])
-  (prefix, suffix) = around(shot, stem_words) else ([], stem_words)
-  if joined(below + suffix, shot) is some(name) { return name }
-  joined(words_in(nearest_name(folder, shot) else "") + prefix, shot) else unnamed_layer
+  (above, below) = folders_around(shot, folder)
+  (prefix, suffix) = match around(shot, stem_words) {
+    some((before, after)) => (without_shot(before, shot), without_shot(after, shot))
+    none => (List<Text>(), without_number(stem_words, shot))
+  }
+
+  if joined(with_second_mention(shot, stem_words) + below + suffix) is some(name) { return name }
+  before = if has_own_word(prefix, shot) { prefix } else { [] }
+  joined(nearest_name(above, shot) + before) else unnamed_layer
 }
 
-// The name of the last folder that has one, once its bare numbers are left out too.
-fn nearest_name(path: Str, shot: [Text]) -> Text? {
-  path.split('/').list().filter_map(part => joined(unnumbered(words_in(part)), shot)).last()
+// Returns the words of each folder before the shot, and all those after it, less any other mention
+// of the shot. If the path doesn't name it, they're all before.
+fn folders_around(shot: [Text], path: Str) -> (List<List<Text>>, List<Text>) {
+  words = words_in(path)
+  start = around(shot, words).map(it => it.0.size) else words.size
+  var above = List<List<Text>>(), below = List<Text>(), at = 0
+  for part in path.split('/') {
+    end = at + words_in(part).size
+    if at < start { above.push(without_shot(words[at..min(end, start)], shot)) }
+    if start + shot.size < end {
+      below.append(without_shot(words[max(at, start + shot.size)..end], shot))
+    }
+
+    at = end
+  }
+
+  (above, below)
 }
 
-fn unnumbered(words: [Text]) -> List<Text> {
-  words.filter(word => not word.bytes.all(c => c.is_digit()))
+// A bare number after a word of its own, as in "light_010", is the layer's and not the shot's.
+fn without_shot(name: [Text], shot: [Text]) -> List<Text> {
+  if around(shot, name) is some((before, after)) {
+    return without_shot(before, shot) + without_shot(after, shot)
+  }
+
+  is_the_layers = number_at(name, shot) is some(at)
+    and is_bare_number(name[at])
+    and has_own_word(name[..at], shot)
+  if is_the_layers { name.list() } else { without_number(name, shot) }
 }
+
+// A name may have just part of the shot's, as "sh010_comp" has of ep01_sh010. That part ends with
+// the shot's number.
+fn without_number(name: [Text], shot: [Text]) -> List<Text> {
+  at = number_at(name, shot) else return name.list()
+  name[..at].filter(word => not shot.has(word)) + name[at + 1..]
+}
+
+fn number_at(name: [Text], shot: [Text]) -> Size? { name.find(try number_of(shot)) }
+
+// That's the last of its words that has a digit.
+fn number_of(shot: [Text]) -> Text? { shot.last_where(word => word.bytes.any(c => c.is_digit())) }
+
+// If a shot has no number, its name may be an ordinary word, as the second one in "fox_fox_shadow"
+// is. This returns what follows the first, if there are two.
+fn with_second_mention(shot: [Text], words: [Text]) -> List<Text> {
+  if number_of(shot) is not none { return [] }
+  (before, _) = around(shot, words) else return []
+  (first, _) = around(shot, before) else return []
+  words[first.size + shot.size..].list()
+}
+
+// A folder that has only the shot's words, as in "comp/fox/fox_010", is its sequence's or its
+// show's.
+fn has_own_word(name: [Text], shot: [Text]) -> Bool {
+  name.any(word => is_telling(word) and not shot.has(word))
+}
+
+// The last folder that has a name, once its bare numbers are left out too.
+fn nearest_name(folders: [List<Text>], shot: [Text]) -> List<Text> {
+  folders.map(words => unnumbered(words)).last_where(words => has_own_word(words, shot)) else []
+}
+
+fn unnumbered(words: [Text]) -> List<Text> { words.filter(word => not is_bare_number(word)) }
+
+fn is_bare_number(word: Str) -> Bool { word.bytes.all(c => c.is_digit()) }
 
 // A show's layers, under the names that a folder may have for them.
 pub type LayerNames { by_name: Map<Text, Text> }
@@ -139,7 +201,8 @@ pub fn LayerNames.new(layers: [Text]) -> LayerNames {
 // A longer name, such as "key_light", stands for a layer once that layer's files are found under
 // it.
 pub fn LayerNames.learn(edit self, folder: Str, identity: Identity) {
-  for name in folder_names(folder, words_in(identity.shot)) {
+  shot = words_in(identity.shot)
+  for name in folder_names(folders_around(shot, folder).0, shot) {
     if not @by_name.has(name) and around(words_in(identity.layer), words_in(name)) is not none {
       @by_name[name] = identity.layer
     }
@@ -149,17 +212,20 @@ pub fn LayerNames.learn(edit self, folder: Str, identity: Identity) {
 // As with a file, what follows the shot is the layer's whole name, so "comp/scripts" isn't comp. If
 // nothing does, it's the nearest folder that's named for a layer.
 fn LayerNames.found_in(self, folder: Str, shot: [Text]) -> Text? {
-  words = words_in(folder)
-  (_, below) = try around(shot, words)
-  if joined(below, shot) is some(name) { return @by_name.get(name) }
-  if nearest_name(folder, shot) is none { return @by_name.get(unnamed_layer) }
-  folder_names(folder, shot)
+  if joined(with_second_mention(shot, words_in(folder))) is some(name) and @by_name.has(name) {
+    return @by_name[name]
+  }
+
+  (above, below) = folders_around(shot, folder)
+  if joined(below) is some(name) { return @by_name.get(name) }
+  if nearest_name(above, shot).is_empty() { return @by_name.get(unnamed_layer) }
+  folder_names(above, shot)
     .filter_map(name => @by_name.get(name) else @by_name.get(unnumbered(words_in(name)).join("_")))
     .last()
 }
 
-fn folder_names(path: Str, shot: [Text]) -> List<Text> {
-  path.split('/').list().filter_map(part => joined(words_in(part), shot))
+fn folder_names(folders: [List<Text>], shot: [Text]) -> List<Text> {
+  folders.filter(words => has_own_word(words, shot)).filter_map(words => joined(words))
 }
 
 // Returns the words on each side of the last place where `part` is.
@@ -171,10 +237,10 @@ fn around(part: [Text], words: [Text]) -> ([Text], [Text])? {
   none
 }
 
-fn joined(words: [Text], shot: [Text]) -> Text? {
+fn joined(words: [Text]) -> Text? {
   var kept = List<Text>()
   for word in words {
-    if is_telling(word) and not shot.has(word) and not kept.has(word) { kept.push(word) }
+    if is_telling(word) and not kept.has(word) { kept.push(word) }
   }
 
   if kept.is_empty() { none } else { kept.join("_") }
