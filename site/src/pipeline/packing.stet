@@ -124,11 +124,6 @@ fn Plan.add_batch(edit self, survey: Survey, batch: Size, shots: Batch, job_seco
         == times_planned(old @jobs, frame) + Int(is_due_before(survey, shots, frame, wave))
     }
 
-    invariant waits_rightly(@jobs, survey)
-    invariant identical(@batches, old @batches)
-      and start <= @jobs.size
-      and @jobs[..start] == old @jobs
-    invariant are_packed(@jobs, start, survey, batch, shots, job_seconds)
     invariant every at in start..@jobs.size { @jobs[at].lot.wave < wave }
 
     @add_wave(survey, batch, shots, wave, job_seconds)
@@ -243,13 +238,6 @@ proof fn cuts_leave_no_break(pieces: [List<Work>], at: Size, survey: Survey) {
       times_in(pieces[..at].flat_map(piece => piece), before) > 0
     }
   }
-
-  spec work = pieces.flat_map(piece => piece)
-  spec done = pieces[..at].flat_map(piece => piece)
-  prove pieces == pieces[..at] + [pieces[at]] + pieces[at + 1..]
-  prove work == done + pieces[at] + pieces[at + 1..].flat_map(piece => piece)
-  prove every index, item in pieces[at] { work[done.size + index] == item }
-  prove if done.size > 0 { work[done.size - 1] == done[done.size - 1] }
 }
 
 fn work_in(survey: Survey, shots: Batch, lot: Lot) -> List<Work> {
