@@ -89,7 +89,14 @@ pub fn FormerWork.move_choices(
 
   for name, choice in choices { _ = layers.get_or_insert(name, choice) }
   for (was, now) in renamed {
-    if choices.get(was) is some(choice) { _ = layers.get_or_insert(now, choice) }
+    choice = choices.get(was) else continue
+
+    // If other shots had a layer of the new name, it only takes settings that would be lost
+    // otherwise, and never stops being checked.
+    is_lost = not renamed.has((was, was))
+    if not renamed.has((now, now)) or (is_lost and choice.need != :ignored) {
+      _ = layers.get_or_insert(now, choice)
+    }
   }
 }
 

@@ -99,6 +99,20 @@ test "saved rulings stay with the files that were checked, of two layers that sh
   expect ledger.by_path.values()[0].values() == [kept, undated]
 }
 
+test "a layer that other shots already had only takes settings that no other layer is left with" {
+  paths = ["fox_1/fox", "fox_1/fox_shadow", "fox_1/shadow", "owl_2/fox", "owl_2/fox_shadow"]
+  sequences = sequences_of("fox_1 1-2\nowl_2 1-2", paths.map(path => files("{path}/frame", "99")))
+  (slow, ignored) = (LayerChoice { seconds: 77 }, LayerChoice { need: :ignored })
+  for choice in [slow, ignored] {
+    var work = FormerWork {}, layers = Map<Text, LayerChoice>()
+    work.layers["main"] = choice
+    work.layers["shadow"] = choice
+    work.move_choices(:v2, sequences, edit layers)
+    expect layers.get("shadow") == choice and not layers.has("fox_shadow")
+    expect layers.get("fox") == if choice == slow { some(slow) } else { none }
+  }
+}
+
 test "a saved rejection doesn't spread to a look-alike that shared its name" {
   set_time_limit(2m)
   lights = [files("key_light/a/a", "99"), files("fill_light/a/a", "999")]
