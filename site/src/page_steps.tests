@@ -1,4 +1,5 @@
 // Steps that the page tests share.
+import json
 import test_tabs { BrowserTab, css, open_blank_tab }
 import ./pipeline/fixtures { four_lines, four_shots }
 
@@ -13,6 +14,36 @@ pub fn open_show(shot_list: Str, listing: [Text]) -> BrowserTab {
   tab.type("File listing", listing.join(""))
   tab.type("Shot list", shot_list)
   tab
+}
+
+// Opens the page on work that was saved as version 1 or 2. `fields` are the rest of its JSON.
+pub fn open_saved(
+  version: Int,
+  shot_list: Str,
+  listing: [Text],
+  fields: [Text] = [],
+) -> BrowserTab {
+  var saved = List<Text>()
+  if version > 1 { saved.push("\"stet_version\":{version}") }
+  saved.push("\"listing\":{json.encode(listing.join(""))}")
+  saved.push("\"shot_list\":{json.encode(Text(shot_list))}")
+  tab = open_blank_tab()
+  tab.store(:local, "retake", "\{{(saved + fields).join(",")}}")
+  tab.visit("/")
+  tab
+}
+
+// Opens Jobs, and returns each layer's frames in each job.
+pub fn jobs(tab: BrowserTab) -> List<Text> {
+  open_stage(tab, "Jobs")
+  tab.texts(css(".parts li"))
+}
+
+// The same, once a field under Paste has been replaced.
+pub fn jobs_with(tab: BrowserTab, field: Str, text: Str) -> List<Text> {
+  open_stage(tab, "Paste")
+  tab.type(field, text)
+  jobs(tab)
 }
 
 // Selects the first frame of a run.

@@ -28,9 +28,23 @@ pub fn twelve(lost: [Int] = []) -> List<Int> {
   List.filled_by(12, at => 1001 + at).filter(frame => not lost.has(frame))
 }
 
+pub fn odd_frames() -> List<Int> { twelve().filter(frame => frame % 2 == 1) }
+
 // Lists the frames of a path such as "comp.####.exr", in columns of path, size and date.
 pub fn rows(path: Str, frames: [Int] = twelve(), clock: Str = "12:00") -> Text {
   frames.map(frame => "{path.replace("####", "{frame}")} 9000 2027-01-07 {clock}\n").join("")
+}
+
+// Lists a layer at the usual path, which is like "sh010/comp/v001/sh010_comp_v001.####.exr".
+pub fn render(
+  layer: Str,
+  frames: [Int] = twelve(),
+  shot: Str = "sh010",
+  version: Str = "v001",
+  format: Str = "exr",
+  clock: Str = "12:00",
+) -> Text {
+  rows("{shot}/{layer}/{version}/{shot}_{layer}_{version}.####.{format}", frames, clock)
 }
 
 // Lists a shot's sim, fx and comp from 1001 to `last`. The sim lacks one frame.
@@ -39,7 +53,7 @@ pub fn simulated_shot(shot: Str, last: Int, lost: Int) -> Text {
   ["sim", "fx", "comp"]
     .map(layer => {
       listed = frames.filter(frame => layer != "sim" or frame != lost)
-      rows("{shot}/{layer}/v001/{shot}_{layer}_v001.####.exr", listed)
+      render(layer, listed, shot: shot)
     })
     .join("")
 }
@@ -87,8 +101,7 @@ pub fn jobs_of(shot_list: Str, listing: [Text]) -> List<Text> {
 pub fn four_shots(lost: [Int] = [8, 4, 4, 0]) -> List<Text> {
   List.filled_by(4, at => {
     shot = "sh0{at + 1}0"
-    rows("{shot}/char/v001/{shot}_char_v001.####.exr", twelve()[lost[at]..])
-      + rows("{shot}/comp/v001/{shot}_comp_v001.####.exr")
+    render("char", twelve()[lost[at]..], shot: shot) + render("comp", shot: shot)
   })
 }
 

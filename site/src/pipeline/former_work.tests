@@ -1,6 +1,5 @@
-import json
-import test_tabs { BrowserTab, css, open_blank_tab }
-import ../page_steps { inspect, open_stage }
+import test_tabs { BrowserTab }
+import ../page_steps { inspect, jobs, jobs_with, open_saved, open_stage }
 import ./fixtures { files, sequences_of }
 import ./listing { FileFacts }
 import ./rulings { Ruling }
@@ -17,21 +16,11 @@ fn open_former(
   version: Int = 1,
 ) -> BrowserTab {
   ruling = `{"file":{"size":9000,"written":"2027-01-07T12:00:00.000Z"},"decision":"reject"}`
-  fields = [
-    "\"listing\":{json.encode(listing.join(""))}",
-    "\"shot_list\":{json.encode(Text(shot_list))}",
+  open_saved(version, shot_list, listing, [
     "\"layers\":{layers}",
     "\"rulings\":\{\"by_track\":\{\"{name}\":[[2,{ruling}]]}}",
-  ]
-  tab = open_blank_tab()
-  stamp = if version == 1 { "" } else { "\"stet_version\":{version}," }
-  tab.store(:local, "retake", "\{{stamp}{fields.join(",")}}")
-  tab.visit("/")
-  open_stage(tab, "Jobs")
-  tab
+  ])
 }
-
-fn jobs(tab: BrowserTab) -> List<Text> { tab.texts(css(".parts li")) }
 
 test "a saved rejection stays on its file, however that's named now" {
   set_time_limit(2m)
@@ -47,7 +36,6 @@ test "a saved rejection stays on its file, however that's named now" {
   tab = open_former("a 1-3", [files(path, "999")], was)
   expect jobs(tab) == ["{now} 2"]
   tab.reload()
-  open_stage(tab, "Jobs")
   expect jobs(tab) == ["{now} 2"]
 }
 
@@ -55,10 +43,7 @@ test "a rejection that was saved under its layer's name outlasts that name" {
   set_time_limit(2m)
   tab = open_former("A 1-3", [files("a/comp/a", "999")], "a comp", version: 2)
   expect jobs(tab) == ["A comp 2"]
-  open_stage(tab, "Paste")
-  tab.type("File listing", files("fox_v7/a/comp/a", "999"))
-  open_stage(tab, "Jobs")
-  expect jobs(tab) == ["A comp v007 2"]
+  expect jobs_with(tab, "File listing", files("fox_v7/a/comp/a", "999")) == ["A comp v007 2"]
 }
 
 test "what was saved of a layer that had lost its shot's word stays with its files" {
@@ -79,7 +64,6 @@ test "what was saved of a layer that had lost its shot's word stays with its fil
   open_stage(tab, "Damage")
   inspect(tab, "fox_1 fox 1-3: Good")
   tab.click("Reject")
-  open_stage(tab, "Jobs")
   expect jobs(tab) == ["fox_1 fox v001 1", "fox_1 fox_shadow v001 1-3", "fox_1 shadow v002 1-3"]
 }
 
@@ -123,11 +107,9 @@ test "a saved rejection stays with an older rev, until that's the one to check" 
   set_time_limit(2m)
   older = files("a_bg_v2_rev1_take3", "99")
   tab = open_former("a 1-2", [files("a_bg_v2_rev2_take1", "99"), older], "a bg v002")
-  expect tab.is_visible("No jobs tonight")
-  open_stage(tab, "Paste")
-  tab.type("File listing", older)
   open_stage(tab, "Jobs")
-  expect jobs(tab) == ["a bg v002_rev1_take3 2"]
+  expect tab.is_visible("No jobs tonight")
+  expect jobs_with(tab, "File listing", older) == ["a bg v002_rev1_take3 2"]
 }
 
 test "a saved rejection waits for a listing with its file, and can then be taken back for good" {

@@ -1,4 +1,4 @@
-import ./fixtures { empty_folder, jobs_of, rows, sequences_of, show_of, twelve }
+import ./fixtures { empty_folder, jobs_of, render, rows, sequences_of, show_of, twelve }
 import ./notes { unchecked_copies }
 
 fn identified(folder: Str, stem: Str) -> Text {
@@ -71,15 +71,14 @@ test "a folder before the shot gives its whole name, less numbers and what's alw
   }
 }
 
-fn render(shot: Str, layer: Str, version: Str, frames: [Int] = twelve()) -> Text {
-  rows("{shot}/{layer}/{version}/{shot}_{layer}_{version}.####.exr", frames)
-}
-
 test "a layer keeps a word that's in its shot's name" {
   holed = twelve(lost: [1005])
-  shadows = [render("fox_010", "fox_shadow", "v001", holed), render("fox_010", "shadow", "v002")]
+  shadows = [
+    render("fox_shadow", holed, shot: "fox_010"),
+    render("shadow", shot: "fox_010", version: "v002"),
+  ]
   expect jobs_of("fox_010 1001-1012", shadows) == ["fox_010 fox_shadow v001 1005"]
-  forest = [render("forest_010", "forest", "v001"), render("forest_010", "comp", "v001")]
+  forest = [render("forest", shot: "forest_010"), render("comp", shot: "forest_010")]
   expect jobs_of("forest_010 1001-1012 layers: forest", forest).is_empty()
 }
 

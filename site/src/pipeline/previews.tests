@@ -1,17 +1,14 @@
 // Previews, which mustn't pass for the render.
-import ./fixtures { jobs_of, rows, twelve }
+import ./fixtures { jobs_of, render, rows, twelve }
 
 const shot = "sh010 1001-1012"
 
-fn comp(version: Str, format: Str) -> Text {
-  rows("sh010/comp/{version}/sh010_comp_{version}.####.{format}")
-}
-
 test "a version that has only its jpgs is empty" {
-  expect jobs_of(shot, [comp("v001", "exr"), comp("v002", "jpg")]) == ["sh010 comp v002 1001-1012"]
-  expect jobs_of(shot, [comp("v001", "exr"), comp("v002", "dpx")]).is_empty()
-  expect jobs_of(shot, [comp("v001", "jpg"), comp("v002", "jpg")]).is_empty()
-  expect jobs_of("{shot} layers: comp:v1", [comp("v001", "exr"), comp("v002", "jpg")]).is_empty()
+  jpgs = render("comp", version: "v002", format: "jpg")
+  expect jobs_of(shot, [render("comp"), jpgs]) == ["sh010 comp v002 1001-1012"]
+  expect jobs_of(shot, [render("comp"), render("comp", version: "v002", format: "dpx")]).is_empty()
+  expect jobs_of(shot, [render("comp", format: "jpg"), jpgs]).is_empty()
+  expect jobs_of("{shot} layers: comp:v1", [render("comp"), jpgs]).is_empty()
 }
 
 table Format | extension: Str | is_preview: Bool {
@@ -39,9 +36,9 @@ test "previews are only checked if nothing as old or older has another format" (
   listed = drawn.keys()
   allowed = listed.map(it => it.0).filter(it => pin is none or pin?.version == it.version)
   wanted = allowed.max_by(it => Int(it)) else return
-  listing = listed.map(((render, format)) => {
+  listing = listed.map(((edition, format)) => {
     lost: List<Int> = if format.is_preview { [] } else { [1005] }
-    rows("sh010_comp_{render.label}.####.{format.extension}", frames: twelve(lost: lost))
+    rows("sh010_comp_{edition.label}.####.{format.extension}", frames: twelve(lost: lost))
   })
 
   rendered = listed.filter(it => not it.1.is_preview).map(it => it.0)
@@ -62,9 +59,9 @@ test "a version's folder is empty if it has only previews, whatever those are ca
     "v002/preview/sh010_comp_v002", "v002/sh010_comp_v002_small", "v002/sh010_comp_v001",
   ] {
     previews = rows("sh010/comp/{path}.####.jpg")
-    expect jobs_of(shot, [comp("v001", "exr"), previews]) == ["sh010 comp v002 1001-1012"]
-    expect jobs_of(shot, [comp("v001", "exr"), previews, comp("v002", "exr")]).is_empty()
-    expect jobs_of(shot, [comp("v001", "jpg"), previews]).is_empty()
+    expect jobs_of(shot, [render("comp"), previews]) == ["sh010 comp v002 1001-1012"]
+    expect jobs_of(shot, [render("comp"), previews, render("comp", version: "v002")]).is_empty()
+    expect jobs_of(shot, [render("comp", format: "jpg"), previews]).is_empty()
   }
 }
 
@@ -72,5 +69,8 @@ test "another layer's or another shot's format doesn't make jpgs into previews" 
   others = [
     rows("sh010_bg_v001.####.exr"), rows("sh020_bg.####.exr"), rows("sh020_comp_v001.####.exr"),
   ]
-  expect jobs_of("{shot}\nsh020 1001-1012", others + [comp("v002", "jpg")]).is_empty()
+  expect jobs_of(
+    "{shot}\nsh020 1001-1012",
+    others + [render("comp", version: "v002", format: "jpg")],
+  ).is_empty()
 }

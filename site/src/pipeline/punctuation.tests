@@ -2,7 +2,7 @@
 import random { Rng }
 import time
 import ./films { pick }
-import ./fixtures { jobs_of, rows, twelve }
+import ./fixtures { jobs_of, odd_frames, render }
 import ./shots { LayerRequest, Shot, ShotList, read_shots }
 
 // The one shot of a list that gets no warning.
@@ -17,10 +17,6 @@ fn jobs_after_range(rest: Str, listing: [Text]) -> List<Text> {
   jobs_of("sh010 1001-1012 {rest}", listing)
 }
 
-fn comp(version: Str, frames: [Int] = twelve()) -> Text {
-  rows("sh010/comp/{version}/sh010_comp_{version}.####.exr", frames)
-}
-
 test "punctuation doesn't hide a change" {
   rest = each(
     "changed 2027-01-07 6:30 pm.",
@@ -29,7 +25,7 @@ test "punctuation doesn't hide a change" {
     "Fox runs – changed 2027-01-07 18:30",
     "changed 2027-01-07 6:30 pm - new fur",
   )
-  expect jobs_after_range(rest, [comp("v001")]) == ["sh010 comp v001 1001-1012"]
+  expect jobs_after_range(rest, [render("comp")]) == ["sh010 comp v001 1001-1012"]
 }
 
 test "a change that's in a note or has no date is only description" {
@@ -42,11 +38,11 @@ test "a change that's in a note or has no date is only description" {
     `"changed 2027-01-07 18:30"`,
     `("It changed 2027-01-07 18:30, again").`,
   )
-  expect jobs_after_range(rest, [comp("v001")]).is_empty()
+  expect jobs_after_range(rest, [render("comp")]).is_empty()
 }
 
 test "punctuation doesn't hide a step or a priority" {
-  listing = [comp("v001"), comp("v002", twelve().filter(frame => frame % 2 == 1))]
+  listing = [render("comp"), render("comp", odd_frames(), version: "v002")]
   urgent = "- Fox runs, on twos (priority 1)"
   rest = each("Fox runs, on twos.", "(on twos)", "on twos - Fox runs", "Fox runs - on twos", urgent)
   expect jobs_after_range(rest, listing).is_empty()

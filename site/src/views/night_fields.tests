@@ -1,6 +1,5 @@
-import json
 import test_tabs { BrowserTab, css, open_blank_tab, wait }
-import ../page_steps { open_night, open_show, open_stage }
+import ../page_steps { open_night, open_saved, open_show, open_stage }
 import ../pipeline/fixtures { files, four_lines, four_shots }
 
 with test_tabs
@@ -65,11 +64,7 @@ test "both times are saved with the work, and cleared with it" {
 
 test "work that was saved before there were times opens with none, and with the same jobs" {
   set_time_limit(2m)
-  tab = open_blank_tab()
-  (listing, shot_list) = (json.encode(four_shots().join("")), json.encode(four_lines()))
-  version = each("", `"stet_version":2,`)
-  tab.store(:local, "retake", "\{{version}\"listing\":{listing},\"shot_list\":{shot_list}}")
-  tab.visit("/")
+  tab = open_saved(each(1, 2), four_lines(), four_shots())
   open_stage(tab, "Jobs")
   expect times(tab) == ("", "") and lengths(tab) == one_batch
 }

@@ -1,25 +1,20 @@
 // The checkbox that has a layer redone to the end, from Layers through Damage to Jobs.
-import json
-import test_tabs { BrowserTab, css, open_blank_tab }
-import ../page_steps { inspect, open_show, open_stage }
-import ../pipeline/fixtures { rows, simulated_shot, twelve }
+import test_tabs { BrowserTab, css }
+import ../page_steps { inspect, jobs, open_saved, open_show, open_stage }
+import ../pipeline/fixtures { odd_frames, render, simulated_shot, twelve }
 
 with test_tabs
 
 const two_shots = "sh010 1001-1012\nsh020 1001-1012"
 
-fn render(shot: Str, layer: Str, frames: [Int] = twelve(), clock: Str = "12:00") -> Text {
-  rows("{shot}/{layer}/v001/{shot}_{layer}_v001.####.exr", frames, clock)
-}
+fn sim_lacking(lost: [Int]) -> Text { render("sim", twelve(lost)) }
 
-fn sim_lacking(lost: [Int]) -> Text { render("sh010", "sim", twelve(lost)) }
-
-fn tiny_sim(frame: Int) -> Text { render("sh010", "sim", [frame]).replace(" 9000 ", " 900 ") }
+fn tiny_sim(frame: Int) -> Text { render("sim", [frame]).replace(" 9000 ", " 900 ") }
 
 // Adds the rest of both shots to sh010's sim. `frames` are those of sh010's fx and comp.
 fn listing(sim: Str, frames: [Int] = twelve()) -> Text {
-  sh010 = ["fx", "comp"].map(layer => render("sh010", layer, frames))
-  sh020 = ["sim", "fx", "comp"].map(layer => render("sh020", layer))
+  sh010 = ["fx", "comp"].map(layer => render(layer, frames))
+  sh020 = ["sim", "fx", "comp"].map(layer => render(layer, shot: "sh020"))
   "{sim}{sh010.join("")}{sh020.join("")}"
 }
 
@@ -37,11 +32,6 @@ fn toggle(tab: BrowserTab, layer: Str) {
 fn ticked(tab: BrowserTab) -> List<Str> {
   open_stage(tab, "Layers")
   ["sim", "fx", "comp"].filter(layer => tab.is_checked("Redo to the end in {layer}"))
-}
-
-fn jobs(tab: BrowserTab) -> List<Text> {
-  open_stage(tab, "Jobs")
-  tab.texts(css(".parts li"))
 }
 
 fn of_each_layer(frames: Str) -> List<Text> {
@@ -144,8 +134,8 @@ test "carried damage has a ticked layer redone too, unless that's ignored" {
 
 test "a shot on twos is redone on twos" {
   set_time_limit(2m)
-  odd = twelve().filter(frame => frame % 2 == 1)
-  sim = render("sh010", "sim", odd.filter(frame => frame != 1007))
+  odd = odd_frames()
+  sim = render("sim", odd.filter(frame => frame != 1007))
   tab = open_smoke(listing(sim, odd), "sh010 1001-1012 on twos\nsh020 1001-1012")
   toggle(tab, "sim")
   expect jobs(tab) == of_each_layer("1007-1011x2")
@@ -153,8 +143,7 @@ test "a shot on twos is redone on twos" {
 
 test "a ticked layer's frame isn't stale for being older than the one before it" {
   set_time_limit(2m)
-  sim = render("sh010", "sim", twelve()[..6], "11:00")
-    + render("sh010", "sim", twelve()[6..], "10:00")
+  sim = render("sim", twelve()[..6], clock: "11:00") + render("sim", twelve()[6..], clock: "10:00")
   tab = open_smoke(listing(sim))
   toggle(tab, "sim")
   expect ticked(tab) == ["sim"] and jobs(tab) == [] and tab.is_visible("No jobs tonight")
@@ -180,15 +169,8 @@ test "the tick is saved, and is cleared with the layer's other settings" {
 
 test "work that was saved before the checkbox opens with nothing ticked, and the same jobs" {
   set_time_limit(2m)
-  tab = open_blank_tab()
-  fields = [
-    "\"listing\":{json.encode(listing(sim_lacking([1009])))}",
-    "\"shot_list\":{json.encode(Text(two_shots))}",
-    `"layers":{"sim":{"seconds":60}}`,
-  ]
-  version = each("", `"stet_version":2,`)
-  tab.store(:local, "retake", "\{{version}{fields.join(",")}}")
-  tab.visit("/")
+  layers = `"layers":{"sim":{"seconds":60}}`
+  tab = open_saved(each(1, 2), two_shots, [listing(sim_lacking([1009]))], [layers])
   expect ticked(tab) == [] and tab.value("Seconds a frame of sim") == "60"
   expect jobs(tab) == of_each_layer("1009")
 }

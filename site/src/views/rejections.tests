@@ -1,7 +1,7 @@
 // A rejection stays on its file when the shot list or the listing is replaced.
-import test_tabs { BrowserTab, css }
-import ../page_steps { inspect, open_show, open_stage }
-import ../pipeline/fixtures { folder, rows, twelve }
+import test_tabs { BrowserTab }
+import ../page_steps { inspect, jobs, jobs_with, open_show, open_stage }
+import ../pipeline/fixtures { folder, render, rows, twelve }
 
 with test_tabs
 
@@ -14,25 +14,13 @@ fn open_rejected(listing: Text, strip: Str = "sh010 comp") -> BrowserTab {
   tab
 }
 
-fn jobs(tab: BrowserTab) -> List<Text> {
-  open_stage(tab, "Jobs")
-  tab.texts(css(".parts li"))
-}
-
-fn jobs_with(tab: BrowserTab, field: Str, text: Str) -> List<Text> {
-  open_stage(tab, "Paste")
-  tab.type(field, text)
-  jobs(tab)
-}
-
 test "a rejection outlasts the shot's being respelled, until its file is written again" {
   set_time_limit(2m)
-  path = "sh010/comp/v001/sh010_comp_v001.####.exr"
-  tab = open_rejected(rows(path))
+  tab = open_rejected(render("comp"))
   expect jobs_with(tab, "Shot list", "Shot,First,Last\nSH010,1001,1012") == ["SH010 comp v001 1001"]
   tab.reload()
   expect jobs(tab) == ["SH010 comp v001 1001"]
-  again = rows(path, [1001], "13:00") + rows(path, twelve(lost: [1001]))
+  again = render("comp", [1001], clock: "13:00") + render("comp", twelve(lost: [1001]))
   expect jobs_with(tab, "File listing", again).is_empty()
 }
 

@@ -1,5 +1,5 @@
 import test_tabs { css }
-import ../page_steps { open_show, open_stage }
+import ../page_steps { jobs, open_show, open_stage }
 import ../pipeline/fixtures { empty_folder, files, folder }
 
 with test_tabs
@@ -24,8 +24,7 @@ test "an empty version is the one that's checked, and all its frames get a job" 
     "a | comp | v002 | Checked | 0 |  | a/comp_v2/####.*",
     "a | comp | v001 | Older version | 2 | 1-2 | a/comp_v1/a_comp.#.exr",
   ]
-  open_stage(tab, "Jobs")
-  expect tab.texts(css(".parts li")) == ["a comp v002 1-2"]
+  expect jobs(tab) == ["a comp v002 1-2"]
 }
 
 test "an empty folder has one row for each layer of each shot that it stands for" {

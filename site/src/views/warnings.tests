@@ -1,6 +1,6 @@
 import test_tabs { BrowserTab, css, role }
-import ../page_steps { open_show, open_stage }
-import ../pipeline/fixtures { dir_lines, files, rows, twelve }
+import ../page_steps { jobs, open_show, open_stage }
+import ../pipeline/fixtures { dir_lines, files, render, rows, twelve }
 
 with test_tabs
 
@@ -17,8 +17,7 @@ test "frames that are listed twice with no folder are warned of on every stage" 
 
   expect tab.texts(css("[role=tab] small"))[3..] == ["0 to rerender", "0 jobs"]
   tab.type("File listing", newer)
-  open_stage(tab, "Jobs")
-  expect tab.count(css(".warnings")) == 0 and tab.texts(css(".parts li")) == ["sh010 comp 1005"]
+  expect jobs(tab) == ["sh010 comp 1005"] and tab.count(css(".warnings")) == 0
 }
 
 test "a sequence that's taken for a second copy is warned of where the jobs are" {
@@ -30,10 +29,6 @@ test "a sequence that's taken for a second copy is warned of where the jobs are"
   ]
 }
 
-fn layer(name: Str, frames: [Int] = twelve()) -> Text {
-  rows("sh010/{name}/v001/sh010_{name}_v001.####.exr", frames: frames)
-}
-
 // The warnings, which have to be the same on every stage, and then the jobs.
 fn outcome(tab: BrowserTab) -> List<Text> {
   open_stage(tab, "Paste")
@@ -43,7 +38,7 @@ fn outcome(tab: BrowserTab) -> List<Text> {
     expect tab.texts(css(".warnings li")) == messages
   }
 
-  messages + tab.texts(css(".parts li"))
+  messages + jobs(tab)
 }
 
 test "frames between the steps are warned of, until the list gives their layer a step" {
@@ -57,8 +52,8 @@ test "frames between the steps are warned of, until the list gives their layer a
     ("layers: comp:twos", ""),
   )
   tab = open_show("sh010 1001-1012 on twos {request}", [
-    layer("char", frames: [1001, 1003, 1005, 1007, 1009, 1011, 1012]),
-    layer("comp", frames: twelve(lost: [1006])),
+    render("char", [1001, 1003, 1005, 1007, 1009, 1011, 1012]),
+    render("comp", twelve(lost: [1006])),
   ])
   expect outcome(tab).join("\n") == expected
 }
@@ -66,9 +61,9 @@ test "frames between the steps are warned of, until the list gives their layer a
 test "a simulation that feeds nothing is warned of, until it's linked" {
   set_time_limit(2m)
   tab = open_show("sh010 1001-1012", [
-    layer("sim", frames: twelve(lost: [1005])),
-    layer("water"),
-    layer("comp"),
+    render("sim", twelve(lost: [1005])),
+    render("water"),
+    render("comp"),
   ])
   expect outcome(tab) == [
     "No layer is built from sim, so damage there goes no further. Say what's built from it under Layers.",
@@ -84,7 +79,7 @@ test "a simulation that feeds nothing is warned of, until it's linked" {
 test "a change that can't be read is warned of, and its shot is still checked" {
   set_time_limit(2m)
   tab = open_show("sh010 1001-1012 changed on 2027-01-07 18:30", [
-    layer("comp", frames: twelve(lost: [1005])),
+    render("comp", twelve(lost: [1005])),
   ])
   expect outcome(tab) == [
     "A change couldn't be read, so stale frames could be missed: sh010. Write it as in “changed 2027-01-07 18:30”, ahead of any layers.",
@@ -107,8 +102,8 @@ test "a warning names the first five, and counts the rest" {
 test "numbered files that aren't read as frames are warned of, in one message" {
   set_time_limit(2m)
   tab = open_show("sh010 1001-1012", [
-    layer("comp"),
-    rows("sh010/char/v001/sh010_char_v001.####.iff"),
+    render("comp"),
+    render("char", format: "iff"),
     rows("sh010/light2/v001/sh010_####_light2.exr"),
   ])
   expect outcome(tab) == [
@@ -119,7 +114,7 @@ test "numbered files that aren't read as frames are warned of, in one message" {
 test "logs and scripts aren't warned of" {
   set_time_limit(2m)
   tab = open_show("sh010 1001-1012", [
-    layer("comp"),
+    render("comp"),
     rows("sh010/logs/sh010_comp_v001.####.log"),
     rows("sh010/nuke/sh010_comp_v00####.nk", frames: [1, 2, 3, 4]),
   ])
