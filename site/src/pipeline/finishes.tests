@@ -1,10 +1,8 @@
 import ./amounts { read_stamp }
-import ./fixtures { files, four_lines, four_shots, show_of }
-import ./jobs { Deadline, Plan }
-import ./rulings { Rulings }
+import ./fixtures { files, four_lines, four_shots, plan_of, show_of }
+import ./jobs { Deadline }
 import ./schedule { Machines, schedule }
-import ./shots { priorities_of, read_shots }
-import ./survey { Survey }
+import ./shots { read_shots }
 
 // The night starts at 23:00 on the 9th.
 fn outcome(
@@ -16,7 +14,7 @@ fn outcome(
   night = Night { start: read_stamp("2027-01-09 23:00"), deliver_by: read_stamp(deliver_by) }
   (shots, show) = (read_shots(shot_list).shots, show_of(shot_list, listing))
   deadline = night.length().map(seconds => Deadline { seconds, machines })
-  plan = Plan(Survey(show, Rulings {}, 50), 1800, priorities_of(shots), deadline)
+  plan = plan_of(shot_list, show, deadline: deadline)
   all = finishes(shots, show, plan.jobs, schedule(plan, machines))
   length = night.length() else return all.map(it => "{it.shot} {it.done_text(night)}")
   all.map(it => "{it.shot} {it.done_text(night)} {it.delivery_text(length)}")

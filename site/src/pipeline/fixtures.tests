@@ -1,12 +1,13 @@
 // Helpers that build small shows for the tests.
 import time { Date }
-import ./jobs { Plan }
-import ./layers { LayerChoice, Recipe }
+import ./jobs { Deadline, Job, Plan }
+import ./layers { LayerChoice, Recipe, Seconds }
 import ./listing { Listing, read_listing }
 import ./naming { ShotNames }
 import ./rulings { Rulings }
 import ./sequences { Sequence, find_sequences }
-import ./shots { asked_layers, read_shots }
+import ./sheet { job_numbers }
+import ./shots { asked_layers, priorities_of, read_shots }
 import ./survey { Survey }
 import ./tracks { Show }
 
@@ -88,11 +89,39 @@ pub fn show_of(shot_list: Str, listing: [Text], ticked: [Text] = []) -> Show {
   Show(shots, sequences, Recipe(shots, sequences, choices))
 }
 
-// Each job's frames, with the page's default settings.
+// Whatever isn't given is as the page first sets it.
+pub fn plan_of(
+  shot_list: Str,
+  show: Show,
+  job_seconds: Seconds = 1800,
+  deadline: Deadline? = none,
+) -> Plan {
+  priorities = priorities_of(read_shots(shot_list).shots)
+  Plan(Survey(show, Rulings {}, 50), job_seconds, priorities, deadline)
+}
+
+fn frames_of(job: Job, show: Show) -> Text {
+  job.parts(show).map(part => "{show.tracks[part.track].name()} {part.frames}").join(" + ")
+}
+
+// Each job's frames, as in "a bg 5 + b bg 3-5x2".
 pub fn jobs_of(shot_list: Str, listing: [Text]) -> List<Text> {
   show = show_of(shot_list, listing)
-  Plan(Survey(show, Rulings {}, 50), 1800).jobs.map(job => {
-    job.parts(show).map(part => "{show.tracks[part.track].name()} {part.frames}").join(" + ")
+  plan_of(shot_list, show).jobs.map(job => frames_of(job, show))
+}
+
+// The same, with each job's time and what it waits for, as in "a comp 2-5: 180s after 1-2".
+pub fn timed_jobs_of(
+  shot_list: Str,
+  listing: [Text],
+  job_seconds: Seconds = 1800,
+  ticked: [Text] = [],
+  deadline: Deadline? = none,
+) -> List<Text> {
+  show = show_of(shot_list, listing, ticked)
+  plan_of(shot_list, show, job_seconds, deadline).jobs.map(job => {
+    waits = if job.after.is_empty() { "" } else { " after {job_numbers(job.after)}" }
+    "{frames_of(job, show)}: {job.seconds}s{waits}"
   })
 }
 

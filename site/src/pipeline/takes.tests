@@ -1,13 +1,10 @@
 // Revs and takes, which count within a version.
-import ./fixtures { empty_folder, jobs_of, rows, show_of, twelve }
-import ./jobs { Plan }
-import ./rulings { Rulings }
+import ./fixtures { empty_folder, jobs_of, plan_of, rows, show_of, twelve }
 import ./sheet { sheet_csv }
-import ./survey { Survey }
 
 fn csv_jobs(listing: [Text]) -> List<Text> {
   show = show_of("sh010 1001-1012", listing)
-  sheet_csv(Plan(Survey(show, Rulings {}, 50), 1800), show).lines()[1..].map(line => Text(line))
+  sheet_csv(plan_of("sh010 1001-1012", show), show).lines()[1..].map(line => Text(line))
 }
 
 test "an older rev's later take doesn't hide a hole" {
