@@ -16,6 +16,13 @@ pub fn open_show(shot_list: Str, listing: [Text]) -> BrowserTab {
   tab
 }
 
+// The same, but the listing is pasted and not typed, which is quicker for a long one.
+pub fn open_pasted(shot_list: Str, listing: [Text]) -> BrowserTab {
+  tab = open_show(shot_list, [])
+  tab.paste("File listing", listing.join(""))
+  tab
+}
+
 // Opens the page on work that was saved as version 1 or 2. `fields` are the rest of its JSON.
 pub fn open_saved(
   version: Int,
@@ -51,8 +58,7 @@ pub fn inspect(tab: BrowserTab, run: Str) { tab.press_in(run, "enter") }
 
 // Opens Jobs for `four_shots`, on one machine from 23:00 on the 9th.
 pub fn open_night(shot_list: Str = four_lines(), deliver_by: Str = "") -> BrowserTab {
-  tab = open_show(shot_list, [])
-  tab.paste("File listing", four_shots().join(""))
+  tab = open_pasted(shot_list, four_shots())
   open_stage(tab, "Jobs")
   tab.type("Machines", "1")
   tab.press("enter")

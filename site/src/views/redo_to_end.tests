@@ -1,6 +1,6 @@
 // The checkbox that has a layer redone to the end, from Layers through Damage to Jobs.
 import test_tabs { BrowserTab, css }
-import ../page_steps { inspect, jobs, open_saved, open_show, open_stage }
+import ../page_steps { inspect, jobs, open_pasted, open_saved, open_stage }
 import ../pipeline/fixtures { odd_frames, render, simulated_shot, twelve }
 
 with test_tabs
@@ -18,10 +18,8 @@ fn listing(sim: Str, frames: [Int] = twelve()) -> Text {
   "{sim}{sh010.join("")}{sh020.join("")}"
 }
 
-fn open_smoke(files: Str, shot_list: Str = two_shots) -> BrowserTab {
-  tab = open_show(shot_list, [])
-  tab.paste("File listing", files)
-  tab
+fn open_smoke(files: Text, shot_list: Str = two_shots) -> BrowserTab {
+  open_pasted(shot_list, [files])
 }
 
 fn toggle(tab: BrowserTab, layer: Str) {
