@@ -162,3 +162,8 @@ test "whatever comes with “changed” and a date, the shot is checked, with th
   is_warned = list != ShotList { shots: list.shots }
   expect shot.changed == if is_warned { none } else { time.parse("2027-01-07T18:30:00Z") }
 }
+
+test "a hyphen or an en dash joins the parts of a name or a range, with or without spaces" {
+  dash = each("-", "–", " - ", " – ")
+  expect quiet_shot("sq01{dash}sh010 1{dash}9") == Shot { name: "sq01-sh010", first: 1, last: 9 }
+}

@@ -4,10 +4,11 @@ import time
 import ./amounts { half_day_start, read_stamp }
 import ./cells { Record, first_record }
 import ./naming { words_in }
+import ./punctuation { after_a_field, before_a_field, closing_marks, gaps, marks }
 import ./ranges { Step }
 import ./typed_words {
-  Word, as_typed, closing_marks, cut_outside_quotes, digit_bytes, marks, masked, name_and_words,
-  pieces_of, without_last_marks, word_breaks,
+  Word, as_typed, cut_outside_quotes, digit_bytes, masked, name_and_words, pieces_of, spaced_dash,
+  with_hyphens, without_last_marks,
 }
 
 // One shot's fields, as they were written. Those that were left out are empty.
@@ -131,7 +132,7 @@ fn table_row(line: Size, columns: [Column], cells: [Text]) -> Row {
   frames = if columns.has(:first) {
     "{cell_under(:first, columns, cells)}-{cell_under(:last, columns, cells)}"
   } else {
-    cell_under(:frames, columns, cells).replace("–", "-")
+    with_hyphens(cell_under(:frames, columns, cells))
   }
 
   Row {
@@ -186,9 +187,7 @@ fn Row.read_layers(edit self, text: Str) -> List<Text> {
     if piece.is_quoted and not @layers.is_blank() {
       notes.push(piece.text)
     } else {
-      @layers.add(
-        piece.text.split_in(word_breaks).map(it => it.trim_end_chars(closing_marks)).join(" ")
-      )
+      @layers.add(piece.text.split_in(gaps).map(it => it.trim_end_chars(closing_marks)).join(" "))
     }
   }
 
@@ -199,16 +198,12 @@ const priority_keyword = "priority"
 const keyword_gap = ascii_set(" \t:")
 const name_bytes = ascii_set_where(c => c is 'a'..='z' | '0'..='9' | '_')
 
-// What sets a field off from the words before it and after it.
-const marks_before = ascii_set(" \t,;-([\{<")
-const marks_after = ascii_set(" \t,;-)]}>.:!?")
-
 // Returns the line without its "priority 1", and the number as it was written. This is done before
 // the line is split into fields, which would take it for layers or for the range.
 fn cut_priority(text: Str) -> (Text, Text) {
   lowered = masked(text).into_bytes()
   var rest = "", priority: Text? = none, kept: Size = 0
-  for at in lowered.skip(0, word_breaks) + 1..lowered.size {
+  for at in lowered.skip(0, gaps) + 1..lowered.size {
     if name_bytes.has(lowered[at - 1]) or not lowered[at..].starts_with(priority_keyword) {
       continue
     }
@@ -221,8 +216,8 @@ fn cut_priority(text: Str) -> (Text, Text) {
 
     is_bracketed = lowered[start] is '(' | '[' and lowered.get(end) is some(')' | ']')
     if priority is none { priority = text[start + Int(is_bracketed)..end] }
-    rest.add("{text[kept..kept + lowered[kept..at].trim_end_chars(marks_before).size]} ")
-    kept = lowered.skip(end, marks_after)
+    rest.add("{text[kept..kept + lowered[kept..at].trim_end_chars(before_a_field).size]} ")
+    kept = lowered.skip(end, after_a_field)
   }
 
   (rest + text[kept..], priority else "")
@@ -230,7 +225,7 @@ fn cut_priority(text: Str) -> (Text, Text) {
 
 // The first word, without the marks that end it or another word that they join to it.
 fn leading_number(text: [u8]) -> [u8] {
-  word = text[..text.find_in(word_breaks) else text.size]
+  word = text[..text.find_in(gaps) else text.size]
   letter = word.find_where(byte => byte is 'a'..='z' | '_') else word.size
   number = word[..letter].trim_end_chars(marks)
   if number.size < letter { number } else { word }
@@ -248,7 +243,7 @@ fn Row.read_frames(edit self, words: [Word]) -> Size {
 
   // A mark in front may be a minus, so it stays and is reported.
   written = words[..length].map(word => "{word.before}{word.text}").join("")
-  @frames = written.trim().replace(" - ", "-").replace(" ", "-")
+  @frames = written.trim().replace(spaced_dash, "-").replace(" ", "-")
   length
 }
 
@@ -309,7 +304,7 @@ fn tells_of_a_change(text: Str) -> Bool {
     }
   }
 
-  mask.split_in(word_breaks).any(word => has_a_date_in_digits(word))
+  mask.split_in(gaps).any(word => has_a_date_in_digits(word))
 }
 
 // It's like "2027-01-07", "7.1.2027", "1/7" or "20270107", and not like a range or a decimal.

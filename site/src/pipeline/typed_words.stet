@@ -1,13 +1,6 @@
 // Tells a typed line's words from its punctuation and from its notes.
 import ./cells { next_quote }
-
-pub const word_breaks = ascii_set(" \t,;")
-
-// These are no part of a word, unless they're inside a number or a "p.m.".
-pub const marks = ascii_set("()[]\{}<>.-:!?")
-
-// These go with the word before them, and the other marks with the word after.
-pub const closing_marks = ascii_set(")]}>.:!?")
+import ./punctuation { closing_marks, gaps, punctuation, with_ascii_marks }
 
 // Some of a typed line. What's in quotes is a note, so it's one word and has no keywords.
 pub data Piece { text: Text, is_quoted: Bool = false }
@@ -17,9 +10,9 @@ pub fn pieces_of(text: Str) -> List<Piece> {
   var pieces = List<Piece>(), start: Size = 0, open: Size = 0
   while open < text.size {
     if text[open] == '"'
-        and (open == 0 or ends_a_word(plain[open - 1]))
+        and (open == 0 or punctuation.has(plain[open - 1]))
         and next_quote(text, open + 1) is some(close)
-        and ends_a_word(plain.get(close + 1) else ' ') {
+        and punctuation.has(plain.get(close + 1) else ' ') {
       pieces.push(Piece { text: text[start..open] })
       pieces.push(Piece { text: text[open..close + 1], is_quoted: true })
       start = close + 1
@@ -29,13 +22,6 @@ pub fn pieces_of(text: Str) -> List<Piece> {
   }
 
   pieces + [Piece { text: text[start..] }]
-}
-
-fn ends_a_word(byte: u8) -> Bool { word_breaks.has(byte) or marks.has(byte) }
-
-// Each of these takes three bytes, so everything stays where it was.
-fn with_ascii_marks(text: Str) -> Text {
-  text.replace("–", "---").replace("—", "---").replace("…", "...")
 }
 
 // The text in lower case and with plain marks, with what's in quotes blanked out and everything
@@ -57,28 +43,46 @@ pub fn cut_outside_quotes(text: Str, mark: Str) -> (Str, Str?) {
 }
 
 pub fn without_last_marks(text: Str) -> Str {
-  text[..1 + (masked(text).bytes.find_last_where(byte => not ends_a_word(byte)) else -1)]
+  text[..1 + (masked(text).bytes.find_last_where(byte => not punctuation.has(byte)) else -1)]
 }
 
 // A word, with the spaces and the marks that were written on each side of it.
 pub data Word { before: Text, text: Text, after: Text }
 
-// Returns a line's first word, with any marks that it has, and then the rest.
+// Returns the shot's name, with any marks that it has, and then the words after it. Editors turn
+// hyphens into en dashes, so those are read as hyphens, in a name, a range or a date.
 pub fn name_and_words(line: Str) -> (Text, List<Word>) {
-  text = outside_quotes(line, piece => single_spaced(piece).replace(" – ", " - ")).trim()
-  end = masked(text).replace(" - ", "---").find(' ') else text.size
-  rest = outside_quotes(spaced_after_range(text[end..]), piece => piece.replace("–", "-"))
-  (text[..end].replace(" - ", "-").replace("–", "-"), words_of(rest))
+  text = outside_quotes(line, piece => evenly_spaced(piece)).trim()
+  end = name_end(masked(text))
+  name = with_hyphens(text[..end].replace(spaced_dash, "-"))
+  rest = outside_quotes(spaced_after_range(text[end..]), piece => with_hyphens(piece))
+  (name, words_of(rest))
+}
+
+pub fn with_hyphens(text: Str) -> Text { text.replace("–", "-") }
+
+// This joins the parts of a name or a range, as in "sq01 - sh010 1001 - 1012".
+pub const spaced_dash = " - "
+
+// Each run of gaps becomes one space, and a dash between spaces becomes a `spaced_dash`.
+fn evenly_spaced(text: Str) -> Text {
+  var spaced = text.split_in(gaps).join(" ")
+  while spaced.contains("  ") { spaced = spaced.replace("  ", " ") }
+  spaced.replace(" – ", spaced_dash)
+}
+
+// The name runs to the first space that isn't a `spaced_dash`'s.
+fn name_end(mask: Str) -> Size {
+  var end: Size = 0
+  loop {
+    end += mask[end..].find(' ') else return mask.size
+    if not mask[end..].starts_with(spaced_dash) { return end }
+    end += spaced_dash.size
+  }
 }
 
 fn outside_quotes(text: Str, change: fn(Str) -> Text) -> Text {
   pieces_of(text).map(it => if it.is_quoted { copy it.text } else { change(it.text) }).join("")
-}
-
-fn single_spaced(text: Str) -> Text {
-  var spaced = text.replace(",", " ").replace(";", " ").replace("\t", " ")
-  while spaced.contains("  ") { spaced = spaced.replace("  ", " ") }
-  spaced
 }
 
 pub const digit_bytes = ascii_set("0123456789")
@@ -87,7 +91,7 @@ const spaces_and_dashes = ascii_set(" -")
 // An en dash may be inside a range or a date, but the second one in "1–96–2 foxes" isn't.
 fn spaced_after_range(text: Str) -> Text {
   mask = masked(text)
-  first_end = mask.skip(mask.skip(0, word_breaks), digit_bytes)
+  first_end = mask.skip(mask.skip(0, gaps), digit_bytes)
   end = mask.skip(mask.skip(first_end, spaces_and_dashes), digit_bytes)
   if text[end..].starts_with("–") { "{text[..end]} {text[end..]}" } else { text }
 }
@@ -110,12 +114,13 @@ fn words_of(text: Str) -> List<Word> {
   words
 }
 
+// Punctuation is no part of a word, unless it's inside a number or a "p.m".
 fn is_in_a_word(mask: [u8], at: Size) -> Bool {
-  if not ends_a_word(mask[at]) { return true }
+  if not punctuation.has(mask[at]) { return true }
   if at == 0 { return false }
   match mask[at - 1..] {
     ['0'..='9', '-' | '.' | ':', '0'..='9', ..] => true
-    ['a' | 'p', '.', 'm', ..] => ends_a_word(mask.get(at + 2) else ' ')
+    ['a' | 'p', '.', 'm', ..] => punctuation.has(mask.get(at + 2) else ' ')
     else => false
   }
 }
