@@ -167,3 +167,8 @@ test "a hyphen or an en dash joins the parts of a name or a range, with or witho
   dash = each("-", "–", " - ", " – ")
   expect quiet_shot("sq01{dash}sh010 1{dash}9") == Shot { name: "sq01-sh010", first: 1, last: 9 }
 }
+
+test "a priority or an unread change is found even where it's run into another word" {
+  expect quiet_shot("a 1-9 Fox/priority 2").priority == 2
+  expect read_shots("a 1-9 fur_changed=7-Jan").unread_changes == ["a"]
+}

@@ -3,7 +3,9 @@ import ./amounts { read_stamp }
 import ./editions { version_number }
 import ./naming { words_in }
 import ./ranges { Frame, Step }
-import ./shot_rows { Row, is_changed_keyword, is_spelled_step, read_rows, step_named }
+import ./shot_rows { Row, read_rows }
+import ./step_words { is_spelled_step, step_named }
+import ./typed_changes { is_changed_keyword }
 
 // That's nearly 14 minutes of film. A longer shot is a typing mistake, and would hang the page.
 const max_shot_frames = 20_000
@@ -76,8 +78,7 @@ pub fn read_shots(text: Str) -> ShotList {
 
 fn read_shot(row: Row) -> Shot {
   if row.name.is_empty() { fail Unreadable { message: "This row has no shot name." } }
-  (ends, range_step) = row.frames.cut('x')
-  (first, last) = read_ends(ends)
+  (first, last) = frame_range(row)
     else fail Unreadable { message: "{row.name} needs a frame range, such as 1001-1096." }
   if last < first {
     fail Unreadable { message: "{row.name} ends before it starts." }
@@ -91,7 +92,7 @@ fn read_shot(row: Row) -> Shot {
     name: row.name,
     first,
     last,
-    step: read_step(range_step else row.step),
+    step: read_step(row.frames.cut('x').1 else row.step),
     changed: read_changed(row.changed),
     layers: row.layers.replace(",", " ").words().list().map(word => read_request(word)),
     priority: read_priority(row.priority),
@@ -99,9 +100,9 @@ fn read_shot(row: Row) -> Shot {
   }
 }
 
-fn read_ends(text: Str) -> (Frame, Frame)? {
-  (first, some(last)) = text.cut('-') else return none
-  (try Frame.of(try first.trim().parse_digits(10)), try Frame.of(try last.trim().parse_digits(10)))
+fn frame_range(row: Row) -> (Frame, Frame)? {
+  (first, last) = try row.ends()
+  (try Frame.of(first), try Frame.of(last))
 }
 
 fn read_step(text: Str) -> Step? {
