@@ -9,12 +9,13 @@ import ./pipeline/jobs { Deadline, Plan }
 import ./pipeline/layers { LayerChoice, Need, Recipe, Seconds }
 import ./pipeline/ledger { Ledger }
 import ./pipeline/listing { read_listing }
+import ./pipeline/mixed { mixed_layers }
 import ./pipeline/naming { ShotNames }
 import ./pipeline/night { Night }
 import ./pipeline/overrules { Overrule }
 import ./pipeline/rulings { Rulings }
 import ./pipeline/schedule { Machines, schedule }
-import ./pipeline/sequences { find_sequences, mixed_layers }
+import ./pipeline/sequences { find_sequences }
 import ./pipeline/shots { asked_layers, priorities_of, read_shots }
 import ./pipeline/survey { Survey }
 import ./pipeline/tracks { FrameId, Show }

@@ -3,9 +3,10 @@
 import json { Json }
 import ./naming { Identity, ShotNames, words_in }
 import ./overrules { Overrule, overruled }
+import ./paths { folder_and_name }
 import ./ranges { Frame }
 import ./rulings { Ruling, Rulings, track_name }
-import ./sequences { Sequence, folder_and_name }
+import ./sequences { Sequence }
 import ./tracks { FrameId, Show }
 
 // Each path is like "sh010/comp/sh010_comp.####.exr".

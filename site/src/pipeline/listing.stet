@@ -67,11 +67,6 @@ pub fn read_listing(text: Str, today: Date) -> Listing {
   listing
 }
 
-// The file's name, if the listing gives no folder for it.
-pub fn Image.bare_name(self) -> Str? {
-  if @path.has('/') { none } else { @path }
-}
-
 // Leaves off the branches that tree draws, and the details that it may put in brackets after them.
 fn without_branches(path: Str) -> Str {
   var start: Size = 0

@@ -1,20 +1,11 @@
 // The second stage, which folds numbered files into sequences.
 import ./editions { Edition, version_number }
 import ./listing { FileFacts, Image, Listing }
-import ./naming { Identity, LayerNames, ShotNames, edition_in, version_lender, words_in }
+import ./naming { Identity, LayerNames, ShotNames, edition_in, version_lender }
+import ./patterns { Pattern, frame_numbered, split_path }
 import ./ranges { Frame }
 
 const preview_formats: List<Text> = ["jpg", "jpeg", "webp"]
-
-// What the files of one sequence have in common, which is all of their path but the frame number.
-pub data Pattern {
-  folder: Text,
-  stem: Text,
-  // The fewest digits that a frame number is written with.
-  padding: Size = 4,
-  suffix: Text = "",
-  format: Text,
-}
 
 pub data Sequence { pattern: Pattern, identity: Identity, files: Map<Frame, FileFacts> = Map() }
 
@@ -48,52 +39,7 @@ fn Sequence.lender(self) -> Text? {
 
 pub fn Sequence.recency(self) -> (Int, Int, Int) { @identity.edition.recency() }
 
-fn Pattern.unpadded(self) -> Pattern { Pattern { ..self, padding: 0 } }
-
-pub fn Pattern.name(self) -> Text { "{@stem}.{@suffix}" }
-
-// The layers, such as "sh010 comp", that have a frame's name listed more than once, with neither a
-// folder nor a version to tell the files apart.
-pub fn mixed_layers(listing: Listing, names: ShotNames) -> List<Text> {
-  bare = listing.images.filter_map(image => Image { path: try image.bare_name() })
-  var seen = Set<Text>(), repeated = Set<Pattern>()
-  for image in bare {
-    if not seen.add(image.path) and split_path(image.path) is some((pattern, _)) {
-      _ = repeated.add(pattern.unpadded())
-    }
-  }
-
-  if repeated.is_empty() { return [] }
-  mixed = fold_images(bare, names)
-    .filter(it => repeated.has(it.pattern.unpadded()) and it.identity.edition.pin == 0)
-  Set.of(mixed.map(it => "{it.identity.shot} {it.identity.layer}")).keys().sorted()
-}
-
-// The paths of the images that weren't taken for frames of any sequence.
-pub fn unread_images(images: [Image], sequences: [Sequence]) -> List<Text> {
-  // Splitting a path is slow, so a folder is skipped if all its images are accounted for.
-  var left_over = Map<Text, Int>()
-  for image in images {
-    left_over.get_or_insert(folder_and_name(image.path).0, 0) += 1
-  }
-
-  for sequence in sequences {
-    left_over.get_or_insert(sequence.pattern.folder, 0) -= sequence.files.size
-  }
-
-  patterns = Set.of(sequences.map(sequence => sequence.pattern.unpadded()))
-  images.filter_map(image => {
-    if left_over[folder_and_name(image.path).0] == 0 { return none }
-    is_read = split_path(image.path) is some((pattern, digits))
-      and frame_numbered(digits) is not none
-      and patterns.has(pattern.unpadded())
-    if is_read { none } else { image.path }
-  })
-}
-
-fn frame_numbered(digits: Str) -> Frame? { Frame.of(try digits.parse_digits(10)) }
-
-fn fold_images(images: [Image], names: ShotNames) -> List<Sequence> {
+pub fn fold_images(images: [Image], names: ShotNames) -> List<Sequence> {
   var by_pattern = Map<Pattern, Sequence>()
   for image in images {
     (pattern, digits) = split_path(image.path) else continue
@@ -154,54 +100,6 @@ fn without_stills(take sequences: List<Sequence>) -> List<Sequence> {
 
 fn Sequence.kind(self) -> (Text, Text)? {
   if @identity.is_listed { (@identity.layer, @pattern.format) } else { none }
-}
-
-pub fn folder_and_name(path: Str) -> (Str, Str) {
-  if path.cut_last('/') is (parent, some(child)) { (parent, child) } else { ("", path) }
-}
-
-// Returns a path's pattern and the digits of its frame number.
-fn split_path(path: Str) -> (Pattern, Str)? {
-  (folder, name) = folder_and_name(path)
-  (base, some(format)) = name.cut_last('.') else return none
-
-  // A Mac leaves a hidden twin beside each file that it copies to a server.
-  if name.starts_with(".") { return none }
-
-  (start, end) = try frame_position(base)
-  pattern = Pattern {
-    folder,
-    stem: base[..start],
-    padding: end - start,
-    suffix: base[end..],
-    format,
-  }
-
-  (pattern, base[start..end])
-}
-
-// The frame number usually ends the name, as in "comp.1001" or "comp1001", but some renderers put
-// the layer after it, as in "sh010.1001.light2" or "sh010_1001_beauty".
-fn frame_position(name: Str) -> (Size, Size)? {
-  last_word = words_in(name).last() else ""
-  if last_word.parse_digits(10) is none and name.cut_last('.') is (before, some(_)) {
-    (_, between_dots) = before.cut_last('.')
-    if between_dots is some(digits) and digits.parse_digits(10) is not none {
-      return (before.size - digits.size, before.size)
-    }
-  }
-
-  start = (name.bytes.find_last_where(c => not c.is_digit()) else -1) + 1
-  if start < name.size and version_number(last_word) is none { return (start, name.size) }
-
-  // A shorter number in the middle of a name is more likely a shot's.
-  number =
-    try words_in(name).last_where(word => word.size >= 4 and word.parse_digits(10) is not none)
-  for at in reverse 0..name.size {
-    if name.bytes[at..].starts_with(number) { return (at, at + number.size) }
-  }
-
-  panic("a name has its own words")
 }
 
 // If a listing has a frame twice, the file that was written later is the one on disk.
@@ -306,11 +204,5 @@ pub fn Sequence.is_preview(self) -> Bool { preview_formats.has(@pattern.format.l
 pub fn Sequence.is_render(self) -> Bool { not @is_preview() and not @files.is_empty() }
 
 pub fn Sequence.frames(self) -> List<Frame> { @files.keys().sorted() }
-
-// Writes the path as "sh010/comp/sh010_comp.####.exr".
-pub fn Pattern.path(self) -> Text {
-  name = "{@stem}{"#".repeat(@padding)}{@suffix}.{@format}"
-  if @folder.is_empty() { name } else { "{@folder}/{name}" }
-}
 
 pub fn Sequence.path(self) -> Text { @pattern.path() }

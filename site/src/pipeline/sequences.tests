@@ -65,32 +65,6 @@ test "the layer or the version may come after the frame number" {
   ) == ["sh010.####.light2.exr light2 0 2", "sh010_fx.####.v3.exr fx 3 1"]
 }
 
-fn mixed_in(text: Str) -> List<Text> {
-  mixed_layers(read_listing(text, Date { year: 2027, month: 1, day: 8 }), ShotNames(["sh010"]))
-}
-
-test "each layer that has a bare frame's name twice is called mixed, once" {
-  text = "sh010_fx.1.exr sh010_fx.1.jpg sh010_bg1.exr sh9_bg.1.exr\n"
-  expect mixed_in("{text}{text}sh010_bg2.exr sh010_comp.1.exr")
-    == ["sh010 bg", "sh010 fx", "sh9 bg"]
-}
-
-test "a repeat isn't called mixed if it has a folder or a version, or isn't a frame" {
-  for line in [
-    "./sh010/comp/v002/sh010_comp.1001.exr", "sh010/comp/sh010_comp.1001.exr",
-    "sh010/comp:\nsh010_comp.1001.exr", "sh010_comp_v002.1001.exr", "sh010_comp.1001.v2.exr",
-    "poster.png", "sh010.png", "├── ._sh010_comp.1001.exr",
-  ] {
-    expect mixed_in("{line}\n{line}").is_empty()
-  }
-}
-
-test "names that differ at all aren't repeats" {
-  for other in ["sh010 bg.2.exr", "sh010 bg.1.jpg", "sh020 bg.1.exr", "[old] sh010 bg.1.exr"] {
-    expect mixed_in("sh010 bg.1.exr\n{other}").is_empty()
-  }
-}
-
 test "a frame number is found whatever sets it off from the words that follow" {
   (before, after) = (each(".", "_", "-", " "), each(".", "_", "-"))
   name = "x/sh010{before}####{after}{each("beauty", "L", "v2", "beauty.denoised", "comp_v002")}.exr"

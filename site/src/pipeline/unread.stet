@@ -1,7 +1,9 @@
 // Finds numbered files that look like a layer's frames, but weren't read as any.
-import ./listing { Listing }
+import ./listing { Image, Listing }
 import ./naming { ShotNames, words_in }
-import ./sequences { Sequence, folder_and_name, unread_images }
+import ./paths { folder_and_name }
+import ./patterns { frame_numbered, split_path }
+import ./sequences { Sequence }
 
 const least_files = 4
 const least_digits = 4
@@ -27,6 +29,28 @@ pub fn unread_runs(listing: Listing, sequences: [Sequence], names: ShotNames) ->
   }
 
   numbers.filter_map((around, found) => around.run_of(found.keys(), names)).sorted()
+}
+
+// The paths of the images that weren't taken for frames of any sequence.
+fn unread_images(images: [Image], sequences: [Sequence]) -> List<Text> {
+  // Splitting a path is slow, so a folder is skipped if all its images are accounted for.
+  var left_over = Map<Text, Int>()
+  for image in images {
+    left_over.get_or_insert(folder_and_name(image.path).0, 0) += 1
+  }
+
+  for sequence in sequences {
+    left_over.get_or_insert(sequence.pattern.folder, 0) -= sequence.files.size
+  }
+
+  patterns = Set.of(sequences.map(sequence => sequence.pattern.unpadded()))
+  images.filter_map(image => {
+    if left_over[folder_and_name(image.path).0] == 0 { return none }
+    is_read = split_path(image.path) is some((pattern, digits))
+      and frame_numbered(digits) is not none
+      and patterns.has(pattern.unpadded())
+    if is_read { none } else { image.path }
+  })
 }
 
 // The number may be the shot's own, as in "0010.mov", and then each file is another shot's.

@@ -1,8 +1,9 @@
 // Picks the one sequence that stands for a layer of a shot.
 import ./editions { Edition }
 import ./listing { FileFacts, image_formats }
+import ./patterns { Pattern }
 import ./ranges { Frame }
-import ./sequences { Pattern, Sequence }
+import ./sequences { Sequence }
 
 // The version that's to be delivered. It has no pattern if none of it is on disk, or only previews.
 pub data Take { edition: Edition, pattern: Pattern? = none, files: Map<Frame, FileFacts> = Map() }

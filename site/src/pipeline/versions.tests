@@ -1,8 +1,4 @@
-import ./fixtures {
-  dir_lines, empty_folder, folder, jobs_of, listing_of, rows, sequences_of, show_of, twelve,
-}
-import ./naming { ShotNames }
-import ./sequences { mixed_layers }
+import ./fixtures { dir_lines, empty_folder, folder, jobs_of, rows, sequences_of, show_of, twelve }
 import ./tracks { Track }
 
 test "an empty folder that's named like its files is the newest version, unless one is pinned" {
@@ -288,62 +284,6 @@ test "an empty folder leaves every other layer of every shot as it was" (
   }) else panic("there are two")
 
   expect before == after
-}
-
-// What a tool writes before a version's files, before each file's name, and before the last one's.
-data Form { heading: Text = "", before: Text = "", before_last: Text? = none }
-
-// How each tool lists a folder of two versions. A tree draws its last branch differently.
-fn forms(version: Str, is_last: Bool) -> List<Form> {
-  long = "-rw-r--r-- 1 ana render 9000 Jan  7 12:00 "
-  dir = "07.01.2027  11:00   1.000.000 "
-  (bar, pipe) = if is_last { ("    ", "    ") } else { ("│\u{a0}\u{a0} ", "|   ") }
-  size = if is_last { "[1.1M]" } else { "[ 980K]" }
-  [
-    Form {},
-    Form { before: "./" },
-    Form { before: "./sh010/comp/{version}/" },
-    Form { heading: "total 96", before: long },
-    Form { heading: ".:", before: long },
-    Form { heading: "./sh010/comp/{version}:", before: long },
-    Form { heading: " Répertoire de D:\\sh010\\comp\\{version}", before: dir },
-    Form { heading: " D:\\sh010\\comp\\{version} のディレクトリ", before: dir },
-    Form {
-      heading: " 驱动器 \\\\nas\\show 中的卷是 Data\n \\\\nas\\show\\{version} 的目录",
-      before: dir,
-    },
-    Form { heading: "├── {version}", before: "{bar}├── ", before_last: "{bar}└── " },
-    Form {
-      heading: "├── {version}",
-      before: "{bar}├── {size}  ",
-      before_last: "{bar}└── {size}  ",
-    },
-    Form { heading: ".", before: "├── ./", before_last: "└── ./" },
-    Form { heading: "|-- {version}", before: "{pipe}|-- ", before_last: "{pipe}`-- " },
-    Form { heading: "D:\\SHOW\n├───{version}", before: "{bar}    " },
-    Form { heading: "D:.\n\\---{version}", before: "{pipe}    " },
-  ]
-}
-
-fn Form.listing(self, name: Str, frames: [Int]) -> Text {
-  lines = frames.map(frame => {
-    "{if frame == 1012 { @before_last else @before } else { @before }}{name}.{frame}.exr\n"
-  })
-
-  "{@heading}\n{lines.join("")}"
-}
-
-test "whatever tool made the listing, a hole in the new version gets its job or a warning" {
-  for name in ["sh010_comp", "comp_sh010"] {
-    for at, older in forms("v001", false) {
-      newer = forms("v002", true)[at]
-      listing = [older.listing(name, twelve()), newer.listing(name, twelve(lost: [1005]))]
-      is_right = jobs_of("sh010 1001-1012", listing) == ["sh010 comp v002 1005"]
-      mixed = mixed_layers(listing_of(listing), ShotNames(["sh010"]))
-      expect if is_right { mixed.is_empty() } else { mixed == ["sh010 comp"] }
-      expect mixed_layers(listing_of(listing[1..]), ShotNames(["sh010"])).is_empty()
-    }
-  }
 }
 
 test "find and dir /s /b show an empty version too, by its own line or a log's" {
