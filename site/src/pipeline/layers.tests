@@ -1,8 +1,8 @@
 import ./editions { Edition }
 import ./listing { FileFacts }
 import ./naming { Identity }
-import ./ranges { Frame }
 import ./patterns { Pattern }
+import ./ranges { Frame }
 
 // Each of `found` is a shot and one of its layers, as in "a comp".
 fn recipe_for(found: [Str], choices: Map<Text, LayerChoice> = Map()) -> Recipe {
