@@ -1,7 +1,7 @@
 // Which render of a layer a path is for, as in "v002_rev2_take1".
 
-pub const version_prefixes: List<Text> = ["v", "ver", "version"]
-pub const revision_prefixes: List<Text> = ["rev", "take"]
+const version_prefixes: List<Text> = ["v", "ver", "version"]
+const revision_prefixes: List<Text> = ["rev", "take"]
 
 pub data Edition {
   // This is 0 if the path has no version.

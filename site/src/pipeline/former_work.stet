@@ -1,12 +1,13 @@
 // Work that was saved under names that layers and takes used to have, and how it's filed today.
 import json { Json }
 import ./editions { Edition }
+import ./former_names { NameInV1, layer_in_v2, name_in_v1 }
 import ./layers { LayerChoice }
 import ./ledger { Ledger }
-import ./naming { FormerName, former_name, layer_in_v2, words_in }
 import ./rulings { Rulings, track_name }
 import ./sequences { Sequence }
 import ./versions { choose_take, format_rank }
+import ./words { words_in }
 
 pub data FormerWork is Json {
   layers: Map<Text, LayerChoice> = Map(),
@@ -42,9 +43,11 @@ pub fn FormerWork.move_rulings(
   }
 }
 
+// The shot, and version 2's edition, are read as they are today, since those rules haven't changed.
+// If they do, former_names.stet needs a copy of the old ones.
 fn track_of(sequence: Sequence, saved_as: SavedAs) -> Text {
   edition = match saved_as {
-    :v1 => Edition { version: name_of(sequence).version }
+    :v1 => Edition { version: v1_name_of(sequence).version }
     :v2 => sequence.identity.edition
   }
 
@@ -53,7 +56,7 @@ fn track_of(sequence: Sequence, saved_as: SavedAs) -> Text {
 
 fn layer_of(sequence: Sequence, saved_as: SavedAs) -> Text {
   match saved_as {
-    :v1 => name_of(sequence).layer
+    :v1 => v1_name_of(sequence).layer
     :v2 => layer_in_v2(sequence.pattern.folder, sequence.pattern.name(), sequence.identity.shot)
   }
 }
@@ -61,7 +64,7 @@ fn layer_of(sequence: Sequence, saved_as: SavedAs) -> Text {
 // Of the sequences that shared a name, the one that was checked comes first.
 fn checked_first(sharing: [Sequence], saved_as: SavedAs) -> List<Sequence> {
   if saved_as == :v1 {
-    return sharing.sorted_by(it => (-name_of(it).revision, format_rank(it), -it.files.size))
+    return sharing.sorted_by(it => (-v1_name_of(it).revision, format_rank(it), -it.files.size))
   }
 
   checked = choose_take(sharing, none).pattern
@@ -100,9 +103,9 @@ pub fn FormerWork.move_choices(
   }
 }
 
-fn name_of(sequence: Sequence) -> FormerName {
-  name = former_name(sequence.pattern.folder, sequence.pattern.name(), sequence.identity.shot)
+fn v1_name_of(sequence: Sequence) -> NameInV1 {
+  name = name_in_v1(sequence.pattern.folder, sequence.pattern.name(), sequence.identity.shot)
 
   // Its path may have the show's version, which it isn't given.
-  if sequence.identity.edition == Edition {} { FormerName { ..name, version: 0 } } else { name }
+  if sequence.identity.edition == Edition {} { NameInV1 { ..name, version: 0 } } else { name }
 }

@@ -1,8 +1,8 @@
 // The third stage, which settles what each layer is built from and how long its frames take.
 import json { Json }
-import ./naming { words_in }
 import ./sequences { Sequence }
 import ./shots { Shot, asked_layers }
+import ./words { words_in }
 
 pub type Seconds = Int where 1 <= it <= 86_400, "Give from 1 to 86,400 seconds."
 

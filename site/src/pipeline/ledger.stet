@@ -1,13 +1,14 @@
 // Files the rulings under their files' paths. A layer's name on the page won't do, since that
 // changes with the shot list's spelling and with the folder that's listed.
 import json { Json }
-import ./naming { Identity, ShotNames, words_in }
+import ./naming { Identity, ShotNames }
 import ./overrules { Overrule, overruled }
 import ./paths { folder_and_name }
 import ./ranges { Frame }
 import ./rulings { Ruling, Rulings, track_name }
 import ./sequences { Sequence }
 import ./tracks { FrameId, Show }
+import ./words { words_in }
 
 // Each path is like "sh010/comp/sh010_comp.####.exr".
 pub data Ledger is Json { by_path: Map<Text, Map<Frame, Ruling>> = Map() }

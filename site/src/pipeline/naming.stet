@@ -1,10 +1,7 @@
 // Works out a sequence's shot, layer and version from the words in its path.
-import ./editions {
-  Edition, last_number, read_edition, revision_prefixes, version_number, version_prefixes,
-}
+import ./editions { Edition, read_edition, version_number }
 import ./listing { image_formats }
-
-part former_names
+import ./words { around, is_bare_number, unnumbered, words_in }
 
 // These say nothing about which layer a file is.
 const filler_words: List<Text> = [
@@ -187,10 +184,6 @@ fn nearest_name(folders: [List<Text>], shot: [Text]) -> List<Text> {
   folders.map(words => unnumbered(words)).last_where(words => has_own_word(words, shot)) else []
 }
 
-fn unnumbered(words: [Text]) -> List<Text> { words.filter(word => not is_bare_number(word)) }
-
-fn is_bare_number(word: Str) -> Bool { word.bytes.all(c => c.is_digit()) }
-
 // A show's layers, under the names that a folder may have for them.
 pub type LayerNames { by_name: Map<Text, Text> }
 
@@ -228,15 +221,6 @@ fn folder_names(folders: [List<Text>], shot: [Text]) -> List<Text> {
   folders.filter(words => has_own_word(words, shot)).filter_map(words => joined(words))
 }
 
-// Returns the words on each side of the last place where `part` is.
-fn around(part: [Text], words: [Text]) -> ([Text], [Text])? {
-  for start in reverse 0..words.size {
-    if words[start..].starts_with(part) { return (words[..start], words[start + part.size..]) }
-  }
-
-  none
-}
-
 fn joined(words: [Text]) -> Text? {
   var kept = List<Text>()
   for word in words {
@@ -256,14 +240,4 @@ fn is_telling(word: Text) -> Bool {
 fn is_resolution(word: Str) -> Bool {
   (width, some(height)) = word.cut('x') else return false
   width.parse_digits(10) is not none and height.parse_digits(10) is not none
-}
-
-// Splits at ASCII punctuation and spaces, so a name in any alphabet stays whole.
-pub fn words_in(text: Str) -> List<Text> {
-  var spaced = ""
-  for char in text.lower_ascii().chars {
-    spaced.push_char(if char is 'a'..='z' | '0'..='9' or Int(char) > 127 { char } else { ' ' })
-  }
-
-  spaced.words().list().map(word => Text(word))
 }

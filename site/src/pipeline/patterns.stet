@@ -1,8 +1,8 @@
 // Splits an image's path into its frame number and all the rest.
 import ./editions { version_number }
-import ./naming { words_in }
 import ./paths { folder_and_name }
 import ./ranges { Frame }
+import ./words { words_in }
 
 // What the files of one sequence have in common, which is all of their path but the frame number.
 pub data Pattern {

@@ -1,11 +1,11 @@
 // The shot list, which says what frames there ought to be.
 import ./amounts { read_stamp }
 import ./editions { version_number }
-import ./naming { words_in }
 import ./ranges { Frame, Step }
 import ./shot_rows { Row, read_rows }
 import ./step_words { is_spelled_step, step_named }
 import ./typed_changes { is_changed_keyword }
+import ./words { words_in }
 
 // That's nearly 14 minutes of film. A longer shot is a typing mistake, and would hang the page.
 const max_shot_frames = 20_000

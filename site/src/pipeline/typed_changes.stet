@@ -1,9 +1,9 @@
 // Finds the "changed 2027-01-07 18:30" of a typed line, and any change that's written another way.
 import time
 import ./amounts { half_day_start }
-import ./naming { words_in }
 import ./punctuation { gaps }
 import ./typed_words { Word, digit_bytes, masked }
+import ./words { words_in }
 
 pub fn is_changed_keyword(word: Str) -> Bool { word.equals_no_case_ascii("changed") }
 

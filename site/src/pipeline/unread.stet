@@ -1,9 +1,10 @@
 // Finds numbered files that look like a layer's frames, but weren't read as any.
 import ./listing { Image, Listing }
-import ./naming { ShotNames, words_in }
+import ./naming { ShotNames }
 import ./paths { folder_and_name }
 import ./patterns { frame_numbered, split_path }
 import ./sequences { Sequence }
+import ./words { words_in }
 
 const least_files = 4
 const least_digits = 4
