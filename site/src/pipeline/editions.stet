@@ -51,6 +51,7 @@ pub fn version_number(word: Str) -> Int? {
   number_after(version_prefixes, word) else number_after(revision_prefixes, word)
 }
 
+// former_names.stet rests on this too.
 pub fn last_number(prefixes: [Text], words: [Text]) -> Int? {
   words.filter_map(word => number_after(prefixes, word)).last()
 }

@@ -3,7 +3,9 @@
 part of sequences
 
 import ./editions { version_number }
-import ./naming { LayerNames, edition_in }
+import ./layer_names { LayerNames }
+import ./naming { edition_in }
+import ./path_words { ShotWords }
 import ./paths { enclosing_folders }
 
 // There are two ways to tell which layers a folder was for: by what the version beside it has, and
@@ -68,7 +70,10 @@ data KnownLayers { names: LayerNames, by_shot_and_layer: Map<(Text, Text), List<
 fn KnownLayers.new(sequences: [Sequence], asked_layers: [Text]) -> KnownLayers {
   listed = sequences.filter(it => it.identity.is_listed)
   var names = LayerNames(listed.map(it => it.identity.layer) + asked_layers)
-  for it in listed { names.learn(it.pattern.folder, it.identity) }
+  for it in listed {
+    names.learn(ShotWords(it.identity.shot), it.pattern.folder, it.identity.layer)
+  }
+
   KnownLayers {
     names,
     by_shot_and_layer: listed.group_by(it => (it.identity.shot, it.identity.layer)),

@@ -1,5 +1,5 @@
 // How paths were read when work was saved as version 1 or 2 of a Project. That work is filed under
-// these names, so they can't change. So this file has its own copy of each rule that it needs, even
+// these names, so they can't change. This file has its own copy of each rule that it needs, even
 // where today's is still the same, and former_names.tests pins the names that they give.
 import ./editions { last_number }
 import ./words { around, unnumbered, words_in }

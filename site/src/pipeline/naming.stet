@@ -1,15 +1,8 @@
 // Works out a sequence's shot, layer and version from the words in its path.
 import ./editions { Edition, read_edition, version_number }
-import ./listing { image_formats }
-import ./words { around, is_bare_number, unnumbered, words_in }
-
-// These say nothing about which layer a file is.
-const filler_words: List<Text> = [
-  "render", "renders", "frame", "frames", "image", "images", "img", "out", "output", "publish",
-  "layers", "shots",
-]
-
-const unnamed_layer = "main"
+import ./layer_names { LayerNames, layer_name }
+import ./path_words { ShotWords, is_telling }
+import ./words { words_in }
 
 pub data Identity { shot: Text, is_listed: Bool, layer: Text, edition: Edition }
 
@@ -25,7 +18,7 @@ pub fn ShotNames.identify(self, folder: Str, stem: Str) -> Identity {
   (folder_words, stem_words) = (words_in(folder), words_in(stem))
   listed = @listed_shot(folder_words, stem_words)
   shot = listed else guess_shot(folder_words, stem_words)
-  layer = layer_name(words_in(shot), folder, stem_words)
+  layer = layer_name(ShotWords(shot), folder, stem_words)
   edition = edition_in(folder, stem, shot, layer) else Edition {}
   Identity { shot, is_listed: listed is not none, layer, edition }
 }
@@ -71,7 +64,7 @@ fn names_a_version(text: Str) -> Bool {
 // of `layers`.
 pub fn ShotNames.identify_empty(self, folder: Str, layers: LayerNames) -> Identity? {
   shot = try @found_in(words_in(folder)).last()
-  layer = try layers.found_in(folder, words_in(shot))
+  layer = try layers.found_in(ShotWords(shot), folder)
   Identity { shot, is_listed: true, layer, edition: try edition_in(folder, "", shot, layer) }
 }
 
@@ -105,139 +98,4 @@ fn guess_shot(folder_words: [Text], stem_words: [Text]) -> Text {
 fn numbered_runs(words: [Text]) -> List<Text> {
   runs = words.split_where(word => not is_telling(word) or not word.bytes.any(c => c.is_digit()))
   runs.filter(run => not run.is_empty()).map(run => run.join("_"))
-}
-
-// A layer is named by what follows the shot, in the folders and in the file's name. If nothing
-// does, it's named by the nearest folder and by what the file's name has before the shot.
-fn layer_name(shot: [Text], folder: Str, stem_words: [Text]) -> Text {
-  (above, below) = folders_around(shot, folder)
-  (prefix, suffix) = match around(shot, stem_words) {
-    some((before, after)) => (without_shot(before, shot), without_shot(after, shot))
-    none => (List<Text>(), without_number(stem_words, shot))
-  }
-
-  if joined(with_second_mention(shot, stem_words) + below + suffix) is some(name) { return name }
-  before = if has_own_word(prefix, shot) { prefix } else { [] }
-  joined(nearest_name(above, shot) + before) else unnamed_layer
-}
-
-// Returns the words of each folder before the shot, and all those after it, less any other mention
-// of the shot. If the path doesn't name it, they're all before.
-fn folders_around(shot: [Text], path: Str) -> (List<List<Text>>, List<Text>) {
-  words = words_in(path)
-  start = around(shot, words).map(it => it.0.size) else words.size
-  var above = List<List<Text>>(), below = List<Text>(), at = 0
-  for part in path.split('/') {
-    end = at + words_in(part).size
-    if at < start { above.push(without_shot(words[at..min(end, start)], shot)) }
-    if start + shot.size < end {
-      below.append(without_shot(words[max(at, start + shot.size)..end], shot))
-    }
-
-    at = end
-  }
-
-  (above, below)
-}
-
-// A bare number after a word of its own, as in "light_010", is the layer's and not the shot's.
-fn without_shot(name: [Text], shot: [Text]) -> List<Text> {
-  if around(shot, name) is some((before, after)) {
-    return without_shot(before, shot) + without_shot(after, shot)
-  }
-
-  is_the_layers = number_at(name, shot) is some(at)
-    and is_bare_number(name[at])
-    and has_own_word(name[..at], shot)
-  if is_the_layers { name.list() } else { without_number(name, shot) }
-}
-
-// A name may have just part of the shot's, as "sh010_comp" has of ep01_sh010. That part ends with
-// the shot's number.
-fn without_number(name: [Text], shot: [Text]) -> List<Text> {
-  at = number_at(name, shot) else return name.list()
-  name[..at].filter(word => not shot.has(word)) + name[at + 1..]
-}
-
-fn number_at(name: [Text], shot: [Text]) -> Size? { name.find(try number_of(shot)) }
-
-// That's the last of its words that has a digit.
-fn number_of(shot: [Text]) -> Text? { shot.last_where(word => word.bytes.any(c => c.is_digit())) }
-
-// If a shot has no number, its name may be an ordinary word, as the second one in "fox_fox_shadow"
-// is. This returns what follows the first, if there are two.
-fn with_second_mention(shot: [Text], words: [Text]) -> List<Text> {
-  if number_of(shot) is not none { return [] }
-  (before, _) = around(shot, words) else return []
-  (first, _) = around(shot, before) else return []
-  words[first.size + shot.size..].list()
-}
-
-// A folder that has only the shot's words, as in "comp/fox/fox_010", is its sequence's or its
-// show's.
-fn has_own_word(name: [Text], shot: [Text]) -> Bool {
-  name.any(word => is_telling(word) and not shot.has(word))
-}
-
-// The last folder that has a name, once its bare numbers are left out too.
-fn nearest_name(folders: [List<Text>], shot: [Text]) -> List<Text> {
-  folders.map(words => unnumbered(words)).last_where(words => has_own_word(words, shot)) else []
-}
-
-// A show's layers, under the names that a folder may have for them.
-pub type LayerNames { by_name: Map<Text, Text> }
-
-pub fn LayerNames.new(layers: [Text]) -> LayerNames {
-  LayerNames { by_name: Map.of(layers, layer => (layer, layer)) }
-}
-
-// A longer name, such as "key_light", stands for a layer once that layer's files are found under
-// it.
-pub fn LayerNames.learn(edit self, folder: Str, identity: Identity) {
-  shot = words_in(identity.shot)
-  for name in folder_names(folders_around(shot, folder).0, shot) {
-    if not @by_name.has(name) and around(words_in(identity.layer), words_in(name)) is not none {
-      @by_name[name] = identity.layer
-    }
-  }
-}
-
-// As with a file, what follows the shot is the layer's whole name, so "comp/scripts" isn't comp. If
-// nothing does, it's the nearest folder that's named for a layer.
-fn LayerNames.found_in(self, folder: Str, shot: [Text]) -> Text? {
-  if joined(with_second_mention(shot, words_in(folder))) is some(name) and @by_name.has(name) {
-    return @by_name[name]
-  }
-
-  (above, below) = folders_around(shot, folder)
-  if joined(below) is some(name) { return @by_name.get(name) }
-  if nearest_name(above, shot).is_empty() { return @by_name.get(unnamed_layer) }
-  folder_names(above, shot)
-    .filter_map(name => @by_name.get(name) else @by_name.get(unnumbered(words_in(name)).join("_")))
-    .last()
-}
-
-fn folder_names(folders: [List<Text>], shot: [Text]) -> List<Text> {
-  folders.filter(words => has_own_word(words, shot)).filter_map(words => joined(words))
-}
-
-fn joined(words: [Text]) -> Text? {
-  var kept = List<Text>()
-  for word in words {
-    if is_telling(word) and not kept.has(word) { kept.push(word) }
-  }
-
-  if kept.is_empty() { none } else { kept.join("_") }
-}
-
-fn is_telling(word: Text) -> Bool {
-  version_number(word) is none
-    and not filler_words.has(word)
-    and not image_formats.has(word)
-    and not is_resolution(word)
-}
-
-fn is_resolution(word: Str) -> Bool {
-  (width, some(height)) = word.cut('x') else return false
-  width.parse_digits(10) is not none and height.parse_digits(10) is not none
 }

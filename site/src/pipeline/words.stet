@@ -1,4 +1,5 @@
-// Splits a name into words, so that it's matched however it's punctuated.
+// Splits a name into words, so that it's matched however it's punctuated. Saved work is filed
+// under names that these gave (see former_names.stet), so their answers can't change.
 
 // Splits at ASCII punctuation and spaces, so a name in any alphabet stays whole.
 pub fn words_in(text: Str) -> List<Text> {
