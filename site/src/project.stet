@@ -1,5 +1,4 @@
 // The page's state: what the coordinator has entered, and what each stage makes of it.
-import json { Json }
 import storage
 import time
 import ./pipeline/dips { Percent }
@@ -7,13 +6,10 @@ import ./pipeline/finishes { finishes }
 import ./pipeline/former_work { FormerWork }
 import ./pipeline/jobs { Deadline, Plan }
 import ./pipeline/layers { LayerChoice, Need, Recipe, Seconds }
-import ./pipeline/ledger { Ledger }
 import ./pipeline/listing { read_listing }
 import ./pipeline/mixed { mixed_layers }
 import ./pipeline/naming { ShotNames }
-import ./pipeline/night { Night }
 import ./pipeline/overrules { Overrule }
-import ./pipeline/rulings { Rulings }
 import ./pipeline/schedule { Machines, schedule }
 import ./pipeline/sequences { find_sequences }
 import ./pipeline/shots { asked_layers, priorities_of, read_shots }
@@ -21,80 +17,7 @@ import ./pipeline/survey { Survey }
 import ./pipeline/tracks { FrameId, Show }
 import ./pipeline/unread { unread_runs }
 import ./sample
-
-pub type Minutes = Int where 1 <= it <= 1440, "Give from 1 to 1,440 minutes."
-
-pub data Project {
-  listing: Text = "",
-  shot_list: Text = "",
-  layers: Map<Text, LayerChoice> = Map(),
-  ledger: Ledger = Ledger {},
-  small_percent: Percent = 50,
-  job_minutes: Minutes = 30,
-  machines: Machines = 6,
-  night: Night = Night {},
-  from_v1: FormerWork = FormerWork {},
-  from_v2: FormerWork = FormerWork {},
-}
-
-pub Project is Json {
-  is_saved = true
-  version = 3
-
-  fn upgrade(take old: ProjectV2) -> Project {
-    Project {
-      listing: old.listing,
-      shot_list: old.shot_list,
-      small_percent: old.small_percent,
-      job_minutes: old.job_minutes,
-      machines: old.machines,
-      night: old.night,
-      from_v1: old.former,
-      from_v2: FormerWork { layers: old.layers, rulings: old.rulings },
-    }
-  }
-}
-
-// Here and in ProjectV1, choices and rulings are filed under the names that former_names.stet
-// gives.
-data ProjectV2 {
-  listing: Text = "",
-  shot_list: Text = "",
-  layers: Map<Text, LayerChoice> = Map(),
-  rulings: Rulings = Rulings {},
-  small_percent: Percent = 50,
-  job_minutes: Minutes = 30,
-  machines: Machines = 6,
-  night: Night = Night {},
-  former: FormerWork = FormerWork {},
-}
-
-pub ProjectV2 is Json {
-  version = 2
-
-  fn upgrade(take old: ProjectV1) -> ProjectV2 {
-    ProjectV2 {
-      listing: old.listing,
-      shot_list: old.shot_list,
-      small_percent: old.small_percent,
-      job_minutes: old.job_minutes,
-      machines: old.machines,
-      former: FormerWork { layers: old.layers, rulings: old.rulings },
-    }
-  }
-}
-
-data ProjectV1 {
-  listing: Text = "",
-  shot_list: Text = "",
-  layers: Map<Text, LayerChoice> = Map(),
-  rulings: Rulings = Rulings {},
-  small_percent: Percent = 50,
-  job_minutes: Minutes = 30,
-  machines: Machines = 6,
-}
-
-pub ProjectV1 is Json
+import ./saved_work { Minutes, Project }
 
 live sample_project = Project { listing: sample.listing(), shot_list: sample.shot_list }
 live saved = storage.slot("retake", @sample_project, shows_notice: false)
@@ -112,14 +35,15 @@ pub live night = @saved.value.night
 
 pub live listing = read_listing(@listing_text, @today)
 pub live shot_list = read_shots(@shot_list_text)
-live shot_names = @shot_list.shots.map(shot => shot.name)
+live listed_names = @shot_list.shots.map(shot => shot.name)
+live shot_names = ShotNames(@listed_names)
 live layer_names = asked_layers(@shot_list.shots)
-pub live sequences = find_sequences(@listing, ShotNames(@shot_names), @layer_names)
-pub live mixed = mixed_layers(@listing, ShotNames(@shot_names))
-pub live unread = unread_runs(@listing, @sequences, ShotNames(@shot_names))
+pub live sequences = find_sequences(@listing, @shot_names, @layer_names)
+pub live mixed = mixed_layers(@listing, @shot_names)
+pub live unread = unread_runs(@listing, @sequences, @shot_names)
 pub live recipe = Recipe(@shot_list.shots, @sequences, @layer_choices)
 pub live show = Show(@shot_list.shots, @sequences, @recipe)
-live rulings = @ledger.rulings(@sequences, ShotNames(@shot_names))
+live rulings = @ledger.rulings(@sequences, @shot_names)
 pub live survey = Survey(@show, @rulings, @small_percent)
 live priorities = priorities_of(@shot_list.shots)
 live deadline = @night.length().map(seconds => Deadline { seconds, machines: @machines })
@@ -153,7 +77,7 @@ task refile_former_work {
 task lengthen_paths {
   restart on @sequences
 
-  (found, names) = (@sequences, ShotNames(@shot_names))
+  (found, names) = (@sequences, @shot_names)
   if @ledger.lengthened(found, names) == @ledger { return }
   @saved.change(it => it.ledger = it.ledger.lengthened(found, names))
 }
@@ -178,7 +102,7 @@ pub fn add_shots(lines: [Text]) {
 }
 
 pub fn overrule(frames: [FrameId], choice: Overrule) {
-  (found, names, seen) = (@sequences, ShotNames(@shot_names), @show)
+  (found, names, seen) = (@sequences, @shot_names, @show)
   @saved.change(it => it.ledger.overrule(found, names, seen, frames, choice))
 }
 
