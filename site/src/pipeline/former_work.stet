@@ -38,7 +38,7 @@ pub fn FormerWork.move_rulings(
         continue
       }
 
-      ledger.add(sharing[at].path(), frame, ruling)
+      ledger.add_if_absent(sharing[at].path(), frame, ruling)
     }
   }
 }

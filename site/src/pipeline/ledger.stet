@@ -13,8 +13,21 @@ import ./words { words_in }
 // Each path is like "sh010/comp/sh010_comp.####.exr".
 pub data Ledger is Json { by_path: Map<Text, Map<Frame, Ruling>> = Map() }
 
+// How a listed path is like a filed one, from the least alike to the most. It may be another copy
+// of the same layer and version, or the same but for beginning in a higher or a lower folder.
+type Likeness = other_copy | same_ending | same_path
+
 // A listed sequence that a filed path may stand for. `at` is its position among the sequences.
-data Match { at: Size, track: Text, closeness: Int, is_longer: Bool }
+data Match {
+  at: Size,
+  track: Text,
+  likeness: Likeness,
+  shared_parts: Size = 0,
+  is_longer: Bool = false,
+}
+
+// Of two paths that end as the filed one does, the closer shares more of it.
+fn Match.closeness(self) -> (Int, Size) { (Int(@likeness), @shared_parts) }
 
 // A ruling, with the sequences that are taken to have its file.
 data Entry { path: Text, frame: Frame, ruling: Ruling, homes: List<Match> }
@@ -26,12 +39,12 @@ fn Ledger.entries(self, sequences: [Sequence], names: ShotNames) -> List<Entry> 
     for frame, ruling in frames {
       fitting =
         matches.filter(it => ruling.applies_to(sequences[it.at].files.get(frame) else return false))
-      closest = fitting.map(it => it.closeness).max()
+      closest = fitting.map(it => it.closeness()).max()
       entries.push(Entry {
         path,
         frame,
         ruling,
-        homes: fitting.filter(it => it.closeness == closest),
+        homes: fitting.filter(it => it.closeness() == closest),
       })
     }
   }
@@ -39,8 +52,6 @@ fn Ledger.entries(self, sequences: [Sequence], names: ShotNames) -> List<Entry> 
   entries
 }
 
-// The closest is the same path. Then come those that begin in a higher or a lower folder, by how
-// much they share, and then other copies of the same layer and version.
 fn matches_for(path: Str, sequences: [Sequence], names: ShotNames) -> List<Match> {
   (folder, name) = folder_and_name(path)
   (filed, identity) = (parts_of(path), names.identify(folder, name))
@@ -49,10 +60,15 @@ fn matches_for(path: Str, sequences: [Sequence], names: ShotNames) -> List<Match
     if sequence.identity.shot != identity.shot { continue }
     (listed, track) = (parts_of(sequence.path()), track_of(sequence.identity))
     if listed.ends_with(filed) or filed.ends_with(listed) {
-      closeness = min(listed.size, filed.size) + Int(listed == filed)
-      matches.push(Match { at, track, closeness, is_longer: listed.size > filed.size })
+      matches.push(Match {
+        at,
+        track,
+        likeness: if listed == filed { :same_path } else { :same_ending },
+        shared_parts: min(listed.size, filed.size),
+        is_longer: listed.size > filed.size,
+      })
     } else if track == track_of(identity) {
-      matches.push(Match { at, track, closeness: 0, is_longer: false })
+      matches.push(Match { at, track, likeness: :other_copy })
     }
   }
 
@@ -86,9 +102,9 @@ pub fn Ledger.lengthened(self, sequences: [Sequence], names: ShotNames) -> Ledge
   var ledger = Ledger {}
   for entry in @entries(sequences, names) {
     longer = entry.homes.filter(it => it.is_longer)
-    if longer.is_empty() { ledger.add(entry.path, entry.frame, entry.ruling) }
+    if longer.is_empty() { ledger.add_if_absent(entry.path, entry.frame, entry.ruling) }
     for home in longer {
-      ledger.set(sequences[home.at].path(), entry.frame, entry.ruling)
+      ledger.overwrite(sequences[home.at].path(), entry.frame, entry.ruling)
     }
   }
 
@@ -104,31 +120,37 @@ pub fn Ledger.overrule(
   frames: [FrameId],
   overrule: Overrule,
 ) {
-  said = overruled(@rulings(sequences, names), show, frames, overrule)
   on_disk = frames.filter(id => show.tracks[id.track].file_at(id.index) is not none)
   ruled = Set.of(on_disk.map(id => (show.tracks[id.track].name(), show.frame_number(id))))
-  for entry in @entries(sequences, names) {
-    if entry.homes.any(home => ruled.has((home.track, entry.frame))) {
-      _ = @by_path[entry.path].swap_remove(entry.frame)
-    }
-  }
+  @forget(sequences, names, ruled)
 
+  // `overruled` is proved to make rulings that the survey heeds. It puts them under their tracks'
+  // names, so they're moved from there to their files' paths.
+  said = overruled(Rulings {}, show, on_disk, overrule)
   for id in on_disk {
     (track, frame) = (show.tracks[id.track], show.frame_number(id))
     if said.by_track.get(track.name())?.get(frame) is some(ruling) {
       pattern = track.chosen.pattern else panic("a file has a path")
-      @set(pattern.path(), frame, ruling)
+      @overwrite(pattern.path(), frame, ruling)
     }
   }
 
   @by_path.retain((_, filed) => not filed.is_empty())
 }
 
-fn Ledger.set(edit self, path: Str, frame: Frame, ruling: Ruling) {
+// Drops each ruling that applies to one of these frames, which are given with their tracks' names.
+fn Ledger.forget(edit self, sequences: [Sequence], names: ShotNames, frames: Set<(Text, Frame)>) {
+  for entry in @entries(sequences, names) {
+    if entry.homes.any(home => frames.has((home.track, entry.frame))) {
+      _ = @by_path[entry.path].swap_remove(entry.frame)
+    }
+  }
+}
+
+fn Ledger.overwrite(edit self, path: Str, frame: Frame, ruling: Ruling) {
   @by_path.get_or_insert(path, Map())[frame] = ruling
 }
 
-// A ruling that's there already stands.
-pub fn Ledger.add(edit self, path: Str, frame: Frame, ruling: Ruling) {
+pub fn Ledger.add_if_absent(edit self, path: Str, frame: Frame, ruling: Ruling) {
   _ = @by_path.get_or_insert(path, Map()).get_or_insert(frame, ruling)
 }
