@@ -138,3 +138,8 @@ pub fn four_shots(lost: [Int] = [8, 4, 4, 0]) -> List<Text> {
 pub fn four_lines(sh010: Str = "", sh020: Str = "", sh030: Str = "") -> Text {
   "sh010 1001-1012 {sh010}\nsh020 1001-1012 {sh020}\nsh030 1001-1012 {sh030}\nsh040 1001-1012"
 }
+
+// Lists frames as find does, with no dot before their numbers.
+pub fn undotted(path: Str, frames: [Int]) -> Text {
+  frames.map(frame => "./{path}{frame}.exr\n").join("")
+}

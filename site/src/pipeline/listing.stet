@@ -4,6 +4,8 @@ import time { Date }
 import ./amounts { Bytes, is_size_unit, read_clock, read_size }
 import ./dates { Calendar, calendar_for }
 import ./editions { version_number }
+import ./paths { folder_and_name, followed, plain_path }
+import ./prompts { has_prompt_arrow, is_placed_like_a_prompt, is_windows_prompt }
 
 // When one sequence is on disk in several formats, the earliest of these is the one that's checked,
 // except that previews come last.
@@ -91,15 +93,17 @@ fn ls_folder(line: Str) -> Str? {
   if path.bytes is ['\'', .., '\''] | ['"', .., '"'] { path[1..path.size - 1] } else { path }
 }
 
-// Before a path, these mean that the line is a prompt, or has a file's size, date or other columns.
-const column_or_prompt_bytes = ascii_set("0123456789$#%>/\",;\t")
+// Before a path, these mean that the line has a file's size, date or other columns.
+const column_bytes = ascii_set("0123456789/\",;\t")
 
 // In other languages, dir's heading is still a few words and then a Windows path.
 fn dir_folder(line: Str) -> Str? {
   start = try windows_path_start(line)
   (label, folder) = (line[..start], line[start..])
-  if label.is_empty() or label.bytes.find_in(column_or_prompt_bytes) is not none { return none }
-  if folder.has('>') or words_of(folder).any(word => is_image(word)) { return none }
+  if label.is_empty() or label.bytes.find_in(column_bytes) is not none { return none }
+  if is_windows_prompt(label, folder) or words_of(folder).any(word => is_image(word)) {
+    return none
+  }
 
   // This is a share's volume line, such as "Volume in drive \\nas\show is Data".
   if folder.strip_prefix(`\\`) is some(share) and share.count(`\`) == 1 and share.has(' ') {
@@ -119,22 +123,6 @@ fn windows_path_start(line: Str) -> Size? {
 fn full_path(folder: Text?, path: Str) -> Text {
   plain = plain_path(path)
   if folder is some(parent) and not plain.has('/') { plain_path("{parent}/{plain}") } else { plain }
-}
-
-// A link's target counts from the link's own folder, unless it begins with a slash.
-fn followed(link: Str, target: Str) -> Text {
-  whole = plain_path(if target.starts_with("/") { target } else { "{link}/../{target}" })
-  var parts = List<Text>()
-  for part in whole.split('/') {
-    if part == ".." { _ = parts.pop() } else { parts.push(part) }
-  }
-
-  parts.join("/")
-}
-
-fn plain_path(path: Str) -> Text {
-  slashed = path.replace("\\", "/")
-  slashed.split('/').list().filter(part => part != "" and part != ".").join("/")
 }
 
 // Returns the images that a line names, or none if it's an error or makes no sense.
@@ -158,13 +146,10 @@ fn read_line(line: [Text], calendar: Calendar) -> List<Image>? {
   [Image { path: image.path, target: line[arrow + 1..].join(" ") }]
 }
 
-// A line with one of these is a prompt, or a link to a folder whose files aren't listed.
-const prompt_or_link_marks: List<Text> = [">", "❯", "➜"]
-
 // The path on a line that has no image.
 fn other_entry(words: [Text], calendar: Calendar) -> Image? {
   last_slash = try words.find_last_where(word => word.has('/') or word.has('\\'))
-  if words.any(word => prompt_or_link_marks.any(mark => word.contains(mark))) { return none }
+  if has_prompt_arrow(words) { return none }
 
   // A name may have spaces, so it runs on for as long as the rest of the line makes no sense.
   earliest_end = if is_long_line(words) { words.size } else { last_slash + 1 }
@@ -180,7 +165,9 @@ fn folders_shown(entries: [Image], images: [Image]) -> Set<Text> {
   in_use = Set.of(images.filter(it => it.path.has('/')).map(it => Text(it.path.cut_last('/').0)))
   known = Set.of(in_use.keys().flat_map(folder => folder.split('/').list().map(part => Text(part))))
   Set.of(entries.filter_map(entry => {
-    if is_prompt(entry, known) { return none }
+    // A prompt never has both a size and a time.
+    has_facts = entry.facts.size is not none and entry.facts.written is not none
+    if not has_facts and is_placed_like_a_prompt(entry.path, known) { return none }
     path = plain_path(without_branches(entry.path))
     (parent, some(name)) = path.cut_last('/') else return none
     is_file = name.cut_last('.').1 is some(extension) and version_number(extension) is none
@@ -188,26 +175,10 @@ fn folders_shown(entries: [Image], images: [Image]) -> Set<Text> {
   }))
 }
 
-const prompt_ends = ascii_set("$#%")
-
-// "100% Wolf/v002" looks just like "farm% ls a/v002". But a prompt has no size and time, and its
-// marks aren't in the `known` names, which are those of the folders that images are under.
-fn is_prompt(entry: Image, known: Set<Text>) -> Bool {
-  if entry.facts.size is not none and entry.facts.written is not none { return false }
-  parts = entry.path.replace("\\", "/").split('/').list().map(part => Text(part))
-  rest = parts.map(part => if known.has(part) { "_" } else { copy part }).join("/")
-  words = rest.words().list()
-  prompt_ends.has(rest[0])
-    or (words[0].has('@') and rest.bytes.find_in(prompt_ends) is not none)
-    or words.any(
-      word => prompt_ends.has(word[word.size - 1]) or word.starts_with("~") or word.contains(":~")
-    )
-}
-
 // The files that a line names, apart from its images.
 fn other_files_on(line: [Text], has_images: Bool, calendar: Calendar) -> List<Text> {
   words = line[..line.find("->") else line.size]
-  names = words.filter(word => not is_image(word) and is_file_name(last_part(word)))
+  names = words.filter(word => not is_image(word) and is_file_name(folder_and_name(word).1))
   if has_images { return names }
   if words.first_items(3).first_where(word => is_permissions(word)) is some(permissions) {
     if permissions.starts_with("d") { return [] }
@@ -221,15 +192,14 @@ fn other_files_on(line: [Text], has_images: Bool, calendar: Calendar) -> List<Te
     if names.size > 1 and entry.facts == FileFacts {} { return names }
 
     // Here a folder is only told from a file by dir's <DIR>, or by its having no extension.
-    if not entry.path.starts_with("<") and last_part(entry.path).has('.') { return [entry.path] }
+    if not entry.path.starts_with("<") and folder_and_name(entry.path).1.has('.') {
+      return [entry.path]
+    }
+
     break
   }
 
   []
-}
-
-fn last_part(path: Str) -> Str {
-  path[(path.bytes.find_last_where(c => c is '/' | '\\') else -1) + 1..]
 }
 
 fn is_long_line(words: [Text]) -> Bool { words.first_items(3).any(word => is_permissions(word)) }
