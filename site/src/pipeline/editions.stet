@@ -1,4 +1,4 @@
-// Which render of a layer a path is for, as in "v002_rev2_take1".
+// An edition says which render of a layer a path is for, as in "v002_rev2_take1".
 
 const version_prefixes: List<Text> = ["v", "ver", "version"]
 const revision_prefixes: List<Text> = ["rev", "take"]
@@ -36,7 +36,7 @@ pub fn Edition.label(self) -> Text {
 
 // Of two versions, two revs or two takes, the last counts.
 pub fn read_edition(words: [Text]) -> Edition? {
-  last = try words.filter_map(word => version_number(word)).last()
+  last = try words.filter_map(word => edition_number(word)).last()
   version = last_number(version_prefixes, words)
   Edition {
     version: version else 0,
@@ -47,7 +47,7 @@ pub fn read_edition(words: [Text]) -> Edition? {
 }
 
 // The number of a version, a rev or a take.
-pub fn version_number(word: Str) -> Int? {
+pub fn edition_number(word: Str) -> Int? {
   number_after(version_prefixes, word) else number_after(revision_prefixes, word)
 }
 

@@ -2,7 +2,7 @@
 // sequence, so that old frames aren't taken for the new ones.
 part of sequences
 
-import ./editions { version_number }
+import ./editions { edition_number }
 import ./layer_names { LayerNames }
 import ./naming { edition_in }
 import ./path_words { ShotWords }
@@ -49,7 +49,7 @@ fn preview_folders(sequences: [Sequence], with_frames: Set<Text>) -> List<Text> 
 // An empty folder that's called just "v002" stands for each layer of the version before it.
 fn told_by_siblings(folder: Str, sequences: [Sequence]) -> List<Sequence> {
   (parent, some(name)) = folder.cut_last('/') else return []
-  if version_number(name) is none { return [] }
+  if edition_number(name) is none { return [] }
   siblings = sequences.filter(sequence => is_under(sequence.pattern.folder, parent))
   newest = siblings.max_by(sibling => sibling.recency())?.identity.edition else return []
   found = siblings.filter_map(sibling => {

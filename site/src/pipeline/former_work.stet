@@ -6,7 +6,7 @@ import ./layers { LayerChoice }
 import ./ledger { Ledger }
 import ./rulings { Rulings, track_name }
 import ./sequences { Sequence }
-import ./versions { choose_take, format_rank }
+import ./versions { choose_render, format_rank }
 import ./words { words_in }
 
 pub data FormerWork is Json {
@@ -67,7 +67,7 @@ fn checked_first(sharing: [Sequence], saved_as: SavedAs) -> List<Sequence> {
     return sharing.sorted_by(it => (-v1_name_of(it).revision, format_rank(it), -it.files.size))
   }
 
-  checked = choose_take(sharing, none).pattern
+  checked = choose_render(sharing, none).pattern
   sharing.sorted_by(it => checked != it.pattern)
 }
 

@@ -82,26 +82,26 @@ spec fn runs_ticked_layers_side_by_side(jobs: [Job], show: Show) -> Bool {
   }
 }
 
-// A job waits for no other, unless that has a frame which one of its own is built from or carries
-// on from.
+// A job waits for no other, unless that has a prerequisite of one of its frames.
 pub spec fn waits_for_nothing_else(jobs: [Job], show: Show) -> Bool {
   every job in jobs {
     every earlier in job.after {
-      earlier < jobs.size and has_a_source(jobs[earlier], job.frames, show)
+      earlier < jobs.size and has_a_prerequisite(jobs[earlier], job.frames, show)
     }
   }
 }
 
-spec fn has_a_source(job: Job, frames: [FrameId], show: Show) -> Bool {
+// A frame's prerequisites are its sources, and any frame that it carries on from.
+spec fn has_a_prerequisite(job: Job, frames: [FrameId], show: Show) -> Bool {
   any frame in frames {
-    any source in job.frames {
-      show.is_built_from(frame, source) or show.carries_on_from(frame, source)
+    any other in job.frames {
+      show.is_built_from(frame, other) or show.carries_on_from(frame, other)
     }
   }
 }
 
 // A job has some frames of one lot, and takes as long as their layers' times add up to.
-spec fn is_timed_right(job: Job, show: Show) -> Bool {
+spec fn has_right_lot_and_time(job: Job, show: Show) -> Bool {
   job.frames.size > 0
     and (every frame in job.frames { is_in_lot(show, job.lot, frame) })
     and job.seconds == job.frames.sum(frame => seconds_for(frame, show))
@@ -200,7 +200,7 @@ pub fn Plan.new(
   claim runs_ticked_layers_in_order(result.jobs, survey)
   claim runs_ticked_layers_side_by_side(result.jobs, survey.show)
   claim waits_for_nothing_else(result.jobs, survey.show)
-  claim every job in result.jobs { is_timed_right(job, survey.show) }
+  claim every job in result.jobs { has_right_lot_and_time(job, survey.show) }
   claim every job in result.jobs { is_within_a_batch(job, result.batches, survey.show) }
   claim are_in_order(result.jobs, survey.show)
   claim are_about_equal(result.jobs, result.batches, survey, job_seconds)

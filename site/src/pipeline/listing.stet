@@ -3,7 +3,7 @@ import json { Json }
 import time { Date }
 import ./amounts { Bytes }
 import ./dates { calendar_for }
-import ./editions { version_number }
+import ./editions { edition_number }
 import ./paths { followed, plain_path }
 import ./prompts { is_placed_like_a_prompt, is_windows_prompt }
 
@@ -129,7 +129,7 @@ fn folders_shown(entries: [Entry], images: [Image]) -> Set<Text> {
     if not has_facts and is_placed_like_a_prompt(entry.path, known) { return none }
     path = plain_path(without_branches(entry.path))
     (parent, some(name)) = path.cut_last('/') else return none
-    is_file = name.cut_last('.').1 is some(extension) and version_number(extension) is none
+    is_file = name.cut_last('.').1 is some(extension) and edition_number(extension) is none
     if is_file { Text(parent) } else { path }
   }))
 }

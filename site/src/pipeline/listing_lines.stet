@@ -200,7 +200,7 @@ fn is_file_name(word: Str) -> Bool {
   not word.has('/')
     and not word.has('\\')
     and extension.bytes is ['a'..='z' | 'A'..='Z', ..]
-    and version_number(extension) is none
+    and edition_number(extension) is none
 }
 
 fn is_image(word: Str) -> Bool {

@@ -1,5 +1,5 @@
 // Works out a sequence's shot, layer and version from the words in its path.
-import ./editions { Edition, read_edition, version_number }
+import ./editions { Edition, read_edition, edition_number }
 import ./layer_names { LayerNames, layer_name }
 import ./path_words { ShotWords, is_telling }
 import ./words { words_in }
@@ -49,15 +49,15 @@ fn is_named_for(folder: [Text], names: [Text]) -> Bool {
 
 // If a render only has its version from a folder such as "fox_v7", this is that folder's path.
 pub fn version_lender(folder: Str, stem: Str, shot: Str, layer: Str) -> Text? {
-  if names_a_version(stem) { return none }
+  if names_an_edition(stem) { return none }
   parts = folder.split('/').list()
-  at = try parts.find_last_where(part => names_a_version(part))
+  at = try parts.find_last_where(part => names_an_edition(part))
   names = words_in("{shot} {layer}")
   if is_named_for(words_in(parts[at]), names) { none } else { parts[..at + 1].join("/") }
 }
 
-fn names_a_version(text: Str) -> Bool {
-  words_in(text).any(word => version_number(word) is not none)
+fn names_an_edition(text: Str) -> Bool {
+  words_in(text).any(word => edition_number(word) is not none)
 }
 
 // What a folder with no frames was meant for, if its path names a listed shot, a version, and one

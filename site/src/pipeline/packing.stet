@@ -46,7 +46,7 @@ spec fn are_packed(
 ) -> Bool {
   every at in start..jobs.size {
     is_of_batch(jobs[at], batch, shots, survey.show)
-      and is_timed_right(jobs[at], survey.show)
+      and has_right_lot_and_time(jobs[at], survey.show)
       and jobs[at].seconds <= most_seconds(survey, shots, jobs[at].lot, job_seconds)
       and every later in at + 1..jobs.size {
         (jobs[at].lot.wave, turn_of(jobs[at].lot, survey.show))
@@ -84,7 +84,7 @@ fn pack(survey: Survey, batches: [Batch], job_seconds: Seconds) -> Plan {
   }
 
   claim waits_rightly(result.jobs, survey)
-  claim every job in result.jobs { is_timed_right(job, survey.show) }
+  claim every job in result.jobs { has_right_lot_and_time(job, survey.show) }
   claim every job in result.jobs { is_within_a_batch(job, batches, survey.show) }
   claim are_in_order(result.jobs, survey.show)
   claim are_about_equal(result.jobs, batches, survey, job_seconds)
@@ -96,7 +96,9 @@ fn pack(survey: Survey, batches: [Batch], job_seconds: Seconds) -> Plan {
       times_planned(plan.jobs, frame) == times_due(survey, batches[..batch], frame)
     }
 
-    invariant every job in plan.jobs { job.batch < batch and is_timed_right(job, survey.show) }
+    invariant every job in plan.jobs {
+      job.batch < batch and has_right_lot_and_time(job, survey.show)
+    }
 
     plan.add_batch(survey, batch, shots, job_seconds)
   }
@@ -217,7 +219,7 @@ fn Plan.add_lot(
     invariant @jobs.size == start + at and @jobs[..start] == old @jobs
     invariant every added in start..@jobs.size {
       @jobs[added].lot == lot
-        and is_timed_right(@jobs[added], survey.show)
+        and has_right_lot_and_time(@jobs[added], survey.show)
         and is_of_batch(@jobs[added], batch, shots, survey.show)
         and @jobs[added].seconds == time_of(pieces[added - start])
     }
@@ -305,7 +307,10 @@ fn Plan.add(edit self, survey: Survey, batch: Size, shots: Batch, lot: Lot, piec
 
 fn Plan.jobs_to_wait_for(self, show: Show, frames: [FrameId]) -> List<Size> {
   proved require frames.size > 0
-  claim every at in result { at < @jobs.size and has_a_source(@jobs[at], frames, show) }
+  claim every at in result {
+    at < @jobs.size and has_a_prerequisite(@jobs[at], frames, show)
+  }
+
   claim every frame in frames {
     every source: FrameId {
       if show.is_built_from(frame, source) and @job_of.get(source) is some(at) { result.has(at) }
@@ -318,22 +323,22 @@ fn Plan.jobs_to_wait_for(self, show: Show, frames: [FrameId]) -> List<Size> {
     }
   }
 
-  var sources = frames.flat_map(frame => show.sources(frame))
-  if show.frame_before(frames[0]) is some(before) { sources.push(before) }
+  var prerequisites = frames.flat_map(frame => show.sources(frame))
+  if show.frame_before(frames[0]) is some(before) { prerequisites.push(before) }
   prove every frame in frames {
     every source: FrameId {
-      if show.is_built_from(frame, source) { sources.has(source) }
+      if show.is_built_from(frame, source) { prerequisites.has(source) }
     }
   }
 
-  jobs = sources.filter_map(source => @job_of.get(source))
-  prove every source in sources {
+  jobs = prerequisites.filter_map(source => @job_of.get(source))
+  prove every source in prerequisites {
     any frame in frames {
       show.is_built_from(frame, source) or show.carries_on_from(frame, source)
     }
   }
 
-  prove every at in jobs { has_a_source(@jobs[at], frames, show) }
+  prove every at in jobs { has_a_prerequisite(@jobs[at], frames, show) }
   after = Set.of(jobs).keys().sorted()
   prove every at: Size { after.has(at) == jobs.has(at) }
   after

@@ -1,6 +1,6 @@
 // Sorts a path's words into those that mention its shot, those that tell nothing, and the rest,
 // which may name its layer.
-import ./editions { version_number }
+import ./editions { edition_number }
 import ./listing { image_formats }
 import ./words { around, is_bare_number, words_in }
 
@@ -12,7 +12,7 @@ const filler_words: List<Text> = [
 
 // The word could be part of a shot's name or a layer's.
 pub fn is_telling(word: Text) -> Bool {
-  version_number(word) is none
+  edition_number(word) is none
     and not filler_words.has(word)
     and not image_formats.has(word)
     and not is_resolution(word)

@@ -1,5 +1,5 @@
 // Splits an image's path into its frame number and all the rest.
-import ./editions { version_number }
+import ./editions { edition_number }
 import ./paths { folder_and_name }
 import ./ranges { Frame }
 import ./words { words_in }
@@ -56,7 +56,7 @@ fn frame_position(name: Str) -> (Size, Size)? {
   }
 
   start = (name.bytes.find_last_where(c => not c.is_digit()) else -1) + 1
-  if start < name.size and version_number(last_word) is none { return (start, name.size) }
+  if start < name.size and edition_number(last_word) is none { return (start, name.size) }
 
   // A shorter number in the middle of a name is more likely a shot's.
   number =

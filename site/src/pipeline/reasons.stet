@@ -95,10 +95,10 @@ pub fn downstream_count(show: Show, run: Run) -> Int {
     if show.tracks[at].shot != show.tracks[run.track].shot { break }
     for index in 0..show.tracks[at].range.count() {
       id = FrameId { track: at, index }
-      is_redone = show.tracks[at].redoes_to_end
-        and index > 0
-        and reached.has(FrameId { ..id, index: index - 1 })
-      if is_redone or show.sources(id).any(source => reached.has(source)) { _ = reached.add(id) }
+      follows_reached = show.frame_before(id) is some(before) and reached.has(before)
+      if follows_reached or show.sources(id).any(source => reached.has(source)) {
+        _ = reached.add(id)
+      }
     }
   }
 

@@ -1,6 +1,6 @@
 // The shot list, which says what frames there ought to be.
 import ./amounts { read_stamp }
-import ./editions { version_number }
+import ./editions { edition_number }
 import ./ranges { Frame, Step }
 import ./shot_rows { Row, read_rows }
 import ./step_words { is_spelled_step, step_named }
@@ -126,7 +126,7 @@ fn read_request(word: Str) -> LayerRequest {
   }
 
   name = request.name
-  if is_spelled_step(name) or version_number(name) is not none or is_changed_keyword(name) {
+  if is_spelled_step(name) or edition_number(name) is not none or is_changed_keyword(name) {
     fail Unreadable { message: "“{word}” isn't a layer. Put layers last, as in char:twos comp:v4." }
   }
 

@@ -8,7 +8,7 @@ import ./ranges { Frame, FrameRange }
 import ./rulings { track_name }
 import ./sequences { Sequence }
 import ./shots { Shot }
-import ./versions { Take, choose_take, is_later_copy, is_taken_from }
+import ./versions { ChosenRender, choose_render, is_later_copy, is_chosen_from }
 
 part delivery
 part proofs/tracks
@@ -16,7 +16,7 @@ part proofs/tracks
 pub data Track {
   shot: Text,
   layer: Text,
-  chosen: Take,
+  chosen: ChosenRender,
   range: FrameRange,
   // The positions in the show of the tracks that it's built from.
   inputs: List<Size> = [],
@@ -168,7 +168,7 @@ fn Show.add_shot(edit self, shot: Shot, sequences: [Sequence], recipe: Recipe) {
     invariant every at in start..@tracks.size { is_track_of(@tracks[at], shot, sequences, recipe) }
 
     candidates = sequences.filter(found => found.identity.layer == layer.name)
-    chosen = choose_take(candidates, shot.request_for(layer.name).version)
+    chosen = choose_render(candidates, shot.request_for(layer.name).version)
     own_frames = evidence(shot, chosen.files.keys())
 
     track = Track {
@@ -189,7 +189,7 @@ fn Show.add_shot(edit self, shot: Shot, sequences: [Sequence], recipe: Recipe) {
       changed: shot.changed,
     }
 
-    proof takes_one_sequence(track, sequences, candidates)
+    proof has_one_sequence(track, sequences, candidates)
 
     // allow(slow-guard): The check only looks at the track's own few inputs.
     @add(track)

@@ -6,10 +6,14 @@ import ./ranges { Frame }
 import ./sequences { Sequence }
 
 // The version that's to be delivered. It has no pattern if none of it is on disk, or only previews.
-pub data Take { edition: Edition, pattern: Pattern? = none, files: Map<Frame, FileFacts> = Map() }
+pub data ChosenRender {
+  edition: Edition,
+  pattern: Pattern? = none,
+  files: Map<Frame, FileFacts> = Map(),
+}
 
-// Takes the newest version, or the one that the shot list pins, however few frames that has.
-pub fn choose_take(candidates: [Sequence], pinned: Int?) -> Take {
+// Chooses the newest version, or the one that the shot list pins, however few frames that has.
+pub fn choose_render(candidates: [Sequence], pinned: Int?) -> ChosenRender {
   claim every other in candidates {
     if fits(other, pinned) { other.recency() <= result.edition.recency() }
   }
@@ -18,7 +22,7 @@ pub fn choose_take(candidates: [Sequence], pinned: Int?) -> Take {
 
   // Its files are those of a single sequence of that edition, so no other's can fill a hole.
   claim if any sequence in candidates { fits(sequence, pinned) } {
-    any sequence in candidates { is_taken_from(result, sequence, candidates) }
+    any sequence in candidates { is_chosen_from(result, sequence, candidates) }
   } else {
     result.files.is_empty()
       and result.edition == Edition { version: pinned else 0, pin: pinned else 0 }
@@ -26,21 +30,25 @@ pub fn choose_take(candidates: [Sequence], pinned: Int?) -> Take {
 
   allowed = candidates.filter(it => fits(it, pinned))
   newest = allowed.map(it => it.recency()).max()
-    else return Take { edition: Edition { version: pinned else 0, pin: pinned else 0 } }
+    else return ChosenRender { edition: Edition { version: pinned else 0, pin: pinned else 0 } }
   copies = allowed.filter(it => it.recency() == newest)
   best = best_copy(copies)
   spec source = best
   chosen = if is_only_a_preview(best, candidates) {
-    Take { edition: best.identity.edition }
+    ChosenRender { edition: best.identity.edition }
   } else {
-    Take { edition: best.identity.edition, pattern: best.pattern, files: best.files }
+    ChosenRender { edition: best.identity.edition, pattern: best.pattern, files: best.files }
   }
 
-  prove is_taken_from(chosen, source, candidates)
+  prove is_chosen_from(chosen, source, candidates)
   chosen
 }
 
-pub spec fn is_taken_from(chosen: Take, sequence: Sequence, candidates: [Sequence]) -> Bool {
+pub spec fn is_chosen_from(
+  chosen: ChosenRender,
+  sequence: Sequence,
+  candidates: [Sequence],
+) -> Bool {
   sequence.identity.edition == chosen.edition
     and (every other in candidates {
       if other.identity.edition == chosen.edition {

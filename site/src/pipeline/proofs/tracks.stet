@@ -47,17 +47,17 @@ proof fn judges_the_right_frames(track: Track, shot: Shot, sequences: [Sequence]
   prove every frame, _ in track.chosen.files { in_shot.has(frame) }
 }
 
-proof fn takes_one_sequence(track: Track, sequences: [Sequence], candidates: [Sequence]) {
+proof fn has_one_sequence(track: Track, sequences: [Sequence], candidates: [Sequence]) {
   require identical(candidates, sequences.filter(found => found.identity.layer == track.layer))
   require if any found in candidates { found.identity.edition == track.chosen.edition } {
-    any found in candidates { is_taken_from(track.chosen, found, candidates) }
+    any found in candidates { is_chosen_from(track.chosen, found, candidates) }
   } else {
     track.chosen.files.is_empty()
   }
 
   claim has_one_versions_files(track, sequences)
 
-  if candidates.first_where(found => is_taken_from(track.chosen, found, candidates))
+  if candidates.first_where(found => is_chosen_from(track.chosen, found, candidates))
       is some(found) {
     prove sequences.has(found) and is_version_of(found, track)
   }
