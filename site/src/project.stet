@@ -128,8 +128,8 @@ pub fn set_need(layer: Text, need: Need) {
   @saved.change(it => it.layers.get_or_insert(layer, LayerChoice {}).need = need)
 }
 
-pub fn set_redoes_to_end(layer: Text, is_ticked: Bool) {
-  @saved.change(it => it.layers.get_or_insert(layer, LayerChoice {}).redoes_to_end = is_ticked)
+pub fn set_redoes_to_end(layer: Text, is_redone: Bool) {
+  @saved.change(it => it.layers.get_or_insert(layer, LayerChoice {}).redoes_to_end = is_redone)
 }
 
 pub fn forget_layer_choices() { @saved.change(it => it.layers = Map()) }

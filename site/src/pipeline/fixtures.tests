@@ -81,11 +81,11 @@ pub fn sequences_of(shot_list: Str, listing: [Text]) -> List<Sequence> {
   find_sequences(listing_of(listing), ShotNames(shots.map(shot => shot.name)), asked_layers(shots))
 }
 
-// `ticked` has the layers that are redone to the end.
-pub fn show_of(shot_list: Str, listing: [Text], ticked: [Text] = []) -> Show {
+// `redone` has the layers that are redone to the end.
+pub fn show_of(shot_list: Str, listing: [Text], redone: [Text] = []) -> Show {
   shots = read_shots(shot_list).shots
   sequences = sequences_of(shot_list, listing)
-  choices = Map.of(ticked, layer => (copy layer, LayerChoice { redoes_to_end: true }))
+  choices = Map.of(redone, layer => (copy layer, LayerChoice { redoes_to_end: true }))
   Show(shots, sequences, Recipe(shots, sequences, choices))
 }
 
@@ -115,10 +115,10 @@ pub fn timed_jobs_of(
   shot_list: Str,
   listing: [Text],
   job_seconds: Seconds = 1800,
-  ticked: [Text] = [],
+  redone: [Text] = [],
   deadline: Deadline? = none,
 ) -> List<Text> {
-  show = show_of(shot_list, listing, ticked)
+  show = show_of(shot_list, listing, redone)
   plan_of(shot_list, show, job_seconds, deadline).jobs.map(job => {
     waits = if job.after.is_empty() { "" } else { " after {job_numbers(job.after)}" }
     "{frames_of(job, show)}: {job.seconds}s{waits}"

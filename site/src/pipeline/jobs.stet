@@ -10,9 +10,9 @@ import ./tracks { FrameId, Show }
 part batches
 part packing
 
-// The frames of a batch that are cut into jobs together. That's one shot's ticked layer, whose
-// position in the show is `ticked`, or else the rest of a wave.
-pub data Lot { wave: Size, ticked: Size? = none }
+// The frames of a batch that are cut into jobs together. That's one shot's redone layer, or else
+// the rest of a wave. `redone_track` is that layer's position among the show's tracks.
+pub data Lot { wave: Size, redone_track: Size? = none }
 
 // `batch` is a position among the plan's batches, and `after` has the positions of the jobs that
 // must finish before this one starts.
@@ -47,9 +47,9 @@ pub spec fn waits_for_sources(jobs: [Job], survey: Survey) -> Bool {
   }
 }
 
-// No frame of a ticked layer starts before the one before it is done. That one is just ahead of it
+// No frame of a redone layer starts before the one before it is done. That one is just ahead of it
 // in its job, or else in a job that it waits for.
-spec fn runs_ticked_layers_in_order(jobs: [Job], survey: Survey) -> Bool {
+spec fn runs_redone_layers_in_order(jobs: [Job], survey: Survey) -> Bool {
   every job in jobs {
     every at, frame in job.frames {
       every before: FrameId {
@@ -65,9 +65,9 @@ spec fn runs_ticked_layers_in_order(jobs: [Job], survey: Survey) -> Bool {
   }
 }
 
-// A shot's ticked layer shares no job, and waits for nothing else in its wave, such as another
+// A shot's redone layer shares no job, and waits for nothing else in its wave, such as another
 // shot's frames of that layer.
-spec fn runs_ticked_layers_side_by_side(jobs: [Job], show: Show) -> Bool {
+spec fn runs_redone_layers_side_by_side(jobs: [Job], show: Show) -> Bool {
   every job in jobs {
     every frame in job.frames {
       if show.has(frame) and show.tracks[frame.track].redoes_to_end {
@@ -111,9 +111,9 @@ spec fn is_in_lot(show: Show, lot: Lot, frame: FrameId) -> Bool {
   show.has(frame)
     and lot.wave == show.tracks[frame.track].wave
     and if show.tracks[frame.track].redoes_to_end {
-      lot.ticked == frame.track
+      lot.redone_track == frame.track
     } else {
-      lot.ticked is none
+      lot.redone_track is none
     }
 }
 
@@ -126,7 +126,7 @@ spec fn is_within_a_batch(job: Job, batches: [Batch], show: Show) -> Bool {
   job.batch < batches.size and every frame in job.frames { is_in(show, batches[job.batch], frame) }
 }
 
-// The jobs go batch by batch, and wave by wave within a batch. A wave's ticked layers come first,
+// The jobs go batch by batch, and wave by wave within a batch. A wave's redone layers come first,
 // in the show's order.
 spec fn are_in_order(jobs: [Job], show: Show) -> Bool {
   every at, job in jobs {
@@ -137,7 +137,7 @@ spec fn are_in_order(jobs: [Job], show: Show) -> Bool {
   }
 }
 
-spec fn turn_of(lot: Lot, show: Show) -> Int { lot.ticked else show.tracks.size }
+spec fn turn_of(lot: Lot, show: Show) -> Int { lot.redone_track else show.tracks.size }
 
 // A job is within one frame's time of its lot's share in its batch, except that the lot's last
 // may be shorter.
@@ -197,8 +197,8 @@ pub fn Plan.new(
   }
 
   claim waits_for_sources(result.jobs, survey)
-  claim runs_ticked_layers_in_order(result.jobs, survey)
-  claim runs_ticked_layers_side_by_side(result.jobs, survey.show)
+  claim runs_redone_layers_in_order(result.jobs, survey)
+  claim runs_redone_layers_side_by_side(result.jobs, survey.show)
   claim waits_for_nothing_else(result.jobs, survey.show)
   claim every job in result.jobs { has_right_lot_and_time(job, survey.show) }
   claim every job in result.jobs { is_within_a_batch(job, result.batches, survey.show) }

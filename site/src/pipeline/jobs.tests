@@ -18,11 +18,11 @@ test "a job waits for just the jobs that have its sources" {
 
 fn two_simulations(last: Int, lost: Int) -> List<Text> {
   listing = ["sh010", "sh020"].map(shot => simulated_shot(shot, last, lost))
-  timed_jobs_of("sh010 1001-{last}\nsh020 1001-{last}", listing, 1800, ticked: ["sim"])
+  timed_jobs_of("sh010 1001-{last}\nsh020 1001-{last}", listing, 1800, redone: ["sim"])
     .filter(job => job.contains(" sim "))
 }
 
-test "each shot's ticked layer has jobs of its own, and each waits for just the one before" {
+test "each shot's redone layer has jobs of its own, and each waits for just the one before" {
   expect two_simulations(1060, 1001) == [
     "sh010 sim v001 1001-1020: 1800s",
     "sh010 sim v001 1021-1040: 1800s after 1",
@@ -35,12 +35,12 @@ test "each shot's ticked layer has jobs of its own, and each waits for just the 
     == ["sh010 sim v001 1009-1012: 360s", "sh020 sim v001 1009-1012: 360s"]
 }
 
-test "ticked layers come first in their wave, on their step, and the rest is packed without them" {
+test "redone layers come first in their wave, on their step, and the rest is packed without them" {
   listing = [
     files("b_bg", "9..."), files("b_smoke", "9..."), files("b_comp", "9999"),
     files("a_bg", "9...9.9.9."), files("a_smoke", "9........."), files("a_comp", "9.9.9.9.9."),
   ]
-  expect timed_jobs_of("b 1-4\na 1-10 on twos", listing, 600, ticked: ["smoke"])[..6] == [
+  expect timed_jobs_of("b 1-4\na 1-10 on twos", listing, 600, redone: ["smoke"])[..6] == [
     "b smoke 2-3: 600s",
     "b smoke 4: 300s after 1",
     "a smoke 3-5x2: 600s",

@@ -25,7 +25,8 @@ pub data Layer {
   inputs: List<Text> = [],
   seconds: Seconds,
   need: Need,
-  // Once a frame needs rendering, so do the rest in its shot, as in a simulation.
+  // Once a frame needs rendering, so do the rest in its shot, as in a simulation. That's the
+  // checkbox "Redo to the end", and a layer that has it is called a redone layer.
   redoes_to_end: Bool = false,
   // How many shots have files for it.
   shot_count: Size = 0,

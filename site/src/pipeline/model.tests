@@ -15,13 +15,13 @@ pub data Settings {
   kept: List<Picture> = [],
 }
 
-// A frame that needs rendering, and those of its sources that do too. In a ticked layer, `before`
+// A frame that needs rendering, and those of its sources that do too. In a redone layer, `before`
 // is the frame before it, if that does.
 pub data Due {
   version: Int,
   seconds: Int,
   sources: List<Picture>,
-  is_ticked: Bool,
+  is_redone: Bool,
   before: Picture?,
 }
 
@@ -43,13 +43,13 @@ pub fn due_in(film: Film, settings: Settings) -> Map<Picture, Due> {
           .filter(source => due.has(source))
         hours = inputs.filter_map(input => input.file(input.showing(frame))?.hour)
           + [scene.changed_hour else 0]
-        is_ticked = settings.redone_to_end.has(strip.layer)
+        is_redone = settings.redone_to_end.has(strip.layer)
         before = strip.frames
           .map(other => Picture { ..picture, frame: other })
-          .last_where(other => is_ticked and other.frame < frame and due.has(other))
+          .last_where(other => is_redone and other.frame < frame and due.has(other))
         if sources.size > 0 or before is not none or strip.is_bad(picture, hours, film, settings) {
           seconds = settings.seconds.get(strip.layer) else strip.layer.seconds
-          due[picture] = Due { version: strip.version, seconds, sources, is_ticked, before }
+          due[picture] = Due { version: strip.version, seconds, sources, is_redone, before }
         }
       }
     }

@@ -31,7 +31,7 @@ spec fn is_due_in(survey: Survey, shots: Batch, frame: FrameId, lot: Lot) -> Boo
 
 spec fn waits_rightly(jobs: [Job], survey: Survey) -> Bool {
   waits_for_sources(jobs, survey)
-    and runs_ticked_layers_in_order(jobs, survey)
+    and runs_redone_layers_in_order(jobs, survey)
     and waits_for_nothing_else(jobs, survey.show)
 }
 
@@ -132,7 +132,7 @@ fn Plan.add_batch(edit self, survey: Survey, batch: Size, shots: Batch, job_seco
   }
 }
 
-// A ticked layer's jobs run one after another, so they're first in line, and share no job with
+// A redone layer's jobs run one after another, so they're first in line, and share no job with
 // anything that they would hold up.
 fn Plan.add_wave(
   edit self,
@@ -162,7 +162,8 @@ fn Plan.add_wave(
     invariant every frame: FrameId {
       times_planned(@jobs, frame)
         == times_planned(old @jobs, frame) + Int(
-          frame.track < at and is_due_in(survey, shots, frame, Lot { wave, ticked: frame.track })
+          frame.track < at
+            and is_due_in(survey, shots, frame, Lot { wave, redone_track: frame.track })
         )
     }
 
@@ -176,7 +177,7 @@ fn Plan.add_wave(
     }
 
     if track.redoes_to_end and track.wave == wave and shots.has(track.shot) {
-      @add_lot(survey, batch, shots, Lot { wave, ticked: at }, job_seconds)
+      @add_lot(survey, batch, shots, Lot { wave, redone_track: at }, job_seconds)
     }
   }
 
@@ -251,11 +252,16 @@ fn work_in(survey: Survey, shots: Batch, lot: Lot) -> List<Work> {
   claim every item in result { item.seconds == seconds_for(item.frame, survey.show) }
   claim is_unbroken(result, 0, survey)
 
-  (first, end) = if lot.ticked is some(at) { (at, at + 1) } else { (0, survey.show.tracks.size) }
+  (first, end) = if lot.redone_track is some(at) {
+    (at, at + 1)
+  } else {
+    (0, survey.show.tracks.size)
+  }
+
   var work = List<Work>()
   for at in first..end {
     track = survey.show.tracks[at]
-    if track.redoes_to_end != (lot.ticked is not none) { continue }
+    if track.redoes_to_end != (lot.redone_track is not none) { continue }
     if track.wave != lot.wave or not shots.has(track.shot) { continue }
     for index, verdict in survey.verdicts[at] {
       invariant every frame: FrameId {

@@ -9,14 +9,14 @@ test "a small frame is compared with a size that its layer really has" {
     == "It's 1,000 bytes, where its layer's largest is 2.0 MB."
 }
 
-fn smoke(sim: Str, ticked: [Text]) -> Survey {
+fn smoke(sim: Str, redone: [Text]) -> Survey {
   listing = [
     files("a_sim", sim),
     files("a_fx", "999999"),
     files("b_sim", "99"),
     files("b_fx", "99"),
   ]
-  Survey(show_of("a 1-6\nb 1-2", listing, ticked: ticked), Rulings {}, 50)
+  Survey(show_of("a 1-6\nb 1-2", listing, redone: redone), Rulings {}, 50)
 }
 
 test "a redone frame names its layer's first due frame, and any source that's due as well" {
@@ -36,7 +36,7 @@ fn spoiled(survey: Survey) -> List<Int> {
   origins(survey).map(run => downstream_count(survey.show, run))
 }
 
-test "a run spoils the rest of each ticked layer that it reaches" {
+test "a run spoils the rest of each redone layer that it reaches" {
   expect spoiled(smoke("9..999", [])) == [2]
   expect spoiled(smoke("9..999", ["fx"])) == [5]
   expect spoiled(smoke("9..999", ["sim"])) == [8]

@@ -46,7 +46,7 @@ spec fn is_sound(
   show: Show,
   verdicts: [List<Verdict>],
   id: FrameId,
-  is_in_tail: Bool,
+  is_being_redone: Bool,
   verdict: Verdict,
 ) -> Bool {
   spec file = show.tracks[id.track].file_at(id.index)
@@ -57,7 +57,7 @@ spec fn is_sound(
   (verdict == :missing) == (file is none)
     and (verdict == :empty) == (file?.size == 0)
     and (if file is none or file?.size == 0 { verdict.needs_render })
-    and (if has_damaged_source or is_in_tail {
+    and (if has_damaged_source or is_being_redone {
       verdict is :missing | :empty | :rejected | :carried
     } else {
       verdict != :carried
@@ -229,9 +229,9 @@ fn judge_track(
   }
 
   dips = find_dips(sizes_of(show.tracks[at]), small_percent)
-  var row = List<Verdict>(), is_in_tail = false
+  var row = List<Verdict>(), is_being_redone = false
   for index in 0..show.tracks[at].range.count() {
-    invariant row.size == index and is_in_tail == follows_damage(show.tracks[at], row, index)
+    invariant row.size == index and is_being_redone == follows_damage(show.tracks[at], row, index)
     invariant every done, judged in row {
       is_sound(
         show,
@@ -248,26 +248,26 @@ fn judge_track(
       earlier,
       rulings,
       dips[index] is not none,
-      is_in_tail,
+      is_being_redone,
     )
     row.push(verdict)
-    if show.tracks[at].redoes_to_end and verdict.needs_render { is_in_tail = true }
+    if show.tracks[at].redoes_to_end and verdict.needs_render { is_being_redone = true }
   }
 
   row
 }
 
-// `is_in_tail` says that the frame's track is being redone to the end, from an earlier frame.
+// `is_being_redone` says that the frame's track is being redone to the end, from an earlier frame.
 fn judge(
   show: Show,
   id: FrameId,
   earlier: [List<Verdict>],
   rulings: Rulings,
   is_small: Bool,
-  is_in_tail: Bool,
+  is_being_redone: Bool,
 ) -> Verdict {
   require show.has(id)
-  claim is_sound(show, earlier, id, is_in_tail, result)
+  claim is_sound(show, earlier, id, is_being_redone, result)
   claim if is_rejected(show, rulings, id) { result.needs_render }
   claim has_cause(show, rulings, id, is_small, result)
 
@@ -276,7 +276,9 @@ fn judge(
   if file.size == 0 { return :empty }
   decision = rulings.decision_on(track.name(), show.frame_number(id), file)
   if decision is some(:reject) { return :rejected }
-  if is_in_tail or show.sources(id).any(source => is_damaged(earlier, source)) { return :carried }
+  if is_being_redone or show.sources(id).any(source => is_damaged(earlier, source)) {
+    return :carried
+  }
 
   due = sources_written(show, id)
   is_stale = file.written is some(written) and due is some(moment) and written < moment

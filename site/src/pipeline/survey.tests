@@ -71,23 +71,23 @@ test "keeping a frame doesn't hide damage that comes later" {
     == ["...", "sts"]
 }
 
-test "any kind of damage has a ticked layer redone from there, and what's built from it too" {
+test "any kind of damage has a layer redone to the end from there, and what's built from it too" {
   (sim, expected) =
     each(("99.99", "..mcc"), ("99099", "..ecc"), ("99299", "..tcc"), ("99o99", "..scc"))
   listing = [files("a_sim", sim), files("a_fx", "99999")]
-  show = show_of("a 1-5 changed 2027-01-07 12:00", listing, ticked: ["sim"])
+  show = show_of("a 1-5 changed 2027-01-07 12:00", listing, redone: ["sim"])
   expect drawn(show) == [expected, "..ccc"]
 }
 
-test "a later frame of a ticked layer is carried, unless it's missing, empty or rejected" {
-  show = show_of("a 1-9 changed 2027-01-07 12:00", [files("a_sim", "9.92o0.99")], ticked: ["sim"])
+test "a later frame of a redone layer is carried, unless it's missing, empty or rejected" {
+  show = show_of("a 1-9 changed 2027-01-07 12:00", [files("a_sim", "9.92o0.99")], redone: ["sim"])
   expect drawn(show, rulings: ruled(show, FrameId { track: 0, index: 7 }, :reject)) == [".mcccemrc"]
 }
 
-test "a ticked layer is redone on its own step, and no further than its shot" {
+test "a layer is redone to the end on its own step, and no further than its shot" {
   listing = [
     files("a_sim", "9...9."), files("a_fx", "999999"), files("b_sim", "99"), files("b_fx", "99"),
   ]
-  expect drawn(show_of("a 1-6 layers: sim:twos\nb 1-2", listing, ticked: ["sim"]))
+  expect drawn(show_of("a 1-6 layers: sim:twos\nb 1-2", listing, redone: ["sim"]))
     == [".mc", "..cccc", "..", ".."]
 }

@@ -35,7 +35,7 @@ fn draw_settings(edit rng: Rng, film: Film) -> Settings {
     }
   }
 
-  // Half the films have nothing ticked.
+  // Half the films have no redone layer.
   if rng.chance(0.5) { settings.redone_to_end = layers.filter(_ => rng.chance(0.4)) }
   settings
 }
@@ -127,7 +127,7 @@ fn text_rows(sheet: Str) -> List<Row> {
 }
 
 // Both sheets have each due frame once, and a job comes after just the jobs that have its sources.
-// A ticked layer's job has nothing else, and also comes after the frame before its first.
+// A redone layer's job has nothing else, and also comes after the frame before its first.
 pub fn expect_sheets(table: Str, text: Str, due: Map<Picture, Due>) {
   cells = csv.rows(table, ',')[1..]
   rows = cells.map(row => csv_row(row))
@@ -150,7 +150,7 @@ pub fn expect_sheets(table: Str, text: Str, due: Map<Picture, Due>) {
     expect cells[at][6..] == ["{row.frames.size}", "{row.frames.size * first.seconds}"]
 
     pictures = rows.filter(other => other.job == row.job).flat_map(other => other.pictures())
-    if first.is_ticked { expect pictures == row.pictures() }
+    if first.is_redone { expect pictures == row.pictures() }
     var needed = pictures.flat_map(picture => due[picture].sources).map(source => job_of[source])
     if first.before is some(before) { needed.push(job_of[before]) }
     expect row.after == Set.of(needed).keys().sorted() and row.after.all(job => job < row.job)

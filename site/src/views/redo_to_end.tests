@@ -27,7 +27,7 @@ fn toggle(tab: BrowserTab, layer: Str) {
   tab.click("Redo to the end in {layer}")
 }
 
-fn ticked(tab: BrowserTab) -> List<Str> {
+fn redone_layers(tab: BrowserTab) -> List<Str> {
   open_stage(tab, "Layers")
   ["sim", "fx", "comp"].filter(layer => tab.is_checked("Redo to the end in {layer}"))
 }
@@ -36,7 +36,7 @@ fn of_each_layer(frames: Str) -> List<Text> {
   ["sim", "fx", "comp"].map(layer => "sh010 {layer} v001 {frames}")
 }
 
-test "a lost frame has a ticked simulation redone to the end of its shot" {
+test "a lost frame has a simulation redone to the end of its shot" {
   set_time_limit(2m)
   tab = open_smoke(listing(sim_lacking([1009])))
   toggle(tab, "sim")
@@ -55,7 +55,7 @@ test "a lost frame has a ticked simulation redone to the end of its shot" {
   expect jobs(tab) == of_each_layer("1009")
 }
 
-test "a ticked simulation's jobs run one after another, beside another shot's" {
+test "a redone simulation's jobs run one after another, beside another shot's" {
   set_time_limit(2m)
   shots = ["sh010", "sh020"].first_items(each(1, 2)).list()
   tab = open_smoke(
@@ -82,7 +82,7 @@ test "a ticked simulation's jobs run one after another, beside another shot's" {
   }
 }
 
-test "the tick adds nothing after a shot's last frame" {
+test "Redo to the end adds nothing after a shot's last frame" {
   set_time_limit(2m)
   tab = open_smoke(listing(sim_lacking([1012])))
   expect jobs(tab) == of_each_layer("1012")
@@ -105,7 +105,7 @@ test "keeping the first bad frame frees the rest, and rejecting another has them
   expect jobs(tab) == of_each_layer("1010-1012")
 }
 
-test "a later frame that was kept is redone too, and is kept again without the tick" {
+test "a later frame that was kept is redone too, and is kept again without Redo to the end" {
   set_time_limit(2m)
   tab = open_smoke(listing(sim_lacking([1009, 1011]) + tiny_sim(1011)))
   open_stage(tab, "Damage")
@@ -119,7 +119,7 @@ test "a later frame that was kept is redone too, and is kept again without the t
   }
 }
 
-test "carried damage has a ticked layer redone too, unless that's ignored" {
+test "carried damage has a layer redone to the end, unless that's ignored" {
   set_time_limit(2m)
   tab = open_smoke(listing(sim_lacking([1009])))
   toggle(tab, "fx")
@@ -139,36 +139,36 @@ test "a shot on twos is redone on twos" {
   expect jobs(tab) == of_each_layer("1007-1011x2")
 }
 
-test "a ticked layer's frame isn't stale for being older than the one before it" {
+test "a redone layer's frame isn't stale for being older than the one before it" {
   set_time_limit(2m)
   sim = render("sim", twelve()[..6], clock: "11:00") + render("sim", twelve()[6..], clock: "10:00")
   tab = open_smoke(listing(sim))
   toggle(tab, "sim")
-  expect ticked(tab) == ["sim"] and jobs(tab) == [] and tab.is_visible("No jobs tonight")
+  expect redone_layers(tab) == ["sim"] and jobs(tab) == [] and tab.is_visible("No jobs tonight")
 }
 
-test "the tick is saved, and is cleared with the layer's other settings" {
+test "Redo to the end is saved, and is cleared with the layer's other settings" {
   set_time_limit(2m)
   files = listing(sim_lacking([1009]))
   tab = open_smoke(files)
   toggle(tab, "sim")
   tab.reload()
-  expect jobs(tab) == of_each_layer("1009-1012") and ticked(tab) == ["sim"]
+  expect jobs(tab) == of_each_layer("1009-1012") and redone_layers(tab) == ["sim"]
   tab.click("Go back to the guesses")
-  expect ticked(tab) == [] and jobs(tab) == of_each_layer("1009")
+  expect redone_layers(tab) == [] and jobs(tab) == of_each_layer("1009")
 
   toggle(tab, "sim")
   tab.click("Start a new show")
   tab.click("Clear it all")
   tab.paste("File listing", files)
   tab.type("Shot list", two_shots)
-  expect ticked(tab) == []
+  expect redone_layers(tab) == []
 }
 
-test "work that was saved before the checkbox opens with nothing ticked, and the same jobs" {
+test "work that was saved before the checkbox opens with no layer redone, and the same jobs" {
   set_time_limit(2m)
   layers = `"layers":{"sim":{"seconds":60}}`
   tab = open_saved(each(1, 2), two_shots, [listing(sim_lacking([1009]))], [layers])
-  expect ticked(tab) == [] and tab.value("Seconds a frame of sim") == "60"
+  expect redone_layers(tab) == [] and tab.value("Seconds a frame of sim") == "60"
   expect jobs(tab) == of_each_layer("1009")
 }
