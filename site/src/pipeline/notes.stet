@@ -1,73 +1,14 @@
-// What the coordinator should know about how the listing was understood.
+// The notes on each shot's card, and the role that each sequence was given.
 import ./cadence { common_start, evidence }
 import ./layers { Recipe }
-import ./listing { Listing }
 import ./sequences { Sequence }
-import ./shots { Shot, ShotList }
+import ./shots { Shot }
 import ./tracks { Show, Track }
-
-// Reasons why the jobs may be incomplete, or have more in them than they should.
-pub fn warnings(listing: Listing, shot_list: ShotList) -> List<Text> {
-  var found = List<Text>()
-  if listing.unreadable_lines.first() is some(line) {
-    count = listing.unreadable_lines.size.with_noun("line", "lines")
-    found.push(
-      "{count} of the listing couldn't be read, starting at line {line}. Those files count as missing, and a newer version could be missed."
-    )
-  }
-
-  for problem in shot_list.problems.first_items(3) {
-    found.push("Line {problem.line} of the shot list is left out: {problem.message}")
-  }
-
-  if shot_list.problems.size > 3 {
-    found.push("The shot list has {shot_list.problems.size} bad lines in all.")
-  }
-
-  unsized = listing.images.count(image => image.facts.size is none)
-  if unsized > 0 {
-    found.push("{no_fact(unsized, "size")}, so a truncated frame could be missed.")
-  }
-
-  undated = listing.images.count(image => image.facts.written is none)
-  if undated > 0 {
-    found.push("{no_fact(undated, "date")}, so a stale frame could be missed.")
-  }
-
-  found
-}
-
-fn no_fact(count: Int, fact: Str) -> Text {
-  "The listing has no {fact} for {count.with_noun("file", "files")}"
-}
-
-// A shot-list line for each shot that has files and isn't listed, from its first file to its last.
-pub fn unlisted_shots(sequences: [Sequence]) -> List<Text> {
-  unlisted = sequences.filter(found => not found.identity.is_listed and found.files.size > 0)
-  var lines = List<Text>()
-  for shot, group in unlisted.group_by(found => found.identity.shot) {
-    frames = group.flat_map(found => found.frames()).sorted()
-    lines.push("{shot} {frames[0]}-{frames[frames.size - 1]}")
-  }
-
-  lines.sorted()
-}
 
 // This guess could hide real gaps, so it's shown with the warnings as well as on the shot.
 pub fn is_guessed_twos(shot: Shot, tracks: [Track]) -> Bool {
   shot.step is none and tracks.any(track => {
     track.shot == shot.name and track.range.step == 2 and shot.request_for(track.layer).step is none
-  })
-}
-
-// The tracks that have files on frames which their step skips, as a comp on ones does in a shot on
-// twos. One such file may be a stray, and the last frame is often rendered anyway.
-pub fn off_step_tracks(shots: [Shot], show: Show) -> List<Track> {
-  by_name = Map.of(shots, shot => (shot.name, shot))
-  show.tracks.filter(track => {
-    shot = by_name[track.shot]
-    shot.request_for(track.layer).step is none
-      and evidence(shot, track.chosen.files.keys()).count(frame => not track.range.has(frame)) >= 2
   })
 }
 

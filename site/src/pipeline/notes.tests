@@ -1,4 +1,4 @@
-import ./fixtures { files, jobs_of, listing_of, rows, sequences_of, show_of }
+import ./fixtures { files, jobs_of, rows, sequences_of, show_of }
 import ./shots { read_shots }
 
 // Each note's first sentence, for a list of one shot.
@@ -34,23 +34,12 @@ test "a layer is only called absent if most shots have it" {
   expect absent_layers(tracks, recipe, 3).map(note => Text(note.cut(',').0)) == ["It has no bg"]
 }
 
-test "whatever couldn't be read or checked is warned of" {
-  expect warnings(listing_of([files("a_bg", "99")]), read_shots("a 1-2")).is_empty()
-  expect warnings(listing_of(["a.1.exr 5\na.2.exr what\na.3.exr"]), read_shots("a 1-2\nb")) == [
-    "1 line of the listing couldn't be read, starting at line 2. Those files count as missing, and a newer version could be missed.",
-    "Line 2 of the shot list is left out: b needs a frame range, such as 1001-1096.",
-    "The listing has no size for 1 file, so a truncated frame could be missed.",
-    "The listing has no date for 2 files, so a stale frame could be missed.",
-  ]
-}
-
-test "each sequence has a role, and an unlisted shot gets a line to add" {
+test "each sequence has a role" {
   shot_list = "a 1-2 layers: bg:v2"
   listing = ["a_bg_v1", "a_bg_v2", "a_bg_v3", "sh9_bg"].map(name => files(name, ".99"))
   sequences = sequences_of(shot_list, listing)
   expect sequences.map(found => role_of(found, show_of(shot_list, listing)))
     == [:older, :checked, :newer, :unlisted]
-  expect unlisted_shots(sequences) == ["sh9 2-3"]
 }
 
 test "an earlier take of the version to deliver is older, and isn't a second copy" {
@@ -84,15 +73,4 @@ test "a version that has only previews is said to, and they aren't called a copy
   expect notes_on("a 1-1", listing) == ["bg v002 has only previews"]
   expect sequences_of("a 1-1", listing).map(found => role_of(found, show_of("a 1-1", listing)))
     == [:older, :preview]
-}
-
-test "it takes two skipped frames of the delivered version, inside the shot and before its last" {
-  for (listing, count) in [
-    (files("a_bg", "..999999"), 1),
-    (files("a_bg", "99999.9999"), 0),
-    (files("a_bg_v1", "..999999") + files("a_bg_v2", "..9.9.9"), 0),
-  ] {
-    shot_list = "a 3-8 on twos"
-    expect off_step_tracks(read_shots(shot_list).shots, show_of(shot_list, [listing])).size == count
-  }
 }
