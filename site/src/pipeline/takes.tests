@@ -1,5 +1,5 @@
 // Revs and takes, which count within a version.
-import ./fixtures { empty_folder, jobs_of, plan_of, rows, show_of, twelve }
+import ./fixtures { empty_folder, folder, jobs_of, plan_of, rows, show_of, twelve }
 import ./sheet { sheet_csv }
 
 fn csv_jobs(listing: [Text]) -> List<Text> {
@@ -100,4 +100,55 @@ test "a link doesn't fill a hole from an older rev or take" {
     link = "lrwxrwxrwx 1 ana render 9 Jan  7 12:00 a/comp/{own}/a.1.exr -> ../{target}/a.1.exr"
     expect jobs_of("a 1-1 layers: comp", [link]).size == Int(is_older)
   }
+}
+
+// These are in order, from the oldest to the newest.
+const takes: List<(Int, Int)> = [(1, 1), (1, 3), (2, 1), (2, 2), (4, 1)]
+
+fn take_name(path: Str, at: Size) -> Text {
+  "v00{takes[at].0}_{if path.contains("revN") { "rev" } else { "take" }}{takes[at].1}"
+}
+
+fn take_folder(path: Str, at: Size, frames: [Int]) -> Text {
+  (version, revision) = takes[at]
+  filled = path.replace("VERSION", "v00{version}").replace("N", "{revision}")
+  (parent, name) = filled.cut(' ')
+  folder(parent, name else "sh010_comp", frames)
+}
+
+test "a take or a rev counts within its version, so an older version's later take stays old" {
+  path = each(
+    "sh010/comp/VERSION/takeN",
+    "sh010/comp_VERSION_revN",
+    "sh010/takeN/comp/VERSION",
+    "comp/VERSION/sh010/takeN",
+    "comp_VERSION sh010_comp_takeN",
+    "sh010/comp/VERSION sh010_comp_takeN",
+  )
+  newer = each(1..takes.size)
+  for older in 0..newer {
+    listing = [take_folder(path, older, twelve()), take_folder(path, newer, twelve(lost: [1005]))]
+    for order in [listing.list(), listing.reversed()] {
+      expect jobs_of("sh010 1001-1012", order) == ["sh010 comp {take_name(path, newer)} 1005"]
+    }
+  }
+}
+
+test "an empty take is delivered just if it's the newest" {
+  path = each("sh010/comp/VERSION/takeN", "sh010/comp_VERSION_revN")
+  (full, empty) = (each(0..takes.size), each(0..takes.size))
+  listing = [take_folder(path, full, twelve()), take_folder(path, empty, [])]
+  expect jobs_of("sh010 1001-1012", listing).join("")
+    == if empty > full { "sh010 comp {take_name(path, empty)} 1001-1012" } else { "" }
+}
+
+test "a folder that's called just v2 is empty for each layer of v1, whatever their takes" {
+  listing = [folder("a/v1", "bg_take1", [1]), folder("a/v1", "fx_take3", [1]), empty_folder("a/v2")]
+  expect jobs_of("a 1-1", listing) == ["a bg v002 1 + a fx v002 1"]
+}
+
+test "a take stands alone, and can be pinned, if the path's only version is the show's" {
+  listing = [folder("fox_v7/a/comp/take1", "a", [1]), empty_folder("fox_v7/a/comp/take2")]
+  expect jobs_of("a 1-1", listing) == ["a comp take2 1"]
+  expect jobs_of("a 1-1 layers: comp:v1", listing).is_empty()
 }
