@@ -50,7 +50,7 @@ test "a row asks for the same whatever its quoted notes contain" (one: Picks, tw
   }
 }
 
-test "so does a typed line" (picks: Picks) {
+test "a typed line asks for the same whatever its quoted notes contain" (picks: Picks) {
   notes = quoted(picks).replace("\n", " ")
   for line in ["a 1-9 {notes} layers: fx:v2", "a 1-9 layers: fx:v2 {notes}"] {
     expect asked(line) == ["a 1-9x0 true fx:2"]

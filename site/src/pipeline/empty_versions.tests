@@ -113,7 +113,7 @@ test "a thumbnail doesn't hide that a version has no frames" {
   expect jobs_of("a 1-1", listing) == ["a comp v002 1"]
 }
 
-test "find and dir /s /b show an empty version too, by its own line or a log's" {
+test "find and dir /s /b show an empty version, by its own line or a log's" {
   older = undotted("sh010/comp/v001/comp.", twelve())
   for line in [
     "./sh010/comp/v002",

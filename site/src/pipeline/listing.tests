@@ -61,7 +61,7 @@ test "an image whose line makes no sense is reported, and not guessed at" {
   expect images_in(text) == ["a.2.exr 100 ?"]
 }
 
-test "no mixture of a listing's words makes it panic" (picks: List<u8>, stray: Text) {
+test "no mixture of a listing's words makes its reader panic" (picks: List<u8>, stray: Text) {
   words: List<Text> = [
     "-rw-r--r--",
     "a.1.exr",

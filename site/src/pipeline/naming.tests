@@ -129,7 +129,7 @@ test "whatever a shot is called, what follows it in a path is its layer's whole 
   }
 }
 
-test "so it is if the layer has the shot's number, or all of a name that has none" (
+test "a layer keeps its whole name if that has the shot's number, or all of a name that has none" (
   words: LayerWords,
 ) {
   layer = layer_of(words)
@@ -137,7 +137,7 @@ test "so it is if the layer has the shot's number, or all of a name that has non
   expect_layer("owl_01", "owl_01/{layer}_01_V/owl_01", "{layer}_01")
 }
 
-test "a folder before the shot keeps its whole name too, unless it has only the shot's words" (
+test "a folder before the shot keeps its whole name, unless it has only the shot's words" (
   shot: Called,
   words: LayerWords,
 ) {

@@ -134,7 +134,9 @@ test "however a line is punctuated, it has the change, the step and the priority
   expect shot.description.contains("Fox runs") == fields.has("Fox runs")
 }
 
-test "so it does for a step that follows the range, and for what's among the layers" (seed: u32) {
+test "punctuation doesn't hide a step that follows the range, or a priority among the layers" (
+  seed: u32,
+) {
   var rng = random.new(seed)
   plain = Shot { name: "a", first: 1, last: 9 }
   step = pick(edit rng, ["twos", "x2", "2", "on 2"])

@@ -14,7 +14,7 @@ test "a frame that's longer than the target is a piece of its own" {
   expect piece_times([500, 500], 60) == [500, 500]
 }
 
-test "the last piece is near the others too, if frames are short" (times: List<u8>) {
+test "the last piece's time is near the others', if frames are short" (times: List<u8>) {
   seconds: List<Seconds> = times.flat_map(time => List.filled(5, Seconds(1 + Int(time) % 20)))
   found = piece_times(seconds, 100)
   expect (found.max() else 0) - (found.min() else 0) <= 2 * 20 + found.size

@@ -59,7 +59,7 @@ fn read_back(sheet: Str) -> Map<Text, (Text, List<Text>)> {
   found
 }
 
-test "from listing to CSV, it agrees with a plain model" (
+test "from listing to CSV, the jobs agree with a plain model" (
   drawn: List<Column>,
   is_on_twos: Bool,
   target: u8,

@@ -67,7 +67,7 @@ test "each bad line gets its own message, and the good ones are kept" {
   ]
 }
 
-test "no mixture of a shot list's words makes it panic" (picks: List<u8>, stray: Text) {
+test "no mixture of a shot list's words makes its reader panic" (picks: List<u8>, stray: Text) {
   words: List<Text> = [
     "sh1",
     "1-9",

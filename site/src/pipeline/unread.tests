@@ -8,7 +8,7 @@ fn unread_in(listing: Text, shot_list: Str = "sh010 1001-1012") -> List<Text> {
   unread_runs(listing_of([listing]), sequences_of(shot_list, [listing]), names)
 }
 
-test "it takes four files in one folder, of a listed shot, that differ in one long number" {
+test "an unread run is four files in one folder, of a listed shot, that differ in one long number" {
   four = twelve()[..4].list()
   for path in [
     "sh010/char.####.iff",
@@ -30,7 +30,7 @@ test "it takes four files in one folder, of a listed shot, that differ in one lo
   }
 }
 
-test "hidden files, logs, folders and frames that were read are left out" {
+test "hidden files, logs, folders and frames that were read aren't an unread run" {
   for path in [
     "sh010/._a.####.exr", "sh010/.a.####.iff", "sh010/a.####.LOG", "sh010/a.####.txt",
     "sh010/a.####.exr.tmp", "sh010/run_####", "sh010/run.####/",
@@ -50,7 +50,7 @@ test "a file for each shot isn't a run of frames" {
   expect unread_in(listing, shot_list: "1010 1-2\n1020 1-2\n1030 1-2\n1040 1-2").is_empty()
 }
 
-test "they're found among the names that a plain ls or a tree shows" {
+test "unread runs are found among the names that a plain ls or a tree shows" {
   for line in ["a.N.iff  b.N.exr", "a.N.iff  b.N.log  c", "├── a.N.iff", "├── [ 980K]  a.N.iff"] {
     lines = twelve().map(frame => line.replace("N", "{frame}"))
     expect unread_in("sh010:\n{lines.join("\n")}") == ["sh010/a.####.iff"]

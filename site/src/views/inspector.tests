@@ -6,7 +6,7 @@ with test_tabs
 
 fn summary(tab: BrowserTab) -> Text { tab.texts(css(".frame, .verdict, .reason")).join(" | ") }
 
-test "it lists where damage starts, with how far it spreads" {
+test "the inspector lists where damage starts, with how far it spreads" {
   tab = open_tab("/")
   expect tab.texts(css(".origins span")).first_items(2)
     == ["sh050 char 1061-1088", "sh060 comp 1078-1097"]
