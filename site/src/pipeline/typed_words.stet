@@ -66,9 +66,14 @@ pub const spaced_dash = " - "
 
 // Each run of gaps becomes one space, and a dash between spaces becomes a `spaced_dash`.
 fn evenly_spaced(text: Str) -> Text {
-  var spaced = text.split_in(gaps).join(" ")
-  while spaced.contains("  ") { spaced = spaced.replace("  ", " ") }
-  spaced.replace(" – ", spaced_dash)
+  var spaced = "", at: Size = 0
+  while text.bytes[at..].find_in(gaps) is some(length) {
+    spaced.add(text[at..at + length])
+    spaced.push(' ')
+    at = text.skip(at + length, gaps)
+  }
+
+  (spaced + text[at..]).replace(" – ", spaced_dash)
 }
 
 // The name runs to the first space that isn't a `spaced_dash`'s.
